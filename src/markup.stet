@@ -1,0 +1,121 @@
+// Turns an event's text, with its {\tags} and escapes, into the plain lines that a viewer reads.
+import unicode
+
+pub data PlainText {
+  lines: List<Text>,  // None is blank. There are none at all if the event shows no words.
+  is_placed: Bool,    // It's put at a chosen point in the picture.
+  is_typeset: Bool,   // It's moved, turned, slanted or clipped to match the picture.
+  is_restyled: Bool,  // It has a font or a size of its own.
+}
+
+pub fn strip(text: Str, keeps_soft_breaks: Bool) -> PlainText {
+  var pen = Pen { keeps_soft_breaks }, shown = "", rest = text
+  last_brace = text.bytes.find_last('}') else -1
+  while rest.next_char() is some(c) {
+    // A brace that's never closed is ordinary text.
+    if c == '{' and text.size - rest.size <= last_brace {
+      (block, some(after)) = rest.cut('}') else panic("a closing brace follows")
+      pen.apply_block(block)
+      rest = after
+    } else if c == '\\' and rest.get(0) is some(letter) and pen.unescape(letter) is some(meant) {
+      pen.write(meant, edit shown)
+      rest = rest[1..]
+    } else {
+      pen.write(c, edit shown)
+    }
+  }
+
+  PlainText {
+    lines: shown.lines().filter_map(line => tidy(line)),
+    is_placed: pen.is_placed,
+    is_typeset: pen.is_typeset,
+    is_restyled: pen.is_restyled,
+  }
+}
+
+// Leaves one space between words. Returns none for a line with nothing to see, since a blank line
+// would end an SRT cue.
+fn tidy(line: Str) -> Text? {
+  if line.chars.all(c => c.is_space() or unicode.is_default_ignorable(c)) { return none }
+  unicode.words(line).join(" ")
+}
+
+// What the tags so far have set.
+type Pen {
+  keeps_soft_breaks: Bool,
+  is_drawing: Bool = false,
+  is_transparent: Bool = false,
+  is_placed: Bool = false,
+  is_typeset: Bool = false,
+  is_restyled: Bool = false,
+}
+
+// Spaces are written even where nothing shows, so that the words on either side stay apart.
+fn Pen.write(self, c: Char, edit shown: Text) {
+  if c == '\n' {
+    shown.push('\n')
+  } else if c.is_space() or unicode.category(c) is :control {
+    shown.push(' ')
+  } else if not @is_drawing and not @is_transparent {
+    shown.push_char(c)
+  }
+}
+
+// Returns what a backslash and this letter stand for, or none if they stand for themselves.
+fn Pen.unescape(self, letter: u8) -> Char? {
+  match letter {
+    'N' => '\n'
+    'n' => if @keeps_soft_breaks { '\n' } else { ' ' }
+    'h' => ' '
+    '{' => '{'
+    '}' => '}'
+    else => none
+  }
+}
+
+fn Pen.apply_block(edit self, block: Str) {
+  // What comes before the first backslash is a comment.
+  (_, some(tags)) = block.cut('\\') else return
+  var open_parentheses = 0
+  for tag in tags.split('\\') {
+    @apply_tag(tag.trim(), is_animated: open_parentheses > 0)
+    open_parentheses = max(open_parentheses + tag.count("(") - tag.count(")"), 0)
+  }
+}
+
+const typesetting_tags: List<Text> = ["move", "org", "clip", "iclip", "fr", "fax", "fay"]
+const partial_alpha_tags: List<Text> = ["1a", "2a", "3a", "4a"]
+
+// A tag is animated if it's inside \t(…), which reaches its value only gradually.
+fn Pen.apply_tag(edit self, tag: Str, is_animated: Bool) {
+  if tag.starts_with("pos") {
+    @is_placed = true
+  } else if typesetting_tags.any(name => tag.starts_with(name)) {
+    @is_typeset = true
+  } else if tag.starts_with("fn") or argument_of(tag, "fs") is not none {
+    @is_restyled = true
+  } else if argument_of(tag, "p") is some(scale) {
+    @is_drawing = scale.bytes.any(digit => digit is '1'..='9')
+  } else if argument_of(tag, "q") is some(wrap_style) {
+    @keeps_soft_breaks = wrap_style == "2"
+  } else if tag.strip_prefix("alpha") is some(alpha) {
+    @is_transparent = is_fully_transparent(alpha) and (@is_transparent or not is_animated)
+  } else if partial_alpha_tags.any(name => tag.starts_with(name)) {
+    // The fill, the outline or the shadow is enough to read the text by.
+    if not is_fully_transparent(tag[2..]) { @is_transparent = false }
+  } else if tag.starts_with("r") {
+    @is_transparent = false
+  }
+}
+
+// Returns what follows the name of a tag that takes a number, so that \p1 isn't taken for \pbo1.
+fn argument_of(tag: Str, name: Str) -> Str? {
+  argument = (try tag.strip_prefix(name)).trim()
+  if argument.get(0) is some(first) and first.is_letter() { none } else { argument }
+}
+
+const alpha_decoration = ascii_set("&Hh() ")
+
+fn is_fully_transparent(alpha: Str) -> Bool {
+  alpha.trim_chars(alpha_decoration).parse_digits(16) == 0xFF
+}

@@ -1,0 +1,56 @@
+// The lines that an event shows, with a bar between them.
+fn shown(text: Str) -> Text { strip(text, keeps_soft_breaks: false).lines.join("|") }
+
+test "tags and comments are removed" {
+  expect shown(`{\i1}Wh{\i0\k20}at,{check this} me?`) == "What, me?"
+  expect shown(`{\t(0,500,\clip(m 0 0 l 9 9))}Hi`) == "Hi"
+}
+
+test "escapes become breaks, spaces and braces" {
+  expect shown(`a\Nb\nc\h\hd \{e\}`) == `a|b c d {e}`
+  expect shown(`C:\temp\`) == `C:\temp\`
+}
+
+test "a soft break is kept only in wrap style 2" {
+  expect shown(`{\q2}a\nb`) == "a|b"
+  expect strip(`a\nb`, keeps_soft_breaks: true).lines == ["a", "b"]
+  expect strip(`{\q0}a\nb`, keeps_soft_breaks: true).lines == ["a b"]
+}
+
+test "a brace with no partner is text" { expect shown(`a} {\b1}b {c`) == `a} b {c` }
+
+test "blank lines and control characters are dropped" {
+  expect shown(`\N a \N\h\N` + "\u{200B}" + `\Nb` + "\u{1B}\tc") == "a|b c"
+}
+
+test "drawings are discarded, and the text around them is kept" {
+  expect shown(`{\p1}m 0 0 l 100 0 100 100`) == ""
+  expect shown(`Go{\p4}m 0 0 l 9 9{\c&HFF&\pbo0}l 1 1{\p0}left`) == "Go left"
+  expect shown(`{\pos(1,2)\pbo1}m is a letter`) == "m is a letter"
+}
+
+test "text that's never visible is left out" {
+  expect shown(`It was {\alpha&HFF&}the butler`) == "It was"
+  expect shown(`{\alpha&HFF&\1a&HFF&}a {\r}b`) == "b"
+}
+
+test "text that's visible in any way is kept" {
+  fades_in_and_out = `\alpha&HFF&\t(0,99,\alpha&H00&)\t(900,999,\alpha&HFF&)`
+  tags = each(fades_in_and_out, `\t(\alpha&HFF&)`, `\alpha&HFF&\4a&H00&`, `\1a&HFF&`, `\alpha&H80&`)
+  expect shown("\{{tags}}Hi") == "Hi"
+}
+
+test "tags tell how the text was fitted to the picture" {
+  expect strip(`{\pos(1,2)}a`, false).is_placed
+  expect strip(each(`{\move(1,2,3,4)}a`, `{\frz10}a`, `{\clip(1,2,3,4)}a`), false).is_typeset
+  expect strip(each(`{\fnArial}a`, `{\fs40}a`), false).is_restyled
+
+  ordinary = strip(`{pos\an8\i1\fad(99,99)\fsp1}a`, false)
+  expect not ordinary.is_placed and not ordinary.is_typeset and not ordinary.is_restyled
+}
+
+test "any text gives tidy lines" (text: Text) {
+  for line in strip(text, keeps_soft_breaks: false).lines {
+    expect not line.is_blank() and line == line.trim() and not line.has_controls()
+  }
+}
