@@ -8,6 +8,8 @@ pub data Span { start: Millis, end: Millis } where start < end
 
 pub fn Span.length(self) -> Int { @end - @start }
 
+pub spec fn Span.has(self, time: Int) -> Bool { @start <= time < @end }
+
 // Reads a SubStation time, such as 1:02:03.45. The fraction may have one to three digits.
 pub fn parse(text: Str) -> Millis? {
   (clock, some(fraction)) = text.cut('.') else return none

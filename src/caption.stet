@@ -1,0 +1,83 @@
+// Plain text with a time on screen, and the merging of its copies.
+import ./timing { Span }
+
+pub data Caption {
+  span: Span,
+  lines: List<Text>,
+  words: Text,       // The lines joined by spaces. Captions with the same words are copies.
+  line_number: Int,  // Where it first appears in the script.
+} where lines.size > 0
+
+pub fn Caption.new(span: Span, take lines: List<Text>, line_number: Int) -> Caption {
+  require lines.size > 0
+
+  Caption { span, words: lines.join(" "), lines, line_number }
+}
+
+pub spec fn shows(captions: [Caption], words: Text, time: Int) -> Bool {
+  any caption in captions { caption.words == words and caption.span.has(time) }
+}
+
+// No words are on screen twice at once.
+pub spec fn has_no_copies(captions: [Caption]) -> Bool {
+  every i in 0..captions.size {
+    every j in 0..captions.size {
+      if i != j and captions[i].words == captions[j].words {
+        captions[i].span.end < captions[j].span.start
+          or captions[j].span.end < captions[i].span.start
+      }
+    }
+  }
+}
+
+// Makes one caption of those that have the same words and overlap, or are at most `max_gap`
+// milliseconds apart. That covers layers, shadows and the frames of a moving sign. The result is in
+// order of appearance.
+pub fn merge_copies(captions: [Caption], max_gap: Size) -> List<Caption> {
+  claim has_no_copies(result)
+  claim every words: Text, time: Int {
+    if shows(captions, words, time) { shows(result, words, time) }
+  }
+
+  claim every words: Text, time: Int {
+    if max_gap == 0 and shows(result, words, time) { shows(captions, words, time) }
+  }
+
+  sorted = captions.sorted_by(caption => (caption.words[..], caption.span.start))
+  var merged = List<Caption>()
+  for at, caption in sorted {
+    invariant every words: Text, time: Int {
+      if shows(sorted[..at], words, time) { shows(merged, words, time) }
+    }
+
+    invariant every words: Text, time: Int {
+      if max_gap == 0 and shows(merged, words, time) { shows(sorted, words, time) }
+    }
+
+    invariant every earlier in merged {
+      every later in sorted[at..] {
+        earlier.words < later.words
+          or (earlier.words == later.words and earlier.span.start <= later.span.start)
+      }
+    }
+
+    invariant every j in 0..merged.size {
+      every i in 0..j {
+        merged[i].words < merged[j].words
+          or (merged[i].words == merged[j].words and merged[i].span.end < merged[j].span.start)
+      }
+    }
+
+    if merged.last() is some(last)
+        and last.words == caption.words
+        and caption.span.start - last.span.end <= max_gap {
+      span = Span { start: last.span.start, end: max(last.span.end, caption.span.end) }
+      merged[merged.size - 1].span = span
+    } else {
+      merged.push(caption)
+    }
+  }
+
+  merged.sort_by(caption => (caption.span.start, caption.line_number))
+  merged
+}
