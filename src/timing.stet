@@ -10,6 +10,12 @@ pub fn Span.length(self) -> Int { @end - @start }
 
 pub spec fn Span.has(self, time: Int) -> Bool { @start <= time < @end }
 
+pub spec fn Span.contains(self, other: Span) -> Bool { @start <= other.start and other.end <= @end }
+
+pub spec fn Span.is_apart_from(self, other: Span) -> Bool {
+  @end <= other.start or other.end <= @start
+}
+
 // Reads a SubStation time, such as 1:02:03.45. The fraction may have one to three digits.
 pub fn parse(text: Str) -> Millis? {
   (clock, some(fraction)) = text.cut('.') else return none
