@@ -5,6 +5,9 @@
 import ./caption { Caption, merge_copies, shows }
 import ./timing { Span }
 
+// How many lines the player can show at once.
+pub type LineLimit = Int where it >= 1
+
 pub data Cue { span: Span, dialogue: List<Caption> = [] }
 
 pub spec fn are_in_order(cues: [Cue]) -> Bool {
