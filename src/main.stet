@@ -62,7 +62,7 @@ fn run(options: Options) {
     Log.line("subflat: line {number}: skipped an event that ends before it starts")
   }
 
-  write(out, srt.format(timeline.flatten(captions.dialogue), options.lines))
+  write(out, srt.format(timeline.flatten(captions.dialogue, [], options.lines), options.lines))
 }
 
 fn main() -> u8 {

@@ -1,14 +1,26 @@
 // Cuts overlapping captions into consecutive cues.
 //
 // Time is first cut into slices, wherever a caption starts or ends. Each caption is then added to
-// the slices that it covers, and neighbors that show the same thing are joined into one cue.
+// the slices that it covers: dialogue always, and signs where lines are left. Neighbors that show
+// the same thing are joined into one cue.
 import ./caption { Caption, merge_copies, shows }
 import ./timing { Span }
 
 // How many lines the player can show at once.
 pub type LineLimit = Int where it >= 1
 
-pub data Cue { span: Span, dialogue: List<Caption> = [] }
+pub data Cue { span: Span, dialogue: List<Caption> = [], signs: List<Caption> = [] }
+
+fn Cue.is_empty(self) -> Bool { @dialogue.is_empty() and @signs.is_empty() }
+
+fn Cue.shows_words_of(self, caption: Caption) -> Bool {
+  @dialogue.any(one => one.words == caption.words) or @signs.any(one => one.words == caption.words)
+}
+
+// A sign can do with one line, however many it had.
+fn Cue.can_take(self, sign: Caption, max_lines: LineLimit) -> Bool {
+  @dialogue.sum(one => one.lines.size) + @signs.size < max_lines and not @shows_words_of(sign)
+}
 
 pub spec fn are_in_order(cues: [Cue]) -> Bool {
   every j in 0..cues.size {
@@ -24,13 +36,28 @@ pub spec fn shows_dialogue(cues: [Cue], words: Text, time: Int) -> Bool {
   any cue in cues { cue.span.has(time) and has_words(cue.dialogue, words) }
 }
 
-pub spec fn all_differ(captions: [Caption]) -> Bool {
+pub spec fn shows_sign(cues: [Cue], words: Text, time: Int) -> Bool {
+  any cue in cues { cue.span.has(time) and has_words(cue.signs, words) }
+}
+
+// Signs only get lines that the dialogue, with all its breaks, has left over.
+pub spec fn signs_fit(cue: Cue, max_lines: Int) -> Bool {
+  cue.signs.is_empty() or cue.dialogue.sum(one => one.lines.size) + cue.signs.size <= max_lines
+}
+
+pub spec fn has_no_repeats(cue: Cue) -> Bool {
+  all_differ(cue.dialogue)
+    and all_differ(cue.signs)
+    and every sign in cue.signs { not has_words(cue.dialogue, sign.words) }
+}
+
+spec fn all_differ(captions: [Caption]) -> Bool {
   every j in 0..captions.size {
     every i in 0..j { captions[i].words != captions[j].words }
   }
 }
 
-pub fn flatten(dialogue: [Caption]) -> List<Cue> {
+pub fn flatten(dialogue: [Caption], signs: [Caption], max_lines: LineLimit) -> List<Cue> {
   // Cues never overlap.
   claim are_in_order(result)
 
@@ -40,11 +67,19 @@ pub fn flatten(dialogue: [Caption]) -> List<Cue> {
   }
 
   // Layered copies appear once.
-  claim every cue in result { all_differ(cue.dialogue) }
+  claim every cue in result { has_no_repeats(cue) }
+
+  // Signs give way before dialogue, and are never shown outside their own times.
+  claim every cue in result { signs_fit(cue, max_lines) }
+  claim every words: Text, time: Int {
+    if shows_sign(result, words, time) { shows(signs, words, time) }
+  }
 
   speech = merge_copies(dialogue, max_gap: 0)
-  var slices = cut(speech)
+  notices = merge_copies(signs, max_gap: 0)
+  var slices = cut(speech + notices)
   add_dialogue(edit slices, speech)
+  add_signs(edit slices, notices, max_lines)
   join(slices)
 }
 
@@ -62,7 +97,7 @@ spec fn is_cut_for(slices: [Cue], span: Span) -> Bool {
 fn cut(captions: [Caption]) -> List<Cue> {
   claim are_in_order(result)
   claim every caption in captions { is_cut_for(result, caption.span) }
-  claim every slice in result { slice.dialogue.is_empty() }
+  claim every slice in result { slice.is_empty() }
 
   var times =
     captions.map(caption => caption.span.start) + captions.map(caption => caption.span.end)
@@ -78,7 +113,7 @@ fn cut(captions: [Caption]) -> List<Cue> {
     invariant every i in 0..slices.size {
       slices[i].span.start == times[i]
         and slices[i].span.end == times[i + 1]
-        and slices[i].dialogue.is_empty()
+        and slices[i].is_empty()
     }
 
     invariant every time: Int {
@@ -110,15 +145,17 @@ spec fn showing_at(captions: [Caption], time: Int) -> [Caption] {
 
 fn add_dialogue(edit slices: [Cue], dialogue: [Caption]) {
   proved require are_in_order(slices)
-  proved require every slice in slices { slice.dialogue.is_empty() }
+  proved require every slice in slices { slice.is_empty() }
   claim every i in 0..slices.size {
     slices[i].span == (old slices)[i].span
+      and slices[i].signs.is_empty()
       and slices[i].dialogue == showing_at(dialogue, slices[i].span.start)
   }
 
   for at, caption in dialogue {
     invariant every i in 0..slices.size {
       slices[i].span == (old slices)[i].span
+        and slices[i].signs.is_empty()
         and slices[i].dialogue == showing_at(dialogue[..at], slices[i].span.start)
     }
 
@@ -127,6 +164,7 @@ fn add_dialogue(edit slices: [Cue], dialogue: [Caption]) {
     for index in from..to {
       invariant every i in 0..slices.size {
         slices[i].span == before[i].span
+          and slices[i].signs.is_empty()
           and slices[i].dialogue
             == if from <= i < index { before[i].dialogue + [caption] } else { before[i].dialogue }
       }
@@ -145,16 +183,66 @@ fn add_dialogue(edit slices: [Cue], dialogue: [Caption]) {
   }
 }
 
+// Each slice is as it was, except that it may have gained some of these signs, within the rules.
+spec fn only_gained(slices: [Cue], before: [Cue], signs: [Caption], max_lines: Int) -> Bool {
+  slices.size == before.size and every i in 0..slices.size {
+    slices[i].span == before[i].span
+      and slices[i].dialogue == before[i].dialogue
+      and signs_fit(slices[i], max_lines)
+      and has_no_repeats(slices[i])
+      and every sign in slices[i].signs { signs.has(sign) and sign.span.has(slices[i].span.start) }
+  }
+}
+
+fn add_signs(edit slices: [Cue], signs: [Caption], max_lines: LineLimit) {
+  proved require are_in_order(slices)
+  proved require every slice in slices { slice.signs.is_empty() and all_differ(slice.dialogue) }
+  claim only_gained(slices, old slices, signs, max_lines)
+
+  // A short sign has no other chance to be read, so it chooses first, unless it's only a flash.
+  for sign in signs.sorted_by(one => (one.span.is_flash(), one.span.length())) {
+    invariant only_gained(slices, old slices, signs, max_lines)
+
+    (from, to) = find_slices(slices, sign.span)
+    var at = from
+    while at < to {
+      invariant from <= at and only_gained(slices, old slices, signs, max_lines)
+
+      end = at
+        + (slices[at..to].find_where(slice => not slice.can_take(sign, max_lines)) else to - at)
+      if end > at and is_worth_showing(sign, Span {
+        start: slices[at].span.start,
+        end: slices[end - 1].span.end,
+      }) {
+        for index in at..end {
+          invariant only_gained(slices, old slices, signs, max_lines)
+          invariant every i in index..end { slices[i].can_take(sign, max_lines) }
+
+          slices[index].signs.push(sign)
+        }
+      }
+
+      at = end + 1
+    }
+  }
+}
+
+// A sign that had to give way doesn't flash up in each short pause between two speakers.
+fn is_worth_showing(sign: Caption, opening: Span) -> Bool {
+  opening == sign.span or not opening.is_flash()
+}
+
 // Drops the empty slices, and joins neighbors that show the same thing.
 fn join(slices: [Cue]) -> List<Cue> {
   proved require are_in_order(slices)
   claim are_in_order(result)
   claim every words: Text, time: Int {
     shows_dialogue(result, words, time) == shows_dialogue(slices, words, time)
+      and shows_sign(result, words, time) == shows_sign(slices, words, time)
   }
 
   claim every cue in result {
-    any slice in slices { cue.dialogue == slice.dialogue }
+    any slice in slices { cue.dialogue == slice.dialogue and cue.signs == slice.signs }
   }
 
   var cues = List<Cue>()
@@ -166,16 +254,18 @@ fn join(slices: [Cue]) -> List<Cue> {
 
     invariant every words: Text, time: Int {
       shows_dialogue(cues, words, time) == shows_dialogue(slices[..at], words, time)
+        and shows_sign(cues, words, time) == shows_sign(slices[..at], words, time)
     }
 
     invariant every cue in cues {
-      any one in slices { cue.dialogue == one.dialogue }
+      any one in slices { cue.dialogue == one.dialogue and cue.signs == one.signs }
     }
 
-    if slice.dialogue.is_empty() { continue }
+    if slice.is_empty() { continue }
     if cues.last() is some(last)
         and last.span.end == slice.span.start
-        and last.dialogue == slice.dialogue {
+        and last.dialogue == slice.dialogue
+        and last.signs == slice.signs {
       cues[cues.size - 1].span = Span { start: last.span.start, end: slice.span.end }
     } else {
       cues.push(slice)

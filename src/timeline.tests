@@ -1,17 +1,47 @@
 import ./helpers { captions_of }
+import ./timing { Millis }
 
-fn describe(cues: [Cue]) -> List<Text> {
-  cues.map(cue => "{cue.span.start}-{cue.span.end} {cue.dialogue.map(one => one.words).join("|")}")
+type Rows = List<(Millis, Millis, Str)>
+
+fn cues_for(dialogue: Rows, signs: Rows = [], max_lines: LineLimit = 2) -> List<Text> {
+  flatten(captions_of(dialogue), captions_of(signs), max_lines).map(cue => {
+    texts = cue.signs.map(one => "[{one.words}]") + cue.dialogue.map(one => one.words)
+    "{cue.span.start}-{cue.span.end} {texts.join("|")}"
+  })
 }
 
 test "overlapping dialogue is cut into consecutive cues, with the earlier speaker first" {
-  cues = flatten(captions_of([(20, 40, "a"), (10, 30, "b"), (50, 60, "c")]))
-  expect describe(cues) == ["10-20 b", "20-30 b|a", "30-40 a", "50-60 c"]
+  expect cues_for([(20, 40, "a"), (10, 30, "b"), (50, 60, "c")])
+    == ["10-20 b", "20-30 b|a", "30-40 a", "50-60 c"]
 }
 
 test "dialogue keeps its shortest pause" {
-  cues = flatten(captions_of([(0, 10, "No"), (0, 10, "No"), (11, 20, "No")]))
-  expect describe(cues) == ["0-10 No", "11-20 No"]
+  expect cues_for([(0, 10, "No"), (0, 10, "No"), (11, 20, "No")]) == ["0-10 No", "11-20 No"]
 }
 
-test "no captions make no cues" { expect flatten([]).is_empty() }
+test "no captions make no cues" { expect cues_for([]).is_empty() }
+
+test "a sign shares the screen with one line of dialogue, and gives way to two" {
+  expect cues_for([(1000, 2000, "a"), (2000, 3000, "b|c")], [(0, 4000, "Exit")])
+    == ["0-1000 [Exit]", "1000-2000 [Exit]|a", "2000-3000 b c", "3000-4000 [Exit]"]
+}
+
+test "a sign that's never shown doesn't cut the dialogue" {
+  expect cues_for([(0, 3000, "a|b")], [(1000, 2000, "Exit")]) == ["0-3000 a b"]
+}
+
+test "a sign comes back only for half a second or more" {
+  dialogue: Rows = [(0, 1000, "a"), (1499, 2000, "b"), (2500, 3000, "c")]
+  expect cues_for(dialogue, [(0, 3000, "Exit")], max_lines: 1)
+    == ["0-1000 a", "1499-2000 b", "2000-2500 [Exit]", "2500-3000 c"]
+}
+
+test "a longer sign gives way to a shorter one, but not to a flash" {
+  signs: Rows = [(0, 4000, "Long"), (1000, 2000, "Short"), (3000, 3100, "No"), (5000, 5100, "Yes")]
+  expect cues_for([], signs, max_lines: 1)
+    == ["0-1000 [Long]", "1000-2000 [Short]", "2000-4000 [Long]", "5000-5100 [Yes]"]
+}
+
+test "a sign that repeats the dialogue isn't shown beside it" {
+  expect cues_for([(0, 1000, "Stop")], [(0, 2000, "Stop")]) == ["0-1000 Stop", "1000-2000 [Stop]"]
+}

@@ -8,6 +8,11 @@ pub data Span { start: Millis, end: Millis } where start < end
 
 pub fn Span.length(self) -> Int { @end - @start }
 
+const min_readable_millis = 500
+
+// Whether it's over before any text could be read.
+pub fn Span.is_flash(self) -> Bool { @length() < min_readable_millis }
+
 pub spec fn Span.has(self, time: Int) -> Bool { @start <= time < @end }
 
 pub spec fn Span.contains(self, other: Span) -> Bool { @start <= other.start and other.end <= @end }
