@@ -1,15 +1,17 @@
-// Finds the captions among a script's events.
+// Finds the dialogue and the signs among a script's events.
 import ./caption { Caption }
 import ./markup
+import ./roles { Overrides }
 import ./script { Script }
 import ./timing { Span }
 
 pub data Captions {
   dialogue: List<Caption> = [],
+  signs: List<Caption> = [],
   backward_lines: List<Int> = [],  // The lines of events with words that end before they start.
 }
 
-pub fn captions(source: Script) -> Captions {
+pub fn captions(source: Script, overrides: Overrides) -> Captions {
   var found = Captions {}
   for event in source.events {
     text = markup.strip(event.text, source.keeps_soft_breaks)
@@ -20,7 +22,11 @@ pub fn captions(source: Script) -> Captions {
     }
 
     span = Span { start: event.start, end: event.end }
-    found.dialogue.push(Caption(span, text.lines, event.line_number))
+    caption = Caption(span, text.lines, event.line_number)
+    match roles.role_of(event, text, overrides) {
+      :dialogue => found.dialogue.push(caption)
+      :sign => found.signs.push(caption)
+    }
   }
 
   found

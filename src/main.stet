@@ -3,6 +3,7 @@ import cli
 import io
 import system
 import ./extract
+import ./roles
 import ./script
 import ./srt
 import ./timeline { LineLimit }
@@ -10,12 +11,18 @@ import ./timeline { LineLimit }
 // Flattens SubStation Alpha subtitles (.ass or .ssa) into one plain SRT track.
 data Options {
   input: cli.FileOrDash,
-  out: cli.File?,        // write the SRT here, and not to standard output
-  lines: LineLimit = 2,  // how many lines the player can show
+  out: cli.File?,              // write the SRT here, and not to standard output
+  lines: LineLimit = 2,        // how many lines the player can show
+  sign_style: List<Text>,      // treat this style as signs
+  dialogue_style: List<Text>,  // treat this style as dialogue
 }
 
 Options is cli.Cli {
-  input as "FILE", out as "-o --out FILE", lines as "--lines N"
+  input as "FILE",
+  out as "-o --out FILE",
+  lines as "--lines N",
+  sign_style as "--sign-style NAME",
+  dialogue_style as "--dialogue-style NAME"
 }
 
 table Trouble    | exit_code: u8 {
@@ -53,16 +60,34 @@ fn write(path: Path?, text: Str) {
   }
 }
 
+fn read_overrides(options: Options) -> roles.Overrides {
+  overrides = roles.Overrides {
+    sign_styles: options.sign_style,
+    dialogue_styles: options.dialogue_style,
+  }
+
+  if overrides.conflict() is some(style) {
+    fail Failure {
+      trouble: :cannot_start,
+      message: "the style {style} can't be both signs and dialogue",
+    }
+  }
+
+  overrides
+}
+
 fn run(options: Options) {
+  overrides = read_overrides(options)
   out = options.out?.path()
   check_apart(out, options.input.path(), "--out is the input")
 
-  captions = extract.captions(read_script(options.input))
+  captions = extract.captions(read_script(options.input), overrides)
   for number in captions.backward_lines {
     Log.line("subflat: line {number}: skipped an event that ends before it starts")
   }
 
-  write(out, srt.format(timeline.flatten(captions.dialogue, [], options.lines), options.lines))
+  cues = timeline.flatten(captions.dialogue, captions.signs, options.lines)
+  write(out, srt.format(cues, options.lines))
 }
 
 fn main() -> u8 {

@@ -21,6 +21,17 @@ test "a script comes from a file or standard input, and goes to either" with sce
   })
 }
 
+test "the user can name a style's role, but only one" with scenarios {
+  with_tool(() => {
+    expect run_command("in.ass --sign-style a --sign-style Default").stdout
+      == greeting_srt.replace("Well, hello", "[Well, hello]")
+    expect run_command("- --dialogue-style Sign", input: greeting.replace("Default", "Sign")).stdout
+      == greeting_srt
+    expect run_command("in.ass --sign-style a --dialogue-style A")
+      == refusal(2, "the style a can't be both signs and dialogue")
+  })
+}
+
 test "events that show nothing make no cues" with scenarios {
   events = [
     `Dialogue: 0:00:01.00,0:00:02.00,Default,{\p1}m 0 0 l 9 9`,

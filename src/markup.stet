@@ -2,10 +2,9 @@
 import unicode
 
 pub data PlainText {
-  lines: List<Text>,  // None is blank. There are none at all if the event shows no words.
-  is_placed: Bool,    // It's put at a chosen point in the picture.
-  is_typeset: Bool,   // It's moved, turned, slanted or clipped to match the picture.
-  is_restyled: Bool,  // It has a font or a size of its own.
+  lines: List<Text>,  // No line is blank, so an event that shows no words has no lines.
+  is_placed: Bool,  // It's put at a chosen point in the picture.
+  is_typeset: Bool,  // It's moved, turned, clipped or given a font or a size, to match the picture.
 }
 
 pub fn strip(text: Str, keeps_soft_breaks: Bool) -> PlainText {
@@ -29,7 +28,6 @@ pub fn strip(text: Str, keeps_soft_breaks: Bool) -> PlainText {
     lines: shown.lines().filter_map(line => tidy(line)),
     is_placed: pen.is_placed,
     is_typeset: pen.is_typeset,
-    is_restyled: pen.is_restyled,
   }
 }
 
@@ -47,7 +45,6 @@ type Pen {
   is_transparent: Bool = false,
   is_placed: Bool = false,
   is_typeset: Bool = false,
-  is_restyled: Bool = false,
 }
 
 // Spaces are written even where nothing shows, so that the words on either side stay apart.
@@ -83,17 +80,19 @@ fn Pen.apply_block(edit self, block: Str) {
   }
 }
 
-const typesetting_tags: List<Text> = ["move", "org", "clip", "iclip", "fr", "fax", "fay"]
+const typesetting_tags: List<Text> = ["org", "clip", "iclip", "fr", "fax", "fay", "fn"]
 const partial_alpha_tags: List<Text> = ["1a", "2a", "3a", "4a"]
 
 // A tag is animated if it's inside \t(…), which reaches its value only gradually.
 fn Pen.apply_tag(edit self, tag: Str, is_animated: Bool) {
   if tag.starts_with("pos") {
     @is_placed = true
-  } else if typesetting_tags.any(name => tag.starts_with(name)) {
+  } else if tag.starts_with("move") {
+    @is_placed = true
     @is_typeset = true
-  } else if tag.starts_with("fn") or argument_of(tag, "fs") is not none {
-    @is_restyled = true
+  } else if typesetting_tags.any(name => tag.starts_with(name))
+      or argument_of(tag, "fs") is not none {
+    @is_typeset = true
   } else if argument_of(tag, "p") is some(scale) {
     @is_drawing = scale.bytes.any(digit => digit is '1'..='9')
   } else if argument_of(tag, "q") is some(wrap_style) {

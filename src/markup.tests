@@ -41,12 +41,12 @@ test "text that's visible in any way is kept" {
 }
 
 test "tags tell how the text was fitted to the picture" {
-  expect strip(`{\pos(1,2)}a`, false).is_placed
+  expect strip(each(`{\pos(1,2)}a`, `{\move(1,2,3,4)}a`), false).is_placed
   expect strip(each(`{\move(1,2,3,4)}a`, `{\frz10}a`, `{\clip(1,2,3,4)}a`), false).is_typeset
-  expect strip(each(`{\fnArial}a`, `{\fs40}a`), false).is_restyled
+  expect strip(each(`{\fnArial}a`, `{\fs40}a`), false).is_typeset
 
   ordinary = strip(`{pos\an8\i1\fad(99,99)\fsp1}a`, false)
-  expect not ordinary.is_placed and not ordinary.is_typeset and not ordinary.is_restyled
+  expect not ordinary.is_placed and not ordinary.is_typeset
 }
 
 test "any text gives tidy lines" (text: Text) {

@@ -1,0 +1,40 @@
+fn role(
+  style: Str,
+  text: Str = "Hi",
+  actor: Str = "",
+  effect: Str = "",
+  overrides: Overrides = Overrides {},
+) -> Role {
+  event = Event { line_number: 1, start: 0, end: 1, style, actor, effect, text }
+  role_of(event, markup.strip(text, keeps_soft_breaks: false), overrides)
+}
+
+test "a style's name can mark a sign" {
+  expect role(each("Sign", "SIGNS", "sign_123", "MainSign", "TS-2", "EpTitle")) == :sign
+  expect role(each("Default", "Design", "Signal", "SubTitle", "Thoughts", "OP", "")) == :dialogue
+}
+
+test "so can the actor or the effect" {
+  expect role("Default", actor: each("SIGN", "On-screen", "Sign 2")) == :sign
+  expect role("Default", effect: each("sign", "Banner;10", "Scroll up;0;99;5")) == :sign
+  expect role("Default", actor: "Sign Painter", effect: "Karaoke") == :dialogue
+}
+
+test "placed text is a sign, unless its style is one for dialogue" {
+  expect role("Shop", `{\pos(1,2)}Open`) == :sign
+  expect role(each("Default", "Main-Top", "Flashback"), `{\pos(1,2)}Hi`) == :dialogue
+}
+
+test "in a style for dialogue, a sign has to be both placed and typeset" {
+  expect role("Default", each(`{\pos(1,2)\frz9}a`, `{\pos(1,2)\fs9}a`, `{\move(1,2,3,4)}a`))
+    == :sign
+  expect role("Default", each(`{\fs60}Hey!`, `{\clip(1,2,3,4)}Hi`, `{\an8}Hi`)) == :dialogue
+}
+
+test "the user's word beats every guess" {
+  overrides = Overrides { sign_styles: ["default"], dialogue_styles: ["Sign Language"] }
+  expect role("*Default", overrides: overrides) == :sign
+  expect role("Sign Language", `{\move(1,2,3,4)}Hi`, "Sign", overrides: overrides) == :dialogue
+  expect overrides.conflict() is none
+  expect Overrides { sign_styles: ["a", "B"], dialogue_styles: ["b"] }.conflict() == "B"
+}
