@@ -2,7 +2,9 @@
 import cli
 import io
 import system
+import ./caption
 import ./extract
+import ./gave_way
 import ./roles
 import ./script
 import ./srt
@@ -12,6 +14,7 @@ import ./timeline { LineLimit }
 data Options {
   input: cli.FileOrDash,
   out: cli.File?,              // write the SRT here, and not to standard output
+  gave_way: cli.File?,         // list the signs that gave way here, and not on standard error
   lines: LineLimit = 2,        // how many lines the player can show
   sign_style: List<Text>,      // treat this style as signs
   dialogue_style: List<Text>,  // treat this style as dialogue
@@ -20,6 +23,7 @@ data Options {
 Options is cli.Cli {
   input as "FILE",
   out as "-o --out FILE",
+  gave_way as "--gave-way FILE",
   lines as "--lines N",
   sign_style as "--sign-style NAME",
   dialogue_style as "--dialogue-style NAME"
@@ -76,17 +80,33 @@ fn read_overrides(options: Options) -> roles.Overrides {
   overrides
 }
 
+const same_outputs = "--out and --gave-way are the same file"
+
 fn run(options: Options) {
   overrides = read_overrides(options)
   out = options.out?.path()
+  list = options.gave_way?.path()
   check_apart(out, options.input.path(), "--out is the input")
+  check_apart(list, options.input.path(), "--gave-way is the input")
+  check_apart(out, list, same_outputs)
 
   captions = extract.captions(read_script(options.input), overrides)
   for number in captions.backward_lines {
     Log.line("subflat: line {number}: skipped an event that ends before it starts")
   }
 
-  cues = timeline.flatten(captions.dialogue, captions.signs, options.lines)
+  signs = caption.merge_copies(captions.signs, max_gap: 0)
+  cues = timeline.flatten(captions.dialogue, signs, options.lines)
+  absences = gave_way.find(signs, cues)
+
+  // The list goes first, so that a new track is never there without it.
+  if list is not none {
+    write(list, gave_way.format(absences))
+    check_apart(out, list, same_outputs)  // Two names for a new file only show once it exists.
+  } else if not absences.is_empty() {
+    io.print_error("subflat: these signs gave way:\n{gave_way.format(absences).trim_end()}")
+  }
+
   write(out, srt.format(cues, options.lines))
 }
 

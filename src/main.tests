@@ -32,6 +32,36 @@ test "the user can name a style's role, but only one" with scenarios {
   })
 }
 
+const crowded = greeting + "\nDialogue: 0:00:01.00,0:00:02.00,Sign,Exit"
+const list_header = "from\tto\tlost\tline\ttext\n"
+const crowded_list = list_header + "00:00:01,000\t00:00:02,000\twhole\t4\tExit\n"
+
+test "signs that gave way are listed in a file, or else on standard error" with scenarios {
+  with_tool(() => {
+    expect run_command("- --lines 1", input: crowded) == CommandResult {
+      stdout: greeting_srt,
+      stderr: "subflat: these signs gave way:\n{crowded_list}",
+    }
+
+    expect run_command("- --lines 1 --gave-way list", input: crowded)
+      == CommandResult { stdout: greeting_srt }
+    expect read_file("list") == crowded_list
+
+    // A list from an earlier run doesn't outlive it.
+    expect run_command("- --gave-way list", input: crowded).exit_code == 0
+    expect read_file("list") == list_header
+  })
+}
+
+test "no track is written if its list can't be" with scenarios {
+  with_tool(() => {
+    expect run_command("in.ass -o old.srt --gave-way no/list").exit_code == 3
+    expect run_command("in.ass -o old.srt --gave-way ./old.srt") == refusal(2, same_outputs)
+    expect run_command("in.ass -o new --gave-way ./new") == refusal(2, same_outputs)
+    expect read_file("old.srt") == "old"
+  })
+}
+
 test "events that show nothing make no cues" with scenarios {
   events = [
     `Dialogue: 0:00:01.00,0:00:02.00,Default,{\p1}m 0 0 l 9 9`,
@@ -64,6 +94,7 @@ test "a wrong command line exits with 2, and a failed write with 3" with scenari
 test "the input is never overwritten" with scenarios {
   with_tool(() => {
     expect run_command("in.ass -o ./in.ass") == refusal(2, "--out is the input")
+    expect run_command("in.ass --gave-way in.ass") == refusal(2, "--gave-way is the input")
     expect read_file("in.ass") == greeting
   })
 }

@@ -13,7 +13,7 @@ pub data Cue { span: Span, dialogue: List<Caption> = [], signs: List<Caption> = 
 
 fn Cue.is_empty(self) -> Bool { @dialogue.is_empty() and @signs.is_empty() }
 
-fn Cue.shows_words_of(self, caption: Caption) -> Bool {
+pub fn Cue.shows_words_of(self, caption: Caption) -> Bool {
   @dialogue.any(one => one.words == caption.words) or @signs.any(one => one.words == caption.words)
 }
 
