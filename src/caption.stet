@@ -14,6 +14,10 @@ pub fn Caption.new(span: Span, take lines: List<Text>, line_number: Int) -> Capt
   Caption { span, words: lines.join(" "), lines, line_number }
 }
 
+pub spec fn Caption.covers(self, other: Caption) -> Bool {
+  @words == other.words and @span.contains(other.span)
+}
+
 pub spec fn shows(captions: [Caption], words: Text, time: Int) -> Bool {
   any caption in captions { caption.words == words and caption.span.has(time) }
 }
@@ -35,6 +39,10 @@ pub spec fn has_no_copies(captions: [Caption]) -> Bool {
 // order of appearance.
 pub fn merge_copies(captions: [Caption], max_gap: Size) -> List<Caption> {
   claim has_no_copies(result)
+  claim every caption in captions {
+    any whole in result { whole.covers(caption) }
+  }
+
   claim every words: Text, time: Int {
     if shows(captions, words, time) { shows(result, words, time) }
   }
@@ -46,6 +54,10 @@ pub fn merge_copies(captions: [Caption], max_gap: Size) -> List<Caption> {
   sorted = captions.sorted_by(caption => (caption.words[..], caption.span.start))
   var merged = List<Caption>()
   for at, caption in sorted {
+    invariant every done in sorted[..at] {
+      any whole in merged { whole.covers(done) }
+    }
+
     invariant every words: Text, time: Int {
       if shows(sorted[..at], words, time) { shows(merged, words, time) }
     }

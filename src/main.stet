@@ -2,7 +2,7 @@
 import cli
 import io
 import system
-import ./caption
+import ./animation
 import ./extract
 import ./gave_way
 import ./roles
@@ -95,7 +95,7 @@ fn run(options: Options) {
     Log.line("subflat: line {number}: skipped an event that ends before it starts")
   }
 
-  signs = caption.merge_copies(captions.signs, max_gap: 0)
+  signs = animation.collapse(captions.signs)
   cues = timeline.flatten(captions.dialogue, signs, options.lines)
   absences = gave_way.find(signs, cues)
 

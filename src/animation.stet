@@ -1,0 +1,113 @@
+// Collapses the frames of an animated sign into one caption that can be read.
+import ./caption { Caption, merge_copies, shows }
+import ./timing { Span }
+
+// Frame times are rounded, and a flickering sign skips a frame or two, so frames needn't touch.
+const max_frame_gap = 100
+
+// The frames so far, as one caption. It's settled once a frame has held its words long enough to
+// be read, and no later frame may replace them.
+type Animation { caption: Caption, is_settled: Bool }
+
+pub fn collapse(signs: [Caption]) -> List<Caption> {
+  // A sign that lasts long enough to be read is never taken for a frame of another.
+  claim every sign in signs {
+    every time: Int {
+      if sign.span.has(time) and not sign.span.is_flash() { shows(result, sign.words, time) }
+    }
+  }
+
+  frames = merge_copies(signs, max_frame_gap)
+  var animations = List<Animation>()
+  var by_end = Map<Int, List<Size>>()  // The animations that have ended in each `time_slot`.
+  for at, frame in frames {
+    invariant every done in frames[..at] {
+      done.span.is_flash() or any one in animations { one.is_settled and one.caption.covers(done) }
+    }
+
+    index = if find_continued(animations, by_end, frame) is some(found) {
+      animations[found].add(frame)
+      found
+    } else {
+      animations.push(Animation { caption: frame, is_settled: not frame.span.is_flash() })
+      animations.size - 1
+    }
+
+    by_end.get_or_insert(time_slot(frame.span.end), []).push(index)
+  }
+
+  // A caption that has grown may now meet a copy of itself.
+  merge_copies(animations.map(animation => animation.caption), max_frame_gap)
+}
+
+fn time_slot(time: Int) -> Int { time / max_frame_gap }
+
+fn find_continued(animations: [Animation], by_end: Map<Int, List<Size>>, frame: Caption) -> Size? {
+  claim if result is some(index) {
+    index < animations.size and animations[index].is_continued_by(frame)
+  }
+
+  slot = time_slot(frame.span.start)
+  for near in [slot, slot - 1, slot + 1] {
+    ended = by_end.get(near) else continue
+    for index in ended {
+      if animations[index].is_continued_by(frame) { return index }
+    }
+  }
+
+  none
+}
+
+fn Animation.is_continued_by(self, frame: Caption) -> Bool {
+  span = @caption.span
+  span.start < frame.span.start
+    and span.end < frame.span.end
+    and (frame.span.start - span.end).abs() <= max_frame_gap
+    and (@is_replaced_by(frame) or @is_erased_by(frame))
+}
+
+// The text is being typed out, or a number in it is counting.
+fn Animation.is_replaced_by(self, frame: Caption) -> Bool {
+  not @is_settled
+    and (is_start_of(@caption.words, frame.words) or differ_in_numbers(@caption.words, frame.words))
+}
+
+fn Animation.is_erased_by(self, frame: Caption) -> Bool {
+  frame.span.is_flash() and is_start_of(frame.words, @caption.words)
+}
+
+fn Animation.add(edit self, frame: Caption) {
+  proved require @is_continued_by(frame)
+
+  span = Span { start: @caption.span.start, end: frame.span.end }
+  if @is_replaced_by(frame) {
+    @caption = Caption { ..frame, span, line_number: @caption.line_number }
+    @is_settled = not frame.span.is_flash()
+  } else {
+    @caption.span = span
+  }
+}
+
+const typing_cursor = ascii_set("_| ")
+
+fn is_start_of(part: Str, whole: Str) -> Bool {
+  whole.starts_with(part.trim_end_chars(typing_cursor))
+}
+
+fn differ_in_numbers(first: Str, second: Str) -> Bool {
+  mask_numbers(first) == mask_numbers(second)
+}
+
+// Writes each run of digits as a single 0.
+fn mask_numbers(words: Str) -> Text {
+  var masked = ""
+  for c in words.chars {
+    if not c.is_digit() {
+      masked.push_char(c)
+    } else if not masked.ends_with("0") {
+      masked.push('0')
+    }
+  }
+
+  masked
+}

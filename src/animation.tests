@@ -1,0 +1,47 @@
+import ./helpers { captions_of, describe }
+import ./timing { Millis }
+
+type Rows = List<(Millis, Millis, Str)>
+
+fn collapsed(rows: Rows) -> List<Text> { describe(collapse(captions_of(rows))) }
+
+// One frame of 40 ms for each text.
+fn frames_of(texts: [Str], from: Millis = 0) -> Rows {
+  List.filled_by(texts.size, i => (from + i * 40, from + i * 40 + 40, texts[i]))
+}
+
+test "the frames of a moving sign become one caption, across small gaps" {
+  expect collapsed([(0, 40, "Bus"), (50, 90, "Bus"), (190, 230, "Bus"), (331, 371, "Bus")])
+    == ["0-230 Bus", "331-371 Bus"]
+}
+
+test "text that's typed out is shown whole from its first letter" {
+  typing = frames_of(["D", "Da_", "Day", "Day |_", "Day|on"])
+  expect collapsed(typing + [(200, 2000, "Day|one")]) == ["0-2000 Day|one"]
+}
+
+test "text that's erased stays whole until it's gone, and the next text is its own sign" {
+  rows = frames_of(["He", "Hey"]) + [(80, 1000, "Hey!")]
+  expect collapsed(rows + frames_of(["Hey", "He", "H", "Ho", "Hop"], from: 1000))
+    == ["0-1120 Hey!", "1120-1200 Hop"]
+}
+
+test "a running counter shows its last value" {
+  expect collapsed(frames_of(["HP 100%", "HP 64%", "HP 9%"])) == ["0-120 HP 9%"]
+}
+
+test "two animations at once stay apart" {
+  rows = frames_of(["a", "ab", "abc"]) + frames_of(["x", "xy", "xyz"])
+  expect collapsed(rows) == ["0-120 abc", "0-120 xyz"]
+  expect collapsed(frames_of(["Room 1", "Room 1"]) + frames_of(["Room 2", "Room 2"]))
+    == ["0-80 Room 1", "0-80 Room 2"]
+}
+
+test "unrelated flashes are separate signs" {
+  expect collapsed(frames_of(["Left", "Right"])) == ["0-40 Left", "40-80 Right"]
+}
+
+test "a step that lasts half a second is a sign of its own" {
+  expect collapsed([(0, 499, "Day 1"), (499, 999, "Day 2"), (999, 1499, "Day 2 ends")])
+    == ["0-999 Day 2", "999-1499 Day 2 ends"]
+}
