@@ -22,10 +22,10 @@ pub fn captions(source: Script, overrides: Overrides) -> Captions {
     }
 
     span = Span { start: event.start, end: event.end }
-    caption = Caption(span, text.lines, event.line_number)
     match roles.role_of(event, text, overrides) {
-      :dialogue => found.dialogue.push(caption)
-      :sign => found.signs.push(caption)
+      :dialogue => found.dialogue.push(Caption(span, text.lines, event.line_number))
+      // A sign's frames and layers often hold all of its text, and each reveals a different part.
+      :sign => found.signs.push(Caption(span, text.whole_lines, event.line_number))
     }
   }
 

@@ -32,6 +32,19 @@ test "the user can name a style's role, but only one" with scenarios {
   })
 }
 
+test "a sign that's revealed a letter at a time is shown whole" with scenarios {
+  events = [
+    `Dialogue: 0:00:01.00,0:00:02.00,Sign,G{\alpha&HFF&}o`,
+    `Dialogue: 0:00:01.50,0:00:02.00,Sign,{\alpha&HFF&}G{\alpha&H00&}o`,
+    `Dialogue: 0:00:02.00,0:00:03.00,Sign,{\alpha&HFF&}Go`,
+  ]
+
+  with_tool(() => {
+    expect run_command("-", input: header + events.join("\n"))
+      == CommandResult { stdout: "1\n00:00:01,000 --> 00:00:02,000\n[Go]\n\n" }
+  })
+}
+
 const crowded = greeting + "\nDialogue: 0:00:01.00,0:00:02.00,Sign,Exit"
 const list_header = "from\tto\tlost\tline\ttext\n"
 const crowded_list = list_header + "00:00:01,000\t00:00:02,000\twhole\t4\tExit\n"

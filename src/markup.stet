@@ -3,12 +3,13 @@ import unicode
 
 pub data PlainText {
   lines: List<Text>,  // No line is blank, so an event that shows no words has no lines.
+  whole_lines: List<Text>,  // The same, but with any transparent text left in.
   is_placed: Bool,  // It's put at a chosen point in the picture.
   is_typeset: Bool,  // It's moved, turned, clipped or given a font or a size, to match the picture.
 }
 
 pub fn strip(text: Str, keeps_soft_breaks: Bool) -> PlainText {
-  var pen = Pen { keeps_soft_breaks }, shown = "", rest = text
+  var pen = Pen { keeps_soft_breaks }, rest = text
   last_brace = text.bytes.find_last('}') else -1
   while rest.next_char() is some(c) {
     // A brace that's never closed is ordinary text.
@@ -17,15 +18,16 @@ pub fn strip(text: Str, keeps_soft_breaks: Bool) -> PlainText {
       pen.apply_block(block)
       rest = after
     } else if c == '\\' and rest.get(0) is some(letter) and pen.unescape(letter) is some(meant) {
-      pen.write(meant, edit shown)
+      pen.write(meant)
       rest = rest[1..]
     } else {
-      pen.write(c, edit shown)
+      pen.write(c)
     }
   }
 
   PlainText {
-    lines: shown.lines().filter_map(line => tidy(line)),
+    lines: pen.visible.lines().filter_map(line => tidy(line)),
+    whole_lines: pen.whole.lines().filter_map(line => tidy(line)),
     is_placed: pen.is_placed,
     is_typeset: pen.is_typeset,
   }
@@ -38,9 +40,11 @@ fn tidy(line: Str) -> Text? {
   unicode.words(line).join(" ")
 }
 
-// What the tags so far have set.
+// The text so far, and what its tags have set.
 type Pen {
   keeps_soft_breaks: Bool,
+  visible: Text = "",
+  whole: Text = "",
   is_drawing: Bool = false,
   is_transparent: Bool = false,
   is_placed: Bool = false,
@@ -48,13 +52,14 @@ type Pen {
 }
 
 // Spaces are written even where nothing shows, so that the words on either side stay apart.
-fn Pen.write(self, c: Char, edit shown: Text) {
-  if c == '\n' {
-    shown.push('\n')
-  } else if c.is_space() or unicode.category(c) is :control {
-    shown.push(' ')
-  } else if not @is_drawing and not @is_transparent {
-    shown.push_char(c)
+fn Pen.write(edit self, c: Char) {
+  if c.is_space() or unicode.category(c) is :control {
+    space = if c == '\n' { "\n" } else { " " }
+    @visible.add(space)
+    @whole.add(space)
+  } else if not @is_drawing {
+    if not @is_transparent { @visible.push_char(c) }
+    @whole.push_char(c)
   }
 }
 
