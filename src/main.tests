@@ -115,3 +115,55 @@ test "the input is never overwritten" with scenarios {
 test "whatever fails, the SRT file is the old one or the new one" with scenarios {
   with_tool(() => check_all_or_nothing("in.ass -o old.srt"))
 }
+
+const example: [u8] = embed "../examples/station.ass"
+
+const example_srt = """
+  1
+  00:00:01,000 --> 00:00:02,000
+  [Platform 9]
+
+  2
+  00:00:02,000 --> 00:00:03,000
+  [Platform 9]
+  Well, is this our train?
+
+  3
+  00:00:03,000 --> 00:00:04,000
+  Well, is this our train?
+  No, run!
+
+  4
+  00:00:04,000 --> 00:00:05,000
+  [Platform 9]
+  No, run!
+
+  5
+  00:00:05,000 --> 00:00:06,000
+  [Platform 9]
+  """
+
+test "the README's example" with scenarios {
+  with_tool(() => {
+    scenarios.write_file("station.ass", example)
+    expect run_command("station.ass -o station.srt --gave-way station.tsv") == CommandResult {}
+    expect read_file("station.srt") == example_srt + "\n\n"
+    expect read_file("station.tsv")
+      == list_header + "00:00:03,000\t00:00:04,000\tpart\t12\tPlatform 9\n"
+  })
+}
+
+test "damaged input is converted or refused, and never crashes" (
+  edits: List<(u16, u8)>,
+  cut_at: u16?,
+) with scenarios {
+  var input = copy example
+  for (position, byte) in edits.first_items(3) { input[Int(position) % input.size] = byte }
+  if cut_at is some(position) { input.truncate(Int(position) % input.size) }
+
+  with_tool(() => {
+    scenarios.write_file("damaged.ass", input)
+    outcome = run_command("damaged.ass")
+    expect outcome.exit_code == 0 or (outcome.exit_code == 1 and outcome.stdout.is_empty())
+  })
+}

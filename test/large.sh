@@ -1,0 +1,34 @@
+#!/bin/sh
+# Runs the built program on a heavily typeset three-hour film, of about 545,000 events.
+set -eu
+
+# Every four seconds there's a line of dialogue, and a sign of 100 frames on two layers. A logo is
+# up for the whole film, and only has room in the last second of each four.
+awk '
+function time(cs) {
+  return sprintf("%d:%02d:%02d.%02d", cs / 360000, cs / 6000 % 60, cs / 100 % 60, cs % 100)
+}
+function event(layer, start, end, style, text) {
+  printf "Dialogue: %d,%s,%s,%s,%s\n", layer, time(start), time(end), style, text
+}
+BEGIN {
+  print "[Events]\nFormat: Layer, Start, End, Style, Text"
+  event(0, 0, 2700 * 400, "Sign", "Logo")
+  for (scene = 0; scene < 2700; scene++) {
+    start = scene * 400
+    event(0, start, start + 300, "Default", "Well, line " scene ".")
+    for (frame = 0; frame < 100; frame++)
+      for (layer = 0; layer < 2; layer++)
+        event(layer, start + frame * 4, start + frame * 4 + 4, "Sign",
+          "{\\pos(" frame "," layer ")\\frz3\\blur0.6\\c&H112233&}Shop " scene)
+  }
+}' > film.ass
+
+"$PROGRAM" film.ass -o film.srt --gave-way film.tsv
+
+test "$(grep -c -e '-->' film.srt)" = 5400
+test "$(grep -c '^Well, line [0-9]*\.$' film.srt)" = 2700
+test "$(grep -c '^\[Shop [0-9]*\]$' film.srt)" = 5400
+test "$(grep -c '^\[Logo\]$' film.srt)" = 2700
+test "$(grep -c 'part.3.Logo$' film.tsv)" = 2700
+test "$(wc -l < film.tsv)" -eq 2701
