@@ -1,9 +1,10 @@
 # Notes
 
 ## Open questions
-- **What makes an event a sign?** The format doesn't say, so it's guessed from names and tags. A doubtful event counts as dialogue, since dialogue is never dropped.
-- **How many lines does a player have?** Two, unless the user says otherwise.
+- **What makes an event a sign?** The format doesn't say, so it's guessed from names and tags. A doubtful event counts as dialogue, since dialogue is never dropped. So a sign in the style `Default` that has only `\pos` is shown as dialogue.
+- **How many lines does a player have, and how wide are they?** Two, unless the user says otherwise. No width is assumed, so long lines aren't wrapped.
 - **What if dialogue alone needs more lines than that?** It gives up its line breaks, and never its words or its times.
+- **Should text that's typeset as one event for each letter or syllable be put back together,** as with curved signs and generated karaoke? It isn't, since the script no longer says where the spaces were. Each piece is a sign, and those that don't fit are listed.
 
 ## Rules that must always hold
 1. Cues never overlap: each one ends before the next begins, or just as it does.
@@ -13,3 +14,36 @@
 5. A comma in the text never shifts a column.
 6. Layered copies appear once.
 7. Drawings and tags never reach the screen.
+
+## Other rules
+Reading
+- The Format line of [Events] has to name Start, End and Text, in any order. Other columns are optional.
+- A damaged event, or an unknown line in [Events], makes the script invalid. Comment, Picture, Sound, Movie and Command events are ignored.
+- An event of no length is skipped. One that ends before it starts is skipped with a warning.
+- `\N` breaks a line, and `\n` does so only in wrap style 2. Runs of spaces, `\h` and control characters become one space, and blank lines are dropped.
+- Dialogue leaves out text that `\alpha&HFF&` hides for the whole event. A sign keeps such text, unless all of it is hidden.
+
+Signs and dialogue, where the first rule that applies decides
+- `--sign-style` and `--dialogue-style` match a style's whole name, in any case.
+- It's a sign if its actor or effect is Sign, TS, Typeset or Onscreen, or its effect is a banner or a scroll.
+- It's a sign if its style's name has one of those words, or Title.
+- In a style that's named for dialogue, such as Default, Main or Flashback, it's a sign if it has `\move`, or `\pos` along with a rotation, slant, clip, font or size.
+- In any other style, it's a sign if it has `\pos` or `\move`.
+- Anything else is dialogue, including plain lyrics.
+
+Copies and animation
+- Events with the same words that overlap or touch are copies, whatever their layers, styles and line breaks. So two people who say the same thing at once are shown once.
+- Copies of a sign may also be up to 100 ms apart, and the gap is filled.
+- A sign of under half a second is a frame of the next if that one adds to its text or changes only its numbers, and of the previous if it erases that one's end. So typed text is shown whole from its start, and a fast counter shows only its last value. Frames aren't listed.
+
+Lines
+- Speakers are stacked in the order that they started. If they don't fit, each gets one line, and the latest share the last line with ` / ` between them.
+- A sign needs one spare line, and keeps its own breaks only if everything in the cue can.
+- Shorter signs get spare lines first, but those of under half a second get them last. On a tie, the earlier sign does.
+- A sign that can't be shown in full is only shown in stretches of half a second or more.
+- While dialogue has a sign's words, the sign is neither shown nor listed.
+- `-->` in the text becomes `->`, so that a player doesn't take it for times.
+
+Files
+- The SRT is UTF-8, with LF line endings and no byte order mark. It's empty if there's nothing to show.
+- Each file is replaced all at once, the list before the SRT. Neither may be the named input, or the other.
