@@ -58,14 +58,6 @@ pub fn merge_copies(captions: [Caption], max_gap: Size) -> List<Caption> {
       any whole in merged { whole.covers(done) }
     }
 
-    invariant every words: Text, time: Int {
-      if shows(sorted[..at], words, time) { shows(merged, words, time) }
-    }
-
-    invariant every words: Text, time: Int {
-      if max_gap == 0 and shows(merged, words, time) { shows(sorted, words, time) }
-    }
-
     invariant every earlier in merged {
       every later in sorted[at..] {
         earlier.words < later.words

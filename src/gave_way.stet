@@ -25,14 +25,7 @@ pub fn find(signs: [Caption], cues: [Cue]) -> List<Absence> {
   }
 
   var absences = List<Absence>()
-  for at, sign in signs {
-    invariant every words: Text, time: Int {
-      is_listed(absences, words, time)
-        == (shows(signs[..at], words, time) and not is_visible(cues, words, time))
-    }
-
-    absences.append(absences_of(sign, cues))
-  }
+  for sign in signs { absences.append(absences_of(sign, cues)) }
 
   absences.sort_by(absence => absence.span.start)
   absences

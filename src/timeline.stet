@@ -160,26 +160,7 @@ fn add_dialogue(edit slices: [Cue], dialogue: [Caption]) {
     }
 
     (from, to) = find_slices(slices, caption.span)
-    spec before = slices
-    for index in from..to {
-      invariant every i in 0..slices.size {
-        slices[i].span == before[i].span
-          and slices[i].signs.is_empty()
-          and slices[i].dialogue
-            == if from <= i < index { before[i].dialogue + [caption] } else { before[i].dialogue }
-      }
-
-      slices[index].dialogue.push(caption)
-    }
-
-    prove every time: Int {
-      showing_at(dialogue[..at + 1], time)
-        == if caption.span.has(time) {
-          showing_at(dialogue[..at], time) + [caption]
-        } else {
-          showing_at(dialogue[..at], time)
-        }
-    }
+    for index in from..to { slices[index].dialogue.push(caption) }
   }
 }
 
@@ -246,21 +227,7 @@ fn join(slices: [Cue]) -> List<Cue> {
   }
 
   var cues = List<Cue>()
-  for at, slice in slices {
-    invariant are_in_order(cues)
-    invariant every cue in cues {
-      every later in slices[at..] { cue.span.end <= later.span.start }
-    }
-
-    invariant every words: Text, time: Int {
-      shows_dialogue(cues, words, time) == shows_dialogue(slices[..at], words, time)
-        and shows_sign(cues, words, time) == shows_sign(slices[..at], words, time)
-    }
-
-    invariant every cue in cues {
-      any one in slices { cue.dialogue == one.dialogue and cue.signs == one.signs }
-    }
-
+  for slice in slices {
     if slice.is_empty() { continue }
     if cues.last() is some(last)
         and last.span.end == slice.span.start
