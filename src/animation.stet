@@ -81,7 +81,7 @@ fn Animation.add(edit self, frame: Caption) {
 
   span = Span { start: @caption.span.start, end: frame.span.end }
   if @is_replaced_by(frame) {
-    @caption = Caption { ..frame, span, line_number: @caption.line_number }
+    @caption = Caption(span, frame.lines, @caption.line_number)
     @is_settled = not frame.span.is_flash()
   } else {
     @caption.span = span

@@ -1,15 +1,18 @@
 // Plain text with a time on screen, and the merging of its copies.
 import ./timing { Span }
 
-pub data Caption {
-  span: Span,
-  lines: List<Text>,
-  words: Text,       // The lines joined by spaces. Captions with the same words are copies.
-  line_number: Int,  // Where it first appears in the script.
+pub type Caption {
+  pub span: Span,
+  pub readonly lines: List<Text>,
+  pub readonly words: Text,  // Captions with the same words are copies.
+  pub line_number: Int,      // Where it first appears in the script.
 } where lines.size > 0
+  // So what's claimed of a caption's words is true of the lines that are printed for it.
+  claim @words == @lines.join(" ")
 
 pub fn Caption.new(span: Span, take lines: List<Text>, line_number: Int) -> Caption {
   require lines.size > 0
+  claim result.span == span and result.lines == old lines and result.line_number == line_number
 
   Caption { span, words: lines.join(" "), lines, line_number }
 }
