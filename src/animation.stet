@@ -42,27 +42,34 @@ pub fn collapse(signs: [Caption]) -> List<Caption> {
 
 fn time_slot(time: Int) -> Int { time / max_frame_gap }
 
+// Of the animations that the frame could continue, finds the one that ends nearest to its start. On
+// a tie, that's the one that began first.
 fn find_continued(animations: [Animation], by_end: Map<Int, List<Size>>, frame: Caption) -> Size? {
   claim if result is some(index) {
     index < animations.size and animations[index].is_continued_by(frame)
   }
 
+  var nearest: (Int, Size)? = none  // The gap to an animation, and its index.
   slot = time_slot(frame.span.start)
-  for near in [slot, slot - 1, slot + 1] {
+  for near in slot - 1..=slot + 1 {
     ended = by_end.get(near) else continue
     for index in ended {
-      if animations[index].is_continued_by(frame) { return index }
+      rank = (animations[index].gap_to(frame), index)
+      if nearest is some(best) and best <= rank { continue }
+      if animations[index].is_continued_by(frame) { nearest = rank }
     }
   }
 
-  none
+  (try nearest).1
 }
+
+fn Animation.gap_to(self, frame: Caption) -> Int { (frame.span.start - @caption.span.end).abs() }
 
 fn Animation.is_continued_by(self, frame: Caption) -> Bool {
   span = @caption.span
   span.start < frame.span.start
     and span.end < frame.span.end
-    and (frame.span.start - span.end).abs() <= max_frame_gap
+    and @gap_to(frame) <= max_frame_gap
     and (@is_replaced_by(frame) or @is_erased_by(frame))
 }
 
@@ -102,6 +109,8 @@ fn differ_in_numbers(first: Str, second: Str) -> Bool {
 fn mask_numbers(words: Str) -> Text {
   var masked = ""
   for c in words.chars {
+    invariant masked.size + _rest.size <= words.size
+
     if not c.is_digit() {
       masked.push_char(c)
     } else if not masked.ends_with("0") {

@@ -45,3 +45,9 @@ test "a step that lasts half a second is a sign of its own" {
   expect collapsed([(0, 499, "Day 1"), (499, 999, "Day 2"), (999, 1499, "Day 2 ends")])
     == ["0-999 Day 2", "999-1499 Day 2 ends"]
 }
+
+test "a frame continues the sign just before it, at any time in the video" {
+  from = each(0..100)
+  expect collapsed([(from, from + 1000, "Hey!")] + frames_of(["Ho", "H"], from + 1000))
+    == ["{from}-{from + 1000} Hey!", "{from + 1000}-{from + 1080} Ho"]
+}
