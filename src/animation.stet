@@ -1,5 +1,5 @@
 // Collapses the frames of an animated sign into one caption that can be read.
-import ./caption { Caption, merge_copies, shows }
+import ./caption { Caption, merge_copies, merge_copies_across, shows }
 import ./timing { Span }
 
 // Frame times are rounded, and a flickering sign skips a frame or two, so frames needn't touch.
@@ -17,7 +17,7 @@ pub fn collapse(signs: [Caption]) -> List<Caption> {
     }
   }
 
-  frames = merge_copies(signs, max_frame_gap)
+  frames = find_frames(signs)
   var animations = List<Animation>()
   var by_end = Map<Int, List<Size>>()  // The animations that have ended in each `time_slot`.
   for at, frame in frames {
@@ -38,6 +38,28 @@ pub fn collapse(signs: [Caption]) -> List<Caption> {
 
   // A caption that has grown may now meet a copy of itself.
   merge_copies(animations.map(animation => animation.caption), max_frame_gap)
+}
+
+// Makes one frame of each stretch in which a sign's text stays the same. Text that changes and soon
+// comes back, as in 1, 2, 1, is three frames, and not a flickering 1 beside a 2.
+fn find_frames(signs: [Caption]) -> List<Caption> {
+  unbroken = merge_copies(signs, max_gap: 0)
+  merge_copies_across(unbroken, max_frame_gap, (words, gap) => not changes_in(gap, words, unbroken))
+}
+
+// Whether the gap holds other text that the words could have turned into. The signs are in order of
+// appearance.
+fn changes_in(gap: Span, words: Str, signs: [Caption]) -> Bool {
+  from = signs.partition_point(sign => sign.span.start < gap.start)
+  for sign in signs[from..] {
+    if sign.span.start >= gap.end { break }
+    if sign.span.end <= gap.end
+        and (leads_to(words, sign.words) or is_start_of(sign.words, words)) {
+      return true
+    }
+  }
+
+  false
 }
 
 fn time_slot(time: Int) -> Int { time / max_frame_gap }
@@ -73,10 +95,8 @@ fn Animation.is_continued_by(self, frame: Caption) -> Bool {
     and (@is_replaced_by(frame) or @is_erased_by(frame))
 }
 
-// The text is being typed out, or a number in it is counting.
 fn Animation.is_replaced_by(self, frame: Caption) -> Bool {
-  not @is_settled
-    and (is_start_of(@caption.words, frame.words) or differ_in_numbers(@caption.words, frame.words))
+  not @is_settled and leads_to(@caption.words, frame.words)
 }
 
 fn Animation.is_erased_by(self, frame: Caption) -> Bool {
@@ -93,6 +113,11 @@ fn Animation.add(edit self, frame: Caption) {
   } else {
     @caption.span = span
   }
+}
+
+// The text is being typed out, or a number in it is counting.
+fn leads_to(words: Str, next: Str) -> Bool {
+  is_start_of(words, next) or differ_in_numbers(words, next)
 }
 
 const typing_cursor = ascii_set("_| ")

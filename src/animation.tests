@@ -51,3 +51,23 @@ test "a frame continues the sign just before it, at any time in the video" {
   expect collapsed([(from, from + 1000, "Hey!")] + frames_of(["Ho", "H"], from + 1000))
     == ["{from}-{from + 1000} Hey!", "{from + 1000}-{from + 1080} Ho"]
 }
+
+test "text that changes and soon comes back is still one sign" {
+  expect collapsed(frames_of(["HP 1", "HP 2", "HP 1"])) == ["0-120 HP 1"]
+  expect collapsed(frames_of(["H", "He", "Hey", "He", "H"])) == ["0-200 Hey"]
+  expect collapsed([(0, 1000, "Day 1"), (1000, 1040, "Day 2"), (1040, 2000, "Day 1")])
+    == ["0-2000 Day 1"]
+}
+
+test "text that cycles for long enough to be read isn't taken for several signs" {
+  dots = List.filled_by(60, i => "Wait.{".".repeat(i % 3)}")
+  expect collapsed(frames_of(dots.map(text => text[..]))) == ["0-2400 Wait..."]
+}
+
+test "a sign that flickers beside another keeps its own text" {
+  flicker: Rows = List.filled_by(5, i => (i * 120, i * 120 + 40, "Room 1"))
+  expect collapsed(flicker + [(40, 120, "Exit"), (520, 560, "Room 2")])
+    == ["0-520 Room 1", "40-120 Exit", "520-560 Room 2"]
+  expect collapsed(flicker + frames_of(List.filled(13, "Room 2"[..])))
+    == ["0-520 Room 1", "0-520 Room 2"]
+}

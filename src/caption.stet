@@ -41,6 +41,15 @@ pub spec fn has_no_copies(captions: [Caption]) -> Bool {
 // milliseconds apart. That covers layers, shadows and the frames of a moving sign. The result is in
 // order of appearance.
 pub fn merge_copies(captions: [Caption], max_gap: Size) -> List<Caption> {
+  merge_copies_across(captions, max_gap, (_, _) => true)
+}
+
+// The same, but a gap is only filled if `may_fill` says so of the words and the gap.
+pub fn merge_copies_across(
+  captions: [Caption],
+  max_gap: Size,
+  may_fill: fn(Str, Span) -> Bool,
+) -> List<Caption> {
   claim has_no_copies(result)
   claim every caption in captions {
     any whole in result { whole.covers(caption) }
@@ -77,7 +86,9 @@ pub fn merge_copies(captions: [Caption], max_gap: Size) -> List<Caption> {
 
     if merged.last() is some(last)
         and last.words == caption.words
-        and caption.span.start - last.span.end <= max_gap {
+        and caption.span.start - last.span.end <= max_gap
+        and (caption.span.start <= last.span.end
+          or may_fill(last.words, Span { start: last.span.end, end: caption.span.start })) {
       span = Span { start: last.span.start, end: max(last.span.end, caption.span.end) }
       merged[merged.size - 1].span = span
     } else {
