@@ -71,3 +71,44 @@ test "a sign that flickers beside another keeps its own text" {
   expect collapsed(flicker + frames_of(List.filled(13, "Room 2"[..])))
     == ["0-520 Room 1", "0-520 Room 2"]
 }
+
+// The timing of a frame that's too short to read, and of the gap before it.
+type Pace { gap: Gap, length: FlashLength }
+type Gap = Int where 0 <= it <= 100
+type FlashLength = Int where 1 <= it < 500
+
+// Plays the texts in turn, each on two layers, and goes through the paces as often as it takes.
+fn play(texts: [Text], paces: [Pace]) -> List<Caption> {
+  var rows = Rows(), end = 0
+  for at, text in texts {
+    pace = paces[at % paces.size]
+    start = if at == 0 { 0 } else { end + pace.gap }
+    end = start + pace.length
+    rows.grow_by(2, (start, end, text))
+  }
+
+  captions_of(rows)
+}
+
+type Paces = List<Pace> where it.size > 0
+
+test "at any pace, text that's typed and erased is one caption of the whole text" (paces: Paces) {
+  cursor = each("", "_")
+  typing = ["É", "Ét", "Été", "Été|2", "Été|20"].map(part => "{part}{cursor}")
+  frames = play(typing[..] + ["Été|20!"] + typing.reversed(), paces)
+  expect describe(collapse(frames.reversed())) == ["0-{frames[frames.size - 1].span.end} Été|20!"]
+}
+
+test "at any pace, a counter that goes up and down is one caption of its last value" (
+  ups: List<Bool>,
+  paces: Paces,
+) {
+  var value = 100, texts: List<Text> = ["HP 100%"]
+  for is_up in ups {
+    value = (value + if is_up { 1 } else { -1 }).abs()
+    texts.push("HP {value}%")
+  }
+
+  frames = play(texts, paces)
+  expect describe(collapse(frames)) == ["0-{frames[frames.size - 1].span.end} HP {value}%"]
+}

@@ -3,34 +3,60 @@
 import server/scenarios { read_file, run_command }
 import ./main
 
-// Time moves in ticks of 200 ms, so a sign has to last three ticks to be readable.
-const ticks = 16
-const readable_ticks = 3
+// Time moves in ticks of 50 ms.
+const readable_ticks = 10
+const max_gap_ticks = 2
 
-type Tick = Int where 0 <= it < 10
-type Length = Int where 0 <= it <= 6
 type Lines = Int where 1 <= it <= 4
 
-// No phrase starts with another, so none is taken for a frame of typing.
-table Phrase | source: Str                 | words: Str | line_count: Int {
-  stop       | `Stop`                      | "Stop"     | 1
-  commas     | `No,{\i1} no,`              | "No, no,"  | 1
-  two_lines  | `Keep\Nout`                 | "Keep out" | 2
-  with_shape | `{\p1}m 0 0 l 9 9{\p0}Exit` | "Exit"     | 1
-  drawing    | `{\p1}m 0 0 l 9 9`          | ""         | 0
+table Phrase | source: Str                 | words: Str   | line_count: Int {
+  stop       | `Stop`                      | "Stop"       | 1
+  commas     | `No,{\i1} no,`              | "No, no,"    | 1
+  two_lines  | `Keep\Nout`                 | "Keep out"   | 2
+  with_shape | `{\p1}m 0 0 l 9 9{\p0}Exit` | "Exit"       | 1
+  drawing    | `{\p1}m 0 0 l 9 9`          | ""           | 0
+  ke         | `{\pos(1,2)}Ke`             | "Ke"         | 1
+  ke_cursor  | `Ke_`                       | "Ke_"        | 1
+  keep       | `Keep`                      | "Keep"       | 1
+  hp_1       | `HP 1`                      | "HP 1"       | 1
+  hp_9       | `HP {\b1}9`                 | "HP 9"       | 1
+  hp_10_left | `HP 10 left`                | "HP 10 left" | 1
+  hp_9_left  | `HP 9 left`                 | "HP 9 left"  | 1
 }
 
-data Event { is_sign: Bool, phrase: Phrase, start: Tick, length: Length }
+// Whether the second phrase has all of the first at its start, apart from a cursor.
+table types_into(first: Phrase, second: Phrase) -> Bool {
+  :ke or :ke_cursor | :ke or :ke_cursor or :keep or :two_lines => true
+  :keep             | :two_lines                               => true
+  :hp_1             | :hp_10_left                              => true
+  :hp_9             | :hp_9_left                               => true
+  _                 | _                                        => first == second
+}
+
+table counts_to(first: Phrase, second: Phrase) -> Bool {
+  :hp_1 or :hp_9            | :hp_1 or :hp_9            => true
+  :hp_10_left or :hp_9_left | :hp_10_left or :hp_9_left => true
+  _                         | _                         => false
+}
+
+data Event { is_sign: Bool, phrase: Phrase, start: Int, end: Int }
 
 // An unbroken stretch of a phrase, and the script's first line that starts it.
 data Run { phrase: Phrase, start: Int, end: Int, line: Int }
 
 data Screen { speech: List<Run> = [], signs: List<Run> = [] }
 
+// Enough ticks for the last screen to be empty.
+fn ticks_of(events: [Event]) -> Int { (events.map(event => event.end).max() else 0) + 1 }
+
+fn seconds_of(tick: Int, point: Str) -> Text {
+  "{(tick / 20).zero_pad(2)}{point}{(tick % 20 * 5).zero_pad(2)}"
+}
+
 fn script_of(events: [Event]) -> Text {
   var script = "[Events]\nFormat: Layer, Start, End, Style, Text\n"
   for layer, event in events {
-    times = [event.start, event.start + event.length].map(t => "0:00:0{t / 5}.{t % 5 * 2}0")
+    times = [event.start, event.end].map(tick => "0:00:{seconds_of(tick, ".")}")
     style = if event.is_sign { "Sign" } else { "Default" }
     script.add("Dialogue: {layer},{times.join(",")},{style},{event.phrase.source}\n")
   }
@@ -40,10 +66,10 @@ fn script_of(events: [Event]) -> Text {
 
 fn runs_of(events: [Event], is_sign: Bool) -> List<Run> {
   var runs = List<Run>()
-  for tick in 0..ticks {
+  for tick in 0..ticks_of(events) {
     for index, event in events {
       if event.is_sign != is_sign or event.phrase is :drawing { continue }
-      if not event.start <= tick < event.start + event.length { continue }
+      if not event.start <= tick < event.end { continue }
       if runs.find_where(run => run.phrase == event.phrase and run.end >= tick) is some(at) {
         runs[at].end = tick + 1
       } else {
@@ -55,16 +81,92 @@ fn runs_of(events: [Event], is_sign: Bool) -> List<Run> {
   runs
 }
 
+fn Run.is_flash(self) -> Bool { @end - @start < readable_ticks }
+
+// Joins the runs of each phrase across short gaps, but not where one of `others` is a frame
+// between.
+fn fill_gaps(runs: [Run], others: [Run]) -> List<Run> {
+  var filled = List<Run>()
+  for run in runs {
+    if filled.find_last_where(earlier => earlier.phrase == run.phrase) is some(at) {
+      gap_start = filled[at].end
+      has_changed = others.any(other => {
+        gap_start <= other.start
+          and other.end <= run.start
+          and are_related(other.phrase, run.phrase)
+      })
+
+      if run.start - gap_start <= max_gap_ticks and not has_changed {
+        filled[at].end = max(gap_start, run.end)
+        continue
+      }
+    }
+
+    filled.push(run)
+  }
+
+  filled
+}
+
+fn are_related(a: Phrase, b: Phrase) -> Bool {
+  types_into(a, b) or types_into(b, a) or counts_to(a, b)
+}
+
+// The frame whose text an animation shows. Each frame takes over from a flash that leads to it.
+fn shown_frame(frames: [Run]) -> Run {
+  var shown = frames[0]
+  for frame in frames {
+    if takes_over(frame, shown) { shown = frame }
+  }
+
+  shown
+}
+
+fn takes_over(frame: Run, shown: Run) -> Bool {
+  shown.is_flash()
+    and (types_into(shown.phrase, frame.phrase) or counts_to(shown.phrase, frame.phrase))
+}
+
+// How far the frame starts from the animation's end, if it can be its next frame.
+fn distance_after(frames: [Run], frame: Run) -> Int? {
+  end = frames[frames.size - 1].end
+  shown = shown_frame(frames)
+  erases = frame.is_flash() and types_into(frame.phrase, shown.phrase)
+  distance = (frame.start - end).abs()
+  if frame.start <= frames[0].start or frame.end <= end or distance > max_gap_ticks { return none }
+  if takes_over(frame, shown) or erases { distance } else { none }
+}
+
+fn signs_of(events: [Event]) -> List<Run> {
+  runs = runs_of(events, is_sign: true)
+  var animations = List<List<Run>>()
+  for frame in fill_gaps(runs, others: runs) {
+    distances = animations.map(frames => distance_after(frames, frame))
+    if distances.filter_map(distance => distance).min() is some(least) {
+      animations[distances.find(least) else panic("it's among them")].push(frame)
+    } else {
+      animations.push([frame])
+    }
+  }
+
+  wholes = animations.map(frames => Run {
+    ..frames[0],
+    phrase: shown_frame(frames).phrase,
+    end: frames[frames.size - 1].end,
+  })
+
+  fill_gaps(wholes, others: [])
+}
+
 fn Screen.has(self, phrase: Phrase) -> Bool { (@speech + @signs).any(run => run.phrase == phrase) }
 
 fn screens_of(events: [Event], max_lines: Int) -> List<Screen> {
-  var screens = List.filled(ticks, Screen {})
+  var screens = List.filled(ticks_of(events), Screen {})
   for run in runs_of(events, is_sign: false) {
     for tick in run.start..run.end { screens[tick].speech.push(run) }
   }
 
-  signs = runs_of(events, is_sign: true)
-  for sign in signs.sorted_by(run => (run.end - run.start < readable_ticks, run.end - run.start)) {
+  for sign in signs_of(events).sorted_by(run => (run.is_flash(), run.end - run.start)) {
     is_free = screens.map(screen => {
       screen.speech.sum(run => run.phrase.line_count) + screen.signs.size < max_lines
         and not screen.has(sign.phrase)
@@ -94,11 +196,11 @@ fn Screen.lines(self, max_lines: Int) -> List<Text> {
   speech[..max_lines - 1] + [speech[max_lines - 1..].join(" / ")]
 }
 
-fn time_of(tick: Int) -> Text { "00:00:0{tick / 5},{tick % 5 * 2}00" }
+fn time_of(tick: Int) -> Text { "00:00:{seconds_of(tick, ",")}0" }
 
 fn srt_of(screens: [Screen], max_lines: Int) -> Text {
   var srt = "", count = 0, start = 0
-  for tick in 1..ticks {
+  for tick in 1..screens.size {
     if screens[tick] == screens[start] { continue }
     if screens[start] != Screen {} {
       count += 1
@@ -114,8 +216,9 @@ fn srt_of(screens: [Screen], max_lines: Int) -> Text {
 
 fn list_of(events: [Event], screens: [Screen]) -> Text {
   var list = "from\tto\tlost\tline\ttext\n"
-  for from in 0..ticks {
-    for sign in runs_of(events, is_sign: true) {
+  signs = signs_of(events)
+  for from in 0..screens.size {
+    for sign in signs {
       if not sign.start <= from < sign.end or screens[from].has(sign.phrase) { continue }
       if from > sign.start and not screens[from - 1].has(sign.phrase) { continue }
 
@@ -129,12 +232,72 @@ fn list_of(events: [Event], screens: [Screen]) -> Text {
   list
 }
 
-test "the track and the list match the model" (events: List<Event>, max_lines: Lines)
-    with scenarios {
+fn compare_with_model(events: [Event], max_lines: Lines) {
   screens = screens_of(events, max_lines)
   scenarios.run(main.main, autostart: false, () => {
     outcome = run_command("- --lines {max_lines} --gave-way list", input: script_of(events))
     expect outcome == scenarios.CommandResult { stdout: srt_of(screens, max_lines) }
     expect read_file("list") == list_of(events, screens)
   })
+}
+
+// These events start and end on beats of 200 ms, and have few phrases, so that they often meet.
+type Beat = Int where 0 <= it < 10
+type Beats = Int where 0 <= it <= 6
+type StillPhrase = Phrase where it is :stop | :commas | :two_lines | :with_shape | :drawing
+data Still { is_sign: Bool, phrase: StillPhrase, start: Beat, length: Beats }
+
+fn Still.event(self) -> Event {
+  Event { is_sign: @is_sign, phrase: @phrase, start: @start * 4, end: (@start + @length) * 4 }
+}
+
+test "the track and the list match the model" (stills: List<Still>, max_lines: Lines)
+    with scenarios {
+  compare_with_model(stills.map(still => still.event()), max_lines)
+}
+
+// A frame's phrase comes from its reel's theme, so that most frames have to do with the one before.
+table Theme | phrases: [Phrase; 4] {
+  typing    | [:ke, :ke_cursor, :keep, :two_lines]
+  counting  | [:hp_1, :hp_9, :hp_10_left, :hp_9_left]
+  mixed     | [:ke, :keep, :hp_9, :stop]
+}
+
+table Hold        | ticks: Int {
+  one             | 1
+  two             | 2
+  nearly_readable | 9
+  readable        | 10
+}
+
+table Gap     | ticks: Int {
+  touching    | 0
+  short       | 1
+  longest     | 2
+  too_long    | 3
+  overlapping | -1
+}
+
+type Choice = Int where 0 <= it < 4
+data Frame { choice: Choice, hold: Hold, gap_after: Gap, has_shadow: Bool }
+type Frames = List<Frame> where it.size <= 12
+data Reel { is_speech: Bool, theme: Theme, start: Beat, frames: Frames }
+
+fn Reel.events(self) -> List<Event> {
+  var events = List<Event>(), start: Int = @start
+  for frame in @frames {
+    phrase = @theme.phrases[frame.choice]
+    event = Event { is_sign: not @is_speech, phrase, start, end: start + frame.hold.ticks }
+    events.grow_by(if frame.has_shadow { 2 } else { 1 }, event)
+    start = event.end + frame.gap_after.ticks
+  }
+
+  events
+}
+
+test "typed, erased, counting and flickering frames match the model" (
+  reels: List<Reel>,
+  max_lines: Lines,
+) with scenarios {
+  compare_with_model(reels.flat_map(reel => reel.events()), max_lines)
 }
