@@ -99,7 +99,7 @@ fn Pen.apply_tag(edit self, tag: Str, is_animated: Bool) {
       or argument_of(tag, "fs") is not none {
     @is_typeset = true
   } else if argument_of(tag, "p") is some(scale) {
-    @is_drawing = scale.bytes.any(digit => digit is '1'..='9')
+    @is_drawing = is_above_zero(scale)
   } else if argument_of(tag, "q") is some(wrap_style) {
     @keeps_soft_breaks = wrap_style == "2"
   } else if tag.strip_prefix("alpha") is some(alpha) {
@@ -116,6 +116,13 @@ fn Pen.apply_tag(edit self, tag: Str, is_animated: Bool) {
 fn argument_of(tag: Str, name: Str) -> Str? {
   argument = (try tag.strip_prefix(name)).trim()
   if argument.get(0) is some(first) and first.is_letter() { none } else { argument }
+}
+
+const number_lead_in = ascii_set("( \t+0")
+
+// Players read only the whole number at the start, so a comment may follow it.
+fn is_above_zero(argument: Str) -> Bool {
+  argument.get(argument.skip(0, number_lead_in)) is some('1'..='9')
 }
 
 const alpha_decoration = ascii_set("&Hh() ")

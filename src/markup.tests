@@ -54,3 +54,10 @@ test "any text gives tidy lines" (text: Text) {
     expect not line.is_blank() and line == line.trim() and not line.has_controls()
   }
 }
+
+test "a drawing's scale is the number that follows its tag, and nothing after that" {
+  expect shown(`{\p1}m 0 0{\p0 take 2}Hi`) == "Hi"
+  expect shown(each(`{\p-1}Hi`, `{\p0.5}Hi`, `{\p1}m 0 0{\p}Hi`)) == "Hi"
+  expect shown(each(`{\p1 a box}m 0 0`, `{\p(2)}m 0 0`, `{\p+01}m 0 0`, `{\p1}m 0 0{\r}l 9 9`))
+    == ""
+}
