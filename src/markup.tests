@@ -61,3 +61,73 @@ test "a drawing's scale is the number that follows its tag, and nothing after th
   expect shown(each(`{\p1 a box}m 0 0`, `{\p(2)}m 0 0`, `{\p+01}m 0 0`, `{\p1}m 0 0{\r}l 9 9`))
     == ""
 }
+
+// An event is put together from parts whose effect is known, so the test never has to parse it.
+table Tag      | source: Str                  | draws: Bool? | hides: Bool? {
+  draw         | `\p1`                        | true         | none
+  draw_scaled  | `\p 4 `                      | true         | none
+  end_drawing  | `\p0`                        | false        | none
+  noted_end    | `\p0 take 2`                 | false        | none
+  place        | `\pos(1,2)`                  | none         | none
+  baseline     | `\pbo1`                      | none         | none
+  italic       | `\i1`                        | none         | none
+  font         | `\fnp1`                      | none         | none
+  clip         | `\t(0,9,\clip(m 0 0 l 9 9))` | none         | none
+  hide         | `\alpha&HFF&`                | none         | true
+  fade_out     | `\t(0,9,\alpha&HFF&)`        | none         | none
+  fade_in      | `\t(0,9,\alpha&H00&)`        | none         | false
+  show_outline | `\3a&H80&`                   | none         | false
+  reset        | `\rp1`                       | none         | false
+}
+
+table Mark    | source: Str   | shown: Str {
+  word        | `p1`          | "p1"
+  foreign     | `出口é`       | "出口é"
+  commands    | `m 0 0 l 9 9` | "m 0 0 l 9 9"
+  comma       | `,`           | ","
+  space       | ` `           | " "
+  wide_space  | "\u{3000}"    | " "
+  hard_space  | `\h`          | " "
+  soft_break  | `\n`          | " "
+  hard_break  | `\N`          | "\n"
+  braces      | `\{\i1\}`     | `{\i1}`
+  stray_brace | `}`           | "}"
+}
+
+type Part = mark(Mark) | block(comment: Text, tags: List<Tag>)
+
+fn blanked(text: Str) -> Text {
+  text.chars.filter(c => c.is_space()).map(c => "{c}").join("")
+}
+
+fn lines_of(text: Str) -> List<Text> {
+  text.split('\n').map(line => line.words().list().join(" ")).filter(line => not line.is_empty())
+}
+
+test "of any mix of text, tags and drawings, exactly the text is left" (parts: List<Part>) {
+  var source = "", visible = "", whole = "", is_drawing = false, is_hidden = false
+  for part in parts {
+    match part {
+      :mark(mark) => {
+        source.add(mark.source)
+        whole.add(if is_drawing { blanked(mark.shown) } else { mark.shown })
+        visible.add(if is_drawing or is_hidden { blanked(mark.shown) } else { mark.shown })
+      }
+      :block(comment, tags) => {
+        // A brace would end the comment, and so would a backslash.
+        source.add("\{{comment.replace("}", "").replace(`\`, "")}")
+        for tag in tags {
+          source.add(tag.source)
+          is_drawing = tag.draws else is_drawing
+          is_hidden = tag.hides else is_hidden
+        }
+
+        source.add("}")
+      }
+    }
+  }
+
+  plain = strip(source, keeps_soft_breaks: false)
+  expect plain.lines == lines_of(visible)
+  expect plain.whole_lines == lines_of(whole)
+}
