@@ -1,6 +1,15 @@
 // Plain text with a time on screen, and the merging of its copies.
 import ./timing { Span }
 
+// Text that can stand as one line of a cue, or one cell of a table. A blank line would end the cue.
+pub spec fn is_line(text: [u8]) -> Bool {
+  text.size > 0 and text[0] != ' ' and every byte in text { byte is not '\n' | '\r' | '\t' }
+}
+
+pub spec fn are_lines(texts: [Text]) -> Bool {
+  every text in texts { is_line(text) }
+}
+
 pub type Caption {
   pub span: Span,
   pub readonly lines: List<Text>,
@@ -9,9 +18,11 @@ pub type Caption {
 } where lines.size > 0
   // So what's claimed of a caption's words is true of the lines that are printed for it.
   claim @words == @lines.join(" ")
+  claim are_lines(@lines) and is_line(@words)
 
 pub fn Caption.new(span: Span, take lines: List<Text>, line_number: Int) -> Caption {
   require lines.size > 0
+  proved require are_lines(lines)
   claim result.span == span and result.lines == old lines and result.line_number == line_number
 
   Caption { span, words: lines.join(" "), lines, line_number }

@@ -1,5 +1,6 @@
 // Turns an event's text, with its {\tags} and escapes, into the plain lines that a viewer reads.
 import unicode
+import ./caption { are_lines, is_line }
 
 pub data PlainText {
   lines: List<Text>,  // No line is blank, so an event that shows no words has no lines.
@@ -9,6 +10,8 @@ pub data PlainText {
 }
 
 pub fn strip(text: Str, keeps_soft_breaks: Bool) -> PlainText {
+  claim are_lines(result.lines) and are_lines(result.whole_lines)
+
   var pen = Pen { keeps_soft_breaks }, rest = text
   last_brace = text.bytes.find_last('}') else -1
   while rest.next_char() is some(c) {
@@ -36,8 +39,11 @@ pub fn strip(text: Str, keeps_soft_breaks: Bool) -> PlainText {
 // Leaves one space between words. Returns none for a line with nothing to see, since a blank line
 // would end an SRT cue.
 fn tidy(line: Str) -> Text? {
-  if line.chars.all(c => c.is_space() or unicode.is_default_ignorable(c)) { return none }
-  unicode.words(line).join(" ")
+  claim if result is some(tidied) { is_line(tidied) }
+
+  words = line.words().list()  // The pen has made every kind of space a plain one.
+  if words.all(word => word.chars.all(c => unicode.is_default_ignorable(c))) { return none }
+  words.join(" ")
 }
 
 // The text so far, and what its tags have set.
