@@ -2,7 +2,7 @@
 import ./caption { Caption }
 import ./markup
 import ./roles { Overrides }
-import ./script { Script }
+import ./script { Event, Script }
 import ./timing { Span }
 
 pub data Captions {
@@ -11,7 +11,52 @@ pub data Captions {
   backward_lines: List<Int> = [],  // The lines of events with words that end before they start.
 }
 
+// The caption has these lines, and the event's own times and place in the script.
+spec fn is_caption_of(caption: Caption, event: Event, lines: [Text]) -> Bool {
+  caption.span.start == event.start
+    and caption.span.end == event.end
+    and caption.line_number == event.line_number
+    and caption.lines == lines
+}
+
 pub fn captions(source: Script, overrides: Overrides) -> Captions {
+  // Each event with words and a length becomes dialogue or a sign, as its role says.
+  claim every event in source.events {
+    text = markup.strip(event.text, source.keeps_soft_breaks)
+    if text.lines.size > 0 and event.start < event.end {
+      match roles.role_of(event, text, overrides) {
+        :dialogue => any caption in result.dialogue { is_caption_of(caption, event, text.lines) }
+        :sign => any caption in result.signs { is_caption_of(caption, event, text.whole_lines) }
+      }
+    }
+  }
+
+  // Nothing else does.
+  claim every caption in result.dialogue {
+    any event in source.events {
+      text = markup.strip(event.text, source.keeps_soft_breaks)
+      is_caption_of(caption, event, text.lines)
+        and roles.role_of(event, text, overrides) is :dialogue
+    }
+  }
+
+  claim every caption in result.signs {
+    any event in source.events {
+      text = markup.strip(event.text, source.keeps_soft_breaks)
+      text.lines.size > 0
+        and is_caption_of(caption, event, text.whole_lines)
+        and roles.role_of(event, text, overrides) is :sign
+    }
+  }
+
+  // Words that are skipped for their times are reported.
+  claim every event in source.events {
+    if markup.strip(event.text, source.keeps_soft_breaks).lines.size > 0
+        and event.end < event.start {
+      result.backward_lines.has(event.line_number)
+    }
+  }
+
   var found = Captions {}
   for event in source.events {
     text = markup.strip(event.text, source.keeps_soft_breaks)
