@@ -6,16 +6,74 @@ import ./timeline { Cue, LineLimit, signs_fit }
 import ./timing
 
 pub fn format(cues: [Cue], max_lines: LineLimit) -> Text {
-  proved require every cue in cues { signs_fit(cue, max_lines) }
+  proved require every cue in cues { not cue.is_empty() and signs_fit(cue, max_lines) }
+
+  // Split at its line feeds, the file is each cue's rows and nothing else.
+  claim result.parts('\n')
+    == range_list(0, cues.size).flat_map(i => rows_of(i + 1, cues[i], max_lines)) + [""]
 
   var srt = ""
   for index, cue in cues {
-    srt.add("{index + 1}\n{timing.format(cue.span.start)} --> {timing.format(cue.span.end)}\n")
-    for line in lay_out(cue, max_lines) { srt.add("{shorten_arrows(line)}\n") }
-    srt.add("\n")
+    invariant srt.is_empty() or srt.ends_with("\n")
+    invariant srt.parts('\n')
+      == range_list(0, index).flat_map(i => rows_of(i + 1, cues[i], max_lines)) + [""]
+
+    add_rows(edit srt, rows_of(index + 1, cue, max_lines))
   }
 
   srt
+}
+
+fn add_rows(edit srt: Text, rows: [Text]) {
+  proved require srt.is_empty() or srt.ends_with("\n")
+  proved require every row in rows { not row.has('\n') }
+  claim srt.is_empty() or srt.ends_with("\n")
+  claim srt.parts('\n') == ended_rows(old srt) + rows + [""]
+
+  proof ends_in_empty_part(srt)
+  for at, row in rows {
+    invariant srt.is_empty() or srt.ends_with("\n")
+    invariant srt.parts('\n') == ended_rows(old srt) + rows[..at] + [""]
+
+    proof one_more_row(srt, row)
+    srt.add("{row}\n")
+  }
+}
+
+spec fn ended_rows(text: [u8]) -> [[u8]] { text.parts('\n')[..text.parts('\n').size - 1] }
+
+spec fn without_dashes(text: [u8]) -> [u8] { text.filter(byte => byte != '-') }
+
+// A cue's number, its times, its text and the blank row that ends it.
+fn rows_of(number: Int, cue: Cue, max_lines: LineLimit) -> List<Text> {
+  proved require not cue.is_empty() and signs_fit(cue, max_lines)
+  claim 1 <= result.size - 3 <= max_lines
+  claim result[0] == "{number}"
+  claim result[1] == "{timing.format(cue.span.start)} --> {timing.format(cue.span.end)}"
+  claim result[result.size - 1] == ""
+  claim every row in result { not row.has('\n') }
+
+  // No text can end the cue early or start another.
+  claim every row in result[2..result.size - 1] { is_line(row) and not row.contains("-->") }
+
+  // The text is all that the cue has to say, apart from the dashes of an arrow.
+  claim without_dashes(read_out(result[2..result.size - 1]))
+    == without_dashes(wording_of(cue, max_lines))
+  claim if not wording_of(cue, max_lines).contains("-->") {
+    read_out(result[2..result.size - 1]) == wording_of(cue, max_lines)
+  }
+
+  times = "{timing.format(cue.span.start)} --> {timing.format(cue.span.end)}"
+  lines = lay_out(cue, max_lines)
+  text = lines.map(line => shorten_arrows(line))
+  proof same_without_dashes(text, lines)
+  proof read_out_contains(lines, "-->")
+  prove if not wording_of(cue, max_lines).contains("-->") { text == lines }
+  var rows: List<Text> = ["{number}", times]
+  rows.extend(text)
+  rows.push("")
+  prove rows[2..rows.size - 1] == text
+  rows
 }
 
 // What a viewer reads, wherever the lines break. Each text is followed by a space.
@@ -42,6 +100,7 @@ spec fn wording_of(cue: Cue, max_lines: LineLimit) -> [u8] {
 fn lay_out(cue: Cue, max_lines: LineLimit) -> List<Text> {
   proved require signs_fit(cue, max_lines)
   claim result.size <= max_lines
+  claim result.is_empty() == cue.is_empty()
   claim are_lines(result)
   claim read_out(result) == wording_of(cue, max_lines)
 
@@ -125,10 +184,35 @@ fn squeeze(dialogue: [Caption], max_lines: LineLimit) -> List<Text> {
 
 // SRT has no escapes, and players take a line that has "-->" for the times of a new cue.
 fn shorten_arrows(line: Str) -> Text {
+  claim not result.contains("-->")
+  claim if not line.contains("-->") { result == line }
+  claim without_dashes(result) == without_dashes(line)
+  claim if is_line(line) { is_line(result) }
+
   var shortened = ""
   for c in line.chars {
+    invariant _rest.size <= line.size and _rest == line[line.size - _rest.size..]
+    invariant not shortened.contains("-->")
+    invariant if not line.contains("-->") { shortened == line[..line.size - _rest.size] }
+    invariant without_dashes(shortened) == without_dashes(line[..line.size - _rest.size])
+    invariant if is_line(line) and _rest.size < line.size { is_line(shortened) }
+    invariant if _rest.size == line.size { shortened.is_empty() }
+
     if c == '>' {
-      while shortened.ends_with("--") { shortened.truncate(shortened.size - 1) }
+      spec before = shortened
+      prove if before.ends_with("--") and not line.contains("-->") {
+        appears_at(line, "-->", before.size - 2)
+      }
+
+      while shortened.ends_with("--") {
+        invariant shortened.size <= before.size and shortened == before[..shortened.size]
+        invariant not shortened.contains("-->")
+        invariant if not before.ends_with("--") { shortened == before }
+        invariant if before.size > 0 { shortened.size > 0 }
+        invariant without_dashes(shortened) == without_dashes(before)
+
+        shortened.truncate(shortened.size - 1)
+      }
     }
 
     shortened.push_char(c)

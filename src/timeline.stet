@@ -11,7 +11,7 @@ pub type LineLimit = Int where it >= 1
 
 pub data Cue { span: Span, dialogue: List<Caption> = [], signs: List<Caption> = [] }
 
-fn Cue.is_empty(self) -> Bool { @dialogue.is_empty() and @signs.is_empty() }
+pub fn Cue.is_empty(self) -> Bool { @dialogue.is_empty() and @signs.is_empty() }
 
 pub fn Cue.shows_words_of(self, caption: Caption) -> Bool {
   @dialogue.any(one => one.words == caption.words) or @signs.any(one => one.words == caption.words)
@@ -58,8 +58,9 @@ spec fn all_differ(captions: [Caption]) -> Bool {
 }
 
 pub fn flatten(dialogue: [Caption], signs: [Caption], max_lines: LineLimit) -> List<Cue> {
-  // Cues never overlap.
+  // Cues never overlap, and each has something to show.
   claim are_in_order(result)
+  claim every cue in result { not cue.is_empty() }
 
   // Dialogue is visible for exactly its original times.
   claim every words: Text, time: Int {
@@ -223,7 +224,8 @@ fn join(slices: [Cue]) -> List<Cue> {
   }
 
   claim every cue in result {
-    any slice in slices { cue.dialogue == slice.dialogue and cue.signs == slice.signs }
+    not cue.is_empty()
+      and any slice in slices { cue.dialogue == slice.dialogue and cue.signs == slice.signs }
   }
 
   var cues = List<Cue>()
