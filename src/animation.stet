@@ -1,5 +1,9 @@
 // Collapses the frames of an animated sign into one caption that can be read.
-import ./caption { Caption, merge_copies, merge_copies_across, shows }
+part proofs/animation
+
+import ./caption {
+  Caption, has_no_copies, is_merged_from, merge_copies, merge_copies_across, shows,
+}
 import ./timing { Span }
 
 // Frame times are rounded, and a flickering sign skips a frame or two, so frames needn't touch.
@@ -9,6 +13,45 @@ const max_frame_gap = 100
 // be read, and no later frame may replace them.
 type Animation { caption: Caption, is_settled: Bool }
 
+spec fn without_digits(words: [u8]) -> [u8] { words.filter(byte => byte is not '0'..='9') }
+
+// The words could be seen while the other words are typed, erased or counted to.
+spec fn is_step_toward(words: [u8], other: [u8]) -> Bool {
+  words != other
+    and (other.starts_with(words.trim_end_chars(typing_cursor))
+      or without_digits(words) == without_digits(other))
+}
+
+// The part is a copy of the whole, or else a flash that's a step toward another sign in its time.
+spec fn is_part_of(part: Caption, whole: Caption, signs: [Caption]) -> Bool {
+  whole.covers(part)
+    or (whole.span.contains(part.span) and part.span.is_flash() and any other in signs {
+      whole.span.contains(other.span) and is_step_toward(part.words, other.words)
+    })
+}
+
+// The whole has the words of one of its parts, starts and ends with them, and is never on screen
+// for more than 100 ms without one.
+spec fn is_made_of(whole: Caption, signs: [Caption]) -> Bool {
+  (any sign in signs { whole.covers(sign) })
+    and (any last in signs {
+      is_part_of(last, whole, signs) and last.span.end == whole.span.end
+    })
+    and every time: Int {
+      if whole.span.has(time) {
+        any sign in signs {
+          is_part_of(sign, whole, signs) and sign.span.reaches(time, 100)
+        }
+      }
+    }
+}
+
+spec fn stays(captions: [Caption], words: Text, span: Span) -> Bool {
+  every time: Int {
+    if span.has(time) { shows(captions, words, time) }
+  }
+}
+
 pub fn collapse(signs: [Caption]) -> List<Caption> {
   // A sign that lasts long enough to be read is never taken for a frame of another.
   claim every sign in signs {
@@ -16,6 +59,20 @@ pub fn collapse(signs: [Caption]) -> List<Caption> {
       if sign.span.has(time) and not sign.span.is_flash() { shows(result, sign.words, time) }
     }
   }
+
+  // Nor are words that stay that long, however many events they're cut into.
+  claim every words: Text, span: Span {
+    if not span.is_flash() and stays(signs, words, span) { stays(result, words, span) }
+  }
+
+  // No sign vanishes, except as a frame of another.
+  claim every sign in signs {
+    any whole in result { is_part_of(sign, whole, signs) }
+  }
+
+  // No sign is made up, stretched or doubled.
+  claim every whole in result { is_made_of(whole, signs) }
+  claim has_no_copies(result)
 
   frames = find_frames(signs)
   var animations = List<Animation>()
@@ -25,8 +82,16 @@ pub fn collapse(signs: [Caption]) -> List<Caption> {
       done.span.is_flash() or any one in animations { one.is_settled and one.caption.covers(done) }
     }
 
+    invariant every done in frames[..at] {
+      any one in animations { one.holds(done, signs) }
+    }
+
+    invariant every one in animations { one.is_made_of(signs) }
+
     index = if find_continued(animations, by_end, frame) is some(found) {
+      spec before = animations[found]
       animations[found].add(frame)
+      proof adding_keeps_parts(before, frame, animations[found], signs)
       found
     } else {
       animations.push(Animation { caption: frame, is_settled: not frame.span.is_flash() })
@@ -37,14 +102,44 @@ pub fn collapse(signs: [Caption]) -> List<Caption> {
   }
 
   // A caption that has grown may now meet a copy of itself.
-  merge_copies(animations.map(animation => animation.caption), max_frame_gap)
+  grown = animations.map(animation => animation.caption)
+  prove every one in grown { is_made_of(one, signs) }
+  wholes = merge_copies(grown, max_frame_gap)
+  prove every whole in wholes { is_made_of(whole, signs) } by {
+    merging_keeps_parts(whole, grown, signs)
+  }
+
+  prove every words: Text, span: Span {
+    if not span.is_flash() and stays(signs, words, span) { stays(wholes, words, span) }
+  } by {
+    one_caption_stays(frames, words, span)
+  }
+
+  wholes
 }
 
 // Makes one frame of each stretch in which a sign's text stays the same. Text that changes and soon
 // comes back, as in 1, 2, 1, is three frames, and not a flickering 1 beside a 2.
 fn find_frames(signs: [Caption]) -> List<Caption> {
+  claim has_no_copies(result)
+  claim every sign in signs {
+    any frame in result { frame.covers(sign) }
+  }
+
+  claim every frame in result { is_made_of(frame, signs) }
+
   unbroken = merge_copies(signs, max_gap: 0)
-  merge_copies_across(unbroken, max_frame_gap, (words, gap) => not changes_in(gap, words, unbroken))
+  prove every one in unbroken { is_made_of(one, signs) }
+  frames = merge_copies_across(
+    unbroken,
+    max_frame_gap,
+    (words, gap) => not changes_in(gap, words, unbroken),
+  )
+  prove every frame in frames { is_made_of(frame, signs) } by {
+    merging_keeps_parts(frame, unbroken, signs)
+  }
+
+  frames
 }
 
 // Whether the gap holds other text that the words could have turned into. The signs are in order of
@@ -105,6 +200,7 @@ fn Animation.is_erased_by(self, frame: Caption) -> Bool {
 
 fn Animation.add(edit self, frame: Caption) {
   proved require @is_continued_by(frame)
+  claim is_one_frame_on(old self, frame, self)
 
   span = Span { start: @caption.span.start, end: frame.span.end }
   if @is_replaced_by(frame) {
@@ -132,9 +228,13 @@ fn differ_in_numbers(first: Str, second: Str) -> Bool {
 
 // Writes each run of digits as a single 0.
 fn mask_numbers(words: Str) -> Text {
+  claim without_digits(result) == without_digits(words)
+
   var masked = ""
   for c in words.chars {
     invariant masked.size + _rest.size <= words.size
+    invariant _rest == words[words.size - _rest.size..]
+    invariant without_digits(masked) == without_digits(words[..words.size - _rest.size])
 
     if not c.is_digit() {
       masked.push_char(c)

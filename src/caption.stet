@@ -48,6 +48,18 @@ pub spec fn has_no_copies(captions: [Caption]) -> Bool {
   }
 }
 
+// All of the whole's time is that of its copies among the captions, or a gap between two of them.
+pub spec fn is_merged_from(whole: Caption, captions: [Caption], max_gap: Int) -> Bool {
+  (any last in captions { whole.covers(last) and last.span.end == whole.span.end })
+    and every time: Int {
+      if whole.span.has(time) {
+        any caption in captions {
+          whole.covers(caption) and caption.span.reaches(time, max_gap)
+        }
+      }
+    }
+}
+
 // Makes one caption of those that have the same words and overlap, or are at most `max_gap`
 // milliseconds apart. That covers layers, shadows and the frames of a moving sign. The result is in
 // order of appearance.
@@ -66,6 +78,8 @@ pub fn merge_copies_across(
     any whole in result { whole.covers(caption) }
   }
 
+  claim every whole in result { is_merged_from(whole, captions, max_gap) }
+
   claim every words: Text, time: Int {
     if shows(captions, words, time) { shows(result, words, time) }
   }
@@ -81,6 +95,7 @@ pub fn merge_copies_across(
       any whole in merged { whole.covers(done) }
     }
 
+    invariant every whole in merged { is_merged_from(whole, captions, max_gap) }
     invariant every earlier in merged {
       every later in sorted[at..] {
         earlier.words < later.words

@@ -11,9 +11,16 @@ pub fn Span.length(self) -> Int { @end - @start }
 const min_readable_millis = 500
 
 // Whether it's over before any text could be read.
-pub fn Span.is_flash(self) -> Bool { @length() < min_readable_millis }
+pub fn Span.is_flash(self) -> Bool {
+  claim result == (@end - @start < 500)
+
+  @length() < min_readable_millis
+}
 
 pub spec fn Span.has(self, time: Int) -> Bool { @start <= time < @end }
+
+// The time is in the span, or in a gap of this length just after it.
+pub spec fn Span.reaches(self, time: Int, gap: Int) -> Bool { @start <= time < @end + gap }
 
 pub spec fn Span.contains(self, other: Span) -> Bool { @start <= other.start and other.end <= @end }
 
