@@ -81,6 +81,9 @@ pub fn flatten(dialogue: [Caption], signs: [Caption], max_lines: LineLimit) -> L
   var slices = cut(speech + notices)
   add_dialogue(edit slices, speech)
   add_signs(edit slices, notices, max_lines)
+
+  // The claim on dialogue proves without this step, but only after a long search.
+  proof slices_show_exactly(slices, speech)
   join(slices)
 }
 
@@ -142,6 +145,14 @@ fn find_slices(slices: [Cue], span: Span) -> (Size, Size) {
 
 spec fn showing_at(captions: [Caption], time: Int) -> [Caption] {
   captions.filter(caption => caption.span.has(time))
+}
+
+proof fn slices_show_exactly(slices: [Cue], dialogue: [Caption]) {
+  require every caption in dialogue { is_cut_for(slices, caption.span) }
+  require every slice in slices { slice.dialogue == showing_at(dialogue, slice.span.start) }
+  claim every words: Text, time: Int {
+    shows_dialogue(slices, words, time) == shows(dialogue, words, time)
+  }
 }
 
 fn add_dialogue(edit slices: [Cue], dialogue: [Caption]) {
