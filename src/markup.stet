@@ -1,4 +1,6 @@
 // Turns an event's text, with its {\tags} and escapes, into the plain lines that a viewer reads.
+part proofs/markup
+
 import unicode
 import ./caption { are_lines, is_line }
 
@@ -9,24 +11,86 @@ pub data PlainText {
   is_typeset: Bool,  // It's moved, turned, clipped or given a font or a size, to match the picture.
 }
 
+// What's left of an event's text without its {blocks}, and without what lies between \p1 and \p0.
+spec fn bare_text(text: [u8], is_drawing: Bool) -> [u8] {
+  decreases text.size
+
+  first = text.first() else return []
+  if first == '{' and text.has('}') {
+    close = text.find_or_end('}')
+    return bare_text(text[close + 1..], draws_after(text[1..close].parts('\\')[1..], is_drawing))
+  }
+
+  size = if text.starts_with(`\{`) { 2 } else { 1 }
+  (if is_drawing { [] } else { text[..size] }) + bare_text(text[size..], is_drawing)
+}
+
+// The last \p decides, whatever other tags there are.
+spec fn draws_after(tags: [[u8]], was_drawing: Bool) -> Bool {
+  tag = tags.last() else return was_drawing
+  draws(tag.trim()) else draws_after(tags[..tags.size - 1], was_drawing)
+}
+
+spec fn draws(tag: [u8]) -> Bool? {
+  if not tag.starts_with("p") { return none }
+  scale = tag[1..].trim()
+  if scale.size > 0 and scale[0] is 'a'..='z' | 'A'..='Z' { return none }
+  scale.first_where(byte => byte is not '(' | ' ' | '\t' | '+' | '0') is some('1'..='9')
+}
+
+spec fn comes_from(text: [u8], source: [u8]) -> Bool {
+  every byte in text { byte is ' ' | '\n' or source.has(byte) }
+}
+
 pub fn strip(text: Str, keeps_soft_breaks: Bool) -> PlainText {
   claim are_lines(result.lines) and are_lines(result.whole_lines)
 
+  // Nothing in a tag, a comment or a drawing reaches the screen.
+  spec bare = bare_text(text, false)
+  claim every line in result.lines { comes_from(line, bare) }
+  claim every line in result.whole_lines { comes_from(line, bare) }
+
   var pen = Pen { keeps_soft_breaks }, rest = text
   last_brace = text.bytes.find_last('}') else -1
+  spec var unread = text
   while rest.next_char() is some(c) {
+    invariant unread == rest
+    invariant rest.size <= text.size and rest == text[text.size - rest.size..]
+    invariant comes_from(pen.visible, bare) and comes_from(pen.whole, bare)
+    invariant comes_from(bare_text(rest, pen.is_drawing), bare)
+
+    proof first_char_is(unread, c)
+    spec size = unread.size - rest.size
+
     // A brace that's never closed is ordinary text.
     if c == '{' and text.size - rest.size <= last_brace {
       (block, some(after)) = rest.cut('}') else panic("a closing brace follows")
+      prove unread.has('}') and unread.find_or_end('}') == block.size + 1
+      prove block == unread.bytes[1..block.size + 1] and after == unread.bytes[block.size + 2..]
       pen.apply_block(block)
+      prove comes_from(bare_text(after, pen.is_drawing), bare)
       rest = after
     } else if c == '\\' and rest.get(0) is some(letter) and pen.unescape(letter) is some(meant) {
+      proof if letter != '{' { plain_start(unread, 2, pen.is_drawing) }
+      prove bare_text(unread, pen.is_drawing)
+        == (if pen.is_drawing { [] } else { unread.bytes[..2] })
+          + bare_text(rest.bytes[1..], pen.is_drawing)
       pen.write(meant)
       rest = rest[1..]
     } else {
+      prove not (unread[0] == '{' and unread.has('}'))
+      prove not unread.starts_with(`\{`)
+      proof plain_start(unread, size, pen.is_drawing)
       pen.write(c)
     }
+
+    spec unread = rest
   }
+
+  proof lines_come_from(pen.visible)
+  proof lines_come_from(pen.whole)
+  prove every line in pen.visible.lines() { comes_from(line, bare) }
+  prove every line in pen.whole.lines() { comes_from(line, bare) }
 
   PlainText {
     lines: pen.visible.lines().filter_map(line => tidy(line)),
@@ -39,7 +103,7 @@ pub fn strip(text: Str, keeps_soft_breaks: Bool) -> PlainText {
 // Leaves one space between words. Returns none for a line with nothing to see, since a blank line
 // would end an SRT cue.
 fn tidy(line: Str) -> Text? {
-  claim if result is some(tidied) { is_line(tidied) }
+  claim if result is some(tidied) { is_line(tidied) and comes_from(tidied, line) }
 
   words = line.words().list()  // The pen has made every kind of space a plain one.
   if words.all(word => word.chars.all(c => unicode.is_default_ignorable(c))) { return none }
@@ -59,6 +123,10 @@ type Pen {
 
 // Spaces are written even where nothing shows, so that the words on either side stay apart.
 fn Pen.write(edit self, c: Char) {
+  claim @is_drawing == old @is_drawing
+  spec written = if old @is_drawing { "" } else { "{c}" }
+  claim comes_from(@visible, old @visible + written) and comes_from(@whole, old @whole + written)
+
   if c.is_space() or unicode.category(c) is :control {
     space = if c == '\n' { "\n" } else { " " }
     @visible.add(space)
@@ -82,6 +150,9 @@ fn Pen.unescape(self, letter: u8) -> Char? {
 }
 
 fn Pen.apply_block(edit self, block: Str) {
+  claim @visible == old @visible and @whole == old @whole
+  claim @is_drawing == draws_after(block.parts('\\')[1..], old @is_drawing)
+
   // What comes before the first backslash is a comment.
   (_, some(tags)) = block.cut('\\') else return
   var open_parentheses = 0
@@ -96,6 +167,9 @@ const partial_alpha_tags: List<Text> = ["1a", "2a", "3a", "4a"]
 
 // A tag is animated if it's inside \t(…), which reaches its value only gradually.
 fn Pen.apply_tag(edit self, tag: Str, is_animated: Bool) {
+  claim @visible == old @visible and @whole == old @whole
+  claim @is_drawing == (draws(tag) else old @is_drawing)
+
   if tag.starts_with("pos") {
     @is_placed = true
   } else if tag.starts_with("move") {
