@@ -222,26 +222,27 @@ fn is_start_of(part: Str, whole: Str) -> Bool {
   whole.starts_with(part.trim_end_chars(typing_cursor))
 }
 
+const digits = ascii_set("0123456789")
+
+// Whether they're the same, apart from which number stands in each place.
 fn differ_in_numbers(first: Str, second: Str) -> Bool {
-  mask_numbers(first) == mask_numbers(second)
-}
+  claim if result { without_digits(first) == without_digits(second) }
 
-// Writes each run of digits as a single 0.
-fn mask_numbers(words: Str) -> Text {
-  claim without_digits(result) == without_digits(words)
+  var i = 0, j = 0
+  while i < first.size and j < second.size {
+    invariant 0 <= i <= first.size and 0 <= j <= second.size
+    invariant without_digits(first.bytes[..i]) == without_digits(second.bytes[..j])
 
-  var masked = ""
-  for c in words.chars {
-    invariant masked.size + _rest.size <= words.size
-    invariant _rest == words[words.size - _rest.size..]
-    invariant without_digits(masked) == without_digits(words[..words.size - _rest.size])
-
-    if not c.is_digit() {
-      masked.push_char(c)
-    } else if not masked.ends_with("0") {
-      masked.push('0')
+    if digits.has(first[i]) and digits.has(second[j]) {
+      i = first.bytes.skip(i, digits)
+      j = second.bytes.skip(j, digits)
+    } else if first[i] == second[j] {
+      i += 1
+      j += 1
+    } else {
+      return false
     }
   }
 
-  masked
+  i == first.size and j == second.size
 }
