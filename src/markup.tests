@@ -50,7 +50,8 @@ test "tags tell how the text was fitted to the picture" {
 }
 
 test "any text gives tidy lines" (text: Text) {
-  for line in strip(text, keeps_soft_breaks: false).lines {
+  plain = strip(text, keeps_soft_breaks: false)
+  for line in plain.lines + plain.whole_lines {
     expect not line.is_blank() and line == line.trim() and not line.has_controls()
   }
 }

@@ -1,3 +1,5 @@
+import random
+
 const header = "[Events]\nFormat: Start, End, Text\n"
 
 const full_script = """
@@ -74,4 +76,48 @@ test "damage is reported with its line" {
   expect parse_problem("{header}Dialogue: 0:00:01.00,Hi") == (:too_few_fields, 3)
   expect parse_problem("{header}Dialogue: 0:00:01.00,soon,Hi") == (:bad_time, 3)
   expect parse_problem("{header}{event}\nthere") == (:unknown_line, 4)
+}
+
+type Reading { hours: u8, minutes: Sixty, seconds: Sixty, hundredths: Hundred }
+type Sixty = Int where 0 <= it < 60
+type Hundred = Int where 0 <= it < 100
+
+fn Reading.spelled(self) -> Text {
+  "{@hours}:{@minutes.zero_pad(2)}:{@seconds.zero_pad(2)}.{@hundredths.zero_pad(2)}"
+}
+
+fn Reading.millis(self) -> Millis {
+  Int(@hours) * 3_600_000 + @minutes * 60_000 + @seconds * 1000 + @hundredths * 10
+}
+
+test "in any order of columns, each event keeps its times, its labels and its text" (
+  seed: u64,
+  rows: List<(Reading, Reading, Text)>,
+) {
+  var names = ["Layer", "Start", "End", "Style", "Name", "Effect", "Text"], rng = random.new(seed)
+  rng.shuffle(edit names)
+
+  var source = "[Events]\nFormat: {names.join(", ")}\n", events = List<Event>()
+  for index, (start, end, words) in rows {
+    text = ",{words.replace("\n", "").replace("\r", "")}, 0:00:09.00,"
+    fields = names.map(name => match name {
+      "Start" => start.spelled()
+      "End" => end.spelled()
+      "Text" => text
+      else => "{name} {index}"
+    })
+
+    source.add("Dialogue:{fields.join(",")}\n")
+    events.push(Event {
+      line_number: index + 3,
+      start: start.millis(),
+      end: end.millis(),
+      style: "Style {index}",
+      actor: "Name {index}",
+      effect: "Effect {index}",
+      text,
+    })
+  }
+
+  expect parse(source).events == events
 }
