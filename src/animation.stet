@@ -30,7 +30,7 @@ spec fn is_part_of(part: Caption, whole: Caption, signs: [Caption]) -> Bool {
     })
 }
 
-// The whole has the words of one of its parts, starts and ends with them, and is never on screen
+// The whole has the words of one of its parts, starts and ends with a part, and is never on screen
 // for more than 100 ms without one.
 spec fn is_made_of(whole: Caption, signs: [Caption]) -> Bool {
   (any sign in signs { whole.covers(sign) })
@@ -129,17 +129,7 @@ fn find_frames(signs: [Caption]) -> List<Caption> {
   claim every frame in result { is_made_of(frame, signs) }
 
   unbroken = merge_copies(signs, max_gap: 0)
-  prove every one in unbroken { is_made_of(one, signs) }
-  frames = merge_copies_across(
-    unbroken,
-    max_frame_gap,
-    (words, gap) => not changes_in(gap, words, unbroken),
-  )
-  prove every frame in frames { is_made_of(frame, signs) } by {
-    merging_keeps_parts(frame, unbroken, signs)
-  }
-
-  frames
+  merge_copies_across(unbroken, max_frame_gap, (words, gap) => not changes_in(gap, words, unbroken))
 }
 
 // Whether the gap holds other text that the words could have turned into. The signs are in order of
@@ -230,7 +220,6 @@ fn differ_in_numbers(first: Str, second: Str) -> Bool {
 
   var i = 0, j = 0
   while i < first.size and j < second.size {
-    invariant 0 <= i <= first.size and 0 <= j <= second.size
     invariant without_digits(first.bytes[..i]) == without_digits(second.bytes[..j])
 
     if digits.has(first[i]) and digits.has(second[j]) {

@@ -66,20 +66,12 @@ pub fn strip(text: Str, keeps_soft_breaks: Bool) -> PlainText {
     if c == '{' and text.size - rest.size <= last_brace {
       (block, some(after)) = rest.cut('}') else panic("a closing brace follows")
       prove unread.has('}') and unread.find_or_end('}') == block.size + 1
-      prove block == unread.bytes[1..block.size + 1] and after == unread.bytes[block.size + 2..]
       pen.apply_block(block)
-      prove comes_from(bare_text(after, pen.is_drawing), bare)
       rest = after
     } else if c == '\\' and rest.get(0) is some(letter) and pen.unescape(letter) is some(meant) {
-      proof if letter != '{' { plain_start(unread, 2, pen.is_drawing) }
-      prove bare_text(unread, pen.is_drawing)
-        == (if pen.is_drawing { [] } else { unread.bytes[..2] })
-          + bare_text(rest.bytes[1..], pen.is_drawing)
       pen.write(meant)
       rest = rest[1..]
     } else {
-      prove not (unread[0] == '{' and unread.has('}'))
-      prove not unread.starts_with(`\{`)
       proof plain_start(unread, size, pen.is_drawing)
       pen.write(c)
     }
@@ -87,8 +79,6 @@ pub fn strip(text: Str, keeps_soft_breaks: Bool) -> PlainText {
     spec unread = rest
   }
 
-  proof lines_come_from(pen.visible)
-  proof lines_come_from(pen.whole)
   prove every line in pen.visible.lines() { comes_from(line, bare) }
   prove every line in pen.whole.lines() { comes_from(line, bare) }
 

@@ -14,7 +14,6 @@ pub fn format(cues: [Cue], max_lines: LineLimit) -> Text {
 
   var srt = ""
   for index, cue in cues {
-    invariant srt.is_empty() or srt.ends_with("\n")
     invariant srt.parts('\n')
       == range_list(0, index).flat_map(i => rows_of(i + 1, cues[i], max_lines)) + [""]
 
@@ -30,11 +29,7 @@ fn add_rows(edit srt: Text, rows: [Text]) {
   claim srt.is_empty() or srt.ends_with("\n")
   claim srt.parts('\n') == ended_rows(old srt) + rows + [""]
 
-  proof ends_in_empty_part(srt)
-  for at, row in rows {
-    invariant srt.is_empty() or srt.ends_with("\n")
-    invariant srt.parts('\n') == ended_rows(old srt) + rows[..at] + [""]
-
+  for row in rows {
     proof one_more_row(srt, row)
     srt.add("{row}\n")
   }
@@ -72,7 +67,6 @@ fn rows_of(number: Int, cue: Cue, max_lines: LineLimit) -> List<Text> {
   var rows: List<Text> = ["{number}", times]
   rows.extend(text)
   rows.push("")
-  prove rows[2..rows.size - 1] == text
   rows
 }
 
@@ -151,12 +145,10 @@ fn bracket(take lines: List<Text>) -> List<Text> {
   claim result.size == (old lines).size and are_lines(result)
   claim result.join(" ") == in_brackets((old lines).join(" "))
 
-  proof join_ends(lines)
   last = lines.size - 1
   if not (lines[0].starts_with("[") and lines[last].ends_with("]")) {
     proof join_with_prefix(lines, "[")
     lines[0].insert(0, "[")
-    proof join_with_suffix(lines, "]")
     lines[last].push(']')
   }
 

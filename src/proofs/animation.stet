@@ -39,14 +39,6 @@ proof fn adding_keeps_parts(before: Animation, frame: Caption, after: Animation,
 
   claim after.holds(frame, signs)
   claim after.is_made_of(signs)
-
-  prove every part: Caption {
-    if before.holds(part, signs) { after.holds(part, signs) }
-  }
-
-  prove every part: Caption {
-    if is_part_of(part, frame, signs) { after.holds(part, signs) }
-  }
 }
 
 proof fn merging_keeps_parts(whole: Caption, copies: [Caption], signs: [Caption]) {
@@ -68,7 +60,6 @@ proof fn one_caption_stays(captions: [Caption], words: Text, span: Span) {
   }
 
   if stays(captions, words, span) {
-    prove shows(captions, words, span.start)
     prove every one in captions {
       if one.words == words and one.span.has(span.start) { span.end <= one.span.end }
     } by {

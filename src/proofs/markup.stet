@@ -4,8 +4,6 @@ part of markup
 proof fn first_char_is(text: Str, c: Char) {
   require text.size > 0, utf8_whole(text, 0), Int(c) == utf8_point(text, 0)
   claim "{c}" == text.bytes[..utf8_width(text[0])]
-
-  prove utf8_of(Int(c)) == text.bytes[..utf8_width(text[0])] by { cases utf8_width(text[0]) }
 }
 
 // Bytes that start neither a block nor an escape stand for themselves.
@@ -19,12 +17,4 @@ proof fn plain_start(text: [u8], size: Int, is_drawing: Bool) {
     == (if is_drawing { [] } else { text[..size] }) + bare_text(text[size..], is_drawing)
 
   if size > 0 { plain_start(text[1..], size - 1, is_drawing) }
-}
-
-proof fn lines_come_from(text: [u8]) {
-  claim every line in text.line_list() {
-    every byte in line { text.has(byte) }
-  }
-
-  if text.has('\n') { lines_come_from(text[text.find_or_end('\n') + 1..]) }
 }
