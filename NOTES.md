@@ -5,6 +5,7 @@
 - **How many lines does a player have, and how wide are they?** Two, unless the user says otherwise. No width is assumed, so long lines aren't wrapped.
 - **What if dialogue alone needs more lines than that?** It gives up its line breaks, and never its words or its times.
 - **Should text that's typeset as one event for each letter or syllable be put back together,** as with curved signs and generated karaoke? It isn't, since the script no longer says where the spaces were. Each piece is a sign, and those that don't fit are listed.
+- **Should text that only looks like a tag be changed?** It isn't. An escaped `\{\an8\}`, a brace that's never closed and a literal `<i>` are text in the script, so they're written as they are, though some SRT players take them for tags.
 
 ## Rules that must always hold
 1. Cues never overlap: each one ends before the next begins, or just as it does.
@@ -14,6 +15,8 @@
 5. A comma in the text never shifts a column.
 6. Layered copies appear once.
 7. Drawings and tags never reach the screen.
+8. Collapsing an animation never makes up or stretches a sign, and drops one only as a frame of another.
+9. No text can end an SRT cue early or start another.
 
 ## Other rules
 Reading
@@ -21,6 +24,7 @@ Reading
 - A damaged event, or an unknown line in [Events], makes the script invalid. Comment, Picture, Sound, Movie and Command events are ignored.
 - An event of no length is skipped. One that ends before it starts is skipped with a warning.
 - `\N` breaks a line, and `\n` does so only in wrap style 2. Runs of spaces, `\h` and control characters become one space, and blank lines are dropped.
+- `\p` starts a drawing if the whole number after it is above 0, and otherwise ends one. What follows that number is ignored.
 - Dialogue leaves out text that `\alpha&HFF&` hides for the whole event. A sign keeps such text, unless all of it is hidden.
 
 Signs and dialogue, where the first rule that applies decides
