@@ -26,6 +26,12 @@ test "text that's erased stays whole until it's gone, and the next text is its o
     == ["0-1120 Hey!", "1120-1200 Hop"]
 }
 
+test "typing that starts like the sign before it doesn't keep that sign up" {
+  typing = frames_of(["C", "Co", "Core", "Core:", "Core: H", "Core: HO"], from: 2000)
+  expect collapsed([(0, 2000, "Core: SAFE")] + typing + [(2240, 4000, "Core: HOT")])
+    == ["0-2000 Core: SAFE", "2000-4000 Core: HOT"]
+}
+
 test "a running counter shows its last value" {
   expect collapsed(frames_of(["HP 100%", "HP 64%", "HP 9%"])) == ["0-120 HP 9%"]
 }
