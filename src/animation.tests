@@ -118,3 +118,50 @@ test "at any pace, a counter that goes up and down is one caption of its last va
   frames = play(texts, paces)
   expect describe(collapse(frames)) == ["0-{frames[frames.size - 1].span.end} HP {value}%"]
 }
+
+// A sign is typed out and then held. There are few words, so that signs often start alike.
+table Word | text: Str {
+  tone     | "Tone"
+  town     | "Town"
+  exit     | "Exit"
+}
+
+type Words = List<Word> where 1 <= it.size <= 3
+type Hold = Int where 500 <= it <= 2000
+type Typing { words: Words, has_cursor: Bool, hold: Hold }
+
+// Each sign ends with a letter of its own, so that none is the start of another.
+fn Typing.text(self, index: Int) -> Text {
+  "{@words.map(word => word.text).join(" ")} {Char(u8('a') + u8(index))}"
+}
+
+// A frame for each letter, and last of all the whole text.
+fn Typing.frames(self, index: Int, from: Millis, length: Millis) -> List<Caption> {
+  text = @text(index)
+  cursor = if @has_cursor { "_" } else { "" }
+  parts = List
+    .filled_by(text.size - 1, i => "{text[..i + 1]}{cursor}")
+    .filter(part => not part.ends_with(" "))
+  var rows: Rows =
+    List.filled_by(parts.size, i => { (from + i * length, from + (i + 1) * length, parts[i][..]) })
+
+  typed = from + parts.size * length
+  rows.push((typed, typed + @hold, text))
+  captions_of(rows)
+}
+
+type InTurn = List<(Typing, Pace)> where it.size <= 26
+
+test "signs that are typed in turn are each shown from their first letter to their end" (
+  typings: InTurn,
+) {
+  var frames = List<Caption>(), expected = List<Text>(), end = 0
+  for index, (typing, pace) in typings {
+    start = end + pace.gap
+    frames.append(typing.frames(index, start, pace.length))
+    end = frames[frames.size - 1].span.end
+    expected.push("{start}-{end} {typing.text(index)}")
+  }
+
+  expect describe(collapse(frames)) == expected
+}
