@@ -9,9 +9,17 @@ import ./timing { Span }
 // Frame times are rounded, and a flickering sign skips a frame or two, so frames needn't touch.
 const max_frame_gap = 100
 
-// The frames so far, as one caption. It's settled once a frame has held its words long enough to
-// be read, and no later frame may replace them.
-type Animation { caption: Caption, is_settled: Bool }
+// The frames so far, as one caption.
+type Animation {
+  caption: Caption,
+  is_settled: Bool,  // A frame has held its words long enough to be read, so none may replace them.
+  has_counted: Bool = false,  // A number in it has changed, other than by being typed or erased.
+}
+
+// A frame such as "He" may erase "Hello" or start "Hey", and only what follows it tells which. So
+// frames are first followed forward, and what leads nowhere is then given to the sign that it's
+// from.
+type Pass = forward | leftovers
 
 spec fn without_digits(words: [u8]) -> [u8] { words.filter(byte => byte is not '0'..='9') }
 
@@ -75,31 +83,8 @@ pub fn collapse(signs: [Caption]) -> List<Caption> {
   claim has_no_copies(result)
 
   frames = find_frames(signs)
-  var animations = List<Animation>()
-  var by_end = Map<Int, List<Size>>()  // The animations that have ended in each `time_slot`.
-  for at, frame in frames {
-    invariant every done in frames[..at] {
-      done.span.is_flash() or any one in animations { one.is_settled and one.caption.covers(done) }
-    }
-
-    invariant every done in frames[..at] {
-      any one in animations { one.holds(done, signs) }
-    }
-
-    invariant every one in animations { one.is_made_of(signs) }
-
-    index = if find_continued(animations, by_end, frame) is some(found) {
-      spec before = animations[found]
-      animations[found].add(frame)
-      proof adding_keeps_parts(before, frame, animations[found], signs)
-      found
-    } else {
-      animations.push(Animation { caption: frame, is_settled: not frame.span.is_flash() })
-      animations.size - 1
-    }
-
-    by_end.get_or_insert(time_slot(frame.span.end), []).push(index)
-  }
+  singles = frames.map(frame => Animation { caption: frame, is_settled: not frame.span.is_flash() })
+  animations = chain(chain(singles, :forward, proof_only(signs)), :leftovers, proof_only(signs))
 
   // A caption that has grown may now meet a copy of itself.
   grown = animations.map(animation => animation.caption)
@@ -147,58 +132,111 @@ fn changes_in(gap: Span, words: Str, signs: [Caption]) -> Bool {
   false
 }
 
+// Joins each of the parts, which are in order of appearance, to any earlier one that it continues.
+fn chain(parts: [Animation], pass: Pass, signs: ProofOnly<[Caption]>) -> List<Animation> {
+  proved require every part in parts { part.is_made_of(signs) }
+  claim every one in result { one.is_made_of(signs) }
+  claim every part in parts {
+    any one in result { one.includes(part, signs) }
+  }
+
+  var animations = List<Animation>()
+  var by_end = Map<Int, List<Size>>()  // The animations that have ended in each `time_slot`.
+  for at, part in parts {
+    invariant every one in animations { one.is_made_of(signs) }
+    invariant every done in parts[..at] {
+      any one in animations { one.includes(done, signs) }
+    }
+
+    index = if find_continued(animations, by_end, part, pass) is some(found) {
+      earlier = animations[found]
+      animations[found] = if pass is :forward {
+        part.absorb(earlier, signs)
+      } else {
+        earlier.absorb(part, signs)
+      }
+
+      found
+    } else {
+      animations.push(part)
+      animations.size - 1
+    }
+
+    by_end.get_or_insert(time_slot(part.caption.span.end), []).push(index)
+  }
+
+  animations
+}
+
 fn time_slot(time: Int) -> Int { time / max_frame_gap }
 
-// Of the animations that the frame could continue, finds the one that ends nearest to its start. On
+// Of the animations that the part could continue, finds the one that ends nearest to its start. On
 // a tie, that's the one that began first.
-fn find_continued(animations: [Animation], by_end: Map<Int, List<Size>>, frame: Caption) -> Size? {
+fn find_continued(
+  animations: [Animation],
+  by_end: Map<Int, List<Size>>,
+  part: Animation,
+  pass: Pass,
+) -> Size? {
   claim if result is some(index) {
-    index < animations.size and animations[index].is_continued_by(frame)
+    index < animations.size and animations[index].is_continued_by(part, pass)
   }
 
   var nearest: (Int, Size)? = none  // The gap to an animation, and its index.
-  slot = time_slot(frame.span.start)
+  slot = time_slot(part.caption.span.start)
   for near in slot - 1..=slot + 1 {
     ended = by_end.get(near) else continue
     for index in ended {
-      rank = (animations[index].gap_to(frame), index)
+      rank = (animations[index].gap_to(part), index)
       if nearest is some(best) and best <= rank { continue }
-      if animations[index].is_continued_by(frame) { nearest = rank }
+      if animations[index].is_continued_by(part, pass) { nearest = rank }
     }
   }
 
   (try nearest).1
 }
 
-fn Animation.gap_to(self, frame: Caption) -> Int { (frame.span.start - @caption.span.end).abs() }
-
-fn Animation.is_continued_by(self, frame: Caption) -> Bool {
-  span = @caption.span
-  span.start < frame.span.start
-    and span.end < frame.span.end
-    and @gap_to(frame) <= max_frame_gap
-    and (@is_replaced_by(frame) or @is_erased_by(frame))
+fn Animation.gap_to(self, next: Animation) -> Int {
+  (next.caption.span.start - @caption.span.end).abs()
 }
 
-fn Animation.is_replaced_by(self, frame: Caption) -> Bool {
-  not @is_settled and leads_to(@caption.words, frame.words)
+fn Animation.is_continued_by(self, next: Animation, pass: Pass) -> Bool {
+  @caption.span.start < next.caption.span.start
+    and @caption.span.end < next.caption.span.end
+    and @gap_to(next) <= max_frame_gap
+    and match pass {
+      :forward => not @is_settled and leads_to(@caption.words, next.caption.words)
+      :leftovers => next.is_leftover_of(self)
+    }
 }
 
-fn Animation.is_erased_by(self, frame: Caption) -> Bool {
-  frame.span.is_flash() and is_start_of(frame.words, @caption.words)
+// Whether it only ever flashes the start of the other's words.
+fn Animation.is_leftover_of(self, other: Animation) -> Bool {
+  not @is_settled and not @has_counted and is_start_of(@caption.words, other.caption.words)
 }
 
-fn Animation.add(edit self, frame: Caption) {
-  proved require @is_continued_by(frame)
-  claim is_one_frame_on(old self, frame, self)
+// Returns this animation with the other's time added to its own.
+fn Animation.absorb(self, other: Animation, signs: ProofOnly<[Caption]>) -> Animation {
+  proved require may_absorb(self, other) and @is_made_of(signs) and other.is_made_of(signs)
+  claim result.includes(self, signs) and result.includes(other, signs)
+  claim result.is_made_of(signs)
 
-  span = Span { start: @caption.span.start, end: frame.span.end }
-  if @is_replaced_by(frame) {
-    @caption = Caption(span, frame.lines, @caption.line_number)
-    @is_settled = not frame.span.is_flash()
-  } else {
-    @caption.span = span
+  (kept, lost) = (@caption, other.caption)
+  span = Span {
+    start: min(kept.span.start, lost.span.start),
+    end: max(kept.span.end, lost.span.end),
   }
+
+  line_number = if lost.span.start < kept.span.start { lost.line_number } else { kept.line_number }
+  is_count = not is_start_of(lost.words, kept.words) and not is_start_of(kept.words, lost.words)
+  whole = Animation {
+    caption: Caption(span, kept.lines, line_number),
+    is_settled: @is_settled,
+    has_counted: @has_counted or other.has_counted or is_count,
+  }
+
+  proof absorbing_keeps_parts(self, other, whole, signs)
+  whole
 }
 
 // The text is being typed out, or a number in it is counting.

@@ -22,8 +22,12 @@ test "text that's typed out is shown whole from its first letter" {
 
 test "text that's erased stays whole until it's gone, and the next text is its own sign" {
   rows = frames_of(["He", "Hey"]) + [(80, 1000, "Hey!")]
+  expect collapsed(rows + frames_of(["Hey", "He", "H", "To", "Top"], from: 1000))
+    == ["0-1120 Hey!", "1120-1200 Top"]
+
+  // A frame that could belong to either starts the next.
   expect collapsed(rows + frames_of(["Hey", "He", "H", "Ho", "Hop"], from: 1000))
-    == ["0-1120 Hey!", "1120-1200 Hop"]
+    == ["0-1080 Hey!", "1080-1200 Hop"]
 }
 
 test "typing that starts like the sign before it doesn't keep that sign up" {
@@ -34,6 +38,13 @@ test "typing that starts like the sign before it doesn't keep that sign up" {
 
 test "a running counter shows its last value" {
   expect collapsed(frames_of(["HP 100%", "HP 64%", "HP 9%"])) == ["0-120 HP 9%"]
+}
+
+test "a number that's erased is still shown, and one that's counted down isn't" {
+  expect collapsed([(0, 1000, "HP 100")] + frames_of(["HP 10", "HP 1", "HP"], from: 1000))
+    == ["0-1120 HP 100"]
+  expect collapsed([(0, 1000, "HP 100")] + frames_of(["HP 64", "HP 30", "HP 1"], from: 1000))
+    == ["0-1000 HP 100", "1000-1120 HP 1"]
 }
 
 test "two animations at once stay apart" {

@@ -112,50 +112,62 @@ fn are_related(a: Phrase, b: Phrase) -> Bool {
   types_into(a, b) or types_into(b, a) or counts_to(a, b)
 }
 
-// The frame whose text an animation shows. Each frame takes over from a flash that leads to it.
-fn shown_frame(frames: [Run]) -> Run {
-  var shown = frames[0]
-  for frame in frames {
-    if takes_over(frame, shown) { shown = frame }
+// An animation's time and phrase, the frame that it has that phrase from, and whether it counted.
+data Shot { run: Run, shown: Run, has_counted: Bool = false }
+
+// The two shots as one, with the phrase of the one that's kept.
+fn joined(earlier: Shot, later: Shot, kept: Shot) -> Shot {
+  (a, b) = (earlier.run.phrase, later.run.phrase)
+  Shot {
+    run: Run { ..earlier.run, phrase: kept.run.phrase, end: max(earlier.run.end, later.run.end) },
+    shown: kept.shown,
+    has_counted: earlier.has_counted
+      or later.has_counted
+      or not (types_into(a, b) or types_into(b, a)),
+  }
+}
+
+fn follows(earlier: Run, later: Run) -> Bool {
+  earlier.start < later.start
+    and earlier.end < later.end
+    and (later.start - earlier.end).abs() <= max_gap_ticks
+}
+
+// A frame takes over from a flash that leads to it.
+fn taken_over(earlier: Shot, later: Shot) -> Shot? {
+  (a, b) = (earlier.run.phrase, later.run.phrase)
+  if not follows(earlier.run, later.run) or not earlier.shown.is_flash() { return none }
+  if types_into(a, b) or counts_to(a, b) { joined(earlier, later, kept: later) } else { none }
+}
+
+fn is_leftover(shot: Shot, of: Shot) -> Bool {
+  shot.shown.is_flash() and not shot.has_counted and types_into(shot.run.phrase, of.run.phrase)
+}
+
+fn with_leftover(earlier: Shot, later: Shot) -> Shot? {
+  if not follows(earlier.run, later.run) { return none }
+  if is_leftover(later, of: earlier) { joined(earlier, later, kept: earlier) } else { none }
+}
+
+// Joins each shot to the earlier one that ends nearest to its start, of those that it can join.
+fn join_all(shots: [Shot], join: fn(Shot, Shot) -> Shot?) -> List<Shot> {
+  var done = List<Shot>()
+  for shot in shots {
+    choices = List.filled_by(done.size, at => at).filter_map(at => (at, try join(done[at], shot)))
+    if choices.min_by(((at, _)) => (shot.run.start - done[at].run.end).abs()) is some((at, both)) {
+      done[at] = both
+    } else {
+      done.push(shot)
+    }
   }
 
-  shown
-}
-
-fn takes_over(frame: Run, shown: Run) -> Bool {
-  shown.is_flash()
-    and (types_into(shown.phrase, frame.phrase) or counts_to(shown.phrase, frame.phrase))
-}
-
-// How far the frame starts from the animation's end, if it can be its next frame.
-fn distance_after(frames: [Run], frame: Run) -> Int? {
-  end = frames[frames.size - 1].end
-  shown = shown_frame(frames)
-  erases = frame.is_flash() and types_into(frame.phrase, shown.phrase)
-  distance = (frame.start - end).abs()
-  if frame.start <= frames[0].start or frame.end <= end or distance > max_gap_ticks { return none }
-  if takes_over(frame, shown) or erases { distance } else { none }
+  done
 }
 
 fn signs_of(events: [Event]) -> List<Run> {
   runs = runs_of(events, is_sign: true)
-  var animations = List<List<Run>>()
-  for frame in fill_gaps(runs, others: runs) {
-    distances = animations.map(frames => distance_after(frames, frame))
-    if distances.filter_map(distance => distance).min() is some(least) {
-      animations[distances.find(least) else panic("it's among them")].push(frame)
-    } else {
-      animations.push([frame])
-    }
-  }
-
-  wholes = animations.map(frames => Run {
-    ..frames[0],
-    phrase: shown_frame(frames).phrase,
-    end: frames[frames.size - 1].end,
-  })
-
-  fill_gaps(wholes, others: [])
+  frames = fill_gaps(runs, others: runs).map(run => Shot { run, shown: run })
+  fill_gaps(join_all(join_all(frames, taken_over), with_leftover).map(shot => shot.run), others: [])
 }
 
 fn Screen.has(self, phrase: Phrase) -> Bool { (@speech + @signs).any(run => run.phrase == phrase) }

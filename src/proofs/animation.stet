@@ -16,29 +16,41 @@ spec fn Animation.is_made_of(self, signs: [Caption]) -> Bool {
     }
 }
 
-spec fn is_one_frame_on(before: Animation, frame: Caption, after: Animation) -> Bool {
-  (was, now) = (before.caption, after.caption)
-  is_replaced = not before.is_settled
-    and now.words == frame.words
-    and after.is_settled != frame.span.is_flash()
-    and (was.words == frame.words or is_step_toward(was.words, frame.words))
-  is_erased = frame.span.is_flash()
-    and now.words == was.words
-    and after.is_settled == before.is_settled
-    and (was.words == frame.words or is_step_toward(frame.words, was.words))
-  now.span.start == was.span.start < frame.span.start <= was.span.end + 100
-    and was.span.end < frame.span.end == now.span.end
-    and (is_replaced or is_erased)
+// It holds every sign that the other does, and keeps the other's words if those were settled.
+spec fn Animation.includes(self, other: Animation, signs: [Caption]) -> Bool {
+  (not other.is_settled or (@is_settled and @caption.covers(other.caption)))
+    and every part: Caption {
+      if other.holds(part, signs) { @holds(part, signs) }
+    }
 }
 
-proof fn adding_keeps_parts(before: Animation, frame: Caption, after: Animation, signs: [Caption]) {
-  require is_one_frame_on(before, frame, after), before.is_made_of(signs), is_made_of(frame, signs)
-  claim every part: Caption {
-    if before.holds(part, signs) { after.holds(part, signs) }
-  }
+// The whole is the kept animation, from the start of the earlier of the two to the end of the
+// later.
+spec fn is_spread_over(whole: Animation, kept: Animation, lost: Animation) -> Bool {
+  whole.caption.words == kept.caption.words
+    and whole.is_settled == kept.is_settled
+    and whole.caption.span.start == min(kept.caption.span.start, lost.caption.span.start)
+    and whole.caption.span.end == max(kept.caption.span.end, lost.caption.span.end)
+}
 
-  claim after.holds(frame, signs)
-  claim after.is_made_of(signs)
+spec fn may_absorb(kept: Animation, lost: Animation) -> Bool {
+  (words, span) = (lost.caption.words, lost.caption.span)
+  not lost.is_settled
+    and (words == kept.caption.words or is_step_toward(words, kept.caption.words))
+    and span.start <= kept.caption.span.end + 100
+    and kept.caption.span.start <= span.end + 100
+}
+
+proof fn absorbing_keeps_parts(
+  kept: Animation,
+  lost: Animation,
+  whole: Animation,
+  signs: [Caption],
+) {
+  require may_absorb(kept, lost), is_spread_over(whole, kept, lost)
+  require kept.is_made_of(signs), lost.is_made_of(signs)
+  claim whole.includes(kept, signs) and whole.includes(lost, signs)
+  claim whole.is_made_of(signs)
 }
 
 proof fn merging_keeps_parts(whole: Caption, copies: [Caption], signs: [Caption]) {
