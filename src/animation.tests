@@ -54,6 +54,18 @@ test "two animations at once stay apart" {
     == ["0-80 Room 1", "0-80 Room 2"]
 }
 
+test "typing that passes through another sign's words leaves no scrap on screen" {
+  typing = frames_of(["T", "To", "Tok", "Tokyo", "Tokyo", "Tokyo", "Tokyo T"], from: 1000)
+  expect collapsed([(0, 4000, "Tokyo")] + typing + [(1280, 3000, "Tokyo Tower")])
+    == ["0-4000 Tokyo", "1240-3000 Tokyo Tower"]
+}
+
+test "two signs that are typed at once and start alike leave no scrap on screen" {
+  first = frames_of(["N", "Na", "Nam"]) + [(120, 2000, "Name")]
+  second = frames_of(["N", "Na", "Nat"], from: 40) + [(160, 2000, "Nation")]
+  expect collapse(captions_of(first + second)).map(one => one.words) == ["Name", "Nation"]
+}
+
 test "unrelated flashes are separate signs" {
   expect collapsed(frames_of(["Left", "Right"])) == ["0-40 Left", "40-80 Right"]
 }
