@@ -188,3 +188,30 @@ test "signs that are typed in turn are each shown from their first letter to the
 
   expect describe(collapse(frames)) == expected
 }
+
+// With so few signs and such quick frames, no unfinished text can add up to half a second, which
+// would make it a sign.
+type AtOnce = List<(Typing, Delay, QuickLength)> where it.size <= 3
+type Delay = Int where 0 <= it <= 400
+type QuickLength = Int where 20 <= it < 100
+
+test "signs that are typed at once are each shown whole, and nothing else is" (
+  typings: AtOnce,
+  standing: Word,
+) {
+  var frames = captions_of([(0, 5000, standing.text)]), wholes = copy frames
+  for index, (typing, delay, length) in typings {
+    frames.append(typing.frames(index, delay, length))
+    wholes.push(frames[frames.size - 1])
+  }
+
+  shown = collapse(frames)
+  expect shown.map(one => one.words).sorted() == wholes.map(one => one.words).sorted()
+  for whole in wholes {
+    expect shown.any(one => {
+      one.words == whole.words
+        and one.span.start <= whole.span.start
+        and one.span.end == whole.span.end
+    })
+  }
+}
