@@ -39,7 +39,7 @@ Copies and animation
 - Events with the same words that overlap or touch are copies, whatever their layers, styles and line breaks. So two people who say the same thing at once are shown once.
 - Copies of a sign may also be up to 100 ms apart, and the gap is filled. If the gap holds a frame of the sign with other text, as when a counter goes 1, 2, 1, the three are frames in a row.
 - A sign of under half a second is a frame of the next if that one adds to its text or changes only its numbers, and otherwise of the previous if it erases that one's end. So typed text is shown whole from its start, and a fast counter shows only its last value. Frames aren't listed.
-- A frame that could continue several signs goes with the one that ends nearest to its start, or on a tie with the one that began first.
+- A frame that could continue several signs goes with the one that ends nearest to its start, or on a tie with the one that began first. So of signs that start alike and are typed at once, one may be shown early and another late.
 
 Lines
 - Speakers are stacked in the order that they started. If they don't fit, each gets one line, and the latest share the last line with ` / ` between them.

@@ -14,11 +14,12 @@ type Animation {
   caption: Caption,
   is_settled: Bool,  // A frame has held its words long enough to be read, so none may replace them.
   has_counted: Bool = false,  // A number in it has changed, other than by being typed or erased.
+  is_leftover: Bool = false,
 }
 
 // A frame such as "He" may erase "Hello" or start "Hey", and only what follows it tells which. So
-// frames are first followed forward, and what leads nowhere is then given to the sign that it's
-// from.
+// frames are first followed forward. What leads nowhere is a leftover: an erasure, or typing whose
+// next frame was taken for a copy of another sign's.
 type Pass = forward | leftovers
 
 spec fn without_digits(words: [u8]) -> [u8] { words.filter(byte => byte is not '0'..='9') }
@@ -84,7 +85,8 @@ pub fn collapse(signs: [Caption]) -> List<Caption> {
 
   frames = find_frames(signs)
   singles = frames.map(frame => Animation { caption: frame, is_settled: not frame.span.is_flash() })
-  animations = chain(chain(singles, :forward, proof_only(signs)), :leftovers, proof_only(signs))
+  followed = chain(singles, :forward, proof_only(signs))
+  animations = chain(mark_leftovers(followed, signs), :leftovers, proof_only(signs))
 
   // A caption that has grown may now meet a copy of itself.
   grown = animations.map(animation => animation.caption)
@@ -132,6 +134,36 @@ fn changes_in(gap: Span, words: Str, signs: [Caption]) -> Bool {
   false
 }
 
+// A leftover only flashes the start of some text, just before or after a sign that has more of it.
+// That's asked of the signs as the script has them, since a copy may have swallowed that one.
+fn mark_leftovers(take animations: List<Animation>, signs: [Caption]) -> List<Animation> {
+  claim result.size == (old animations).size and every i in 0..result.size {
+    result[i].caption == (old animations)[i].caption
+      and result[i].is_settled == (old animations)[i].is_settled
+  }
+
+  var by_start = List.filled_by(signs.size, at => at), by_end = copy by_start
+  by_start.sort_by_int(at => signs[at].span.start)
+  by_end.sort_by_int(at => signs[at].span.end)
+  for edit one in animations {
+    if one.is_settled or one.has_counted { continue }
+    (words, span) = (one.caption.words[..], one.caption.span)
+    after = near(span.end, by_start, at => signs[at].span.start)
+    before = near(span.start, by_end, at => signs[at].span.end)
+    one.is_leftover = after.any(
+      at => follows(signs[at].span, span) and is_start_of(words, signs[at].words)
+    ) or before.any(at => follows(span, signs[at].span) and is_start_of(words, signs[at].words))
+  }
+
+  animations
+}
+
+// Of indexes that are in order of their times, returns those within a frame's gap of this time.
+fn near(time: Int, indexes: [Int], time_of: fn(Int) -> Int) -> [Int] {
+  from = indexes.partition_point(at => time_of(at) < time - max_frame_gap)
+  indexes[from..indexes.partition_point(at => time_of(at) <= time + max_frame_gap)]
+}
+
 // Joins each of the parts, which are in order of appearance, to any earlier one that it continues.
 fn chain(parts: [Animation], pass: Pass, signs: ProofOnly<[Caption]>) -> List<Animation> {
   proved require every part in parts { part.is_made_of(signs) }
@@ -141,79 +173,64 @@ fn chain(parts: [Animation], pass: Pass, signs: ProofOnly<[Caption]>) -> List<An
   }
 
   var animations = List<Animation>()
-  var by_end = Map<Int, List<Size>>()  // The animations that have ended in each `time_slot`.
+  var recent = List<Size>()  // The animations that aren't over yet, or only just.
   for at, part in parts {
     invariant every one in animations { one.is_made_of(signs) }
     invariant every done in parts[..at] {
       any one in animations { one.includes(done, signs) }
     }
 
-    index = if find_continued(animations, by_end, part, pass) is some(found) {
+    recent.retain(index => meet(animations[index].caption.span, part.caption.span))
+    if find_continued(animations, recent, part, pass) is some(found) {
       earlier = animations[found]
-      animations[found] = if pass is :forward {
+      animations[found] = if part.absorbs(earlier, pass) {
         part.absorb(earlier, signs)
       } else {
         earlier.absorb(part, signs)
       }
-
-      found
     } else {
+      recent.push(animations.size)
       animations.push(part)
-      animations.size - 1
     }
-
-    by_end.get_or_insert(time_slot(part.caption.span.end), []).push(index)
   }
 
   animations
 }
 
-fn time_slot(time: Int) -> Int { time / max_frame_gap }
-
 // Of the animations that the part could continue, finds the one that ends nearest to its start. On
 // a tie, that's the one that began first.
-fn find_continued(
-  animations: [Animation],
-  by_end: Map<Int, List<Size>>,
-  part: Animation,
-  pass: Pass,
-) -> Size? {
+fn find_continued(animations: [Animation], recent: [Size], part: Animation, pass: Pass) -> Size? {
   claim if result is some(index) {
-    index < animations.size and animations[index].is_continued_by(part, pass)
+    index < animations.size
+      and (part.absorbs(animations[index], pass) or animations[index].absorbs(part, pass))
   }
 
-  var nearest: (Int, Size)? = none  // The gap to an animation, and its index.
-  slot = time_slot(part.caption.span.start)
-  for near in slot - 1..=slot + 1 {
-    ended = by_end.get(near) else continue
-    for index in ended {
-      rank = (animations[index].gap_to(part), index)
-      if nearest is some(best) and best <= rank { continue }
-      if animations[index].is_continued_by(part, pass) { nearest = rank }
-    }
+  recent
+    .filter(index => part.absorbs(animations[index], pass) or animations[index].absorbs(part, pass))
+    .min_by(index => gap_between(animations[index].caption.span, part.caption.span))
+}
+
+fn Animation.absorbs(self, other: Animation, pass: Pass) -> Bool {
+  claim if result { may_absorb(self, other) }
+
+  (kept, lost) = (@caption, other.caption)
+  not other.is_settled and match pass {
+    :forward => follows(kept.span, lost.span) and leads_to(lost.words, kept.words)
+    :leftovers =>
+      other.is_leftover and meet(kept.span, lost.span) and is_start_of(lost.words, kept.words)
   }
-
-  (try nearest).1
 }
 
-fn Animation.gap_to(self, next: Animation) -> Int {
-  (next.caption.span.start - @caption.span.end).abs()
+fn gap_between(earlier: Span, later: Span) -> Int { (later.start - earlier.end).abs() }
+
+fn follows(later: Span, earlier: Span) -> Bool {
+  earlier.start < later.start
+    and earlier.end < later.end
+    and gap_between(earlier, later) <= max_frame_gap
 }
 
-fn Animation.is_continued_by(self, next: Animation, pass: Pass) -> Bool {
-  @caption.span.start < next.caption.span.start
-    and @caption.span.end < next.caption.span.end
-    and @gap_to(next) <= max_frame_gap
-    and match pass {
-      :forward => not @is_settled and leads_to(@caption.words, next.caption.words)
-      :leftovers => next.is_leftover_of(self)
-    }
-}
-
-// Whether it only ever flashes the start of the other's words.
-fn Animation.is_leftover_of(self, other: Animation) -> Bool {
-  not @is_settled and not @has_counted and is_start_of(@caption.words, other.caption.words)
-}
+// Whether they overlap, or are at most a frame's gap apart.
+fn meet(a: Span, b: Span) -> Bool { max(a.start, b.start) - min(a.end, b.end) <= max_frame_gap }
 
 // Returns this animation with the other's time added to its own.
 fn Animation.absorb(self, other: Animation, signs: ProofOnly<[Caption]>) -> Animation {
@@ -233,6 +250,7 @@ fn Animation.absorb(self, other: Animation, signs: ProofOnly<[Caption]>) -> Anim
     caption: Caption(span, kept.lines, line_number),
     is_settled: @is_settled,
     has_counted: @has_counted or other.has_counted or is_count,
+    is_leftover: @is_leftover,
   }
 
   proof absorbing_keeps_parts(self, other, whole, signs)

@@ -66,6 +66,18 @@ test "two signs that are typed at once and start alike leave no scrap on screen"
   expect collapse(captions_of(first + second)).map(one => one.words) == ["Name", "Nation"]
 }
 
+test "erasing that passes through another sign's words leaves no scrap on screen" {
+  erasing = frames_of(["Tokyo T", "Tokyo", "Tokyo", "Tokyo", "Tok", "To", "T"], from: 2000)
+  expect collapsed([(0, 4000, "Tokyo"), (1000, 2000, "Tokyo Tower")] + erasing)
+    == ["0-4000 Tokyo", "1000-2040 Tokyo Tower"]
+}
+
+test "a flash isn't a frame just because a sign beside it starts with its words" {
+  expect collapsed([(0, 4000, "Room 10"), (1000, 1400, "Room 1")])
+    == ["0-4000 Room 10", "1000-1400 Room 1"]
+  expect collapsed([(0, 400, "Room 10"), (0, 400, "Room 1")]) == ["0-400 Room 10", "0-400 Room 1"]
+}
+
 test "unrelated flashes are separate signs" {
   expect collapsed(frames_of(["Left", "Right"])) == ["0-40 Left", "40-80 Right"]
 }

@@ -113,14 +113,15 @@ fn are_related(a: Phrase, b: Phrase) -> Bool {
 }
 
 // An animation's time and phrase, the frame that it has that phrase from, and whether it counted.
-data Shot { run: Run, shown: Run, has_counted: Bool = false }
+data Shot { run: Run, shown: Run, has_counted: Bool = false, is_leftover: Bool = false }
 
 // The two shots as one, with the phrase of the one that's kept.
 fn joined(earlier: Shot, later: Shot, kept: Shot) -> Shot {
   (a, b) = (earlier.run.phrase, later.run.phrase)
+  first = if earlier.run.start == later.run.start { kept.run } else { earlier.run }
   Shot {
-    run: Run { ..earlier.run, phrase: kept.run.phrase, end: max(earlier.run.end, later.run.end) },
-    shown: kept.shown,
+    ..kept,
+    run: Run { ..first, phrase: kept.run.phrase, end: max(earlier.run.end, later.run.end) },
     has_counted: earlier.has_counted
       or later.has_counted
       or not (types_into(a, b) or types_into(b, a)),
@@ -140,13 +141,21 @@ fn taken_over(earlier: Shot, later: Shot) -> Shot? {
   if types_into(a, b) or counts_to(a, b) { joined(earlier, later, kept: later) } else { none }
 }
 
-fn is_leftover(shot: Shot, of: Shot) -> Bool {
-  shot.shown.is_flash() and not shot.has_counted and types_into(shot.run.phrase, of.run.phrase)
+fn is_leftover(shot: Shot, events: [Event]) -> Bool {
+  shot.shown.is_flash() and not shot.has_counted and events.any(event => {
+    run = Run { phrase: event.phrase, start: event.start, end: event.end, line: 0 }
+    event.is_sign
+      and event.start < event.end
+      and types_into(shot.run.phrase, event.phrase)
+      and (follows(run, shot.run) or follows(shot.run, run))
+  })
 }
 
 fn with_leftover(earlier: Shot, later: Shot) -> Shot? {
-  if not follows(earlier.run, later.run) { return none }
-  if is_leftover(later, of: earlier) { joined(earlier, later, kept: earlier) } else { none }
+  (a, b) = (earlier.run.phrase, later.run.phrase)
+  if later.run.start > earlier.run.end + max_gap_ticks { return none }
+  if earlier.is_leftover and types_into(a, b) { return joined(earlier, later, kept: later) }
+  if later.is_leftover and types_into(b, a) { joined(earlier, later, kept: earlier) } else { none }
 }
 
 // Joins each shot to the earlier one that ends nearest to its start, of those that it can join.
@@ -167,7 +176,10 @@ fn join_all(shots: [Shot], join: fn(Shot, Shot) -> Shot?) -> List<Shot> {
 fn signs_of(events: [Event]) -> List<Run> {
   runs = runs_of(events, is_sign: true)
   frames = fill_gaps(runs, others: runs).map(run => Shot { run, shown: run })
-  fill_gaps(join_all(join_all(frames, taken_over), with_leftover).map(shot => shot.run), others: [])
+  shots = join_all(frames, taken_over)
+    .map(shot => Shot { ..shot, is_leftover: is_leftover(shot, events) })
+  wholes = join_all(shots, with_leftover).map(shot => shot.run)
+  fill_gaps(wholes.sorted_by(run => (run.start, run.line)), others: [])
 }
 
 fn Screen.has(self, phrase: Phrase) -> Bool { (@speech + @signs).any(run => run.phrase == phrase) }
