@@ -45,6 +45,16 @@ test "a sign that's revealed a letter at a time is shown whole" with scenarios {
   })
 }
 
+test "dialogue that has a word on a layer of its own is shown once, in order" with scenarios {
+  base = each(`I never said so`, `I {\alpha&HFF&}never{\alpha&H00&} said so`)
+  glow = `{\alpha&HFF&}I {\alpha&H00&\blur5}never{\alpha&HFF&} said so`
+  events = [base, glow].map(text => "Dialogue: 0:00:01.00,0:00:02.00,Default,{text}")
+  with_tool(() => {
+    expect run_command("-", input: header + events.join("\n"))
+      == CommandResult { stdout: greeting_srt.replace("Well, hello", "I never said so") }
+  })
+}
+
 const crowded = greeting + "\nDialogue: 0:00:01.00,0:00:02.00,Sign,Exit"
 const list_header = "from\tto\tlost\tline\ttext\n"
 const crowded_list = list_header + "00:00:01,000\t00:00:02,000\twhole\t4\tExit\n"
