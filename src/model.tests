@@ -325,3 +325,48 @@ test "typed, erased, counting and flickering frames match the model" (
 ) with scenarios {
   compare_with_model(reels.flat_map(reel => reel.events()), max_lines)
 }
+
+// Each layer holds all of a line of dialogue, and hides some of its pieces.
+const pieces: List<Text> = ["I ", "né", "ver ", `\Nsaid `, "so"]
+
+data Layer { start: Beat, length: Beats, hides: [Bool; 5] }
+
+fn Layer.row(self) -> Text {
+  times = [@start, @start + @length].map(beat => "0:00:{seconds_of(beat * 4, ".")}")
+  text = List.filled_by(5, i => "\{\\alpha&H{if @hides[i] { "FF" } else { "00" }}&}{pieces[i]}")
+  "Dialogue: {times.join(",")},{text.join("")}\n"
+}
+
+// The lines that a viewer of the original reads on this beat.
+fn seen_through(layers: [Layer], beat: Int) -> Text {
+  on = layers.filter(layer => layer.start <= beat < layer.start + layer.length)
+  var seen = ""
+  for i, piece in pieces {
+    is_shown = on.any(layer => not layer.hides[i])
+    for c in piece.replace(`\N`, "\n").chars {
+      if is_shown or c.is_space() { seen.push_char(c) }
+    }
+  }
+
+  seen.split('\n').map(line => line.words().list().join(" ")).filter(line => line != "").join("\n")
+}
+
+test "the layers of a line read as one line, of all that any of them shows" (layers: List<Layer>)
+    with scenarios {
+  var expected = "", count = 0, start = 0
+  for beat in 1..=16 {
+    seen = seen_through(layers, start)
+    if seen_through(layers, beat) == seen { continue }
+    if seen != "" {
+      count += 1
+      expected.add("{count}\n{time_of(start * 4)} --> {time_of(beat * 4)}\n{seen}\n\n")
+    }
+
+    start = beat
+  }
+
+  script = "[Events]\nFormat: Start, End, Text\n" + layers.map(layer => layer.row()).join("")
+  scenarios.run(main.main, autostart: false, () => {
+    expect run_command("-", input: script) == scenarios.CommandResult { stdout: expected }
+  })
+}
