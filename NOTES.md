@@ -25,7 +25,7 @@ Reading
 - An event of no length is skipped. One that ends before it starts is skipped with a warning.
 - `\N` breaks a line, and `\n` does so only in wrap style 2. Runs of spaces, `\h` and control characters become one space, and blank lines are dropped.
 - `\p` starts a drawing if the whole number after it is above 0, and otherwise ends one. What follows that number is ignored.
-- Dialogue leaves out text that `\alpha&HFF&` hides for the whole event. A sign keeps such text, unless all of it is hidden.
+- Dialogue leaves out text that `\alpha&HFF&` hides for the whole event. Events that differ only in what they hide are layers of one line, which has all that any of them shows at the time. A sign keeps its hidden text, unless all of it is hidden.
 
 Signs and dialogue, where the first rule that applies decides
 - `--sign-style` and `--dialogue-style` match a style's whole name, in any case.

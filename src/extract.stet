@@ -1,12 +1,13 @@
 // Finds the dialogue and the signs among a script's events.
 import ./caption { Caption }
-import ./markup
+import ./layers { Layer }
+import ./markup { PlainText }
 import ./roles { Overrides }
 import ./script { Event, Script }
 import ./timing { Span }
 
 pub data Captions {
-  dialogue: List<Caption> = [],
+  dialogue: List<Layer> = [],
   signs: List<Caption> = [],
   backward_lines: List<Int> = [],  // The lines of events with words that end before they start.
 }
@@ -19,23 +20,28 @@ spec fn is_caption_of(caption: Caption, event: Event, lines: [Text]) -> Bool {
     and caption.lines == lines
 }
 
+spec fn is_layer_of(layer: Layer, event: Event, text: PlainText) -> Bool {
+  is_caption_of(layer.caption, event, text.whole_lines) and layer.hidden == text.hidden
+}
+
 pub fn captions(source: Script, overrides: Overrides) -> Captions {
   // Each event with words and a length becomes dialogue or a sign, as its role says.
   claim every event in source.events {
     text = markup.strip(event.text, source.keeps_soft_breaks)
     if text.lines.size > 0 and event.start < event.end {
       match roles.role_of(event, text, overrides) {
-        :dialogue => any caption in result.dialogue { is_caption_of(caption, event, text.lines) }
+        :dialogue => any layer in result.dialogue { is_layer_of(layer, event, text) }
         :sign => any caption in result.signs { is_caption_of(caption, event, text.whole_lines) }
       }
     }
   }
 
   // Nothing else does.
-  claim every caption in result.dialogue {
+  claim every layer in result.dialogue {
     any event in source.events {
       text = markup.strip(event.text, source.keeps_soft_breaks)
-      is_caption_of(caption, event, text.lines)
+      text.lines.size > 0
+        and is_layer_of(layer, event, text)
         and roles.role_of(event, text, overrides) is :dialogue
     }
   }
@@ -66,11 +72,12 @@ pub fn captions(source: Script, overrides: Overrides) -> Captions {
       continue
     }
 
-    span = Span { start: event.start, end: event.end }
+    caption =
+      Caption(Span { start: event.start, end: event.end }, text.whole_lines, event.line_number)
     match roles.role_of(event, text, overrides) {
-      :dialogue => found.dialogue.push(Caption(span, text.lines, event.line_number))
+      :dialogue => found.dialogue.push(Layer { caption, hidden: text.hidden })
       // A sign's frames and layers often hold all of its text, and each reveals a different part.
-      :sign => found.signs.push(Caption(span, text.whole_lines, event.line_number))
+      :sign => found.signs.push(caption)
     }
   }
 

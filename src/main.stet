@@ -5,6 +5,7 @@ import system
 import ./animation
 import ./extract
 import ./gave_way
+import ./layers
 import ./roles
 import ./script
 import ./srt
@@ -96,7 +97,7 @@ fn run(options: Options) {
   }
 
   signs = animation.collapse(captions.signs)
-  cues = timeline.flatten(captions.dialogue, signs, options.lines)
+  cues = timeline.flatten(layers.stack(captions.dialogue), signs, options.lines)
   absences = gave_way.find(signs, cues)
 
   // The list goes first, so that a new track is never there without it.

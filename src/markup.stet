@@ -7,6 +7,7 @@ import ./caption { are_lines, is_line }
 pub data PlainText {
   lines: List<Text>,  // No line is blank, so an event that shows no words has no lines.
   whole_lines: List<Text>,  // The same, but with any transparent text left in.
+  hidden: Set<Size>,  // Which letters of the whole lines are transparent, counting from 0.
   is_placed: Bool,  // It's put at a chosen point in the picture.
   is_typeset: Bool,  // It's moved, turned, clipped or given a font or a size, to match the picture.
 }
@@ -56,7 +57,7 @@ pub fn strip(text: Str, keeps_soft_breaks: Bool) -> PlainText {
   while rest.next_char() is some(c) {
     invariant unread == rest
     invariant rest.size <= text.size and rest == text[text.size - rest.size..]
-    invariant comes_from(pen.visible, bare) and comes_from(pen.whole, bare)
+    invariant comes_from(pen.whole, bare)
     invariant comes_from(bare_text(rest, pen.is_drawing), bare)
 
     proof first_char_is(unread, c)
@@ -79,15 +80,51 @@ pub fn strip(text: Str, keeps_soft_breaks: Bool) -> PlainText {
     spec unread = rest
   }
 
-  prove every line in pen.visible.lines() { comes_from(line, bare) }
   prove every line in pen.whole.lines() { comes_from(line, bare) }
 
+  whole_lines = pen.whole.lines().filter_map(line => tidy(line))
   PlainText {
-    lines: pen.visible.lines().filter_map(line => tidy(line)),
-    whole_lines: pen.whole.lines().filter_map(line => tidy(line)),
+    lines: if pen.hidden.is_empty() {
+      whole_lines
+    } else {
+      without_hidden(whole_lines, pen.hidden)
+    },
+    whole_lines,
+    hidden: pen.hidden,
     is_placed: pen.is_placed,
     is_typeset: pen.is_typeset,
   }
+}
+
+// Anything that can be seen counts as a letter, so copies number theirs alike whatever their
+// breaks.
+fn is_letter(c: Char) -> Bool { c != ' ' and not unicode.is_default_ignorable(c) }
+
+// Leaves out these letters, each with any invisible marks that follow it.
+pub fn without_hidden(lines: [Text], hidden: Set<Size>) -> List<Text> {
+  claim are_lines(result)
+  claim every kept in result {
+    any line in lines { comes_from(kept, line) }
+  }
+
+  var shown = List<Text>(), letter_count: Size = 0
+  for line in lines {
+    var kept = "", is_hidden = false
+    for c in line.chars {
+      invariant comes_from(kept, line)
+
+      if is_letter(c) {
+        is_hidden = hidden.has(letter_count)
+        letter_count += 1
+      }
+
+      if c == ' ' or not is_hidden { kept.push_char(c) }
+    }
+
+    if tidy(kept) is some(tidied) { shown.push(tidied) }
+  }
+
+  shown
 }
 
 // Leaves one space between words. Returns none for a line with nothing to see, since a blank line
@@ -103,8 +140,9 @@ fn tidy(line: Str) -> Text? {
 // The text so far, and what its tags have set.
 type Pen {
   keeps_soft_breaks: Bool,
-  visible: Text = "",
   whole: Text = "",
+  letter_count: Size = 0,
+  hidden: Set<Size> = Set(),
   is_drawing: Bool = false,
   is_transparent: Bool = false,
   is_placed: Bool = false,
@@ -115,15 +153,16 @@ type Pen {
 fn Pen.write(edit self, c: Char) {
   claim @is_drawing == old @is_drawing
   spec written = if old @is_drawing { "" } else { "{c}" }
-  claim comes_from(@visible, old @visible + written) and comes_from(@whole, old @whole + written)
+  claim comes_from(@whole, old @whole + written)
 
   if c.is_space() or unicode.category(c) is :control {
-    space = if c == '\n' { "\n" } else { " " }
-    @visible.add(space)
-    @whole.add(space)
+    @whole.add(if c == '\n' { "\n" } else { " " })
   } else if not @is_drawing {
-    if not @is_transparent { @visible.push_char(c) }
     @whole.push_char(c)
+    if is_letter(c) {
+      if @is_transparent { @hidden.add(@letter_count) }
+      @letter_count += 1
+    }
   }
 }
 
@@ -140,7 +179,7 @@ fn Pen.unescape(self, letter: u8) -> Char? {
 }
 
 fn Pen.apply_block(edit self, block: Str) {
-  claim @visible == old @visible and @whole == old @whole
+  claim @whole == old @whole
   claim @is_drawing == draws_after(block.parts('\\')[1..], old @is_drawing)
 
   // What comes before the first backslash is a comment.
@@ -157,7 +196,7 @@ const partial_alpha_tags: List<Text> = ["1a", "2a", "3a", "4a"]
 
 // A tag is animated if it's inside \t(…), which reaches its value only gradually.
 fn Pen.apply_tag(edit self, tag: Str, is_animated: Bool) {
-  claim @visible == old @visible and @whole == old @whole
+  claim @whole == old @whole
   claim @is_drawing == (draws(tag) else old @is_drawing)
 
   if tag.starts_with("pos") {
