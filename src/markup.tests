@@ -63,6 +63,11 @@ test "a drawing's scale is the number that follows its tag, and nothing after th
     == ""
 }
 
+test "a comment after a tag's value doesn't undo the tag" {
+  expect shown(`It was {\alpha&HFF& keeps it centered}the butler`) == "It was"
+  expect shown(`{\q2 no wrapping}a\nb`) == "a|b"
+}
+
 // An event is put together from parts whose effect is known, so the test never has to parse it.
 table Tag      | source: Str                  | draws: Bool? | hides: Bool? {
   draw         | `\p1`                        | true         | none
