@@ -137,3 +137,26 @@ test "of any mix of text, tags and drawings, exactly the text is left" (parts: L
   expect plain.lines == lines_of(visible)
   expect plain.whole_lines == lines_of(whole)
 }
+
+table ValueTag | source: Str {
+  draw         | `\p1`
+  end_drawing  | `\p0`
+  hide         | `\alpha&HFF&`
+  hide_bare    | `\alphaFF`
+  show         | `\alpha&H00&`
+  hide_outline | `\3a&HFF&`
+  show_outline | `\3a&H80&`
+  keep_breaks  | `\q2`
+  wrap         | `\q0`
+}
+
+test "whatever comment follows a tag's value, the text is as it is without one" (
+  tags: List<(ValueTag, Text)>,
+) {
+  plain = tags.map(((tag, _)) => "\{{tag.source}}a\\nb ")
+  noted = tags.map(((tag, comment)) => {
+    "\{{tag.source} {comment.replace("}", "").replace(`\`, "")}}a\\nb "
+  })
+
+  expect strip(noted.join(""), false) == strip(plain.join(""), false)
+}
