@@ -24,7 +24,7 @@ Reading
 - A damaged event, or an unknown line in [Events], makes the script invalid. Comment, Picture, Sound, Movie and Command events are ignored.
 - An event of no length is skipped. One that ends before it starts is skipped with a warning.
 - `\N` breaks a line, and `\n` does so only in wrap style 2. Runs of spaces, `\h` and control characters become one space, and blank lines are dropped.
-- `\p` starts a drawing if the whole number after it is above 0, and otherwise ends one. What follows that number is ignored.
+- `\p` starts a drawing if the whole number after it is above 0, and otherwise ends one. What follows the number of this or any other tag is ignored.
 - Dialogue leaves out text that `\alpha&HFF&` hides for the whole event. Events that differ only in what they hide are layers of one line, which has all that any of them shows at the time. A sign keeps its hidden text, unless all of it is hidden.
 
 Signs and dialogue, where the first rule that applies decides

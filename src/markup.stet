@@ -36,7 +36,8 @@ spec fn draws(tag: [u8]) -> Bool? {
   if not tag.starts_with("p") { return none }
   scale = tag[1..].trim()
   if scale.size > 0 and scale[0] is 'a'..='z' | 'A'..='Z' { return none }
-  scale.first_where(byte => byte is not '(' | ' ' | '\t' | '+' | '0') is some('1'..='9')
+  start = scale.find_where(byte => byte is not '(' | ' ' | '\t' | '+') else return false
+  scale[start..].first_where(byte => byte != '0') is some('1'..='9')
 }
 
 spec fn comes_from(text: [u8], source: [u8]) -> Bool {
@@ -210,7 +211,7 @@ fn Pen.apply_tag(edit self, tag: Str, is_animated: Bool) {
   } else if argument_of(tag, "p") is some(scale) {
     @is_drawing = is_above_zero(scale)
   } else if argument_of(tag, "q") is some(wrap_style) {
-    @keeps_soft_breaks = wrap_style == "2"
+    @keeps_soft_breaks = leading_number(wrap_style, 10) == 2
   } else if tag.strip_prefix("alpha") is some(alpha) {
     @is_transparent = is_fully_transparent(alpha) and (@is_transparent or not is_animated)
   } else if partial_alpha_tags.any(name => tag.starts_with(name)) {
@@ -227,15 +228,22 @@ fn argument_of(tag: Str, name: Str) -> Str? {
   if argument.get(0) is some(first) and first.is_letter() { none } else { argument }
 }
 
-const number_lead_in = ascii_set("( \t+0")
+// Players read only the whole number at the start of an argument, so a comment may follow it.
+const number_lead_in = ascii_set("( \t+")
 
-// Players read only the whole number at the start, so a comment may follow it.
+// This holds for a number of any size.
 fn is_above_zero(argument: Str) -> Bool {
-  argument.get(argument.skip(0, number_lead_in)) is some('1'..='9')
+  argument.get(argument.skip(argument.skip(0, number_lead_in), "0")) is some('1'..='9')
 }
 
-const alpha_decoration = ascii_set("&Hh() ")
+fn leading_number(argument: Str, radix: Int) -> Int? {
+  rest = argument.bytes[argument.skip(0, number_lead_in)..]
+  size = rest.find_where(byte => byte.to_digit(radix) is none) else rest.size
+  rest[..size].parse_digits(radix)
+}
+
+const alpha_decoration = ascii_set("&Hh( ")
 
 fn is_fully_transparent(alpha: Str) -> Bool {
-  alpha.trim_chars(alpha_decoration).parse_digits(16) == 0xFF
+  leading_number(alpha.trim_chars(alpha_decoration), 16) == 0xFF
 }

@@ -65,6 +65,7 @@ test "a drawing's scale is the number that follows its tag, and nothing after th
 
 test "a comment after a tag's value doesn't undo the tag" {
   expect shown(`It was {\alpha&HFF& keeps it centered}the butler`) == "It was"
+  expect shown(`{\p1}m 0 0{\p0 2nd take}Hi`) == "Hi"
   expect shown(`{\q2 no wrapping}a\nb`) == "a|b"
 }
 
