@@ -21,3 +21,13 @@ code=0
 test "$code" = 2
 grep -q 'is the input' err
 grep -q Dialogue in.ass
+
+# Here the sign gives way. No track is written if the list can't be, even on standard error.
+cp in.ass crowded.ass
+echo 'Dialogue: 0:00:01.00,0:00:02.00,Sign,Exit' >> crowded.ass
+if [ -c /dev/full ]; then
+  code=0
+  "$PROGRAM" crowded.ass --lines 1 -o unlisted.srt 2> /dev/full || code=$?
+  test "$code" = 3
+  test ! -e unlisted.srt
+fi
