@@ -65,6 +65,12 @@ fn write(path: Path?, text: Str) {
   }
 }
 
+fn write_stderr(text: Str) {
+  if Stderr.write(text) is :failed(reason) {
+    fail Failure { trouble: :write_failed, message: "standard error: {reason}" }
+  }
+}
+
 fn read_overrides(options: Options) -> roles.Overrides {
   overrides = roles.Overrides {
     sign_styles: options.sign_style,
@@ -105,7 +111,7 @@ fn run(options: Options) {
     write(list, gave_way.format(absences))
     check_apart(out, list, same_outputs)  // Two names for a new file only show once it exists.
   } else if not absences.is_empty() {
-    io.print_error("subflat: these signs gave way:\n{gave_way.format(absences).trim_end()}")
+    write_stderr("subflat: these signs gave way:\n{gave_way.format(absences)}")
   }
 
   write(out, srt.format(cues, options.lines))
