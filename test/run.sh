@@ -31,3 +31,14 @@ if [ -c /dev/full ]; then
   test "$code" = 3
   test ! -e unlisted.srt
 fi
+
+# So is a file that standard input comes from.
+code=0
+"$PROGRAM" - -o in.ass < in.ass 2> err || code=$?
+grep -q Dialogue in.ass
+test "$code" = 2
+
+# The list can't replace the file that standard output goes to.
+code=0
+"$PROGRAM" in.ass --gave-way both > both 2> err || code=$?
+test "$code" = 2
