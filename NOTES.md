@@ -51,4 +51,4 @@ Lines
 
 Files
 - The SRT is UTF-8, with LF line endings and no byte order mark. It's empty if there's nothing to show.
-- Each file is replaced all at once, the list before the SRT. Neither may be the named input, or the other.
+- Each file is replaced all at once, the list before the SRT. Neither may be the input, or the other, even if that one is a redirected stream.

@@ -59,6 +59,17 @@ fn check_apart(output: Path?, other: Path?, message: Str) {
   if is_clash { fail Failure { trouble: :cannot_start, message } }
 }
 
+// The same, for the file that an output stream is redirected to. A link to that file, such as
+// /dev/stderr, is written through the stream, and replaces nothing.
+fn check_apart_from_stream(output: Path?, stream: Path, message: Str) {
+  path = output else return
+  is_link = (io.stat_no_follow(path)?.kind == :link) catch e {
+    fail Failure { trouble: :cannot_start, message: "{e}" }
+  }
+
+  if not is_link { check_apart(path, stream, message) }
+}
+
 fn write(path: Path?, text: Str) {
   io.save_or_print(path, add => add(text)) catch e {
     fail Failure { trouble: :write_failed, message: "{e}" }
@@ -93,9 +104,17 @@ fn run(options: Options) {
   overrides = read_overrides(options)
   out = options.out?.path()
   list = options.gave_way?.path()
-  check_apart(out, options.input.path(), "--out is the input")
-  check_apart(list, options.input.path(), "--gave-way is the input")
+  input = options.input.path() else "/dev/stdin"
+  check_apart(out, input, "--out is the input")
+  check_apart(list, input, "--gave-way is the input")
   check_apart(out, list, same_outputs)
+  if out is none {
+    check_apart_from_stream(list, "/dev/stdout", "--gave-way is standard output")
+  }
+
+  if list is none {
+    check_apart_from_stream(out, "/dev/stderr", "--out is standard error")
+  }
 
   captions = extract.captions(read_script(options.input), overrides)
   for number in captions.backward_lines {

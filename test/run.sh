@@ -32,7 +32,7 @@ if [ -c /dev/full ]; then
   test ! -e unlisted.srt
 fi
 
-# So is a file that standard input comes from.
+# A file that standard input comes from is the input too.
 code=0
 "$PROGRAM" - -o in.ass < in.ass 2> err || code=$?
 grep -q Dialogue in.ass
@@ -42,3 +42,7 @@ test "$code" = 2
 code=0
 "$PROGRAM" in.ass --gave-way both > both 2> err || code=$?
 test "$code" = 2
+
+# Outputs that are named as streams replace nothing, so they may share a file.
+"$PROGRAM" in.ass -o /dev/stdout > log 2>&1
+diff expected.srt log
