@@ -5,7 +5,10 @@
 - **How many lines does a player have, and how wide are they?** Two, unless the user says otherwise. No width is assumed, so long lines aren't wrapped.
 - **What if dialogue alone needs more lines than that?** It gives up its line breaks, and never its words or its times.
 - **Should text that's typeset as one event for each letter or syllable be put back together,** as with curved signs and generated karaoke? It isn't, since the script no longer says where the spaces were. Each piece is a sign, and those that don't fit are listed.
-- **Should text that only looks like a tag be changed?** It isn't. An escaped `\{\an8\}`, a brace that's never closed and a literal `<i>` are text in the script, so they're written as they are, though some SRT players take them for tags.
+- **Should text that only looks like a tag be changed?** It isn't. An escaped `\{\an8\}`, a brace that's never closed and a literal `<i>` are text in the script, so they're written as they are, though some SRT players take them for tags. Such a player would hide `<In French>`.
+- **Should frames be listed?** They aren't. But signs are told apart by their text and times, and not by their place, so a real sign can be taken for a frame and lost with no row in the list. That happens to 400 ms of "Room 101" just before "Room 237", and to one of two signs that differ only in a number and flicker in turn.
+- **Which other animations should be collapsed?** Text that scrambles, or is typed with a cursor other than `_` or `|`, is shown as a cue for each frame. A counter is cut in two where it gains a comma or a minus sign, or passes the number of another sign. "Room 123" that's typed and at once erased is taken for a counter, and shown as "Room 1".
+- **Should more transparent text be left out?** Text is shown if it's hidden by its style, or by `\1a` to `\4a` together, which could give a line away early. So is hidden padding in a sign, as in "xxxxExit".
 
 ## Rules that must always hold
 1. Cues never overlap: each one ends before the next begins, or just as it does.
@@ -21,6 +24,7 @@
 ## Other rules
 Reading
 - The Format line of [Events] has to name Start, End and Text, in any order. Other columns are optional.
+- If scripts were joined into one file, the last WrapStyle applies to them all.
 - A damaged event, or an unknown line in [Events], makes the script invalid. Comment, Picture, Sound, Movie and Command events are ignored.
 - An event of no length is skipped. One that ends before it starts is skipped with a warning.
 - `\N` breaks a line, and `\n` does so only in wrap style 2. Runs of spaces, `\h` and control characters become one space, and blank lines are dropped.
@@ -38,7 +42,7 @@ Signs and dialogue, where the first rule that applies decides
 Copies and animation
 - Events with the same words that overlap or touch are copies, whatever their layers, styles and line breaks. So two people who say the same thing at once are shown once.
 - Copies of a sign may also be up to 100 ms apart, and the gap is filled. If the gap holds a frame of the sign with other text, as when a counter goes 1, 2, 1, the three are frames in a row.
-- A sign of under half a second is a frame of the next if that one adds to its text or changes only its numbers, and otherwise of the previous if it erases that one's end. So typed text is shown whole from its start, and a fast counter shows only its last value. Frames aren't listed.
+- A sign of under half a second is a frame of the next if that one adds to its text, less a cursor, or changes only its numbers, and otherwise of the previous if it erases that one's end. So typed text is shown whole from its start, and a fast counter shows only its last value. Frames aren't listed.
 - A frame that could continue several signs goes with the one that ends nearest to its start, or on a tie with the one that began first. So of signs that start alike and are typed at once, one may be shown early and another late.
 
 Lines
