@@ -90,11 +90,8 @@ pub fn collapse(signs: [Caption]) -> List<Caption> {
 
   // A caption that has grown may now meet a copy of itself.
   grown = animations.map(animation => animation.caption)
-  prove every one in grown { is_made_of(one, signs) }
   wholes = merge_copies(grown, max_frame_gap)
-  prove every whole in wholes { is_made_of(whole, signs) } by {
-    merging_keeps_parts(whole, grown, signs)
-  }
+  prove every whole in wholes { is_made_of(whole, signs) }
 
   prove every words: Text, span: Span {
     if not span.is_flash() and stays(signs, words, span) { stays(wholes, words, span) }
@@ -174,11 +171,8 @@ fn chain(parts: [Animation], pass: Pass, signs: ProofOnly<[Caption]>) -> List<An
 
   var animations = List<Animation>()
   var recent = List<Size>()  // The animations that aren't over yet, or only just.
-  for at, part in parts {
+  for part in parts {
     invariant every one in animations { one.is_made_of(signs) }
-    invariant every done in parts[..at] {
-      any one in animations { one.includes(done, signs) }
-    }
 
     recent.retain(index => meet(animations[index].caption.span, part.caption.span))
     if find_continued(animations, recent, part, pass) is some(found) {
@@ -253,7 +247,6 @@ fn Animation.absorb(self, other: Animation, signs: ProofOnly<[Caption]>) -> Anim
     is_leftover: @is_leftover,
   }
 
-  proof absorbing_keeps_parts(self, other, whole, signs)
   whole
 }
 

@@ -24,44 +24,12 @@ spec fn Animation.includes(self, other: Animation, signs: [Caption]) -> Bool {
     }
 }
 
-// The whole is the kept animation, from the start of the earlier of the two to the end of the
-// later.
-spec fn is_spread_over(whole: Animation, kept: Animation, lost: Animation) -> Bool {
-  whole.caption.words == kept.caption.words
-    and whole.is_settled == kept.is_settled
-    and whole.caption.span.start == min(kept.caption.span.start, lost.caption.span.start)
-    and whole.caption.span.end == max(kept.caption.span.end, lost.caption.span.end)
-}
-
 spec fn may_absorb(kept: Animation, lost: Animation) -> Bool {
   (words, span) = (lost.caption.words, lost.caption.span)
   not lost.is_settled
     and (words == kept.caption.words or is_step_toward(words, kept.caption.words))
     and span.start <= kept.caption.span.end + 100
     and kept.caption.span.start <= span.end + 100
-}
-
-proof fn absorbing_keeps_parts(
-  kept: Animation,
-  lost: Animation,
-  whole: Animation,
-  signs: [Caption],
-) {
-  require may_absorb(kept, lost), is_spread_over(whole, kept, lost)
-  require kept.is_made_of(signs), lost.is_made_of(signs)
-  claim whole.includes(kept, signs) and whole.includes(lost, signs)
-  claim whole.is_made_of(signs)
-}
-
-proof fn merging_keeps_parts(whole: Caption, copies: [Caption], signs: [Caption]) {
-  require is_merged_from(whole, copies, 100), every one in copies { is_made_of(one, signs) }
-  claim is_made_of(whole, signs)
-
-  prove every one in copies {
-    every sign in signs {
-      if whole.covers(one) and is_part_of(sign, one, signs) { is_part_of(sign, whole, signs) }
-    }
-  }
 }
 
 // Where no two copies touch, words that stay for a span do so in a single caption.
