@@ -14,7 +14,7 @@ type Animation {
   caption: Caption,
   is_settled: Bool,  // A frame has held its words long enough to be read, so none may replace them.
   has_counted: Bool = false,  // A number in it has changed, other than by being typed or erased.
-  is_leftover: Bool = false,
+  is_leftover: Bool = false,  // It's set between the two passes.
 }
 
 // A frame such as "He" may erase "Hello" or start "Hey", and only what follows it tells which. So
@@ -79,7 +79,7 @@ pub fn collapse(signs: [Caption]) -> List<Caption> {
     any whole in result { is_part_of(sign, whole, signs) }
   }
 
-  // No sign is made up, stretched or doubled.
+  // No sign is made up or doubled, or shown without a copy or a frame.
   claim every whole in result { is_made_of(whole, signs) }
   claim has_no_copies(result)
 
@@ -145,11 +145,11 @@ fn mark_leftovers(take animations: List<Animation>, signs: [Caption]) -> List<An
   for edit one in animations {
     if one.is_settled or one.has_counted { continue }
     (words, span) = (one.caption.words[..], one.caption.span)
-    after = near(span.end, by_start, at => signs[at].span.start)
-    before = near(span.start, by_end, at => signs[at].span.end)
-    one.is_leftover = after.any(
-      at => follows(signs[at].span, span) and is_start_of(words, signs[at].words)
-    ) or before.any(at => follows(span, signs[at].span) and is_start_of(words, signs[at].words))
+    goes_on = near(span.end, by_start, at => signs[at].span.start)
+      .any(at => follows(signs[at].span, span) and is_start_of(words, signs[at].words))
+    erases = near(span.start, by_end, at => signs[at].span.end)
+      .any(at => follows(span, signs[at].span) and is_start_of(words, signs[at].words))
+    one.is_leftover = goes_on or erases
   }
 
   animations
@@ -240,14 +240,12 @@ fn Animation.absorb(self, other: Animation, signs: ProofOnly<[Caption]>) -> Anim
 
   line_number = if lost.span.start < kept.span.start { lost.line_number } else { kept.line_number }
   is_count = not is_start_of(lost.words, kept.words) and not is_start_of(kept.words, lost.words)
-  whole = Animation {
+  Animation {
     caption: Caption(span, kept.lines, line_number),
     is_settled: @is_settled,
     has_counted: @has_counted or other.has_counted or is_count,
     is_leftover: @is_leftover,
   }
-
-  whole
 }
 
 // The text is being typed out, or a number in it is counting.

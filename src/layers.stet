@@ -105,11 +105,6 @@ fn next_change(layers: [Layer], after: Millis) -> Millis? {
       and (span.end <= after or (result is some(time) and time <= span.end))
   }
 
-  spans = layers.filter_map(layer => if layer.caption.span.end > after {
-    layer.caption.span
-  } else {
-    none
-  })
-
+  spans = layers.map(layer => layer.caption.span).filter(span => span.end > after)
   spans.map(span => if span.start > after { span.start } else { span.end }).min()
 }
