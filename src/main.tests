@@ -1,5 +1,6 @@
 // These tests run the real main on a simulated machine.
 import server/scenarios { CommandResult, check_all_or_nothing, read_file, run_command }
+import ./timing { Millis }
 
 const header = "[Events]\nFormat: Start, End, Style, Text\n"
 const greeting = header + `Dialogue: 0:00:01.00,0:00:02.00,Default,{\i1}Well, hello`
@@ -175,5 +176,67 @@ test "damaged input is converted or refused, and never crashes" (
     scenarios.write_file("damaged.ass", input)
     outcome = run_command("damaged.ass")
     expect outcome.exit_code == 0 or (outcome.exit_code == 1 and outcome.stdout.is_empty())
+  })
+}
+
+// Each row has a start, an end and a text. The events are all in one style.
+type Rows = List<(Millis, Millis, Str)>
+
+fn expect_track(style: Str, events: Rows, cues: Rows) {
+  var script = copy header, track = ""
+  for (start, end, text) in events {
+    times = [start, end].map(time => timing.format(time).replace(",", "."))
+    script.add("Dialogue: {times.join(",")},{style},{text}\n")
+  }
+
+  for index, (start, end, text) in cues {
+    track.add("{index + 1}\n{timing.format(start)} --> {timing.format(end)}\n{text}\n\n")
+  }
+
+  with_tool(() => {
+    expect run_command("-", input: script) == CommandResult { stdout: track }
+  })
+}
+
+test "HTML styling is dropped, and other text can't pass for a tag" with scenarios {
+  expect_track(
+    "Default",
+    [
+      (1000, 2000, `<Where is\Nthe station?>`),
+      (2000, 3000, `<I>Hello</I>, <font color="#ff0000">Mia</font>`),
+      (3000, 4000, `Type \{\an8\} first`),
+      (4000, 5000, `I <3 you, and 2 < 3 > 1`),
+      (5000, 6000, `So a <b and {c`),
+      (7000, 8000, `<i></i>`),
+    ],
+    [
+      (1000, 2000, "‹Where is\nthe station?›"),
+      (2000, 3000, "Hello, Mia"),
+      (3000, 4000, `Type (\an8) first`),
+      (4000, 5000, "I <3 you, and 2 < 3 > 1"),
+      (5000, 6000, "So a ‹b and (c"),
+    ],
+  )
+}
+
+test "signs that are written alike are copies" with scenarios {
+  (source, written) = each(("<b>Exit</b>", "Exit"), (`\{Exit\}`, "(Exit)"), ("<Exit>", "‹Exit›"))
+  expect_track("Sign", [(6000, 7000, source), (6000, 7000, written)], [(6000, 7000, "[{written}]")])
+}
+
+test "a sign that's typed in angle brackets is still one sign" with scenarios {
+  expect_track(
+    "Sign",
+    [(0, 100, "<"), (100, 200, "<G"), (200, 300, "<Go"), (300, 900, "<Go>")],
+    [(0, 900, "[‹Go›]")],
+  )
+}
+
+test "the list has a sign's text as the track would" with scenarios {
+  script = crowded.replace("Exit", `<i><Exit></i> \{1\}`)
+    + "\nDialogue: 0:00:01.00,0:00:02.00,Sign,‹Exit› (1)"
+  with_tool(() => {
+    expect run_command("- --lines 1 --gave-way list", input: script).exit_code == 0
+    expect read_file("list") == crowded_list.replace("Exit", "‹Exit› (1)")
   })
 }
