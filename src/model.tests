@@ -348,7 +348,11 @@ fn seen_through(layers: [Layer], beat: Int) -> Text {
     }
   }
 
-  seen.split('\n').map(line => line.words().list().join(" ")).filter(line => line != "").join("\n")
+  tidied(seen)
+}
+
+fn tidied(text: Str) -> Text {
+  text.split('\n').map(line => line.words().list().join(" ")).filter(line => line != "").join("\n")
 }
 
 test "the layers of a line read as one line, of all that any of them shows" (layers: List<Layer>)
@@ -368,5 +372,49 @@ test "the layers of a line read as one line, of all that any of them shows" (lay
   script = "[Events]\nFormat: Start, End, Text\n" + layers.map(layer => layer.row()).join("")
   scenarios.run(main.main, autostart: false, () => {
     expect run_command("-", input: script) == scenarios.CommandResult { stdout: expected }
+  })
+}
+
+// No mix of these scraps spells an HTML styling tag, apart from those that are one.
+table Scrap    | source: Str                | shown: Str {
+  less         | `<`                        | "<"
+  greater      | `>`                        | ">"
+  slash        | `/`                        | "/"
+  capital      | `W`                        | "W"
+  small        | `z`                        | "z"
+  accented     | `é`                        | "é"
+  digit        | `3`                        | "3"
+  space        | ` `                        | " "
+  line_break   | `\N`                       | "\n"
+  open_brace   | `\{`                       | "("
+  close_brace  | `\}`                       | ")"
+  stray_brace  | `}`                        | ")"
+  block        | `{\i1}`                    | ""
+  hidden_digit | `{\alpha&HFF&}1{\r}`       | ""
+  hidden_word  | `{\alpha&HFF&}<u>no{\r}`   | ""
+  italic       | `<i>`                      | ""
+  end_bold     | `</B>`                     | ""
+  strike       | `<{\b1}S>`                 | ""
+  font         | `<Font face="A" size="9">` | ""
+  end_font     | `</font>`                  | ""
+}
+
+test "any text is written as it reads, and none of it as a tag" (scraps: List<Scrap>)
+    with scenarios {
+  var text = scraps.map(scrap => scrap.shown).join("").char_list()
+  for at in 1..text.size {
+    if text[at - 1] == '<' and text[at] is '/' | 'W' | 'z' {
+      text[at - 1] = '‹'
+      if text[at..].find_where(c => c is '>' | '›') is some(next) { text[at + next] = '›' }
+    }
+  }
+
+  seen = tidied(text.map(c => "{c}").join(""))
+  source = scraps.map(scrap => scrap.source).join("")
+  script = "[Events]\nFormat: Start, End, Text\nDialogue: 0:00:00.00,0:00:01.00,{source}"
+  scenarios.run(main.main, autostart: false, () => {
+    expect run_command("- --lines {scraps.size + 1}", input: script) == scenarios.CommandResult {
+      stdout: if seen == "" { "" } else { "1\n{time_of(0)} --> {time_of(20)}\n{seen}\n\n" },
+    }
   })
 }

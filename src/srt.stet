@@ -2,6 +2,7 @@
 part proofs/srt
 
 import ./caption { Caption, are_lines, is_line }
+import ./lookalikes { is_tag_free }
 import ./timeline { Cue, LineLimit, signs_fit }
 import ./timing
 
@@ -11,6 +12,8 @@ pub fn format(cues: [Cue], max_lines: LineLimit) -> Text {
   // Split at its line feeds, the file is each cue's rows and nothing else.
   claim result.parts('\n')
     == range_list(0, cues.size).flat_map(i => rows_of(i + 1, cues[i], max_lines)) + [""]
+
+  claim is_tag_free(result)
 
   var srt = ""
   for index, cue in cues {
