@@ -5,7 +5,6 @@
 - **How many lines does a player have, and how wide are they?** Two, unless the user says otherwise. No width is assumed, so long lines aren't wrapped.
 - **What if dialogue alone needs more lines than that?** It gives up its line breaks, and never its words or its times.
 - **Should text that's typeset as one event for each letter or syllable be put back together,** as with curved signs and generated karaoke? It isn't, since the script no longer says where the spaces were. Each piece is a sign, and those that don't fit are listed.
-- **Should text that only looks like a tag be changed?** It isn't. An escaped `\{\an8\}`, a brace that's never closed and a literal `<i>` are text in the script, so they're written as they are, though some SRT players take them for tags. Such a player would hide `<In French>`.
 - **Should frames be listed?** They aren't. But signs are told apart by their text and times, and not by their place, so a real sign can be taken for a frame and lost with no row in the list. That happens to 400 ms of "Room 101" just before "Room 237", and to one of two signs that differ only in a number and flicker in turn.
 - **Which other animations should be collapsed?** Text that scrambles, or is typed with a cursor other than `_` or `|`, is shown as a cue for each frame. A counter is cut in two where it gains a comma or a minus sign, or passes the number of another sign. "Room 123" that's typed and at once erased is taken for a counter, and shown as "Room 1".
 - **Should more transparent text be left out?** Text is shown if it's hidden by its style, or by `\1a` to `\4a` together, which could give a line away early. So is hidden padding in a sign, as in "xxxxExit".
@@ -17,7 +16,7 @@
 4. Whenever a sign has to give way, the list says so.
 5. A comma in the text never shifts a column.
 6. Layered copies appear once.
-7. Drawings and tags never reach the screen.
+7. Drawings and tags never reach the screen. The SRT never has a brace, or a `<` just before `/` or a letter from A to Z in either case.
 8. Collapsing an animation never makes up or stretches a sign, and drops one only as a frame of another.
 9. No text can end an SRT cue early or start another.
 
@@ -28,6 +27,7 @@ Reading
 - A damaged event, or an unknown line in [Events], makes the script invalid. Comment, Picture, Sound, Movie and Command events are ignored.
 - An event of no length is skipped. One that ends before it starts is skipped with a warning.
 - `\N` breaks a line, and `\n` does so only in wrap style 2. Runs of spaces, `\h` and control characters become one space, and blank lines are dropped.
+- `<i>`, `<b>`, `<u>`, `<s>`, `<font …>` and their closing forms are dropped, in any case. A `<font …` that meets a line break or another `<` before its `>` is text.
 - `\p` starts a drawing if the whole number after it is above 0, and otherwise ends one. What follows the number of this or any other tag is ignored.
 - Dialogue leaves out text that `\alpha&HFF&` hides for the whole event. Events that differ only in what they hide are layers of one line, which has all that any of them shows at the time. A sign keeps its hidden text, unless all of it is hidden.
 
@@ -51,6 +51,7 @@ Lines
 - Shorter signs get spare lines first, but those of under half a second get them last. On a tie, the earlier sign does.
 - A sign that can't be shown in full is only shown in stretches of half a second or more.
 - While dialogue has a sign's words, the sign is neither shown nor listed.
+- A `<` that's shown just before `/` or a letter from A to Z becomes `‹`, and the next `>` that its event shows becomes `›`. A brace that's text becomes a round bracket. The list has the same text.
 - `-->` in the text becomes `->`, so that a player doesn't take it for times.
 
 Files

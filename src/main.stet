@@ -3,9 +3,11 @@ import cli
 import io
 import system
 import ./animation
+import ./caption { merge_copies }
 import ./extract
 import ./gave_way
 import ./layers
+import ./lookalikes
 import ./roles
 import ./script
 import ./srt
@@ -121,8 +123,11 @@ fn run(options: Options) {
     Log.line("subflat: line {number}: skipped an event that ends before it starts")
   }
 
-  signs = animation.collapse(captions.signs)
-  cues = timeline.flatten(layers.stack(captions.dialogue), signs, options.lines)
+  dialogue = lookalikes.replace_all(layers.stack(captions.dialogue))
+
+  // Signs that come to be written alike are listed once.
+  signs = merge_copies(lookalikes.replace_all(animation.collapse(captions.signs)), max_gap: 0)
+  cues = timeline.flatten(dialogue, signs, options.lines)
   absences = gave_way.find(signs, cues)
 
   // The list goes first, so that a new track is never there without it.

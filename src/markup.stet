@@ -144,11 +144,15 @@ type Pen {
   whole: Text = "",
   letter_count: Size = 0,
   hidden: Set<Size> = Set(),
+  opening: Opening? = none,
   is_drawing: Bool = false,
   is_transparent: Bool = false,
   is_placed: Bool = false,
   is_typeset: Bool = false,
 }
+
+// A < that may turn out to start an HTML tag, and how much had been written before it.
+type Opening { size: Size, letter_count: Size }
 
 // Spaces are written even where nothing shows, so that the words on either side stay apart.
 fn Pen.write(edit self, c: Char) {
@@ -159,12 +163,34 @@ fn Pen.write(edit self, c: Char) {
   if c.is_space() or unicode.category(c) is :control {
     @whole.add(if c == '\n' { "\n" } else { " " })
   } else if not @is_drawing {
+    if c == '<' {
+      @opening = Opening { size: @whole.size, letter_count: @letter_count }
+    }
+
     @whole.push_char(c)
     if is_letter(c) {
       if @is_transparent { @hidden.add(@letter_count) }
       @letter_count += 1
     }
+
+    if c == '>' { @drop_html_styling() }
   }
+}
+
+// Takes back the tag that's just been closed, if it's one that conversions leave behind.
+fn Pen.drop_html_styling(edit self) {
+  opening = @opening.take() else return
+  if not is_html_styling(@whole[opening.size..]) { return }
+
+  @whole.truncate(opening.size)
+  for letter in opening.letter_count..@letter_count { @hidden.swap_remove(letter) }
+  @letter_count = opening.letter_count
+}
+
+fn is_html_styling(tag: Str) -> Bool {
+  name = tag[1..tag.size - 1].lower_ascii()
+  name.trim_prefix("/") is "i" | "b" | "u" | "s" | "font"
+    or (name.starts_with("font ") and not name.has('\n'))
 }
 
 // Returns what a backslash and this letter stand for, or none if they stand for themselves.

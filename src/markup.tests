@@ -19,6 +19,13 @@ test "a soft break is kept only in wrap style 2" {
 
 test "a brace with no partner is text" { expect shown(`a} {\b1}b {c`) == `a} b {c` }
 
+test "HTML styling is dropped, and what only starts like it is kept" {
+  expect shown(`<u>a</U> <s>b</s> <FONT>c</Font> <<i>I</i>>`) == "a b c <I>"
+  expect shown(`<b>a{\alpha&HFF&}</b>b<i>{\r}c`) == "ac"
+  kept = each("<br>", "<i >", "<fonts>", "<font size", "<//i>", "<>", `<font is\Nsmall>`)
+  expect shown("{kept}<b>") == kept.replace(`\N`, "|")
+}
+
 test "blank lines and control characters are dropped" {
   expect shown(`\N a \N\h\N` + "\u{200B}" + `\Nb` + "\u{1B}\tc") == "a|b c"
 }

@@ -6,8 +6,14 @@ import ./lookalikes { is_tag_free }
 import ./timeline { Cue, LineLimit, signs_fit }
 import ./timing
 
+spec fn has_no_tags(cue: Cue) -> Bool {
+  (every caption in cue.dialogue { is_tag_free(caption.words) })
+    and every sign in cue.signs { is_tag_free(sign.words) }
+}
+
 pub fn format(cues: [Cue], max_lines: LineLimit) -> Text {
   proved require every cue in cues { not cue.is_empty() and signs_fit(cue, max_lines) }
+  proved require every cue in cues { has_no_tags(cue) }
 
   // Split at its line feeds, the file is each cue's rows and nothing else.
   claim result.parts('\n')
