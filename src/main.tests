@@ -240,3 +240,69 @@ test "the list has a sign's text as the track would" with scenarios {
     expect read_file("list") == crowded_list.replace("Exit", "‹Exit› (1)")
   })
 }
+
+test "a sign leaves out what all its layers hide" with scenarios {
+  expect_track(
+    "Sign",
+    [
+      (1000, 3000, `{\alpha&HFF&}xxxx{\alpha&H00&}Exit`),
+      (4000, 6000, `The winner is{\alpha&HFF&} Mia`),
+      (6000, 8000, `The winner is Mia`),
+      (9000, 11000, `Grand {\alpha&HFF&}Hotel`),
+      (9000, 11000, `{\alpha&HFF&}Grand {\alpha&H00&}Hotel`),
+    ],
+    [
+      (1000, 3000, "[Exit]"),
+      (4000, 6000, "[The winner is]"),
+      (6000, 8000, "[The winner is Mia]"),
+      (9000, 11000, "[Grand Hotel]"),
+    ],
+  )
+}
+
+test "a quick reveal stays one sign, and a slow one gives nothing away" with scenarios {
+  expect_track(
+    "Sign",
+    [
+      (1000, 1100, `{\alpha&HFF&}xxEXI{\alpha&H00&}T`),
+      (1100, 1200, `{\alpha&HFF&}xxEX{\alpha&H00&}IT`),
+      (1250, 1300, `{\alpha&HFF&}xxE{\alpha&H00&}XIT`),
+      (1300, 3300, `{\alpha&HFF&}xx{\alpha&H00&}EXIT`),
+      (3300, 3400, `{\alpha&HFF&}xxE{\alpha&H00&}XIT`),
+      (3400, 3500, `{\alpha&HFF&}xxEXI{\alpha&H00&}T`),
+      (5000, 5100, `On{\alpha&HFF&}e\NTwo`),
+      (5100, 7000, `One{\alpha&HFF&}\NTwo`),
+      (7000, 7100, `One\NT{\alpha&HFF&}wo`),
+      (7100, 9000, `One\NTwo`),
+    ],
+    [(1000, 3500, "[EXIT]"), (5000, 7000, "[One]"), (7000, 9000, "[One\nTwo]")],
+  )
+}
+
+test "a short gap in a reveal keeps the letters from before it" with scenarios {
+  expect_track(
+    "Sign",
+    [
+      (0, 1000, `It was{\alpha&HFF&} Mia`),
+      (1100, 2000, `It was Mia`),
+      (2101, 3000, `It was{\alpha&HFF&} Mia`),
+    ],
+    [(0, 1100, "[It was]"), (1100, 2000, "[It was Mia]"), (2101, 3000, "[It was]")],
+  )
+}
+
+test "a gap that holds another frame of a partly hidden sign isn't filled" with scenarios {
+  expect_track(
+    "Sign",
+    [
+      (0, 40, `{\alpha&HFF&}xx{\r}HP 9`),
+      (40, 80, `{\alpha&HFF&}x{\r}HP 10`),
+      (80, 120, `{\alpha&HFF&}xx{\r}HP 9`),
+      (1000, 2000, `Day{\alpha&HFF&} two`),
+      (2000, 2040, `Day t_{\alpha&HFF&}wo`),
+      (2040, 2080, `Day tw_{\alpha&HFF&}o`),
+      (2080, 3000, `Day two`),
+    ],
+    [(0, 120, "[HP 9]"), (1000, 2000, "[Day]"), (2000, 3000, "[Day two]")],
+  )
+}
