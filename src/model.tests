@@ -331,20 +331,27 @@ const pieces: List<Text> = ["I ", "né", "ver ", `\Nsaid `, "so"]
 
 data Layer { start: Beat, length: Beats, hides: [Bool; 5] }
 
+fn row_of(start: Int, end: Int, shows: [Bool]) -> Text {
+  times = [start, end].map(tick => "0:00:{seconds_of(tick, ".")}")
+  text = List.filled_by(5, i => "\{\\alpha&H{if shows[i] { "00" } else { "FF" }}&}{pieces[i]}")
+  "Dialogue: {times.join(",")},Default,{text.join("")}\n"
+}
+
 fn Layer.row(self) -> Text {
-  times = [@start, @start + @length].map(beat => "0:00:{seconds_of(beat * 4, ".")}")
-  text = List.filled_by(5, i => "\{\\alpha&H{if @hides[i] { "FF" } else { "00" }}&}{pieces[i]}")
-  "Dialogue: {times.join(",")},{text.join("")}\n"
+  row_of(@start * 4, (@start + @length) * 4, @hides.map(is_hidden => not is_hidden))
 }
 
 // The lines that a viewer of the original reads on this beat.
 fn seen_through(layers: [Layer], beat: Int) -> Text {
   on = layers.filter(layer => layer.start <= beat < layer.start + layer.length)
+  text_of(List.filled_by(pieces.size, i => on.any(layer => not layer.hides[i])))
+}
+
+fn text_of(shows: [Bool]) -> Text {
   var seen = ""
   for i, piece in pieces {
-    is_shown = on.any(layer => not layer.hides[i])
     for c in piece.replace(`\N`, "\n").chars {
-      if is_shown or c.is_space() { seen.push_char(c) }
+      if shows[i] or c.is_space() { seen.push_char(c) }
     }
   }
 
@@ -369,7 +376,7 @@ test "the layers of a line read as one line, of all that any of them shows" (lay
     start = beat
   }
 
-  script = "[Events]\nFormat: Start, End, Text\n" + layers.map(layer => layer.row()).join("")
+  script = "[Events]\nFormat: Start, End, Style, Text\n" + layers.map(layer => layer.row()).join("")
   scenarios.run(main.main, autostart: false, () => {
     expect run_command("-", input: script) == scenarios.CommandResult { stdout: expected }
   })
@@ -416,5 +423,96 @@ test "any text is written as it reads, and none of it as a tag" (scraps: List<Sc
     expect run_command("- --lines {scraps.size + 1}", input: script) == scenarios.CommandResult {
       stdout: if seen == "" { "" } else { "1\n{time_of(0)} --> {time_of(20)}\n{seen}\n\n" },
     }
+  })
+}
+
+// A sign's frames follow one another, and each has one or two layers.
+type Hides = [Bool; 5]
+type Veils = List<Hides> where 1 <= it.size <= 2
+data Reveal { veils: Veils, hold: Hold, gap_after: Gap }
+type Reveals = List<Reveal> where it.size <= 12
+
+// Which pieces are shown from one tick to another.
+data Stretch { shows: List<Bool>, start: Int, end: Int }
+
+fn Stretch.is_flash(self) -> Bool { @end - @start < readable_ticks }
+
+// Each layer, as the pieces that it shows.
+fn layers_of(reveals: [Reveal]) -> List<Stretch> {
+  var layers = List<Stretch>(), start = 0
+  for frame in reveals {
+    end = start + frame.hold.ticks
+    for hides in frame.veils {
+      layers.push(Stretch { shows: hides.map(is_hidden => not is_hidden), start, end })
+    }
+
+    start = end + frame.gap_after.ticks
+  }
+
+  layers
+}
+
+fn shown_by_any(stretches: [Stretch]) -> List<Bool> {
+  List.filled_by(pieces.size, i => stretches.any(one => one.shows[i]))
+}
+
+// A short gap counts as part of the stretch before it.
+fn stretches_of(layers: [Stretch]) -> List<Stretch> {
+  var stretches = List<Stretch>()
+  for tick in 0..(layers.map(layer => layer.end).max() else 0) {
+    shows = shown_by_any(layers.filter(layer => layer.start <= tick < layer.end))
+    if not shows.has(true) { continue }
+    if edit stretches.last() is some(last) and tick - last.end <= max_gap_ticks {
+      last.end = if last.shows == shows { tick + 1 } else { tick }
+      if last.shows == shows { continue }
+    }
+
+    stretches.push(Stretch { shows, start: tick, end: tick + 1 })
+  }
+
+  stretches
+}
+
+// A flash shows all that's shown in its row of flashes, or on either side of that.
+fn steadied(stretches: [Stretch], at: Int) -> List<Bool> {
+  var first = at, last = at
+  while first > 0
+      and stretches[first].is_flash()
+      and stretches[first - 1].end == stretches[first].start {
+    first -= 1
+  }
+
+  while last + 1 < stretches.size
+      and stretches[last].is_flash()
+      and stretches[last].end == stretches[last + 1].start {
+    last += 1
+  }
+
+  shown_by_any(stretches[first..last + 1])
+}
+
+test "a sign shows what its layers do, and a flash of it what its neighbors do too" (
+  reveals: Reveals,
+) with scenarios {
+  layers = layers_of(reveals)
+  stretches = stretches_of(layers)
+  var expected = "", count = 0, start: Int? = none
+  for at, stretch in stretches {
+    from = start.take() else stretch.start
+    shows = steadied(stretches, at)
+    if stretches.get(at + 1)?.start == stretch.end and steadied(stretches, at + 1) == shows {
+      start = from
+      continue
+    }
+
+    count += 1
+    expected.add("{count}\n{time_of(from)} --> {time_of(stretch.end)}\n[{text_of(shows)}]\n\n")
+  }
+
+  rows = layers.map(layer => row_of(layer.start, layer.end, layer.shows))
+  script = "[Events]\nFormat: Start, End, Style, Text\n" + rows.reversed().join("")
+  scenarios.run(main.main, autostart: false, () => {
+    expect run_command("- --sign-style Default", input: script)
+      == scenarios.CommandResult { stdout: expected }
   })
 }
