@@ -71,40 +71,72 @@ pub fn stack(layers: [Layer]) -> List<Caption> {
   captions
 }
 
-// Makes a caption for each stretch in which no layer of the line starts or ends. A letter is hidden
-// only while every layer that's on hides it.
 fn stack_line(layers: [Layer]) -> List<Caption> {
   claim every time: Int { is_shown(result, time) == is_on(layers, time) }
 
-  var captions = List<Caption>(), start: Millis = 0
-  while next_change(layers, start) is some(end) {
-    invariant every time: Int {
-      is_shown(captions, time) == (time < start and is_on(layers, time))
-    }
-
-    on = layers.filter(layer => layer.caption.span.start <= start < layer.caption.span.end)
-    if on.first() is some(first) {
-      var hidden = first.hidden
-      for layer in on { hidden = hidden.intersection(layer.hidden) }
-      lines = markup.without_hidden(first.caption.lines, hidden)
-      captions.push(Caption(Span { start, end }, lines, first.caption.line_number))
-    }
-
-    start = end
-  }
-
-  captions
+  cut(layers).map(piece => piece.caption(layers))
 }
 
-// The first time after this one that a layer starts or ends.
-fn next_change(layers: [Layer], after: Millis) -> Millis? {
-  claim if result is some(time) { time > after }
-  claim every layer in layers {
-    span = layer.caption.span
-    (span.start <= after or (result is some(time) and time <= span.start))
-      and (span.end <= after or (result is some(time) and time <= span.end))
+// A time in which no layer of a line starts or ends. Its source is the first layer that's on.
+pub data Piece { span: Span, hidden: Set<Size>, source: Size }
+
+pub fn Piece.caption(self, layers: [Layer]) -> Caption {
+  claim result.span == @span
+
+  whole = layers[@source].caption
+  Caption(@span, markup.without_hidden(whole.lines, @hidden), whole.line_number)
+}
+
+spec fn shows_letter(layers: [Layer], letter: Size, time: Int) -> Bool {
+  any layer in layers {
+    layer.caption.span.has(time) and not layer.hidden.has(letter)
+  }
+}
+
+// Cuts the time of one line's layers into pieces, in order. It looks at each layer only once.
+pub fn cut(layers: [Layer]) -> List<Piece> {
+  claim every time: Int {
+    (any piece in result { piece.span.has(time) }) == is_on(layers, time)
   }
 
-  spans = layers.map(layer => layer.caption.span).filter(span => span.end > after)
-  spans.map(span => if span.start > after { span.start } else { span.end }).min()
+  // A letter is hidden just while every layer that's on hides it.
+  claim every piece in result {
+    every letter: Size, time: Int {
+      if piece.span.has(time) {
+        piece.hidden.has(letter) != shows_letter(layers, letter, time)
+      }
+    }
+  }
+
+  var by_start = List.filled_by(layers.size, at => at)
+  by_start.sort_by_int(at => layers[at].caption.span.start)
+
+  var pieces = List<Piece>(), started = Heap<Size>(), next: Size = 0
+  var shown_until = List.filled(layers[0].caption.words.size, Millis(0))  // For each letter.
+  for span in timing.cut(layers.map(layer => layer.caption.span)) {
+    while by_start.get(next) is some(at) and layers[at].caption.span.start <= span.start {
+      add_shown(edit shown_until, layers[at])
+      started.push(at, (a, b) => a < b)
+      next += 1
+    }
+
+    while started.peek() is some(at) and layers[at].caption.span.end <= span.start {
+      started.pop((a, b) => a < b)
+    }
+
+    if started.peek() is some(source) {
+      hidden = layers[source].hidden.filter(letter => shown_until[letter] <= span.start)
+      pieces.push(Piece { span, hidden, source })
+    }
+  }
+
+  pieces
+}
+
+fn add_shown(edit shown_until: [Millis], layer: Layer) {
+  for letter in 0..shown_until.size {
+    if not layer.hidden.has(letter) {
+      shown_until[letter] = max(shown_until[letter], layer.caption.span.end)
+    }
+  }
 }

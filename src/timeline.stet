@@ -103,33 +103,7 @@ fn cut(captions: [Caption]) -> List<Cue> {
   claim every caption in captions { is_cut_for(result, caption.span) }
   claim every slice in result { slice.is_empty() }
 
-  var times =
-    captions.map(caption => caption.span.start) + captions.map(caption => caption.span.end)
-  times.sort()
-  times.dedup()
-  prove every caption in captions {
-    times.has(caption.span.start) and times.has(caption.span.end)
-  }
-
-  var slices = List<Cue>()
-  for at in 1..times.size {
-    invariant slices.size == at - 1
-    invariant every i in 0..slices.size {
-      slices[i].span.start == times[i]
-        and slices[i].span.end == times[i + 1]
-        and slices[i].is_empty()
-    }
-
-    invariant every time: Int {
-      if at > 1 and times[0] <= time < times[at - 1] {
-        any slice in slices { slice.span.has(time) }
-      }
-    }
-
-    slices.push(Cue { span: Span { start: times[at - 1], end: times[at] } })
-  }
-
-  slices
+  timing.cut(captions.map(caption => caption.span)).map(span => Cue { span })
 }
 
 // Returns the range of the slices that start inside the span.

@@ -28,6 +28,50 @@ pub spec fn Span.is_apart_from(self, other: Span) -> Bool {
   @end <= other.start or other.end <= @start
 }
 
+pub spec fn are_in_order(spans: [Span]) -> Bool {
+  every j in 0..spans.size {
+    every i in 0..j { spans[i].end <= spans[j].start }
+  }
+}
+
+// Returns a slice from each start or end of a span to the next.
+pub fn cut(spans: [Span]) -> List<Span> {
+  claim are_in_order(result)
+
+  // The slices cover each span, and none is partly inside one.
+  claim every span in spans {
+    (every slice in result { span.contains(slice) or span.is_apart_from(slice) })
+      and every time: Int {
+        if span.has(time) {
+          any slice in result { slice.has(time) }
+        }
+      }
+  }
+
+  var times = spans.map(span => span.start) + spans.map(span => span.end)
+  times.sort()
+  times.dedup()
+  prove every span in spans { times.has(span.start) and times.has(span.end) }
+
+  var slices = List<Span>()
+  for at in 1..times.size {
+    invariant slices.size == at - 1
+    invariant every i in 0..slices.size {
+      slices[i].start == times[i] and slices[i].end == times[i + 1]
+    }
+
+    invariant every time: Int {
+      if at > 1 and times[0] <= time < times[at - 1] {
+        any slice in slices { slice.has(time) }
+      }
+    }
+
+    slices.push(Span { start: times[at - 1], end: times[at] })
+  }
+
+  slices
+}
+
 // Reads a SubStation time, such as 1:02:03.45. The fraction may have one to three digits.
 pub fn parse(text: Str) -> Millis? {
   (clock, some(fraction)) = text.cut('.') else return none
