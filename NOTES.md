@@ -7,7 +7,7 @@
 - **Should text that's typeset as one event for each letter or syllable be put back together,** as with curved signs and generated karaoke? It isn't, since the script no longer says where the spaces were. Each piece is a sign, and those that don't fit are listed.
 - **Should frames be listed?** They aren't. But signs are told apart by their text and times, and not by their place, so a real sign can be taken for a frame and lost with no row in the list. That happens to 400 ms of "Room 101" just before "Room 237", and to one of two signs that differ only in a number and flicker in turn.
 - **Which other animations should be collapsed?** Text that scrambles, or is typed with a cursor other than `_` or `|`, is shown as a cue for each frame. A counter is cut in two where it gains a comma or a minus sign, or passes the number of another sign. "Room 123" that's typed and at once erased is taken for a counter, and shown as "Room 1".
-- **Should more transparent text be left out?** Text is shown if it's hidden by its style, or by `\1a` to `\4a` together, which could give a line away early. So is hidden padding in a sign, as in "xxxxExit".
+- **Should more transparent text be left out?** Text is shown if it's hidden by its style, or by `\1a` to `\4a` together, which could give a line away early.
 
 ## Rules that must always hold
 1. Cues never overlap: each one ends before the next begins, or just as it does.
@@ -19,6 +19,7 @@
 7. Drawings and tags never reach the screen. The SRT never has a brace, or a `<` just before `/` or a letter from A to Z in either case.
 8. Collapsing an animation never makes up or stretches a sign, and drops one only as a frame of another.
 9. No text can end an SRT cue early or start another.
+10. A letter that every layer and frame of a line or a sign hides is never shown. A letter of dialogue that some layer shows is never left out.
 
 ## Other rules
 Reading
@@ -29,7 +30,7 @@ Reading
 - `\N` breaks a line, and `\n` does so only in wrap style 2. Runs of spaces, `\h` and control characters become one space, and blank lines are dropped.
 - `<i>`, `<b>`, `<u>`, `<s>`, `<font …>` and their closing forms are dropped, in any case. A `<font …` that meets a line break or another `<` before its `>` is text.
 - `\p` starts a drawing if the whole number after it is above 0, and otherwise ends one. What follows the number of this or any other tag is ignored.
-- Dialogue leaves out text that `\alpha&HFF&` hides for the whole event. Events that differ only in what they hide are layers of one line, which has all that any of them shows at the time. A sign keeps its hidden text, unless all of it is hidden.
+- Dialogue and signs leave out text that `\alpha&HFF&` hides for the whole event. Events that differ only in what they hide are layers of one line, which has all that any of them shows at the time. An event that hides all its text is skipped.
 
 Signs and dialogue, where the first rule that applies decides
 - `--sign-style` and `--dialogue-style` match a style's whole name, in any case.
@@ -42,6 +43,7 @@ Signs and dialogue, where the first rule that applies decides
 Copies and animation
 - Events with the same words that overlap or touch are copies, whatever their layers, styles and line breaks. So two people who say the same thing at once are shown once.
 - Copies of a sign may also be up to 100 ms apart, and the gap is filled. If the gap holds a frame of the sign with other text, as when a counter goes 1, 2, 1, the three are frames in a row.
+- A sign that hides some letters is cut into stretches in which it shows the same ones. Stretches in a row that each last under half a second all show every letter that any of them, or the stretch on either side, shows. A gap of up to 100 ms is part of the stretch before it.
 - A sign of under half a second is a frame of the next if that one adds to its text, less a cursor, or changes only its numbers, and otherwise of the previous if it erases that one's end. So typed text is shown whole from its start, and a fast counter shows only its last value. Frames aren't listed.
 - A frame that could continue several signs goes with the one that ends nearest to its start, or on a tie with the one that began first. So of signs that start alike and are typed at once, one may be shown early and another late.
 

@@ -4,10 +4,18 @@ part proofs/animation
 import ./caption {
   Caption, has_no_copies, is_merged_from, merge_copies, merge_copies_across, shows,
 }
-import ./timing { Span }
+import ./timing { Millis, Span }
 
 // Frame times are rounded, and a flickering sign skips a frame or two, so frames needn't touch.
-const max_frame_gap = 100
+pub const max_frame_gap = 100
+
+// By time, the words whose sign then goes on with other letters shown. If those words soon come
+// back, that's no gap to fill, or the sign would be on screen twice.
+pub type Handovers = Map<Millis, Set<Text>>
+
+fn is_handed_over(words: Str, gap: Span, handovers: Handovers) -> Bool {
+  handovers.get(gap.start) is some(ended) and ended.has(words)
+}
 
 // The frames so far, as one caption.
 type Animation {
@@ -61,7 +69,7 @@ spec fn stays(captions: [Caption], words: Text, span: Span) -> Bool {
   }
 }
 
-pub fn collapse(signs: [Caption]) -> List<Caption> {
+pub fn collapse(signs: [Caption], handovers: Handovers = Map()) -> List<Caption> {
   // A sign that lasts long enough to be read is never taken for a frame of another.
   claim every sign in signs {
     every time: Int {
@@ -83,14 +91,18 @@ pub fn collapse(signs: [Caption]) -> List<Caption> {
   claim every whole in result { is_made_of(whole, signs) }
   claim has_no_copies(result)
 
-  frames = find_frames(signs)
+  frames = find_frames(signs, handovers)
   singles = frames.map(frame => Animation { caption: frame, is_settled: not frame.span.is_flash() })
   followed = chain(singles, :forward, proof_only(signs))
   animations = chain(mark_leftovers(followed, signs), :leftovers, proof_only(signs))
 
   // A caption that has grown may now meet a copy of itself.
   grown = animations.map(animation => animation.caption)
-  wholes = merge_copies(grown, max_frame_gap)
+  wholes = merge_copies_across(
+    grown,
+    max_frame_gap,
+    (words, gap) => not is_handed_over(words, gap, handovers),
+  )
   prove every whole in wholes { is_made_of(whole, signs) }
 
   prove every words: Text, span: Span {
@@ -104,7 +116,7 @@ pub fn collapse(signs: [Caption]) -> List<Caption> {
 
 // Makes one frame of each stretch in which a sign's text stays the same. Text that changes and soon
 // comes back, as in 1, 2, 1, is three frames, and not a flickering 1 beside a 2.
-fn find_frames(signs: [Caption]) -> List<Caption> {
+fn find_frames(signs: [Caption], handovers: Handovers) -> List<Caption> {
   claim has_no_copies(result)
   claim every sign in signs {
     any frame in result { frame.covers(sign) }
@@ -113,12 +125,14 @@ fn find_frames(signs: [Caption]) -> List<Caption> {
   claim every frame in result { is_made_of(frame, signs) }
 
   unbroken = merge_copies(signs, max_gap: 0)
-  merge_copies_across(unbroken, max_frame_gap, (words, gap) => not changes_in(gap, words, unbroken))
+  merge_copies_across(unbroken, max_frame_gap, (words, gap) => {
+    not is_handed_over(words, gap, handovers) and not changes_in(gap, words, unbroken)
+  })
 }
 
 // Whether the gap holds other text that the words could have turned into. The signs are in order of
 // appearance.
-fn changes_in(gap: Span, words: Str, signs: [Caption]) -> Bool {
+pub fn changes_in(gap: Span, words: Str, signs: [Caption]) -> Bool {
   from = signs.partition_point(sign => sign.span.start < gap.start)
   for sign in signs[from..] {
     if sign.span.start >= gap.end { break }

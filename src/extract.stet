@@ -8,20 +8,17 @@ import ./timing { Span }
 
 pub data Captions {
   dialogue: List<Layer> = [],
-  signs: List<Caption> = [],
+  signs: List<Layer> = [],
   backward_lines: List<Int> = [],  // The lines of events with words that end before they start.
 }
 
-// The caption has these lines, and the event's own times and place in the script.
-spec fn is_caption_of(caption: Caption, event: Event, lines: [Text]) -> Bool {
-  caption.span.start == event.start
-    and caption.span.end == event.end
-    and caption.line_number == event.line_number
-    and caption.lines == lines
-}
-
+// The layer has the event's whole text and hidden letters, and its times and place in the script.
 spec fn is_layer_of(layer: Layer, event: Event, text: PlainText) -> Bool {
-  is_caption_of(layer.caption, event, text.whole_lines) and layer.hidden == text.hidden
+  layer.caption.span.start == event.start
+    and layer.caption.span.end == event.end
+    and layer.caption.line_number == event.line_number
+    and layer.caption.lines == text.whole_lines
+    and layer.hidden == text.hidden
 }
 
 pub fn captions(source: Script, overrides: Overrides) -> Captions {
@@ -31,7 +28,7 @@ pub fn captions(source: Script, overrides: Overrides) -> Captions {
     if text.lines.size > 0 and event.start < event.end {
       match roles.role_of(event, text, overrides) {
         :dialogue => any layer in result.dialogue { is_layer_of(layer, event, text) }
-        :sign => any caption in result.signs { is_caption_of(caption, event, text.whole_lines) }
+        :sign => any layer in result.signs { is_layer_of(layer, event, text) }
       }
     }
   }
@@ -46,11 +43,11 @@ pub fn captions(source: Script, overrides: Overrides) -> Captions {
     }
   }
 
-  claim every caption in result.signs {
+  claim every layer in result.signs {
     any event in source.events {
       text = markup.strip(event.text, source.keeps_soft_breaks)
       text.lines.size > 0
-        and is_caption_of(caption, event, text.whole_lines)
+        and is_layer_of(layer, event, text)
         and roles.role_of(event, text, overrides) is :sign
     }
   }
@@ -76,8 +73,7 @@ pub fn captions(source: Script, overrides: Overrides) -> Captions {
       Caption(Span { start: event.start, end: event.end }, text.whole_lines, event.line_number)
     match roles.role_of(event, text, overrides) {
       :dialogue => found.dialogue.push(Layer { caption, hidden: text.hidden })
-      // A sign's frames and layers often hold all of its text, and each reveals a different part.
-      :sign => found.signs.push(caption)
+      :sign => found.signs.push(Layer { caption, hidden: text.hidden })
     }
   }
 

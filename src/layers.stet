@@ -1,5 +1,5 @@
-// Puts a line of dialogue back together from layers that each hide some of it, as when one word is
-// on a layer of its own so that it can glow or shake.
+// Puts a line back together from layers that each hide some of it, as when one word is on a layer
+// of its own so that it can glow or shake.
 import ./caption { Caption }
 import ./markup
 import ./timing { Millis, Span }
@@ -15,60 +15,49 @@ spec fn is_shown(captions: [Caption], time: Int) -> Bool {
   any caption in captions { caption.span.has(time) }
 }
 
-// Returns what a viewer reads. It may have copies, which the timeline merges.
-pub fn stack(layers: [Layer]) -> List<Caption> {
+// Returns the dialogue that a viewer reads. It may have copies, which the timeline merges.
+pub fn stack(take layers: List<Layer>) -> List<Caption> {
   // Dialogue that hides nothing is left as it is.
-  claim every layer in layers {
+  claim every layer in old layers {
     if layer.hidden.is_empty() { result.has(layer.caption) }
   }
 
   // There's dialogue at just the same times as before.
-  claim every time: Int { is_shown(result, time) == is_on(layers, time) }
+  claim every time: Int { is_shown(result, time) == is_on(old layers, time) }
 
-  var captions = layers.filter(layer => layer.hidden.is_empty()).map(layer => layer.caption)
-  var veiled = Set<Text>()  // The words of the lines that some layer hides a part of.
-  for at, layer in layers {
-    invariant every done in layers[..at] {
-      done.hidden.is_empty() or veiled.has(done.caption.words)
-    }
-
-    if not layer.hidden.is_empty() { veiled.add(layer.caption.words) }
-  }
-
-  layered = layers.filter(layer => veiled.has(layer.caption.words))
-  lines = layered.group_by(layer => layer.caption.words)
-  for _words, line in lines {
-    invariant every time: Int {
-      if is_shown(captions, time) { is_on(layers, time) }
-    }
-
-    invariant every layer in layers {
-      if layer.hidden.is_empty() { captions.has(layer.caption) }
-    }
-
-    invariant every words, done in lines {
-      every time: Int {
-        if not _rest.has(words) and is_on(done, time) { is_shown(captions, time) }
-      }
-    }
-
-    prove line == layered.filter(layer => layer.caption.words == _words)
-    prove every time: Int {
-      if is_on(line, time) { is_on(layered, time) }
-    }
-
-    prove every time: Int {
-      if is_on(layered, time) { is_on(layers, time) }
-    }
-
-    captions.append(stack_line(line))
-  }
-
-  prove every layer in layers {
-    if not layer.hidden.is_empty() { layered.has(layer) and lines.has(layer.caption.words) }
-  }
+  var (captions, lines) = group(layers)
+  for _, line in lines { captions.append(stack_line(line)) }
 
   captions
+}
+
+// Returns the captions that hide nothing, and all the layers of each line that hides something.
+pub fn group(take layers: List<Layer>) -> (List<Caption>, Map<Text, List<Layer>>) {
+  claim every layer in old layers {
+    if layer.hidden.is_empty() { result.0.has(layer.caption) }
+  }
+
+  claim every time: Int {
+    is_on(old layers, time)
+      == (is_shown(result.0, time) or any _, line in result.1 { is_on(line, time) })
+  }
+
+  var lines = Map<Text, List<Layer>>()
+  for layer in layers {
+    if not layer.hidden.is_empty() { lines.put(layer.caption.words, []) }
+  }
+
+  var captions = List<Caption>()
+  for layer in take layers {
+    if edit lines.get(layer.caption.words) is some(line) {
+      if layer.hidden.is_empty() { captions.push(layer.caption) }
+      line.push(layer)
+    } else {
+      captions.push(layer.caption)
+    }
+  }
+
+  (captions, lines)
 }
 
 fn stack_line(layers: [Layer]) -> List<Caption> {

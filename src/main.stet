@@ -8,6 +8,7 @@ import ./extract
 import ./gave_way
 import ./layers
 import ./lookalikes
+import ./reveals
 import ./roles
 import ./script
 import ./srt
@@ -124,9 +125,11 @@ fn run(options: Options) {
   }
 
   dialogue = lookalikes.replace_all(layers.stack(captions.dialogue))
+  shown = reveals.stack(captions.signs)
+  collapsed = animation.collapse(shown.captions, shown.handovers)
 
   // Signs that come to be written alike are listed once.
-  signs = merge_copies(lookalikes.replace_all(animation.collapse(captions.signs)), max_gap: 0)
+  signs = merge_copies(lookalikes.replace_all(collapsed), max_gap: 0)
   cues = timeline.flatten(dialogue, signs, options.lines)
   absences = gave_way.find(signs, cues)
 

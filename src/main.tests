@@ -33,17 +33,23 @@ test "the user can name a style's role, but only one" with scenarios {
   })
 }
 
-test "a sign that's revealed a letter at a time is shown whole" with scenarios {
-  events = [
-    `Dialogue: 0:00:01.00,0:00:02.00,Sign,G{\alpha&HFF&}o`,
-    `Dialogue: 0:00:01.50,0:00:02.00,Sign,{\alpha&HFF&}G{\alpha&H00&}o`,
-    `Dialogue: 0:00:02.00,0:00:03.00,Sign,{\alpha&HFF&}Go`,
+test "a sign that's revealed a letter at a time is shown whole, if that's quick" with scenarios {
+  reveal_at = each(1499, 1500)
+  events: Rows = [
+    (1000, 2000, `G{\alpha&HFF&}o`),
+    (reveal_at, 2000, `{\alpha&HFF&}G{\alpha&H00&}o`),
+    (2000, 3000, `{\alpha&HFF&}Go`),
   ]
 
-  with_tool(() => {
-    expect run_command("-", input: header + events.join("\n"))
-      == CommandResult { stdout: "1\n00:00:01,000 --> 00:00:02,000\n[Go]\n\n" }
-  })
+  expect_track(
+    "Sign",
+    events,
+    if reveal_at == 1499 {
+      [(1000, 2000, "[Go]")]
+    } else {
+      [(1000, 1500, "[G]"), (1500, 2000, "[Go]")]
+    },
+  )
 }
 
 test "dialogue that has a word on a layer of its own is shown once, in order" with scenarios {
@@ -304,5 +310,13 @@ test "a gap that holds another frame of a partly hidden sign isn't filled" with 
       (2080, 3000, `Day two`),
     ],
     [(0, 120, "[HP 9]"), (1000, 2000, "[Day]"), (2000, 3000, "[Day two]")],
+  )
+}
+
+test "a sign isn't shown twice while one of its letters flickers on" with scenarios {
+  expect_track(
+    "Sign",
+    [(0, 2000, `HO{\alpha&HFF&}T{\r}EL`), (1000, 1080, `{\alpha&HFF&}HO{\r}T{\alpha&HFF&}EL`)],
+    [(0, 1000, "[HOEL]"), (1000, 1080, "[HOTEL]"), (1080, 2000, "[HOEL]")],
   )
 }
