@@ -320,3 +320,25 @@ test "a sign isn't shown twice while one of its letters flickers on" with scenar
     [(0, 1000, "[HOEL]"), (1000, 1080, "[HOTEL]"), (1080, 2000, "[HOEL]")],
   )
 }
+
+test "text is hidden while its fill, outline and shadow all are" with scenarios {
+  expect_track(
+    "Default",
+    [
+      (1000, 3000, `The killer is{\1a&HFF&\3a&HFF&\4a&HFF&} you.`),
+      (3000, 4000, `The killer is you.`),
+      (5000, 6000, `An {\1a&HFF&\4a&HFF&}outline shows`),
+      (6000, 7000, `{\k50}Sing {\k50\1a&HFF&\3a&HFF&\4a&HFF&}along`),
+      (7000, 8000, `Fade {\1a&HFF&\3a&HFF&\4a&HFF&\t(0,200,\3a&H00&)}in`),
+      (8000, 9000, `Not {\1a&HFF&\3a&HFF&\4a&HFF&}this {\r}that`),
+    ],
+    [
+      (1000, 3000, "The killer is"),
+      (3000, 4000, "The killer is you."),
+      (5000, 6000, "An outline shows"),
+      (6000, 7000, "Sing along"),
+      (7000, 8000, "Fade in"),
+      (8000, 9000, "Not that"),
+    ],
+  )
+}
