@@ -168,3 +168,69 @@ test "whatever comment follows a tag's value, the text is as it is without one" 
 
   expect strip(noted.join(""), false) == strip(plain.join(""), false)
 }
+
+// Which of the fill, the karaoke fill, the outline and the shadow a tag sets.
+table AlphaTag | source: Str | sets: [Bool; 4] {
+  every_part   | `\alpha`    | [true, true, true, true]
+  fill         | `\1a`       | [true, false, false, false]
+  karaoke_fill | `\2a`       | [false, true, false, false]
+  outline      | `\3a`       | [false, false, true, false]
+  shadow       | `\4a`       | [false, false, false, true]
+}
+
+table Alpha  | source: Str {
+  clear      | "&HFF&"
+  lower_case | "&hff&"
+  faint      | "&HFE&"
+  from_style | ""
+}
+
+table SyllableTag | source: Str {
+  plain           | `\k20`
+  sweep           | `\K20`
+  fill            | `\kf20`
+  outline         | `\ko20`
+  start_time      | `\kt20`
+}
+
+type Change = set(AlphaTag, Alpha) | hide(AlphaTag) | animate(AlphaTag, Alpha) | reset
+
+test "a word is shown just if some part of it can be seen" (
+  changes: List<Change>,
+  karaoke: (SyllableTag, u8)?,
+) {
+  is_sung = karaoke is some((tag, _)) and tag is not :start_time
+  var blocks = List<Text>(), words = List<Text>(), is_clear = [false; 4]
+  for at, change in changes {
+    (tag, alpha) = match change {
+      :set(tag, alpha) | :animate(tag, alpha) => (tag, alpha)
+      :hide(tag) => (tag, Alpha.clear)
+      :reset => (AlphaTag.every_part, Alpha.from_style)
+    }
+
+    blocks.push(match change {
+      :set(_, _) | :hide(_) => "\{{tag.source}{alpha.source}}w{at} "
+      :animate(_, _) => "\{\\t(0,9,{tag.source}{alpha.source})}w{at} "
+      :reset => "\{\\r}w{at} "
+    })
+
+    for part in 0..4 {
+      if not tag.sets[part] { continue }
+      if alpha is :faint | :from_style {
+        is_clear[part] = false
+      } else if change is not :animate(_, _) {
+        is_clear[part] = true
+      }
+    }
+
+    if not is_clear[0] or not is_clear[2] or not is_clear[3] or (is_sung and not is_clear[1]) {
+      words.push("w{at}")
+    }
+  }
+
+  if karaoke is some((tag, at)) {
+    blocks.insert(Int(at) % (blocks.size + 1), "\{{tag.source}}")
+  }
+
+  expect shown(blocks.join("")) == words.join(" ")
+}
