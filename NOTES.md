@@ -7,7 +7,7 @@
 - **Should text that's typeset as one event for each letter or syllable be put back together,** as with curved signs and generated karaoke? It isn't, since the script no longer says where the spaces were. Each piece is a sign, and those that don't fit are listed.
 - **Should frames be listed?** They aren't. But signs are told apart by their text and times, and not by their place, so a real sign can be taken for a frame and lost with no row in the list. That happens to 400 ms of "Room 101" just before "Room 237", and to one of two signs that differ only in a number and flicker in turn.
 - **Which other animations should be collapsed?** Text that scrambles, or is typed with a cursor other than `_` or `|`, is shown as a cue for each frame. A counter is cut in two where it gains a comma or a minus sign, or passes the number of another sign. "Room 123" that's typed and at once erased is taken for a counter, and shown as "Room 1".
-- **Should more transparent text be left out?** Text is shown if it's hidden by its style, or by `\1a` to `\4a` together, which could give a line away early.
+- **Should more transparent text be left out?** Text is shown if it's hidden by its style, which could give a line away early.
 
 ## Rules that must always hold
 1. Cues never overlap: each one ends before the next begins, or just as it does.
@@ -30,7 +30,8 @@ Reading
 - `\N` breaks a line, and `\n` does so only in wrap style 2. Runs of spaces, `\h` and control characters become one space, and blank lines are dropped.
 - `<i>`, `<b>`, `<u>`, `<s>`, `<font …>` and their closing forms are dropped, in any case. A `<font …` that meets a line break or another `<` before its `>` is text.
 - `\p` starts a drawing if the whole number after it is above 0, and otherwise ends one. What follows the number of this or any other tag is ignored.
-- Dialogue and signs leave out text that `\alpha&HFF&` hides for the whole event. Events that differ only in what they hide are layers of one line, which has all that any of them shows at the time. An event that hides all its text is skipped.
+- Text is hidden while `\1a`, `\3a` and `\4a` are all FF. In an event that has `\k`, `\K`, `\kf` or `\ko` anywhere, `\2a` has to be FF too. `\alpha` sets all four, and `\r` clears them. A value inside `\t` can show text, and never hides it.
+- Dialogue and signs leave out hidden text. Events that differ only in what they hide are layers of one line, which has all that any of them shows at the time. An event that hides all its text is skipped.
 
 Signs and dialogue, where the first rule that applies decides
 - `--sign-style` and `--dialogue-style` match a style's whole name, in any case.

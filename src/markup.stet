@@ -84,14 +84,11 @@ pub fn strip(text: Str, keeps_soft_breaks: Bool) -> PlainText {
   prove every line in pen.whole.lines() { comes_from(line, bare) }
 
   whole_lines = pen.whole.lines().filter_map(line => tidy(line))
+  hidden = pen.hidden_letters()
   PlainText {
-    lines: if pen.hidden.is_empty() {
-      whole_lines
-    } else {
-      without_hidden(whole_lines, pen.hidden)
-    },
+    lines: if hidden.is_empty() { whole_lines } else { without_hidden(whole_lines, hidden) },
     whole_lines,
-    hidden: pen.hidden,
+    hidden,
     is_placed: pen.is_placed,
     is_typeset: pen.is_typeset,
   }
@@ -143,12 +140,26 @@ type Pen {
   keeps_soft_breaks: Bool,
   whole: Text = "",
   letter_count: Size = 0,
-  hidden: Set<Size> = Set(),
+  veiled: List<Veiled> = [],
   opening: Opening? = none,
   is_drawing: Bool = false,
-  is_transparent: Bool = false,
+  is_transparent: [Bool; 4] = [false; 4],  // By \1a to \4a.
+  is_karaoke: Bool = false,
   is_placed: Bool = false,
   is_typeset: Bool = false,
+}
+
+// A letter whose fill, outline and shadow are transparent. Its second fill only shows in karaoke,
+// and the tag for that may come later in the event.
+type Veiled { letter: Size, has_second_fill: Bool }
+
+fn Pen.hidden_letters(self) -> Set<Size> {
+  var hidden = Set<Size>()
+  for one in @veiled {
+    if not (@is_karaoke and one.has_second_fill) { hidden.add(one.letter) }
+  }
+
+  hidden
 }
 
 // A < that may turn out to start an HTML tag, and how much had been written before it.
@@ -169,7 +180,10 @@ fn Pen.write(edit self, c: Char) {
 
     @whole.push_char(c)
     if is_letter(c) {
-      if @is_transparent { @hidden.add(@letter_count) }
+      if @is_transparent is [true, lacks_second_fill, true, true] {
+        @veiled.push(Veiled { letter: @letter_count, has_second_fill: not lacks_second_fill })
+      }
+
       @letter_count += 1
     }
 
@@ -183,7 +197,7 @@ fn Pen.drop_html_styling(edit self) {
   if not is_html_styling(@whole[opening.size..]) { return }
 
   @whole.truncate(opening.size)
-  for letter in opening.letter_count..@letter_count { @hidden.swap_remove(letter) }
+  @veiled.truncate(@veiled.partition_point(one => one.letter < opening.letter_count))
   @letter_count = opening.letter_count
 }
 
@@ -220,6 +234,7 @@ fn Pen.apply_block(edit self, block: Str) {
 
 const typesetting_tags: List<Text> = ["org", "clip", "iclip", "fr", "fax", "fay", "fn"]
 const partial_alpha_tags: List<Text> = ["1a", "2a", "3a", "4a"]
+const karaoke_tags: List<Text> = ["k", "K", "kf", "ko"]
 
 // A tag is animated if it's inside \t(…), which reaches its value only gradually.
 fn Pen.apply_tag(edit self, tag: Str, is_animated: Bool) {
@@ -239,13 +254,18 @@ fn Pen.apply_tag(edit self, tag: Str, is_animated: Bool) {
   } else if argument_of(tag, "q") is some(wrap_style) {
     @keeps_soft_breaks = leading_number(wrap_style, 10) == 2
   } else if tag.strip_prefix("alpha") is some(alpha) {
-    @is_transparent = is_fully_transparent(alpha) and (@is_transparent or not is_animated)
-  } else if partial_alpha_tags.any(name => tag.starts_with(name)) {
-    // The fill, the outline or the shadow is enough to read the text by.
-    if not is_fully_transparent(tag[2..]) { @is_transparent = false }
+    for part in 0..4 { @set_alpha(part, alpha, is_animated) }
+  } else if partial_alpha_tags.find_where(name => tag.starts_with(name)) is some(part) {
+    @set_alpha(part, tag[2..], is_animated)
+  } else if karaoke_tags.any(name => argument_of(tag, name) is not none) {
+    @is_karaoke = true
   } else if tag.starts_with("r") {
-    @is_transparent = false
+    @is_transparent = [false; 4]
   }
+}
+
+fn Pen.set_alpha(edit self, part: Size, alpha: Str, is_animated: Bool) {
+  @is_transparent[part] = is_fully_transparent(alpha) and (@is_transparent[part] or not is_animated)
 }
 
 // Returns what follows the name of a tag that takes a number, so that \p1 isn't taken for \pbo1.
