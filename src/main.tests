@@ -342,3 +342,20 @@ test "text is hidden while its fill, outline and shadow all are" with scenarios 
     ],
   )
 }
+
+test "a counter goes on past a comma or a minus sign" with scenarios {
+  expect_track(
+    "Sign",
+    [
+      (1000, 1100, "700 yen"),
+      (1100, 1200, "900 yen"),
+      (1200, 1300, "1,100 yen"),
+      (1300, 3000, "1,300 yen"),
+      (4000, 4100, "2°C"),
+      (4100, 4200, "0°C"),
+      (4200, 4300, "-2°C"),
+      (4300, 6000, "-3°C"),
+    ],
+    [(1000, 3000, "[1,300 yen]"), (4000, 6000, "[-3°C]")],
+  )
+}
