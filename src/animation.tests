@@ -154,6 +154,41 @@ test "at any pace, a counter that goes up and down is one caption of its last va
   expect describe(collapse(frames)) == ["0-{frames[frames.size - 1].span.end} HP {value}%"]
 }
 
+table Minus | text: Str {
+  absent    | ""
+  hyphen    | "-"
+  sign      | "−"
+}
+
+table Separator | text: Str {
+  comma         | ","
+  point         | "."
+}
+
+type Groups = List<(Separator, u8)> where it.size <= 3
+type Number { minus: Minus, whole: u16, groups: Groups }
+
+fn Number.text(self) -> Text {
+  "{@minus.text}{@whole}" + @groups.map(((mark, group)) => "{mark.text}{group}").join("")
+}
+
+test "however its numbers are written, a counter is one caption of its last value" (
+  values: List<(Number, Number)>,
+  paces: Paces,
+) {
+  texts: List<Text> = ["0°C, 0."] + values.map(((a, b)) => "{a.text()}°C, {b.text()}.")
+  frames = play(texts, paces)
+  expect describe(collapse(frames))
+    == ["0-{frames[frames.size - 1].span.end} {texts[texts.size - 1]}"]
+}
+
+test "a mark that's outside a number is text" {
+  other =
+    each("x1,y", "x1.y", "x,1y", "x1,,2y", "x1, 2y", "x- 1y", "x--1y", "x1-y", "x1-2y", "x–1y")
+  expect collapsed(frames_of(["x5y", other])) == ["0-40 x5y", "40-80 {other}"]
+  expect collapsed(frames_of([other, "x5y"])) == ["0-40 {other}", "40-80 x5y"]
+}
+
 // A sign is typed out and then held. There are few words, so that signs often start alike.
 table Word | text: Str {
   tone     | "Tone"

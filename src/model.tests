@@ -22,6 +22,8 @@ table Phrase | source: Str                 | words: Str   | line_count: Int {
   hp_9       | `HP {\b1}9`                 | "HP 9"       | 1
   hp_10_left | `HP 10 left`                | "HP 10 left" | 1
   hp_9_left  | `HP 9 left`                 | "HP 9 left"  | 1
+  hp_minus   | `HP −2`                     | "HP −2"      | 1
+  hp_grouped | `HP 2,000.5`                | "HP 2,000.5" | 1
 }
 
 // Whether the second phrase has all of the first at its start, apart from a cursor.
@@ -33,10 +35,14 @@ table types_into(first: Phrase, second: Phrase) -> Bool {
   _                 | _                                        => first == second
 }
 
-table counts_to(first: Phrase, second: Phrase) -> Bool {
-  :hp_1 or :hp_9            | :hp_1 or :hp_9            => true
-  :hp_10_left or :hp_9_left | :hp_10_left or :hp_9_left => true
-  _                         | _                         => false
+// Each row has the phrases that differ only in their number.
+const counters: List<List<Phrase>> = [
+  [:hp_1, :hp_9, :hp_minus, :hp_grouped],
+  [:hp_10_left, :hp_9_left],
+]
+
+fn counts_to(first: Phrase, second: Phrase) -> Bool {
+  counters.any(values => values.has(first) and values.has(second))
 }
 
 data Event { is_sign: Bool, phrase: Phrase, start: Int, end: Int }
@@ -284,6 +290,7 @@ test "the track and the list match the model" (stills: List<Still>, max_lines: L
 table Theme | phrases: [Phrase; 4] {
   typing    | [:ke, :ke_cursor, :keep, :two_lines]
   counting  | [:hp_1, :hp_9, :hp_10_left, :hp_9_left]
+  marked    | [:hp_1, :hp_9, :hp_minus, :hp_grouped]
   mixed     | [:ke, :keep, :hp_9, :stop]
 }
 
