@@ -30,13 +30,24 @@ type Animation {
 // next frame was taken for a copy of another sign's.
 type Pass = forward | leftovers
 
-spec fn without_digits(words: [u8]) -> [u8] { words.filter(byte => byte is not '0'..='9') }
+spec fn is_digit_at(words: [u8], at: Int) -> Bool { words.get(at) is some('0'..='9') }
+
+// The words, with 0 in place of each number.
+spec fn zeroed(words: [u8]) -> [u8] {
+  decreases words.size
+
+  first = words.first() else return []
+  if (first is '-' | '0'..='9') and is_digit_at(words, 1) { return zeroed(words[1..]) }
+  if words.starts_with("−") and is_digit_at(words, 3) { return zeroed(words[3..]) }
+  if first is not '0'..='9' { return [first] + zeroed(words[1..]) }
+  if is_digit_at(words, 2) and words[1] is ',' | '.' { return zeroed(words[2..]) }
+  "0" + zeroed(words[1..])
+}
 
 // The words could be seen while the other words are typed, erased or counted to.
 spec fn is_step_toward(words: [u8], other: [u8]) -> Bool {
   words != other
-    and (other.starts_with(words.trim_end_chars(typing_cursor))
-      or without_digits(words) == without_digits(other))
+    and (other.starts_with(words.trim_end_chars(typing_cursor)) or zeroed(words) == zeroed(other))
 }
 
 // The part is a copy of the whole, or else a flash that's a step toward another sign in its time.
@@ -273,26 +284,57 @@ fn is_start_of(part: Str, whole: Str) -> Bool {
   whole.starts_with(part.trim_end_chars(typing_cursor))
 }
 
-const digits = ascii_set("0123456789")
-
 // Whether they're the same, apart from which number stands in each place.
 fn differ_in_numbers(first: Str, second: Str) -> Bool {
-  claim if result { without_digits(first) == without_digits(second) }
+  claim if result { zeroed(first) == zeroed(second) }
 
-  var i = 0, j = 0
+  var i: Size = 0, j: Size = 0
   while i < first.size and j < second.size {
-    invariant without_digits(first.bytes[..i]) == without_digits(second.bytes[..j])
+    invariant i <= first.size and j <= second.size
+    invariant if zeroed(first.bytes[i..]) == zeroed(second.bytes[j..]) {
+      zeroed(first) == zeroed(second)
+    }
 
-    if digits.has(first[i]) and digits.has(second[j]) {
-      i = first.bytes.skip(i, digits)
-      j = second.bytes.skip(j, digits)
-    } else if first[i] == second[j] {
-      i += 1
-      j += 1
-    } else {
-      return false
+    match (number_end(first, i), number_end(second, j)) {
+      (some(first_end), some(second_end)) => {
+        i = first_end
+        j = second_end
+      }
+      (none, none) if first[i] == second[j] => {
+        i += 1
+        j += 1
+      }
+      else => return false
     }
   }
 
   i == first.size and j == second.size
 }
+
+// Where the number that starts here ends. It takes in a minus sign just before its digits, and a
+// comma or a point between them.
+fn number_end(words: [u8], start: Size) -> Size? {
+  require start < words.size
+  claim zeroed(words[start..]) == match result {
+    some(end) => "0" + zeroed(words[end..])
+    none => [words[start]] + zeroed(words[start + 1..])
+  }
+
+  var at = start
+  if words[at] == '-' { at += 1 } else if words[at..].starts_with("−") { at += "−".size }
+  if not has_digit_at(words, at) { return none }
+
+  loop {
+    invariant is_digit_at(words, at) and zeroed(words[start..]) == zeroed(words[at..])
+
+    if has_digit_at(words, at + 1) {
+      at += 1
+    } else if has_digit_at(words, at + 2) and words[at + 1] is ',' | '.' {
+      at += 2
+    } else {
+      return at + 1
+    }
+  }
+}
+
+fn has_digit_at(words: [u8], at: Int) -> Bool { words.get(at) is some(byte) and byte.is_digit() }

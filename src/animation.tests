@@ -176,7 +176,10 @@ test "however its numbers are written, a counter is one caption of its last valu
   values: List<(Number, Number)>,
   paces: Paces,
 ) {
-  texts: List<Text> = ["0°C, 0."] + values.map(((a, b)) => "{a.text()}°C, {b.text()}.")
+  // Each frame has a new index, since text that stayed for half a second would be a sign.
+  var texts: List<Text> = ["#0: 0°C, 0."]
+  for (a, b) in values { texts.push("#{texts.size}: {a.text()}°C, {b.text()}.") }
+
   frames = play(texts, paces)
   expect describe(collapse(frames))
     == ["0-{frames[frames.size - 1].span.end} {texts[texts.size - 1]}"]
