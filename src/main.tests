@@ -359,3 +359,18 @@ test "a counter goes on past a comma or a minus sign" with scenarios {
     [(1000, 3000, "[1,300 yen]"), (4000, 6000, "[-3°C]")],
   )
 }
+
+test "typing with a block cursor is one sign" with scenarios {
+  expect_track(
+    "Sign",
+    [
+      (7000, 7100, "R█"),
+      (7100, 7200, "Re█"),
+      (7200, 7300, "Rea█"),
+      (7300, 7400, "Read█"),
+      (7400, 7500, "Ready█"),
+      (7500, 9000, "Ready"),
+    ],
+    [(7000, 9000, "[Ready]")],
+  )
+}
