@@ -36,6 +36,11 @@ test "typing that starts like the sign before it doesn't keep that sign up" {
     == ["0-2000 Core: SAFE", "2000-4000 Core: HOT"]
 }
 
+test "a character that only shares bytes with a cursor is text" {
+  mark = each("▉", "●", "�", "à")
+  expect collapsed(frames_of(["a{mark}", "ab"])) == ["0-40 a{mark}", "40-80 ab"]
+}
+
 test "a running counter shows its last value" {
   expect collapsed(frames_of(["HP 100%", "HP 64%", "HP 9%"])) == ["0-120 HP 9%"]
 }
@@ -131,10 +136,19 @@ fn play(texts: [Text], paces: [Pace]) -> List<Caption> {
   captions_of(rows)
 }
 
+table Cursor | text: Str {
+  absent     | ""
+  underscore | "_"
+  block      | "█"
+  half_block | "▌"
+  square     | "■"
+  spaced     | " █"
+}
+
 type Paces = List<Pace> where it.size > 0
 
 test "at any pace, text that's typed and erased is one caption of the whole text" (paces: Paces) {
-  cursor = each("", "_")
+  cursor = each(Cursor.all).text
   typing = ["É", "Ét", "Été", "Été|2", "Été|20"].map(part => "{part}{cursor}")
   frames = play(typing[..] + ["Été|20!"] + typing.reversed(), paces)
   expect describe(collapse(frames.reversed())) == ["0-{frames[frames.size - 1].span.end} Été|20!"]
@@ -201,7 +215,7 @@ table Word | text: Str {
 
 type Words = List<Word> where 1 <= it.size <= 3
 type Hold = Int where 500 <= it <= 2000
-type Typing { words: Words, has_cursor: Bool, hold: Hold }
+type Typing { words: Words, cursor: Cursor, hold: Hold }
 
 // Each sign ends with a letter of its own, so that none is the start of another.
 fn Typing.text(self, index: Int) -> Text {
@@ -211,9 +225,8 @@ fn Typing.text(self, index: Int) -> Text {
 // A frame for each letter, and last of all the whole text.
 fn Typing.frames(self, index: Int, from: Millis, length: Millis) -> List<Caption> {
   text = @text(index)
-  cursor = if @has_cursor { "_" } else { "" }
   parts = List
-    .filled_by(text.size - 1, i => "{text[..i + 1]}{cursor}")
+    .filled_by(text.size - 1, i => "{text[..i + 1]}{@cursor.text}")
     .filter(part => not part.ends_with(" "))
   var rows: Rows =
     List.filled_by(parts.size, i => { (from + i * length, from + (i + 1) * length, parts[i][..]) })

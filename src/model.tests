@@ -17,6 +17,7 @@ table Phrase | source: Str                 | words: Str   | line_count: Int {
   drawing    | `{\p1}m 0 0 l 9 9`          | ""           | 0
   ke         | `{\pos(1,2)}Ke`             | "Ke"         | 1
   ke_cursor  | `Ke_`                       | "Ke_"        | 1
+  keep_block | `Keep█`                     | "Keep█"      | 1
   keep       | `Keep`                      | "Keep"       | 1
   hp_1       | `HP 1`                      | "HP 1"       | 1
   hp_9       | `HP {\b1}9`                 | "HP 9"       | 1
@@ -28,11 +29,11 @@ table Phrase | source: Str                 | words: Str   | line_count: Int {
 
 // Whether the second phrase has all of the first at its start, apart from a cursor.
 table types_into(first: Phrase, second: Phrase) -> Bool {
-  :ke or :ke_cursor | :ke or :ke_cursor or :keep or :two_lines => true
-  :keep             | :two_lines                               => true
-  :hp_1             | :hp_10_left                              => true
-  :hp_9             | :hp_9_left                               => true
-  _                 | _                                        => first == second
+  :ke or :ke_cursor    | :ke or :ke_cursor or :keep or :keep_block or :two_lines => true
+  :keep or :keep_block | :keep or :keep_block or :two_lines => true
+  :hp_1                | :hp_10_left                        => true
+  :hp_9                | :hp_9_left                         => true
+  _                    | _                                  => first == second
 }
 
 // Each row has the phrases that differ only in their number.
@@ -289,6 +290,7 @@ test "the track and the list match the model" (stills: List<Still>, max_lines: L
 // A frame's phrase comes from its reel's theme, so that most frames have to do with the one before.
 table Theme | phrases: [Phrase; 4] {
   typing    | [:ke, :ke_cursor, :keep, :two_lines]
+  blocks    | [:ke, :keep_block, :keep, :two_lines]
   counting  | [:hp_1, :hp_9, :hp_10_left, :hp_9_left]
   marked    | [:hp_1, :hp_9, :hp_minus, :hp_grouped]
   mixed     | [:ke, :keep, :hp_9, :stop]
