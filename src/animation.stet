@@ -44,10 +44,20 @@ spec fn zeroed(words: [u8]) -> [u8] {
   "0" + zeroed(words[1..])
 }
 
+spec fn typed_part(words: [u8]) -> [u8] {
+  decreases words.size
+
+  if words.last() is some('_' | '|' | ' ') { return typed_part(words[..words.size - 1]) }
+  if words.ends_with("█") or words.ends_with("▌") or words.ends_with("■") {
+    return typed_part(words[..words.size - 3])
+  }
+
+  words
+}
+
 // The words could be seen while the other words are typed, erased or counted to.
 spec fn is_step_toward(words: [u8], other: [u8]) -> Bool {
-  words != other
-    and (other.starts_with(words.trim_end_chars(typing_cursor)) or zeroed(words) == zeroed(other))
+  words != other and (other.starts_with(typed_part(words)) or zeroed(words) == zeroed(other))
 }
 
 // The part is a copy of the whole, or else a flash that's a step toward another sign in its time.
@@ -278,10 +288,23 @@ fn leads_to(words: Str, next: Str) -> Bool {
   is_start_of(words, next) or differ_in_numbers(words, next)
 }
 
-const typing_cursor = ascii_set("_| ")
+fn is_start_of(part: Str, whole: Str) -> Bool { whole.starts_with(without_cursor(part)) }
 
-fn is_start_of(part: Str, whole: Str) -> Bool {
-  whole.starts_with(part.trim_end_chars(typing_cursor))
+fn without_cursor(words: Str) -> Str {
+  claim result == typed_part(words)
+
+  var rest = words
+  loop {
+    invariant typed_part(rest) == typed_part(words)
+
+    rest = rest.strip_suffix("_")
+      else rest.strip_suffix("|")
+      else rest.strip_suffix(" ")
+      else rest.strip_suffix("█")
+      else rest.strip_suffix("▌")
+      else rest.strip_suffix("■")
+      else return rest
+  }
 }
 
 // Whether they're the same, apart from which number stands in each place.
