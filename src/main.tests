@@ -374,3 +374,11 @@ test "typing with a block cursor is one sign" with scenarios {
     [(7000, 9000, "[Ready]")],
   )
 }
+
+test "a number that's typed and at once erased is shown whole" with scenarios {
+  lengths = [1, 2, 3, 4, 4, 6, 7, 8, 7, 6, 4, 4, 3, 2, 1]
+  room: Rows =
+    List.filled_by(lengths.size, i => (1000 + i * 100, 1100 + i * 100, "Room 123"[..lengths[i]]))
+  counter: Rows = [(4000, 4100, "HP 100"), (4100, 4200, "HP 10"), (4200, 6000, "HP 1")]
+  expect_track("Sign", room + counter, [(1000, 2500, "[Room 123]"), (4000, 6000, "[HP 1]")])
+}
