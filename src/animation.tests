@@ -199,6 +199,50 @@ test "however its numbers are written, a counter is one caption of its last valu
     == ["0-{frames[frames.size - 1].span.end} {texts[texts.size - 1]}"]
 }
 
+table Label | text: Str {
+  spaced    | "Room "
+  joined    | "No."
+  numbered  | "2F 第"
+}
+
+test "at any pace, a number that's typed and erased is shown as it was typed" (
+  label: Label,
+  number: Number,
+  cursor: Cursor,
+  is_typed: Bool,
+  paces: Paces,
+) {
+  whole = "{label.text}{number.text()}"
+  var typing = List<Text>(), part = ""
+  for c in whole.chars {
+    part.push_char(c)
+    if c != ' ' { typing.push("{part}{cursor.text}") }
+  }
+
+  frames = play(typing[..if is_typed { typing.size - 1 } else { 0 }] + typing.reversed(), paces)
+  expect describe(collapse(frames)) == ["0-{frames[frames.size - 1].span.end} {whole}{cursor.text}"]
+}
+
+test "a counter that's then erased shows the value that it came to" {
+  expect collapsed(frames_of(["HP 12", "HP 7", "HP 1", "HP", "H"])) == ["0-200 HP 1"]
+  expect collapsed(frames_of(["HP 10", "HP 1", "HP 0", "HP", "H"])) == ["0-200 HP 0"]
+  expect collapsed(frames_of(["HP 64", "HP 30", "HP 3", "HP", "H"])) == ["0-200 HP 30"]
+  expect collapsed(frames_of(["HP 100", "HP 10", "HP 1"])) == ["0-120 HP 1"]
+
+  held = frames_of(["HP 100", "HP 10"] + List.filled(13, "HP 1"[..]) + ["HP", "H"])
+  expect collapsed(held) == ["0-680 HP 1"]
+}
+
+test "erased numbers stay apart from the signs beside them and after them" {
+  erasing = frames_of(["Room 123", "Room 12", "Room 1", "Room", "Room", "Room", "Roo"])
+  expect collapsed(erasing + frames_of(["Room 456", "Room 45", "Room 4"]))
+      .map(row => row.cut(' ').1)
+    == ["Room 123", "Room 456"]
+  expect collapsed(erasing + [(0, 2000, "Room")]) == ["0-120 Room 123", "0-2000 Room"]
+  expect collapsed(frames_of(["Room 12", "Room 1", "Room", "Room 4", "Room 45"]))
+    == ["0-80 Room 12", "80-200 Room 45"]
+}
+
 test "a mark that's outside a number is text" {
   other =
     each("x1,y", "x1.y", "x,1y", "x1,,2y", "x1, 2y", "x- 1y", "x--1y", "x1-y", "x1-2y", "x–1y")

@@ -19,6 +19,9 @@ table Phrase | source: Str                 | words: Str   | line_count: Int {
   ke_cursor  | `Ke_`                       | "Ke_"        | 1
   keep_block | `Keep█`                     | "Keep█"      | 1
   keep       | `Keep`                      | "Keep"       | 1
+  hp         | `HP`                        | "HP"         | 1
+  hp_10      | `HP 10`                     | "HP 10"      | 1
+  hp_100     | `HP 100`                    | "HP 100"     | 1
   hp_1       | `HP 1`                      | "HP 1"       | 1
   hp_9       | `HP {\b1}9`                 | "HP 9"       | 1
   hp_10_left | `HP 10 left`                | "HP 10 left" | 1
@@ -28,17 +31,13 @@ table Phrase | source: Str                 | words: Str   | line_count: Int {
 }
 
 // Whether the second phrase has all of the first at its start, apart from a cursor.
-table types_into(first: Phrase, second: Phrase) -> Bool {
-  :ke or :ke_cursor    | :ke or :ke_cursor or :keep or :keep_block or :two_lines => true
-  :keep or :keep_block | :keep or :keep_block or :two_lines => true
-  :hp_1                | :hp_10_left                        => true
-  :hp_9                | :hp_9_left                         => true
-  _                    | _                                  => first == second
+fn types_into(first: Phrase, second: Phrase) -> Bool {
+  second.words.starts_with(first.words.replace("_", "").replace("█", ""))
 }
 
 // Each row has the phrases that differ only in their number.
 const counters: List<List<Phrase>> = [
-  [:hp_1, :hp_9, :hp_minus, :hp_grouped],
+  [:hp_1, :hp_9, :hp_10, :hp_100, :hp_minus, :hp_grouped],
   [:hp_10_left, :hp_9_left],
 ]
 
@@ -50,6 +49,8 @@ data Event { is_sign: Bool, phrase: Phrase, start: Int, end: Int }
 
 // An unbroken stretch of a phrase, and the script's first line that starts it.
 data Run { phrase: Phrase, start: Int, end: Int, line: Int }
+
+fn Event.run(self) -> Run { Run { phrase: @phrase, start: @start, end: @end, line: 0 } }
 
 data Screen { speech: List<Run> = [], signs: List<Run> = [] }
 
@@ -120,7 +121,13 @@ fn are_related(a: Phrase, b: Phrase) -> Bool {
 }
 
 // An animation's time and phrase, the frame that it has that phrase from, and whether it counted.
-data Shot { run: Run, shown: Run, has_counted: Bool = false, is_leftover: Bool = false }
+data Shot {
+  run: Run,
+  shown: Run,
+  is_erasure: Bool = false,
+  has_counted: Bool = false,
+  is_leftover: Bool = false,
+}
 
 // The two shots as one, with the phrase of the one that's kept.
 fn joined(earlier: Shot, later: Shot, kept: Shot) -> Shot {
@@ -141,16 +148,47 @@ fn follows(earlier: Run, later: Run) -> Bool {
     and (later.start - earlier.end).abs() <= max_gap_ticks
 }
 
+// The nearest frame that could come next. On a tie, it's one that erases.
+fn next_frame(run: Run, frames: [Run]) -> Run? {
+  frames
+    .filter(next => follows(run, next) and are_related(run.phrase, next.phrase))
+    .min_by(next => ((next.start - run.end).abs(), not types_into(next.phrase, run.phrase)))
+}
+
+fn loses_digits(run: Run, next: Run) -> Bool {
+  types_into(next.phrase, run.phrase) and counts_to(run.phrase, next.phrase)
+}
+
+// From this flash on, the frames lose their digits, and then the text before those.
+fn goes_on_to_lose_text(run: Run, frames: [Run], events: [Event]) -> Bool {
+  if not run.is_flash() { return false }
+  next = next_frame(run, frames) else return events.any(
+    event => event.phrase is :hp
+      and event.is_sign
+      and event.start < event.end
+      and follows(run, event.run())
+  )
+
+  next.phrase is :hp or (loses_digits(run, next) and goes_on_to_lose_text(next, frames, events))
+}
+
+fn is_erasure(run: Run, frames: [Run], events: [Event]) -> Bool {
+  run.phrase is not :hp_10_left | :hp_9_left
+    and frames.any(earlier => next_frame(earlier, frames) == run and loses_digits(earlier, run))
+    and goes_on_to_lose_text(run, frames, events)
+}
+
 // A frame takes over from a flash that leads to it.
 fn taken_over(earlier: Shot, later: Shot) -> Shot? {
   (a, b) = (earlier.run.phrase, later.run.phrase)
   if not follows(earlier.run, later.run) or not earlier.shown.is_flash() { return none }
-  if types_into(a, b) or counts_to(a, b) { joined(earlier, later, kept: later) } else { none }
+  counts = counts_to(a, b) and not earlier.is_erasure and not later.is_erasure
+  if types_into(a, b) or counts { joined(earlier, later, kept: later) } else { none }
 }
 
 fn is_leftover(shot: Shot, events: [Event]) -> Bool {
   shot.shown.is_flash() and not shot.has_counted and events.any(event => {
-    run = Run { phrase: event.phrase, start: event.start, end: event.end, line: 0 }
+    run = event.run()
     event.is_sign
       and event.start < event.end
       and types_into(shot.run.phrase, event.phrase)
@@ -182,8 +220,9 @@ fn join_all(shots: [Shot], join: fn(Shot, Shot) -> Shot?) -> List<Shot> {
 
 fn signs_of(events: [Event]) -> List<Run> {
   runs = runs_of(events, is_sign: true)
-  frames = fill_gaps(runs, others: runs).map(run => Shot { run, shown: run })
-  shots = join_all(frames, taken_over)
+  frames = fill_gaps(runs, others: runs)
+  singles = frames.map(run => Shot { run, shown: run, is_erasure: is_erasure(run, frames, events) })
+  shots = join_all(singles, taken_over)
     .map(shot => Shot { ..shot, is_leftover: is_leftover(shot, events) })
   wholes = join_all(shots, with_leftover).map(shot => shot.run)
   fill_gaps(wholes.sorted_by(run => (run.start, run.line)), others: [])
@@ -293,6 +332,7 @@ table Theme | phrases: [Phrase; 4] {
   blocks    | [:ke, :keep_block, :keep, :two_lines]
   counting  | [:hp_1, :hp_9, :hp_10_left, :hp_9_left]
   marked    | [:hp_1, :hp_9, :hp_minus, :hp_grouped]
+  erasing   | [:hp_100, :hp_10, :hp_1, :hp]
   mixed     | [:ke, :keep, :hp_9, :stop]
 }
 
