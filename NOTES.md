@@ -6,7 +6,7 @@
 - **What if dialogue alone needs more lines than that?** It gives up its line breaks, and never its words or its times.
 - **Should text that's typeset as one event for each letter or syllable be put back together,** as with curved signs and generated karaoke? It isn't, since the script no longer says where the spaces were. Each piece is a sign, and those that don't fit are listed.
 - **Should frames be listed?** They aren't. But signs are told apart by their text and times, and not by their place, so a real sign can be taken for a frame and lost with no row in the list. That happens to 400 ms of "Room 101" just before "Room 237", and to one of two signs that differ only in a number and flicker in turn.
-- **Which other animations should be collapsed?** Text that scrambles is shown as a cue for each frame. A counter is cut in two where it passes the number of another sign. "Room 123" that's typed and at once erased is taken for a counter, and shown as "Room 1".
+- **Which other animations should be collapsed?** Text that scrambles is shown as a cue for each frame. A counter is cut in two where it passes the number of another sign.
 - **Should more transparent text be left out?** Text is shown if it's hidden by its style, which could give a line away early.
 
 ## Rules that must always hold
@@ -48,6 +48,7 @@ Copies and animation
 - A sign of under half a second is a frame of the next if that one adds to its text, less a cursor, or changes only its numbers, and otherwise of the previous if it erases that one's end. So typed text is shown whole from its start, and a fast counter shows only its last value. Frames aren't listed.
 - The cursors are `_`, `|`, `█`, `▌` and `■`.
 - For counting, a number takes in a `,` or `.` between its digits, and a `-` or `−` just before them.
+- Frames that lose digits from the end, and go on to lose the text before those, are an erasure and not a count. A frame that has none of the number left is enough, as in "Room 12", "Room 1", "Room". A number with no text before it, as in 123, 12, 1, is a count.
 - A frame that could continue several signs goes with the one that ends nearest to its start, or on a tie with the one that began first. So of signs that start alike and are typed at once, one may be shown early and another late.
 
 Lines

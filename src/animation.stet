@@ -21,6 +21,7 @@ fn is_handed_over(words: Str, gap: Span, handovers: Handovers) -> Bool {
 type Animation {
   caption: Caption,
   is_settled: Bool,  // A frame has held its words long enough to be read, so none may replace them.
+  is_erasure: Bool = false,  // It only looks like a step in a count, so it takes no part in one.
   has_counted: Bool = false,  // A number in it has changed, other than by being typed or erased.
   is_leftover: Bool = false,  // It's set between the two passes.
 }
@@ -113,7 +114,13 @@ pub fn collapse(signs: [Caption], handovers: Handovers = Map()) -> List<Caption>
   claim has_no_copies(result)
 
   frames = find_frames(signs, handovers)
-  singles = frames.map(frame => Animation { caption: frame, is_settled: not frame.span.is_flash() })
+  is_erasure = find_erasures(frames, signs)
+  singles = List.filled_by(frames.size, at => Animation {
+    caption: frames[at],
+    is_settled: not frames[at].span.is_flash(),
+    is_erasure: is_erasure[at],
+  })
+
   followed = chain(singles, :forward, proof_only(signs))
   animations = chain(mark_leftovers(followed, signs), :leftovers, proof_only(signs))
 
@@ -166,6 +173,60 @@ pub fn changes_in(gap: Span, words: Str, signs: [Caption]) -> Bool {
   false
 }
 
+// For each frame, whether it's in a row of flashes that lose digits from the end, and go on to lose
+// the text before those. The frames are in order of appearance.
+fn find_erasures(frames: [Caption], signs: [Caption]) -> List<Bool> {
+  frames_by_start = order_by(frames, span => span.start)
+  signs_by_start = order_by(signs, span => span.start)
+  var shorter: List<Size?> = List.filled(frames.size, none)
+  var loses_text = List.filled(frames.size, false)
+  for at, frame in reverse frames {
+    words = without_cursor(frame.words)
+    if not words.bytes.any(byte => byte.is_digit()) { continue }
+    next = find_next(frame, frames, frames_by_start)
+    if next is some(index) and is_start_of(frames[index].words, words) { shorter[at] = index }
+
+    if not has_digit_at(words, words.size - 1) { continue }
+    if shorter[at] is some(index) {
+      loses_text[at] =
+        erases_text(frames[index], words) or (frames[index].span.is_flash() and loses_text[index])
+    } else if next is none {
+      // The next frame may have been taken for a copy of another sign.
+      loses_text[at] = near(frame.span.end, signs_by_start, index => signs[index].span.start)
+        .any(index => follows(signs[index].span, frame.span) and erases_text(signs[index], words))
+    }
+  }
+
+  var is_erasure = List.filled(frames.size, false)
+  for at in 0..frames.size {
+    if (loses_text[at] or is_erasure[at]) and shorter[at] is some(index) {
+      is_erasure[index] = frames[index].span.is_flash()
+    }
+  }
+
+  is_erasure
+}
+
+// Of the frames that could type, erase or count on from this one, finds the one that starts nearest
+// to its end. On a tie, that's one that erases.
+fn find_next(frame: Caption, frames: [Caption], by_start: [Int]) -> Int? {
+  words = without_cursor(frame.words)
+  near(frame.span.end, by_start, at => frames[at].span.start)
+    .filter(at => {
+      follows(frames[at].span, frame.span)
+        and (is_start_of(frames[at].words, words)
+          or leads_to(words, without_cursor(frames[at].words)))
+    })
+    .min_by(
+      at => (gap_between(frame.span, frames[at].span), not is_start_of(frames[at].words, words))
+    )
+}
+
+// Whether the frame has the start of the words, and has lost more than digits of their last number.
+fn erases_text(frame: Caption, words: Str) -> Bool {
+  is_start_of(frame.words, words) and not differ_in_numbers(without_cursor(frame.words), words)
+}
+
 // A leftover only flashes the start of some text, just before or after a sign that has more of it.
 // That's asked of the signs as the script has them, since a copy may have swallowed that one.
 fn mark_leftovers(take animations: List<Animation>, signs: [Caption]) -> List<Animation> {
@@ -174,9 +235,8 @@ fn mark_leftovers(take animations: List<Animation>, signs: [Caption]) -> List<An
       and result[i].is_settled == (old animations)[i].is_settled
   }
 
-  var by_start = List.filled_by(signs.size, at => at), by_end = copy by_start
-  by_start.sort_by_int(at => signs[at].span.start)
-  by_end.sort_by_int(at => signs[at].span.end)
+  by_start = order_by(signs, span => span.start)
+  by_end = order_by(signs, span => span.end)
   for edit one in animations {
     if one.is_settled or one.has_counted { continue }
     (words, span) = (one.caption.words[..], one.caption.span)
@@ -188,6 +248,13 @@ fn mark_leftovers(take animations: List<Animation>, signs: [Caption]) -> List<An
   }
 
   animations
+}
+
+// The captions' indexes, in order of this time.
+fn order_by(captions: [Caption], time_of: fn(Span) -> Int) -> List<Int> {
+  var indexes = List.filled_by(captions.size, at => at)
+  indexes.sort_by_int(at => time_of(captions[at].span))
+  indexes
 }
 
 // Of indexes that are in order of their times, returns those within a frame's gap of this time.
@@ -244,7 +311,12 @@ fn Animation.absorbs(self, other: Animation, pass: Pass) -> Bool {
 
   (kept, lost) = (@caption, other.caption)
   not other.is_settled and match pass {
-    :forward => follows(kept.span, lost.span) and leads_to(lost.words, kept.words)
+    :forward => follows(kept.span, lost.span)
+      and if @is_erasure or other.is_erasure {
+        is_start_of(lost.words, kept.words)
+      } else {
+        leads_to(lost.words, kept.words)
+      }
     :leftovers =>
       other.is_leftover and meet(kept.span, lost.span) and is_start_of(lost.words, kept.words)
   }
@@ -278,6 +350,7 @@ fn Animation.absorb(self, other: Animation, signs: ProofOnly<[Caption]>) -> Anim
   Animation {
     caption: Caption(span, kept.lines, line_number),
     is_settled: @is_settled,
+    is_erasure: @is_erasure,
     has_counted: @has_counted or other.has_counted or is_count,
     is_leftover: @is_leftover,
   }

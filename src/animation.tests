@@ -223,6 +223,10 @@ test "at any pace, a number that's typed and erased is shown as it was typed" (
   expect describe(collapse(frames)) == ["0-{frames[frames.size - 1].span.end} {whole}{cursor.text}"]
 }
 
+test "a number that's erased past its point needs no label to be shown whole" {
+  expect collapsed(frames_of(["1", "13", "13.", "13.5", "13.", "13", "1"])) == ["0-280 13.5"]
+}
+
 test "a counter that's then erased shows the value that it came to" {
   expect collapsed(frames_of(["HP 12", "HP 7", "HP 1", "HP", "H"])) == ["0-200 HP 1"]
   expect collapsed(frames_of(["HP 10", "HP 1", "HP 0", "HP", "H"])) == ["0-200 HP 0"]
