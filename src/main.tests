@@ -92,6 +92,14 @@ test "no track is written if its list can't be" with scenarios {
   })
 }
 
+test "a run that's refused for two names of a new file leaves nothing" with scenarios {
+  with_tool(() => {
+    expect run_command("in.ass -o new --gave-way ./new") == refusal(2, same_outputs)
+    expect read_file("new") is none
+    expect run_command("new") == refusal(2, "\"new\": no such file or folder")
+  })
+}
+
 test "events that show nothing make no cues" with scenarios {
   events = [
     `Dialogue: 0:00:01.00,0:00:02.00,Default,{\p1}m 0 0 l 9 9`,
