@@ -145,6 +145,10 @@ fn run(options: Options) {
 }
 
 fn main() -> u8 {
+  // A run that's refused creates and changes no file.
+  claim if result is 1 | 2 { io.save_or_print never called }
+  claim never uses files except [files.read, io.save_or_print]
+
   options = cli.read<Options>("subflat") catch e { return cli.report(e) }
   run(options) catch e {
     return io.report(e.trouble.exit_code, "subflat: {system.unquoted_line(e.message)}")
