@@ -20,6 +20,7 @@
 8. Collapsing an animation never makes up or stretches a sign, and drops one only as a frame of another.
 9. No text can end an SRT cue early or start another.
 10. A letter that every layer and frame of a line or a sign hides is never shown. A letter of dialogue that some layer shows is never left out.
+11. A run that exits with 1 or 2 creates and changes no file.
 
 ## Other rules
 Reading
@@ -62,4 +63,4 @@ Lines
 
 Files
 - The SRT is UTF-8, with LF line endings and no byte order mark. It's empty if there's nothing to show.
-- Each file is replaced all at once, the list before the SRT. Neither may be the input, or the other, even if that one is a redirected stream.
+- Each file is replaced all at once, the list before the SRT. Neither may be the input, or the other, even if that one is a redirected stream. If two names only turn out to be one file once the list is written, as on a disk that ignores case, the run exits with 3 and writes no track.

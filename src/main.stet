@@ -1,5 +1,6 @@
 // The command line, the files and the exit codes. No other module reaches the outside world.
 import cli
+import file_details
 import io
 import system
 import ./animation
@@ -73,6 +74,22 @@ fn check_apart_from_stream(output: Path?, stream: Path, message: Str) {
   if not is_link { check_apart(path, stream, message) }
 }
 
+// A save follows a link that leads to nothing yet.
+fn is_same_new_file(first: Path, second: Path) -> Bool {
+  if io.stat(first) is not none or io.stat(second) is not none { return false }
+  (one, other) = (file_details.resolve_link(first), file_details.resolve_link(second))
+  io.is_within(one, other) and io.is_within(other, one)
+}
+
+// Fails if saving to both would create one file.
+fn check_new_apart(output: Path?, other: Path?, message: Str) {
+  (some(first), some(second)) = (output, other) else return
+
+  // A path that can't be followed can't be saved to either, and the save reports that.
+  is_clash = is_same_new_file(first, second) catch _ { false }
+  if is_clash { fail Failure { trouble: :cannot_start, message } }
+}
+
 fn write(path: Path?, text: Str) {
   io.save_or_print(path, add => add(text)) catch e {
     fail Failure { trouble: :write_failed, message: "{e}" }
@@ -103,14 +120,14 @@ fn read_overrides(options: Options) -> roles.Overrides {
 
 const same_outputs = "--out and --gave-way are the same file"
 
-fn run(options: Options) {
-  overrides = read_overrides(options)
+fn check_paths(options: Options) {
   out = options.out?.path()
   list = options.gave_way?.path()
   input = options.input.path() else "/dev/stdin"
   check_apart(out, input, "--out is the input")
   check_apart(list, input, "--gave-way is the input")
   check_apart(out, list, same_outputs)
+  check_new_apart(out, list, same_outputs)
   if out is none {
     check_apart_from_stream(list, "/dev/stdout", "--gave-way is standard output")
   }
@@ -118,8 +135,19 @@ fn run(options: Options) {
   if list is none {
     check_apart_from_stream(out, "/dev/stderr", "--out is standard error")
   }
+}
 
-  captions = extract.captions(read_script(options.input), overrides)
+type Outputs { track: Text, absences: List<gave_way.Absence> }
+
+// Everything that can refuse a run happens here, before anything is written.
+fn prepare(options: Options) -> Outputs {
+  overrides = read_overrides(options)
+  check_paths(options)
+  convert(read_script(options.input), overrides, options.lines)
+}
+
+fn convert(source: script.Script, overrides: roles.Overrides, max_lines: LineLimit) -> Outputs {
+  captions = extract.captions(source, overrides)
   for number in captions.backward_lines {
     Log.line("subflat: line {number}: skipped an event that ends before it starts")
   }
@@ -130,18 +158,26 @@ fn run(options: Options) {
 
   // Signs that come to be written alike are listed once.
   signs = merge_copies(lookalikes.replace_all(collapsed), max_gap: 0)
-  cues = timeline.flatten(dialogue, signs, options.lines)
-  absences = gave_way.find(signs, cues)
+  cues = timeline.flatten(dialogue, signs, max_lines)
+  Outputs { track: srt.format(cues, max_lines), absences: gave_way.find(signs, cues) }
+}
 
-  // The list goes first, so that a new track is never there without it.
+// The list goes first, so that a new track is never there without it.
+fn deliver(outputs: Outputs, out: Path?, list: Path?) {
   if list is not none {
-    write(list, gave_way.format(absences))
-    check_apart(out, list, same_outputs)  // Two names for a new file only show once it exists.
-  } else if not absences.is_empty() {
-    write_stderr("subflat: these signs gave way:\n{gave_way.format(absences)}")
+    write(list, gave_way.format(outputs.absences))
+
+    // On a disk that ignores case, two names for a new file may only show now.
+    check_apart(out, list, same_outputs)
+  } else if not outputs.absences.is_empty() {
+    write_stderr("subflat: these signs gave way:\n{gave_way.format(outputs.absences)}")
   }
 
-  write(out, srt.format(cues, options.lines))
+  write(out, outputs.track)
+}
+
+fn report(trouble: Trouble, message: Str) -> u8 {
+  io.report(trouble.exit_code, "subflat: {system.unquoted_line(message)}")
 }
 
 fn main() -> u8 {
@@ -150,8 +186,9 @@ fn main() -> u8 {
   claim never uses files except [files.read, io.save_or_print]
 
   options = cli.read<Options>("subflat") catch e { return cli.report(e) }
-  run(options) catch e {
-    return io.report(e.trouble.exit_code, "subflat: {system.unquoted_line(e.message)}")
+  outputs = prepare(options) catch e { return report(e.trouble, e.message) }
+  deliver(outputs, options.out?.path(), options.gave_way?.path()) catch e {
+    return report(:write_failed, e.message)
   }
 
   0

@@ -126,6 +126,7 @@ test "a wrong command line exits with 2, and a failed write with 3" with scenari
     expect run_command("x") == refusal(2, "\"x\": no such file or folder")
     expect run_command("in.ass --lines 0").exit_code == 2
     expect run_command("in.ass -o no/out.srt").exit_code == 3
+    expect run_command("in.ass -o in.ass/out.srt --gave-way list").exit_code == 3
   })
 }
 
