@@ -178,22 +178,23 @@ pub fn changes_in(gap: Span, words: Str, signs: [Caption]) -> Bool {
 fn find_erasures(frames: [Caption], signs: [Caption]) -> List<Bool> {
   frames_by_start = order_by(frames, span => span.start)
   signs_by_start = order_by(signs, span => span.start)
-  var shorter: List<Size?> = List.filled(frames.size, none)
+  shorter = frames.map(frame => find_shorter(frame, frames, frames_by_start))
+
   var loses_text = List.filled(frames.size, false)
   for at, frame in reverse frames {
-    words = without_cursor(frame.words)
-    if not words.bytes.any(byte => byte.is_digit()) { continue }
-    next = find_next(frame, frames, frames_by_start)
-    if next is some(index) and is_start_of(frames[index].words, words) { shorter[at] = index }
-
+    index = shorter[at] else continue
+    (words, next) = (without_cursor(frame.words), frames[index])
     if not has_digit_at(words, words.size - 1) { continue }
-    if shorter[at] is some(index) {
-      loses_text[at] =
-        erases_text(frames[index], words) or (frames[index].span.is_flash() and loses_text[index])
-    } else if next is none {
-      // The next frame may have been taken for a copy of another sign.
-      loses_text[at] = near(frame.span.end, signs_by_start, index => signs[index].span.start)
-        .any(index => follows(signs[index].span, frame.span) and erases_text(signs[index], words))
+    if erases_text(next, words) {
+      loses_text[at] = true
+    } else if next.span.is_flash() and shorter[index] is not none {
+      loses_text[at] = loses_text[index]
+    } else if next.span.is_flash() {
+      // The frame after the next may have been taken for a copy of another sign.
+      loses_text[at] = not followers(next, frames, frames_by_start)
+          .any(one => types_or_counts_on(next, frames[one]))
+        and followers(next, signs, signs_by_start)
+          .any(one => erases_text(signs[one], without_cursor(next.words)))
     }
   }
 
@@ -207,19 +208,30 @@ fn find_erasures(frames: [Caption], signs: [Caption]) -> List<Bool> {
   is_erasure
 }
 
-// Of the frames that could type, erase or count on from this one, finds the one that starts nearest
-// to its end. On a tie, that's one that erases.
-fn find_next(frame: Caption, frames: [Caption], by_start: [Int]) -> Int? {
+// For a frame with a number, finds the nearest one after it that has only the start of its words.
+// Returns none if one that types or counts on is nearer.
+fn find_shorter(frame: Caption, frames: [Caption], by_start: [Int]) -> Int? {
+  if not frame.words.bytes.any(byte => byte.is_digit()) { return none }
   words = without_cursor(frame.words)
-  near(frame.span.end, by_start, at => frames[at].span.start)
-    .filter(at => {
-      follows(frames[at].span, frame.span)
-        and (is_start_of(frames[at].words, words)
-          or leads_to(words, without_cursor(frames[at].words)))
-    })
-    .min_by(
-      at => (gap_between(frame.span, frames[at].span), not is_start_of(frames[at].words, words))
-    )
+  after = followers(frame, frames, by_start)
+  found = try after
+    .filter(at => is_start_of(frames[at].words, words))
+    .min_by(at => gap_between(frame.span, frames[at].span))
+
+  gap = gap_between(frame.span, frames[found].span)
+  has_rival = after.any(
+    at => gap_between(frame.span, frames[at].span) < gap and types_or_counts_on(frame, frames[at])
+  )
+  if has_rival { none } else { found }
+}
+
+fn followers(frame: Caption, captions: [Caption], by_start: [Int]) -> List<Int> {
+  near(frame.span.end, by_start, at => captions[at].span.start)
+    .filter(at => follows(captions[at].span, frame.span))
+}
+
+fn types_or_counts_on(frame: Caption, next: Caption) -> Bool {
+  leads_to(without_cursor(frame.words), without_cursor(next.words))
 }
 
 // Whether the frame has the start of the words, and has lost more than digits of their last number.
@@ -363,6 +375,8 @@ fn leads_to(words: Str, next: Str) -> Bool {
 
 fn is_start_of(part: Str, whole: Str) -> Bool { whole.starts_with(without_cursor(part)) }
 
+const ascii_cursors = ascii_set("_| ")
+
 fn without_cursor(words: Str) -> Str {
   claim result == typed_part(words)
 
@@ -370,10 +384,9 @@ fn without_cursor(words: Str) -> Str {
   loop {
     invariant typed_part(rest) == typed_part(words)
 
-    rest = rest.strip_suffix("_")
-      else rest.strip_suffix("|")
-      else rest.strip_suffix(" ")
-      else rest.strip_suffix("█")
+    rest = rest.trim_end_chars(ascii_cursors)
+    if rest.bytes.last() is none | some(0..=0x7F) { return rest }  // This is only for speed.
+    rest = rest.strip_suffix("█")
       else rest.strip_suffix("▌")
       else rest.strip_suffix("■")
       else return rest

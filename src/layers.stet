@@ -48,6 +48,7 @@ pub fn group(take layers: List<Layer>) -> (List<Caption>, Map<Text, List<Layer>>
   }
 
   var captions = List<Caption>()
+  captions.reserve(layers.size)
   for layer in take layers {
     if edit lines.get(layer.caption.words) is some(line) {
       if layer.hidden.is_empty() { captions.push(layer.caption) }

@@ -143,15 +143,15 @@ type Outputs { track: Text, absences: List<gave_way.Absence> }
 fn prepare(options: Options) -> Outputs {
   overrides = read_overrides(options)
   check_paths(options)
-  convert(read_script(options.input), overrides, options.lines)
-}
-
-fn convert(source: script.Script, overrides: roles.Overrides, max_lines: LineLimit) -> Outputs {
-  captions = extract.captions(source, overrides)
+  captions = extract.captions(read_script(options.input), overrides)
   for number in captions.backward_lines {
     Log.line("subflat: line {number}: skipped an event that ends before it starts")
   }
 
+  convert(captions, options.lines)
+}
+
+fn convert(take captions: extract.Captions, max_lines: LineLimit) -> Outputs {
   dialogue = lookalikes.replace_all(layers.stack(captions.dialogue))
   shown = reveals.stack(captions.signs)
   collapsed = animation.collapse(shown.captions, shown.handovers)
