@@ -1,5 +1,7 @@
 // Puts a line back together from layers that each hide some of it, as when one word is on a layer
 // of its own so that it can glow or shake.
+part proofs/layers
+
 import ./caption { Caption }
 import ./markup
 import ./timing { Millis, Span }
@@ -26,7 +28,15 @@ pub fn stack(take layers: List<Layer>) -> List<Caption> {
   claim every time: Int { is_shown(result, time) == is_on(old layers, time) }
 
   var (captions, lines) = group(layers)
-  for _, line in lines { captions.append(stack_line(line)) }
+  for _words, line in lines {
+    invariant every time: Int {
+      is_on(old layers, time)
+        == (is_shown(captions, time)
+          or any words, left in lines { _rest.has(words) and is_on(left, time) })
+    }
+
+    captions.append(stack_line(line))
+  }
 
   captions
 }
@@ -98,24 +108,44 @@ pub fn cut(layers: [Layer]) -> List<Piece> {
     }
   }
 
-  var by_start = List.filled_by(layers.size, at => at)
-  by_start.sort_by_int(at => layers[at].caption.span.start)
+  var pieces = List<Piece>(), sweep = Sweep(layers)
+  spans = timing.cut(layers.map(layer => layer.caption.span))
+  prove every layer in layers {
+    every span in spans {
+      layer.caption.span.contains(span) or layer.caption.span.is_apart_from(span)
+    }
+  }
 
-  var pieces = List<Piece>(), started = Heap<Size>(), next: Size = 0
-  var shown_until = List.filled(layers[0].caption.words.size, Millis(0))  // For each letter.
-  for span in timing.cut(layers.map(layer => layer.caption.span)) {
-    while by_start.get(next) is some(at) and layers[at].caption.span.start <= span.start {
-      add_shown(edit shown_until, layers[at])
-      started.push(at, (a, b) => a < b)
-      next += 1
+  prove every time: Int {
+    if is_on(layers, time) {
+      any span in spans { span.has(time) }
+    }
+  }
+
+  for at, span in spans {
+    invariant sweep.is_sound(layers) and every later in spans[at..] { sweep.now <= later.start }
+    invariant every time: Int {
+      (any piece in pieces { piece.span.has(time) })
+        == (is_on(layers, time) and any done in spans[..at] { done.has(time) })
     }
 
-    while started.peek() is some(at) and layers[at].caption.span.end <= span.start {
-      started.pop((a, b) => a < b)
+    invariant every piece in pieces {
+      every letter: Size, time: Int {
+        if piece.span.has(time) {
+          piece.hidden.has(letter) != shows_letter(layers, letter, time)
+        }
+      }
     }
 
-    if started.peek() is some(source) {
-      hidden = layers[source].hidden.filter(letter => shown_until[letter] <= span.start)
+    sweep.start_layers(layers, span.start)
+    if sweep.first_on(layers) is some(source) {
+      hidden = sweep.hidden_letters(layers, source)
+      prove every letter: Size, time: Int {
+        if span.has(time) {
+          shows_letter(layers, letter, time) == shows_letter(layers, letter, span.start)
+        }
+      }
+
       pieces.push(Piece { span, hidden, source })
     }
   }
@@ -123,7 +153,84 @@ pub fn cut(layers: [Layer]) -> List<Piece> {
   pieces
 }
 
+// What's known of a line's layers, from those that have started by now.
+type Sweep {
+  by_start: List<Size>,
+  started_count: Size = 0,
+  now: Millis = 0,
+  started: Heap<Size> = Heap(),  // The first in the script is on top. Some may have ended.
+  shown_until: List<Millis>,     // For each letter, the last end of a layer that shows it.
+}
+
+fn Sweep.new(layers: [Layer]) -> Sweep {
+  claim result.is_sound(layers) and result.now == 0
+
+  var by_start: List<Size> = List.filled_by(layers.size, at => at)
+  prove every at in 0..layers.size { by_start[at] == at }
+  by_start.sort_by_int(at => layers[at].caption.span.start)
+  Sweep { by_start, shown_until: List.filled(layers[0].caption.words.size, 0) }
+}
+
+fn Sweep.start_layers(edit self, layers: [Layer], now: Millis) {
+  proved require @is_sound(layers) and @now <= now
+  claim @is_current(layers) and @now == now
+
+  @now = now
+  while @by_start.get(@started_count) is some(at) and layers[at].caption.span.start <= now {
+    invariant @is_sound(layers) and @now == now
+
+    add_shown(edit @shown_until, layers[at])
+    @started.push(at, (a, b) => a < b)
+    @started_count += 1
+  }
+}
+
+fn Sweep.first_on(edit self, layers: [Layer]) -> Size? {
+  proved require @is_current(layers)
+  claim @is_current(layers) and @now == old @now
+  claim match result {
+    some(at) => at < layers.size and layers[at].caption.span.has(@now)
+    none => not is_on(layers, @now)
+  }
+
+  while @started.peek() is some(at) and layers[at].caption.span.end <= @now {
+    invariant @is_current(layers) and @now == old @now
+
+    @started.pop((a, b) => a < b)
+  }
+
+  copy try @started.peek()
+}
+
+// A letter can only be hidden if the source, which is on, hides it.
+fn Sweep.hidden_letters(self, layers: [Layer], source: Size) -> Set<Size> {
+  proved require @is_current(layers)
+    and source < layers.size
+    and layers[source].caption.span.has(@now)
+  claim every letter: Size { result.has(letter) != shows_letter(layers, letter, @now) }
+
+  prove every letter in 0..@shown_until.size {
+    (@shown_until[letter] > @now) == shows_letter(layers, letter, @now)
+  }
+
+  var hidden = Set<Size>()
+  for letter in layers[source].hidden {
+    if @shown_until[letter] <= @now { hidden.add(letter) }
+  }
+
+  hidden
+}
+
 fn add_shown(edit shown_until: [Millis], layer: Layer) {
+  claim every letter in 0..shown_until.size {
+    shown_until[letter]
+      == if layer.hidden.has(letter) {
+        (old shown_until)[letter]
+      } else {
+        max((old shown_until)[letter], layer.caption.span.end)
+      }
+  }
+
   for letter in 0..shown_until.size {
     if not layer.hidden.has(letter) {
       shown_until[letter] = max(shown_until[letter], layer.caption.span.end)

@@ -152,6 +152,8 @@ fn prepare(options: Options) -> Outputs {
 }
 
 fn convert(take captions: extract.Captions, max_lines: LineLimit) -> Outputs {
+  claim lookalikes.is_tag_free(result.track)
+
   dialogue = lookalikes.replace_all(layers.stack(captions.dialogue))
   shown = reveals.stack(captions.signs)
   collapsed = animation.collapse(shown.captions, shown.handovers)
@@ -159,6 +161,15 @@ fn convert(take captions: extract.Captions, max_lines: LineLimit) -> Outputs {
   // Signs that come to be written alike are listed once.
   signs = merge_copies(lookalikes.replace_all(collapsed), max_gap: 0)
   cues = timeline.flatten(dialogue, signs, max_lines)
+  prove every cue in cues {
+    every caption in cue.dialogue { timeline.shows_dialogue(cues, caption.words, cue.span.start) }
+  }
+
+  prove every cue in cues {
+    every sign in cue.signs { timeline.shows_sign(cues, sign.words, cue.span.start) }
+  }
+
+  prove every sign in signs { lookalikes.is_tag_free(sign.words) }
   Outputs { track: srt.format(cues, max_lines), absences: gave_way.find(signs, cues) }
 }
 

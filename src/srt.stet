@@ -2,7 +2,7 @@
 part proofs/srt
 
 import ./caption { Caption, are_lines, is_line }
-import ./lookalikes { is_tag_free }
+import ./lookalikes { are_tag_free, is_tag_free, joined_is_tag_free }
 import ./timeline { Cue, LineLimit, signs_fit }
 import ./timing
 
@@ -25,6 +25,7 @@ pub fn format(cues: [Cue], max_lines: LineLimit) -> Text {
   for index, cue in cues {
     invariant srt.parts('\n')
       == range_list(0, index).flat_map(i => rows_of(i + 1, cues[i], max_lines)) + [""]
+    invariant is_tag_free(srt)
 
     add_rows(edit srt, rows_of(index + 1, cue, max_lines))
   }
@@ -37,8 +38,11 @@ fn add_rows(edit srt: Text, rows: [Text]) {
   proved require every row in rows { not row.has('\n') }
   claim srt.is_empty() or srt.ends_with("\n")
   claim srt.parts('\n') == ended_rows(old srt) + rows + [""]
+  claim if is_tag_free(old srt) and are_tag_free(rows) { is_tag_free(srt) }
 
   for row in rows {
+    invariant if is_tag_free(old srt) and are_tag_free(rows) { is_tag_free(srt) }
+
     proof one_more_row(srt, row)
     srt.add("{row}\n")
   }
@@ -56,6 +60,7 @@ fn rows_of(number: Int, cue: Cue, max_lines: LineLimit) -> List<Text> {
   claim result[1] == "{timing.format(cue.span.start)} --> {timing.format(cue.span.end)}"
   claim result[result.size - 1] == ""
   claim every row in result { not row.has('\n') }
+  claim if has_no_tags(cue) { are_tag_free(result) }
 
   // No text can end the cue early or start another.
   claim every row in result[2..result.size - 1] { is_line(row) and not row.contains("-->") }
@@ -106,15 +111,18 @@ fn lay_out(cue: Cue, max_lines: LineLimit) -> List<Text> {
   claim result.is_empty() == cue.is_empty()
   claim are_lines(result)
   claim read_out(result) == wording_of(cue, max_lines)
+  claim if has_no_tags(cue) { are_tag_free(result) }
 
   var speech = List<Text>()
   for at, caption in cue.dialogue {
     invariant speech.size == cue.dialogue[..at].sum(one => one.lines.size)
     invariant are_lines(speech)
+    invariant if has_no_tags(cue) { are_tag_free(speech) }
     invariant read_out(speech) == read_out(cue.dialogue[..at].map(one => one.words))
 
     proof read_out_join(speech, caption.lines)
     proof read_out_is_joined(caption.lines)
+    proof joined_is_tag_free(caption.lines, " ")
     speech.extend(caption.lines)
   }
 
@@ -122,11 +130,13 @@ fn lay_out(cue: Cue, max_lines: LineLimit) -> List<Text> {
   var notices = List<Text>()
   for at, sign in signs {
     invariant notices.size >= at and are_lines(notices)
+    invariant if has_no_tags(cue) { are_tag_free(notices) }
     invariant read_out(notices) == read_out(signs[..at].map(one => in_brackets(one.words)))
 
     lines = bracket(sign.lines)
     proof read_out_join(notices, lines)
     proof read_out_is_joined(lines)
+    proof joined_is_tag_free(sign.lines, " ")
     notices.append(lines)
   }
 
@@ -153,6 +163,7 @@ fn bracket(take lines: List<Text>) -> List<Text> {
   proved require are_lines(lines)
   claim result.size == (old lines).size and are_lines(result)
   claim result.join(" ") == in_brackets((old lines).join(" "))
+  claim if are_tag_free(old lines) { are_tag_free(result) }
 
   last = lines.size - 1
   if not (lines[0].starts_with("[") and lines[last].ends_with("]")) {
@@ -168,6 +179,7 @@ fn bracket(take lines: List<Text>) -> List<Text> {
 fn squeeze(dialogue: [Caption], max_lines: LineLimit) -> List<Text> {
   claim result.size <= max_lines and are_lines(result)
   claim read_out(result) == speech_of(dialogue, max_lines)
+  claim if (every caption in dialogue { is_tag_free(caption.words) }) { are_tag_free(result) }
 
   // Nobody's words are lost, however many speak at once.
   claim every caption in dialogue {
@@ -177,6 +189,7 @@ fn squeeze(dialogue: [Caption], max_lines: LineLimit) -> List<Text> {
   var lines = dialogue.map(caption => caption.words)
   if lines.size > max_lines {
     sharing = lines.split_off(max_lines - 1)
+    proof joined_is_tag_free(sharing, " / ")
     lines.push(sharing.join(" / "))
   }
 
@@ -189,6 +202,7 @@ fn shorten_arrows(line: Str) -> Text {
   claim if not line.contains("-->") { result == line }
   claim without_dashes(result) == without_dashes(line)
   claim if is_line(line) { is_line(result) }
+  claim if is_tag_free(line) { is_tag_free(result) }
 
   var shortened = ""
   for c in line.chars {
@@ -198,6 +212,8 @@ fn shorten_arrows(line: Str) -> Text {
     invariant without_dashes(shortened) == without_dashes(line[..line.size - _rest.size])
     invariant if is_line(line) and _rest.size < line.size { is_line(shortened) }
     invariant if _rest.size == line.size { shortened.is_empty() }
+    invariant if is_tag_free(line) { is_tag_free(shortened) }
+    invariant shortened.last() == line.bytes[..line.size - _rest.size].last()
 
     if c == '>' {
       spec before = shortened
