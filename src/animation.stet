@@ -399,7 +399,6 @@ fn differ_in_numbers(first: Str, second: Str) -> Bool {
 
   var i: Size = 0, j: Size = 0
   while i < first.size and j < second.size {
-    invariant i <= first.size and j <= second.size
     invariant if zeroed(first.bytes[i..]) == zeroed(second.bytes[j..]) {
       zeroed(first) == zeroed(second)
     }

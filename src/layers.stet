@@ -116,35 +116,15 @@ pub fn cut(layers: [Layer]) -> List<Piece> {
     }
   }
 
-  prove every time: Int {
-    if is_on(layers, time) {
-      any span in spans { span.has(time) }
-    }
-  }
-
   for at, span in spans {
-    invariant sweep.is_sound(layers) and every later in spans[at..] { sweep.now <= later.start }
     invariant every time: Int {
       (any piece in pieces { piece.span.has(time) })
         == (is_on(layers, time) and any done in spans[..at] { done.has(time) })
     }
 
-    invariant every piece in pieces {
-      every letter: Size, time: Int {
-        if piece.span.has(time) {
-          piece.hidden.has(letter) != shows_letter(layers, letter, time)
-        }
-      }
-    }
-
     sweep.start_layers(layers, span.start)
     if sweep.first_on(layers) is some(source) {
       hidden = sweep.hidden_letters(layers, source)
-      prove every letter: Size, time: Int {
-        if span.has(time) {
-          shows_letter(layers, letter, time) == shows_letter(layers, letter, span.start)
-        }
-      }
 
       pieces.push(Piece { span, hidden, source })
     }
@@ -166,7 +146,6 @@ fn Sweep.new(layers: [Layer]) -> Sweep {
   claim result.is_sound(layers) and result.now == 0
 
   var by_start: List<Size> = List.filled_by(layers.size, at => at)
-  prove every at in 0..layers.size { by_start[at] == at }
   by_start.sort_by_int(at => layers[at].caption.span.start)
   Sweep { by_start, shown_until: List.filled(layers[0].caption.words.size, 0) }
 }

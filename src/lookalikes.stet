@@ -42,7 +42,6 @@ fn replace_in(caption: Caption) -> Caption {
   }
 
   proof joined_is_tag_free(caption.lines, " ")
-  proof joined_is_tag_free(lines, " ")
   Caption(caption.span, lines, caption.line_number)
 }
 
@@ -55,7 +54,6 @@ fn replace_in_line(line: Str, edit is_open: Bool) -> Text {
   var written = ""
   for c in line.chars {
     invariant _rest.size <= line.size and _rest == line[line.size - _rest.size..]
-    invariant is_tag_free(written)
     invariant if is_line(line) and _rest.size < line.size { is_line(written) }
     invariant if _rest.size == line.size { written.is_empty() }
     invariant if is_tag_free(line) and not old is_open {

@@ -25,7 +25,6 @@ pub fn format(cues: [Cue], max_lines: LineLimit) -> Text {
   for index, cue in cues {
     invariant srt.parts('\n')
       == range_list(0, index).flat_map(i => rows_of(i + 1, cues[i], max_lines)) + [""]
-    invariant is_tag_free(srt)
 
     add_rows(edit srt, rows_of(index + 1, cue, max_lines))
   }
@@ -41,8 +40,6 @@ fn add_rows(edit srt: Text, rows: [Text]) {
   claim if is_tag_free(old srt) and are_tag_free(rows) { is_tag_free(srt) }
 
   for row in rows {
-    invariant if is_tag_free(old srt) and are_tag_free(rows) { is_tag_free(srt) }
-
     proof one_more_row(srt, row)
     srt.add("{row}\n")
   }
