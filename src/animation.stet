@@ -180,6 +180,7 @@ fn find_erasures(frames: [Caption], signs: [Caption]) -> List<Bool> {
   signs_by_start = order_by(signs, span => span.start)
   shorter = frames.map(frame => find_shorter(frame, frames, frames_by_start))
 
+  // The frames that end with a digit, and from which on more than digits are lost.
   var loses_text = List.filled(frames.size, false)
   for at, frame in reverse frames {
     index = shorter[at] else continue
@@ -191,13 +192,15 @@ fn find_erasures(frames: [Caption], signs: [Caption]) -> List<Bool> {
       loses_text[at] = loses_text[index]
     } else if next.span.is_flash() {
       // The frame after the next may have been taken for a copy of another sign.
-      loses_text[at] = not followers(next, frames, frames_by_start)
-          .any(one => types_or_counts_on(next, frames[one]))
+      goes_on =
+        followers(next, frames, frames_by_start).any(one => types_or_counts_on(next, frames[one]))
+      loses_text[at] = not goes_on
         and followers(next, signs, signs_by_start)
           .any(one => erases_text(signs[one], without_cursor(next.words)))
     }
   }
 
+  // All the flashes that such a frame is shortened to are part of its erasure.
   var is_erasure = List.filled(frames.size, false)
   for at in 0..frames.size {
     if (loses_text[at] or is_erasure[at]) and shorter[at] is some(index) {

@@ -125,7 +125,6 @@ pub fn cut(layers: [Layer]) -> List<Piece> {
     sweep.start_layers(layers, span.start)
     if sweep.first_on(layers) is some(source) {
       hidden = sweep.hidden_letters(layers, source)
-
       pieces.push(Piece { span, hidden, source })
     }
   }

@@ -161,6 +161,8 @@ fn convert(take captions: extract.Captions, max_lines: LineLimit) -> Outputs {
   // Signs that come to be written alike are listed once.
   signs = merge_copies(lookalikes.replace_all(collapsed), max_gap: 0)
   cues = timeline.flatten(dialogue, signs, max_lines)
+
+  // The cues only have words that went into them, so they have no tags.
   prove every cue in cues {
     every caption in cue.dialogue { timeline.shows_dialogue(cues, caption.words, cue.span.start) }
   }
