@@ -1,13 +1,9 @@
 # Notes
 
 ## Open questions
-- **What makes an event a sign?** The format doesn't say, so it's guessed from names and tags. A doubtful event counts as dialogue, since dialogue is never dropped. So a sign in the style `Default` that has only `\pos` is shown as dialogue.
 - **How many lines does a player have, and how wide are they?** Two, unless the user says otherwise. No width is assumed, so long lines aren't wrapped.
 - **What if dialogue alone needs more lines than that?** It gives up its line breaks, and never its words or its times.
 - **Should text that's typeset as one event for each letter or syllable be put back together,** as with curved signs and generated karaoke? It isn't, since the script no longer says where the spaces were. Each piece is a sign, and those that don't fit are listed.
-- **Should frames be listed?** They aren't. But signs are told apart by their text and times, and not by their place, so a real sign can be taken for a frame and lost with no row in the list. That happens to 400 ms of "Room 101" just before "Room 237", and to one of two signs that differ only in a number and flicker in turn.
-- **Which other animations should be collapsed?** Text that scrambles is shown as a cue for each frame. A counter is cut in two where it passes the number of another sign.
-- **Should more transparent text be left out?** Text is shown if it's hidden by its style, which could give a line away early.
 
 ## Rules that must always hold
 1. Cues never overlap: each one ends before the next begins, or just as it does.
@@ -40,7 +36,7 @@ Signs and dialogue, where the first rule that applies decides
 - It's a sign if its style's name has one of those words, or Title.
 - In a style that's named for dialogue, such as Default, Main or Flashback, it's a sign if it has `\move`, or `\pos` along with a rotation, slant, clip, font or size.
 - In any other style, it's a sign if it has `\pos` or `\move`.
-- Anything else is dialogue, including plain lyrics.
+- Anything else is dialogue, since dialogue is never dropped. That includes plain lyrics, and a sign in the style `Default` that has only `\pos`.
 
 Copies and animation
 - Events with the same words that overlap or touch are copies, whatever their layers, styles and line breaks. So two people who say the same thing at once are shown once.
