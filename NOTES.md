@@ -1,15 +1,15 @@
 # Notes
 
 ## Open questions
-- **How many lines does a player have, and how wide are they?** Two, unless the user says otherwise. No width is assumed, so long lines aren't wrapped.
-- **What if dialogue alone needs more lines than that?** It gives up its line breaks, and never its words or its times.
+- **How many lines does a player have?** Two, unless the user says otherwise.
+- **May wrapping leave a line with nothing to see,** as when a zero-width space stands alone beside a word that fills its line? A player could take that for the end of the cue, so rule 9 wins. Those characters join the line next to them, without their spaces, and still count as a line when a layout is chosen.
 - **Should text that's typeset as one event for each letter or syllable be put back together,** as with curved signs and generated karaoke? It isn't, since the script no longer says where the spaces were. Each piece is a sign, and those that don't fit are listed.
 
 ## Rules that must always hold
 1. Cues never overlap: each one ends before the next begins, or just as it does.
-2. Dialogue is visible for exactly its original times.
+2. Dialogue is visible for exactly its original times, at any width.
 3. Signs give way before dialogue does, and no cue has more lines than the player can show.
-4. Whenever a sign has to give way, the list says so.
+4. Whenever a sign has to give way, to other text or to the width, the list says so.
 5. A comma in the text never shifts a column.
 6. Layered copies appear once.
 7. Drawings and tags never reach the screen. The SRT never has a brace, or a `<` just before `/` or a letter from A to Z in either case.
@@ -17,6 +17,8 @@
 9. No text can end an SRT cue early or start another.
 10. A letter that every layer and frame of a line or a sign hides is never shown. A letter of dialogue that some layer shows is never left out.
 11. A run that exits with 1 or 2 creates and changes no file.
+12. No line is wider than `--width`, except in a cue whose dialogue fits in none of the layouts. Just those cues get a warning.
+13. Wrapping changes nothing in a text but its spaces and breaks.
 
 ## Other rules
 Reading
@@ -49,13 +51,22 @@ Copies and animation
 - A frame that could continue several signs goes with the one that ends nearest to its start, or on a tie with the one that began first. So of signs that start alike and are typed at once, one may be shown early and another late.
 
 Lines
-- Speakers are stacked in the order that they started. If they don't fit, each gets one line, and the latest share the last line with ` / ` between them.
-- A sign needs one spare line, and keeps its own breaks only if everything in the cue can.
-- Shorter signs get spare lines first, but those of under half a second get them last. On a tie, the earlier sign does.
+- Speakers are stacked in the order that they started, in the first of these layouts that fits once each of its lines is wrapped. In layout 1 they keep their own breaks. In layout 2 each gets one line, and the latest share the last if need be, with ` / ` between them. In layout 3 they all run on as one text, with ` / ` between them.
+- Dialogue that fits in no layout is laid out for the least width at which it fits in one.
+- Signs only get the lines that layout 1 leaves over. A sign needs as many as its words take when they're wrapped with their brackets, even if its own breaks would take fewer. It's shown whole or not at all, and never shares a line.
+- Signs keep their own breaks only if everything in the cue can. Each of their lines is then wrapped separately.
+- Shorter signs get spare lines first, but those of under half a second get them last. On a tie, the earlier sign does. One that doesn't fit leaves the lines for the next.
 - A sign that can't be shown in full is only shown in stretches of half a second or more.
 - While dialogue has a sign's words, the sign is neither shown nor listed.
 - A `<` that's shown just before `/` or a letter from A to Z becomes `‹`, and the next `>` that its event shows becomes `›`. A brace that's text becomes a round bracket. The list has the same text.
 - `-->` in the text becomes `->`, so that a player doesn't take it for times.
+
+Wrapping, which only happens with `--width`
+- A line is measured as it's written, with its brackets and respellings, in a terminal's columns. A wide character takes two, a combining mark none, and an emoji that's made of several characters two in all.
+- A line may break at a space, which is dropped, or between two wide characters if neither is Hangul. It never breaks just before one of `/!?:;»、。，！？」』）`, or just after one of `«「『（`, even at a space.
+- A character is never parted from its marks, or an emoji from the rest of it. The first character of such a group says whether it's wide.
+- A text takes the fewest lines that fit. Of the ways to do that, it takes the one whose widest line is narrowest, and on a tie each break comes as early as it can.
+- The warnings about cues that are too wide come before the list and the SRT. If they can't be written, the run exits with 3 and writes neither.
 
 Files
 - The SRT is UTF-8, with LF line endings and no byte order mark. It's empty if there's nothing to show.
