@@ -1,0 +1,140 @@
+// Breaks text into lines that fit a width, which is counted in a terminal's columns.
+import unicode
+import ./lookalikes { are_tag_free }
+
+pub type Width = Int where it >= 1
+
+// A part of a text that no break may cut. It starts at a byte, and lies between two columns.
+type Piece { start: Size, left: Int, right: Int }
+
+fn clings_to_previous(c: Char) -> Bool {
+  c is '/' | '!' | '?' | ':' | ';' | '»' | '、' | '。' | '，' | '！' | '？' | '」' | '』' | '）'
+}
+
+fn clings_to_next(c: Char) -> Bool { c is '«' | '「' | '『' | '（' }
+
+// Korean is wide too, but has spaces between its words.
+fn needs_no_space(c: Char) -> Bool {
+  unicode.char_width(c) == 2 and unicode.script(c) is not :hangul
+}
+
+fn may_break(before: Char, after: Char, is_at_space: Bool) -> Bool {
+  (is_at_space or (needs_no_space(before) and needs_no_space(after)))
+    and not clings_to_next(before)
+    and not clings_to_previous(after)
+}
+
+// Visits each character that a reader sees, with its marks. An ASCII word has no break in it, so
+// it's visited whole.
+fn for_each_cluster(word: Str, visit: fn(Str)) {
+  if word.is_ascii() { return visit(word) }
+  for cluster in unicode.graphemes(word) { visit(cluster) }
+}
+
+fn pieces_of(text: Str) -> List<Piece> {
+  var pieces = List<Piece>(), at: Size = 0, column = 0, before = ' '
+  for word in text.split(' ') {
+    word_start = at
+    for_each_cluster(word, cluster => {
+      first = cluster.chars.first() else return
+      right = column + unicode.display_width(cluster)
+      if pieces.is_empty() or may_break(before, first, is_at_space: at == word_start) {
+        pieces.push(Piece { start: at, left: column, right })
+      } else {
+        pieces[pieces.size - 1].right = right
+      }
+
+      at += cluster.size
+      column = right
+      before = first
+    })
+
+    at += 1
+    column += 1
+  }
+
+  pieces
+}
+
+// Returns the first piece of the longest line that ends just before the piece `end`. Filling lines
+// from the last one back takes the fewest of them, and puts each break as early as it can be.
+fn line_start(pieces: [Piece], end: Size, width: Int) -> Size {
+  pieces[..end - 1].partition_point(piece => pieces[end - 1].right - piece.left > width)
+}
+
+// A piece that's too wide counts as a line.
+fn count_lines(pieces: [Piece], width: Int) -> Size {
+  var count: Size = 0, end: Size = pieces.size
+  while end > 0 {
+    end = line_start(pieces, end, width)
+    count += 1
+  }
+
+  count
+}
+
+fn widest_piece(pieces: [Piece]) -> Int {
+  var widest = 0
+  for piece in pieces { widest = max(widest, piece.right - piece.left) }
+  widest
+}
+
+// Returns the least width from `low` up that's enough, given that `high` is.
+fn least_width(low: Int, high: Int, is_enough: fn(Int) -> Bool) -> Int {
+  var from = low, enough = high
+  while from < enough {
+    middle = from + (enough - from) / 2
+    if is_enough(middle) { enough = middle } else { from = middle + 1 }
+  }
+
+  enough
+}
+
+// Breaks a text into the fewest lines that fit, and makes the widest as narrow as it can be.
+fn wrap(text: Str, pieces: [Piece], width: Int) -> List<Text> {
+  count = count_lines(pieces, width)
+  if count <= 1 { return [text] }
+
+  narrowest = least_width(widest_piece(pieces), width, tried => count_lines(pieces, tried) <= count)
+  var lines = List<Text>(), rest = text, end: Size = pieces.size
+  for _ in 0..count {
+    end = line_start(pieces, end, narrowest)
+    lines.push(rest[pieces[end].start..].trim_suffix(" "))
+    rest = rest[..pieces[end].start]
+  }
+
+  lines.reverse()
+  lines
+}
+
+// How many lines the text takes when it's wrapped, or none if part of it is too wide for any.
+pub fn lines_needed(text: Str, width: Width) -> Size? {
+  if unicode.display_width(text) <= width { return 1 }
+  pieces = pieces_of(text)
+  if widest_piece(pieces) <= width { count_lines(pieces, width) } else { none }
+}
+
+// Lines, and the width that they were wrapped for.
+pub data Wrapped { lines: List<Text>, width: Int }
+
+// Wraps each text separately. If they don't fit in `max_lines` at this width, they're wrapped for
+// the least width at which they do.
+pub fn fit(texts: [Text], width: Width, max_lines: Int) -> Wrapped {
+  require texts.size <= max_lines
+
+  if texts.all(text => unicode.display_width(text) <= width) {
+    return Wrapped { lines: copy texts, width }
+  }
+
+  pieces = texts.map(text => pieces_of(text))
+  var low: Int = width, high: Int = width
+  for ones in pieces {
+    low = max(low, widest_piece(ones))
+    high = max(high, ones[ones.size - 1].right)
+  }
+
+  least = least_width(low, high, tried => pieces.sum(ones => count_lines(ones, tried)) <= max_lines)
+  var lines = List<Text>()
+  for at, text in texts { lines.append(wrap(text, pieces[at], least)) }
+  Wrapped { lines, width: least }
+}

@@ -1,0 +1,41 @@
+// The text's lines with bars between them, when there are lines to spare.
+fn wrapped(text: Str, width: Width) -> Text { fit([text], width, max_lines: 99).lines.join("|") }
+
+test "a text takes the fewest lines, as even as they can be, and breaks early on a tie" {
+  expect wrapped("one two three", 13) == "one two three"
+  expect wrapped("one two three", 12) == "one two|three"
+  expect wrapped("a b c d e f", 10) == "a b c|d e f"
+  expect wrapped("tick tock tick", 12) == "tick|tock tick"
+  expect wrapped("a b c d e", 3) == "a|b c|d e"
+}
+
+test "a wide character takes two columns, a mark none, and a joined emoji two" {
+  expect lines_needed("駅 a", 4) == 1 and lines_needed("駅 a", 3) == 2
+  expect lines_needed("cafe\u{301} au", 7) == 1 and lines_needed("cafe\u{301} au", 6) == 2
+  expect lines_needed("👨\u{200D}👩\u{200D}👧 a", 4) == 1
+}
+
+test "only a space, or two wide characters that aren't Hangul, allow a break" {
+  expect wrapped("駅前駅", 4) == "駅|前駅"
+  expect wrapped("か\u{3099}き👍🏽", 2) == "か\u{3099}|き|👍🏽"
+  expect lines_needed(each("감사", "駅감", "감駅", "駅a", "[駅", "a-b", "กำกำ", "ｶﾞｶﾞ"), 2) is none
+}
+
+test "some marks stay with what's before them, and some with what follows" {
+  gap = each("", " ")
+  for closer in "/!?:;»、。，！？」』）".chars { expect lines_needed("駅{gap}{closer}", 2) is none }
+  for opener in "«「『（".chars { expect lines_needed("{opener}{gap}駅", 2) is none }
+  expect wrapped("駅。{gap}「駅", 4) == "駅。|「駅"
+}
+
+test "texts that don't fit are wrapped for the least width at which they do" {
+  expect fit(["abcdef g h", "i j k l"], 2, max_lines: 4)
+    == Wrapped { lines: ["abcdef", "g h", "i j", "k l"], width: 6 }
+  expect fit(["abcdef g h", "i j k l"], 2, max_lines: 3)
+    == Wrapped { lines: ["abcdef", "g h", "i j k l"], width: 7 }
+}
+
+test "the width and the number of lines may be as large as any number" {
+  expect fit(["a b"], Int.max_value(), 1).lines == ["a b"]
+  expect fit(["a b"], 1, Int.max_value()).lines == ["a", "b"]
+}
