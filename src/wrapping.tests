@@ -1,3 +1,5 @@
+import ./wrapping_model { widest, wrap_slowly }
+
 // The text's lines with bars between them, when there are lines to spare.
 fn wrapped(text: Str, width: Width) -> Text { fit([text], width, max_lines: 99).lines.join("|") }
 
@@ -38,4 +40,42 @@ test "texts that don't fit are wrapped for the least width at which they do" {
 test "the width and the number of lines may be as large as any number" {
   expect fit(["a b"], Int.max_value(), 1).lines == ["a b"]
   expect fit(["a b"], 1, Int.max_value()).lines == ["a", "b"]
+}
+
+table Scrap | text: Str {
+  letter    | "a"
+  word      | " bc "
+  long_word | " defg "
+  space     | " "
+  accented  | "e\u{301}"
+  kanji     | "駅"
+  two_kanji | "駅前"
+  marked    | "前\u{301}"
+  hangul    | "감"
+  comma     | "、"
+  question  | "?"
+  slash     | " / "
+  corner    | "「"
+  guillemet | "«"
+}
+
+type Scraps = List<Scrap> where it.size <= 10
+type Sample = List<Scraps> where it.size <= 3
+type Narrow = Int where 1 <= it <= 14
+type Spare = Int where 0 <= it <= 5
+
+test "wrapping matches a model that tries every way" (sample: Sample, width: Narrow, spare: Spare) {
+  texts = sample
+    .map(scraps => scraps.map(scrap => scrap.text).join("").words().list().join(" "))
+    .filter(text => text != "")
+  for text in texts {
+    expect lines_needed(text, width) == wrap_slowly([text], width, text.size)?.size
+  }
+
+  max_lines = texts.size + spare
+  var least: Int = width
+  while wrap_slowly(texts, least, max_lines) is none { least += 1 }
+  result = fit(texts, width, max_lines)
+  expect result.lines == wrap_slowly(texts, least, max_lines)
+  expect result.width == least == max(width, widest(result.lines))
 }
