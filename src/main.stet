@@ -9,11 +9,12 @@ import ./extract
 import ./gave_way
 import ./layers
 import ./lookalikes
+import ./player { LineLimit }
 import ./reveals
 import ./roles
 import ./script
 import ./srt
-import ./timeline { LineLimit }
+import ./timeline
 
 // Flattens SubStation Alpha subtitles (.ass or .ssa) into one plain SRT track.
 data Options {

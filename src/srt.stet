@@ -3,7 +3,8 @@ part proofs/srt
 
 import ./caption { Caption, are_lines, is_line }
 import ./lookalikes { are_tag_free, is_tag_free, joined_is_tag_free }
-import ./timeline { Cue, LineLimit, signs_fit }
+import ./player { LineLimit, bracket, in_brackets, shorten_arrows, without_dashes }
+import ./timeline { Cue, signs_fit }
 import ./timing
 
 spec fn has_no_tags(cue: Cue) -> Bool {
@@ -47,8 +48,6 @@ fn add_rows(edit srt: Text, rows: [Text]) {
 
 spec fn ended_rows(text: [u8]) -> [[u8]] { text.parts('\n')[..text.parts('\n').size - 1] }
 
-spec fn without_dashes(text: [u8]) -> [u8] { text.filter(byte => byte != '-') }
-
 // A cue's number, its times, its text and the blank row that ends it.
 fn rows_of(number: Int, cue: Cue, max_lines: LineLimit) -> List<Text> {
   proved require not cue.is_empty() and signs_fit(cue, max_lines)
@@ -83,10 +82,6 @@ fn rows_of(number: Int, cue: Cue, max_lines: LineLimit) -> List<Text> {
 
 // What a viewer reads, wherever the lines break. Each text is followed by a space.
 spec fn read_out(texts: [[u8]]) -> [u8] { texts.flat_map(text => text + " ") }
-
-spec fn in_brackets(words: [u8]) -> [u8] {
-  if words.starts_with("[") and words.ends_with("]") { words } else { "[" + words + "]" }
-}
 
 // Each speaker's words, once and in order, with a slash between those that have to share a line.
 spec fn speech_of(dialogue: [Caption], max_lines: LineLimit) -> [u8] {
@@ -154,24 +149,6 @@ fn in_order(signs: [Caption]) -> List<Caption> {
   signs.sorted_by(sign => (sign.span.start, sign.line_number))
 }
 
-// Square brackets tell a sign from speech. A sign that comes in brackets doesn't get a second pair.
-fn bracket(take lines: List<Text>) -> List<Text> {
-  require lines.size > 0
-  proved require are_lines(lines)
-  claim result.size == (old lines).size and are_lines(result)
-  claim result.join(" ") == in_brackets((old lines).join(" "))
-  claim if are_tag_free(old lines) { are_tag_free(result) }
-
-  last = lines.size - 1
-  if not (lines[0].starts_with("[") and lines[last].ends_with("]")) {
-    proof join_with_prefix(lines, "[")
-    lines[0].insert(0, "[")
-    lines[last].push(']')
-  }
-
-  lines
-}
-
 // Gives each speaker one line. If there are still too many, the latest speakers share the last.
 fn squeeze(dialogue: [Caption], max_lines: LineLimit) -> List<Text> {
   claim result.size <= max_lines and are_lines(result)
@@ -191,46 +168,4 @@ fn squeeze(dialogue: [Caption], max_lines: LineLimit) -> List<Text> {
   }
 
   lines
-}
-
-// SRT has no escapes, and players take a line that has "-->" for the times of a new cue.
-fn shorten_arrows(line: Str) -> Text {
-  claim not result.contains("-->")
-  claim if not line.contains("-->") { result == line }
-  claim without_dashes(result) == without_dashes(line)
-  claim if is_line(line) { is_line(result) }
-  claim if is_tag_free(line) { is_tag_free(result) }
-
-  var shortened = ""
-  for c in line.chars {
-    invariant _rest.size <= line.size and _rest == line[line.size - _rest.size..]
-    invariant not shortened.contains("-->")
-    invariant if not line.contains("-->") { shortened == line[..line.size - _rest.size] }
-    invariant without_dashes(shortened) == without_dashes(line[..line.size - _rest.size])
-    invariant if is_line(line) and _rest.size < line.size { is_line(shortened) }
-    invariant if _rest.size == line.size { shortened.is_empty() }
-    invariant if is_tag_free(line) { is_tag_free(shortened) }
-    invariant shortened.last() == line.bytes[..line.size - _rest.size].last()
-
-    if c == '>' {
-      spec before = shortened
-      prove if before.ends_with("--") and not line.contains("-->") {
-        appears_at(line, "-->", before.size - 2)
-      }
-
-      while shortened.ends_with("--") {
-        invariant shortened.size <= before.size and shortened == before[..shortened.size]
-        invariant not shortened.contains("-->")
-        invariant if not before.ends_with("--") { shortened == before }
-        invariant if before.size > 0 { shortened.size > 0 }
-        invariant without_dashes(shortened) == without_dashes(before)
-
-        shortened.truncate(shortened.size - 1)
-      }
-    }
-
-    shortened.push_char(c)
-  }
-
-  shortened
 }

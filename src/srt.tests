@@ -29,7 +29,3 @@ test "a sign goes above the dialogue in brackets, and gives up its breaks first"
   expect lay_out(cue, 3) == ["[Keep out]", "a", "b"]
   expect lay_out(cue_of([], signs: ["[Exit]"]), 2) == ["[Exit]"]
 }
-
-test "text can't pass for a line of times" {
-  expect shorten_arrows("Exit --> a ----> b -> c -- d") == "Exit -> a -> b -> c -- d"
-}

@@ -4,10 +4,8 @@
 // the slices that it covers: dialogue always, and signs where lines are left. Neighbors that show
 // the same thing are joined into one cue.
 import ./caption { Caption, merge_copies, shows }
+import ./player { LineLimit }
 import ./timing { Span }
-
-// How many lines the player can show at once.
-pub type LineLimit = Int where it >= 1
 
 pub data Cue { span: Span, dialogue: List<Caption> = [], signs: List<Caption> = [] }
 

@@ -8,11 +8,6 @@ proof fn read_out_is_joined(texts: [[u8]]) {
   claim read_out(texts) == texts.join(" ") + " "
 }
 
-proof fn join_with_prefix(texts: [[u8]], prefix: [u8]) {
-  require texts.size > 0
-  claim texts.with_item_at(0, prefix + texts[0]).join(" ") == prefix + texts.join(" ")
-}
-
 proof fn one_more_row(text: [u8], row: [u8]) {
   require text.is_empty() or text.ends_with("\n"), not row.has('\n')
   claim (text + row + "\n").parts('\n') == ended_rows(text) + [row, ""]
