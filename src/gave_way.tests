@@ -1,11 +1,12 @@
 import ./helpers { captions_of }
+import ./player { Player }
 import ./timing { Millis }
 
 type Rows = List<(Millis, Millis, Str)>
 
 // The list's rows, for a player with one line.
 fn rows_for(dialogue: Rows, signs: Rows) -> List<Text> {
-  cues = timeline.flatten(captions_of(dialogue), captions_of(signs), max_lines: 1)
+  cues = timeline.flatten(captions_of(dialogue), captions_of(signs), Player { lines: 1 })
   format(find(captions_of(signs), cues)).lines()[1..].map(row => row.replace("\t", " "))
 }
 

@@ -9,7 +9,7 @@ import ./extract
 import ./gave_way
 import ./layers
 import ./lookalikes
-import ./player { LineLimit }
+import ./player { LineLimit, Player }
 import ./reveals
 import ./roles
 import ./script
@@ -161,7 +161,7 @@ fn convert(take captions: extract.Captions, max_lines: LineLimit) -> Outputs {
 
   // Signs that come to be written alike are listed once.
   signs = merge_copies(lookalikes.replace_all(collapsed), max_gap: 0)
-  cues = timeline.flatten(dialogue, signs, max_lines)
+  cues = timeline.flatten(dialogue, signs, Player { lines: max_lines })
 
   // The cues only have words that went into them, so they have no tags.
   prove every cue in cues {

@@ -1,9 +1,27 @@
 // What the player can show, and how text is spelled for it.
-import ./caption { are_lines, is_line }
+import ./caption { Caption, are_lines, is_line }
 import ./lookalikes { are_tag_free, is_tag_free }
+import ./wrapping { Width, lines_needed }
 
 // How many lines the player can show at once.
 pub type LineLimit = Int where it >= 1
+
+// If it has no width, a line of any length fits.
+pub data Player { lines: LineLimit, width: Width? = none }
+
+// How many lines dialogue takes if it keeps its own breaks, or none if those can't all fit.
+pub fn Player.speech_height(self, speech: Caption) -> Size? {
+  width = @width else return speech.lines.size
+  var height: Size = 0
+  for line in speech.lines { height += try lines_needed(shorten_arrows(line), width) }
+  height
+}
+
+// The same for a sign, which can do without its own breaks.
+pub fn Player.sign_height(self, sign: Caption) -> Size? {
+  width = @width else return 1
+  lines_needed(shorten_arrows(bracket([sign.words])[0]), width)
+}
 
 pub spec fn without_dashes(text: [u8]) -> [u8] { text.filter(byte => byte != '-') }
 

@@ -1,4 +1,5 @@
 import ./helpers { captions_of }
+import ./player { Player }
 import ./timing { Span }
 
 fn cue_of(dialogue: [Str], signs: [Str] = []) -> Cue {
@@ -10,7 +11,10 @@ fn cue_of(dialogue: [Str], signs: [Str] = []) -> Cue {
 }
 
 test "cues are numbered, and each ends with a blank line" {
-  cues = timeline.flatten(captions_of([(1000, 2500, "a|b"), (61_000, 62_000, "c")]), [], 2)
+  cues = timeline.flatten(captions_of([(1000, 2500, "a|b"), (61_000, 62_000, "c")]), [], Player {
+    lines: 2,
+  })
+
   expect format(cues, 2)
     == "1\n00:00:01,000 --> 00:00:02,500\na\nb\n\n2\n00:01:01,000 --> 00:01:02,000\nc\n\n"
 }

@@ -4,10 +4,15 @@
 // the slices that it covers: dialogue always, and signs where lines are left. Neighbors that show
 // the same thing are joined into one cue.
 import ./caption { Caption, merge_copies, shows }
-import ./player { LineLimit }
+import ./player { Player }
 import ./timing { Span }
 
-pub data Cue { span: Span, dialogue: List<Caption> = [], signs: List<Caption> = [] }
+pub data Cue {
+  span: Span,
+  dialogue: List<Caption> = [],
+  signs: List<Caption> = [],
+  spare_lines: Int = 0,  // What those leave over for another sign.
+}
 
 pub fn Cue.is_empty(self) -> Bool { @dialogue.is_empty() and @signs.is_empty() }
 
@@ -15,9 +20,8 @@ pub fn Cue.shows_words_of(self, caption: Caption) -> Bool {
   @dialogue.any(one => one.words == caption.words) or @signs.any(one => one.words == caption.words)
 }
 
-// A sign can do with one line, however many it had.
-fn Cue.can_take(self, sign: Caption, max_lines: LineLimit) -> Bool {
-  @dialogue.sum(one => one.lines.size) + @signs.size < max_lines and not @shows_words_of(sign)
+fn Cue.can_take(self, sign: Caption, height: Size) -> Bool {
+  height <= @spare_lines and not @shows_words_of(sign)
 }
 
 pub spec fn are_in_order(cues: [Cue]) -> Bool {
@@ -55,7 +59,7 @@ spec fn all_differ(captions: [Caption]) -> Bool {
   }
 }
 
-pub fn flatten(dialogue: [Caption], signs: [Caption], max_lines: LineLimit) -> List<Cue> {
+pub fn flatten(dialogue: [Caption], signs: [Caption], player: Player) -> List<Cue> {
   // Cues never overlap, and each has something to show.
   claim are_in_order(result)
   claim every cue in result { not cue.is_empty() }
@@ -69,16 +73,16 @@ pub fn flatten(dialogue: [Caption], signs: [Caption], max_lines: LineLimit) -> L
   claim every cue in result { has_no_repeats(cue) }
 
   // Signs give way before dialogue, and are never shown outside their own times.
-  claim every cue in result { signs_fit(cue, max_lines) }
+  claim every cue in result { signs_fit(cue, player.lines) }
   claim every words: Text, time: Int {
     if shows_sign(result, words, time) { shows(signs, words, time) }
   }
 
   speech = merge_copies(dialogue, max_gap: 0)
   notices = merge_copies(signs, max_gap: 0)
-  var slices = cut(speech + notices)
-  add_dialogue(edit slices, speech)
-  add_signs(edit slices, notices, max_lines)
+  var slices = cut(speech + notices, player)
+  add_dialogue(edit slices, speech, player)
+  add_signs(edit slices, notices, player)
 
   // The claim on dialogue proves without this step, but only after a long search.
   proof slices_show_exactly(slices, speech)
@@ -96,12 +100,13 @@ spec fn is_cut_for(slices: [Cue], span: Span) -> Bool {
 }
 
 // Returns an empty slice from each start or end of a caption to the next.
-fn cut(captions: [Caption]) -> List<Cue> {
+fn cut(captions: [Caption], player: Player) -> List<Cue> {
   claim are_in_order(result)
   claim every caption in captions { is_cut_for(result, caption.span) }
   claim every slice in result { slice.is_empty() }
 
-  timing.cut(captions.map(caption => caption.span)).map(span => Cue { span })
+  timing.cut(captions.map(caption => caption.span))
+    .map(span => Cue { span, spare_lines: player.lines })
 }
 
 // Returns the range of the slices that start inside the span.
@@ -127,7 +132,7 @@ proof fn slices_show_exactly(slices: [Cue], dialogue: [Caption]) {
   }
 }
 
-fn add_dialogue(edit slices: [Cue], dialogue: [Caption]) {
+fn add_dialogue(edit slices: [Cue], dialogue: [Caption], player: Player) {
   proved require are_in_order(slices)
   proved require every slice in slices { slice.is_empty() }
   claim every i in 0..slices.size {
@@ -143,8 +148,13 @@ fn add_dialogue(edit slices: [Cue], dialogue: [Caption]) {
         and slices[i].dialogue == showing_at(dialogue[..at], slices[i].span.start)
     }
 
+    // Dialogue that's too wide leaves no line over.
+    height = player.speech_height(caption) else player.lines
     (from, to) = find_slices(slices, caption.span)
-    for index in from..to { slices[index].dialogue.push(caption) }
+    for index in from..to {
+      slices[index].dialogue.push(caption)
+      slices[index].spare_lines = max(slices[index].spare_lines - height, 0)
+    }
   }
 }
 
@@ -159,31 +169,32 @@ spec fn only_gained(slices: [Cue], before: [Cue], signs: [Caption], max_lines: I
   }
 }
 
-fn add_signs(edit slices: [Cue], signs: [Caption], max_lines: LineLimit) {
+fn add_signs(edit slices: [Cue], signs: [Caption], player: Player) {
   proved require are_in_order(slices)
   proved require every slice in slices { slice.signs.is_empty() and all_differ(slice.dialogue) }
-  claim only_gained(slices, old slices, signs, max_lines)
+  claim only_gained(slices, old slices, signs, player.lines)
 
   // A short sign has no other chance to be read, so it chooses first, unless it's only a flash.
   for sign in signs.sorted_by(one => (one.span.is_flash(), one.span.length())) {
-    invariant only_gained(slices, old slices, signs, max_lines)
+    invariant only_gained(slices, old slices, signs, player.lines)
 
+    height = player.sign_height(sign) else continue
     (from, to) = find_slices(slices, sign.span)
     var at = from
     while at < to {
-      invariant from <= at and only_gained(slices, old slices, signs, max_lines)
+      invariant from <= at and only_gained(slices, old slices, signs, player.lines)
 
-      end = at
-        + (slices[at..to].find_where(slice => not slice.can_take(sign, max_lines)) else to - at)
+      end = at + (slices[at..to].find_where(slice => not slice.can_take(sign, height)) else to - at)
       if end > at and is_worth_showing(sign, Span {
         start: slices[at].span.start,
         end: slices[end - 1].span.end,
       }) {
         for index in at..end {
-          invariant only_gained(slices, old slices, signs, max_lines)
-          invariant every i in index..end { slices[i].can_take(sign, max_lines) }
+          invariant only_gained(slices, old slices, signs, player.lines)
+          invariant every i in index..end { slices[i].can_take(sign, height) }
 
           slices[index].signs.push(sign)
+          slices[index].spare_lines -= height
         }
       }
 

@@ -1,13 +1,21 @@
 import ./helpers { captions_of }
+import ./player { LineLimit }
 import ./timing { Millis }
+import ./wrapping { Width }
 
 type Rows = List<(Millis, Millis, Str)>
 
-fn cues_for(dialogue: Rows, signs: Rows = [], max_lines: LineLimit = 2) -> List<Text> {
-  flatten(captions_of(dialogue), captions_of(signs), max_lines).map(cue => {
-    texts = cue.signs.map(one => "[{one.words}]") + cue.dialogue.map(one => one.words)
-    "{cue.span.start}-{cue.span.end} {texts.join("|")}"
-  })
+fn cues_for(
+  dialogue: Rows,
+  signs: Rows = [],
+  max_lines: LineLimit = 2,
+  width: Width? = none,
+) -> List<Text> {
+  flatten(captions_of(dialogue), captions_of(signs), Player { lines: max_lines, width })
+    .map(cue => {
+      texts = cue.signs.map(one => "[{one.words}]") + cue.dialogue.map(one => one.words)
+      "{cue.span.start}-{cue.span.end} {texts.join("|")}"
+    })
 }
 
 test "overlapping dialogue is cut into consecutive cues, with the earlier speaker first" {
@@ -44,4 +52,20 @@ test "a longer sign gives way to a shorter one, but not to a flash" {
 
 test "a sign that repeats the dialogue isn't shown beside it" {
   expect cues_for([(0, 1000, "Stop")], [(0, 2000, "Stop")]) == ["0-1000 Stop", "1000-2000 [Stop]"]
+}
+
+test "a sign gets the lines that wrapped dialogue leaves, and none if that's too wide" {
+  dialogue: Rows = [(0, 1000, "ab cde"), (1000, 2000, "abc def"), (2000, 3000, "abcdefg")]
+  expect cues_for(dialogue, [(0, 3000, "Exit")], width: 6)
+    == ["0-1000 [Exit]|ab cde", "1000-2000 abc def", "2000-3000 abcdefg"]
+}
+
+test "a sign that needs too many lines leaves them for the next" {
+  signs: Rows = [(0, 1000, "Keep out"), (0, 2000, "Exit"), (1000, 2000, "Way in")]
+  expect cues_for([(0, 1000, "a")], signs, width: 6) == ["0-1000 [Exit]|a", "1000-2000 [Way in]"]
+}
+
+test "a sign is measured with its brackets and its shortened arrows" {
+  expect cues_for([], [(0, 1000, each("Exits", "abc de fgh"))], width: 6).is_empty()
+  expect cues_for([], [(0, 1000, each("[Exit]", "Go--->"))], width: 6).size == 1
 }
