@@ -15,6 +15,7 @@ import ./roles
 import ./script
 import ./srt
 import ./timeline
+import ./wrapping { Width }
 
 // Flattens SubStation Alpha subtitles (.ass or .ssa) into one plain SRT track.
 data Options {
@@ -22,6 +23,7 @@ data Options {
   out: cli.File?,              // write the SRT here, and not to standard output
   gave_way: cli.File?,         // list the signs that gave way here, and not on standard error
   lines: LineLimit = 2,        // how many lines the player can show
+  width: Width?,               // wrap lines to this many columns
   sign_style: List<Text>,      // treat this style as signs
   dialogue_style: List<Text>,  // treat this style as dialogue
 }
@@ -31,6 +33,7 @@ Options is cli.Cli {
   out as "-o --out FILE",
   gave_way as "--gave-way FILE",
   lines as "--lines N",
+  width as "--width N",
   sign_style as "--sign-style NAME",
   dialogue_style as "--dialogue-style NAME"
 }
@@ -149,10 +152,10 @@ fn prepare(options: Options) -> Outputs {
     Log.line("subflat: line {number}: skipped an event that ends before it starts")
   }
 
-  convert(captions, options.lines)
+  convert(captions, Player { lines: options.lines, width: options.width })
 }
 
-fn convert(take captions: extract.Captions, max_lines: LineLimit) -> Outputs {
+fn convert(take captions: extract.Captions, player: Player) -> Outputs {
   claim lookalikes.is_tag_free(result.track)
 
   dialogue = lookalikes.replace_all(layers.stack(captions.dialogue))
@@ -161,7 +164,7 @@ fn convert(take captions: extract.Captions, max_lines: LineLimit) -> Outputs {
 
   // Signs that come to be written alike are listed once.
   signs = merge_copies(lookalikes.replace_all(collapsed), max_gap: 0)
-  cues = timeline.flatten(dialogue, signs, Player { lines: max_lines })
+  cues = timeline.flatten(dialogue, signs, player)
 
   // The cues only have words that went into them, so they have no tags.
   prove every cue in cues {
@@ -173,7 +176,7 @@ fn convert(take captions: extract.Captions, max_lines: LineLimit) -> Outputs {
   }
 
   prove every sign in signs { lookalikes.is_tag_free(sign.words) }
-  Outputs { track: srt.format(cues, max_lines), absences: gave_way.find(signs, cues) }
+  Outputs { track: srt.format(cues, player), absences: gave_way.find(signs, cues) }
 }
 
 // The list goes first, so that a new track is never there without it.

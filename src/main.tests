@@ -198,8 +198,13 @@ test "damaged input is converted or refused, and never crashes" (
 type Rows = List<(Millis, Millis, Str)>
 
 fn expect_track(style: Str, events: Rows, cues: Rows) {
+  expect_run("", events.map(((start, end, text)) => (start, end, style, text)), cues)
+}
+
+// Here each event has its own style, which comes before its text.
+fn expect_run(options: Str, events: [(Millis, Millis, Str, Str)], cues: Rows, stderr: Str = "") {
   var script = copy header, track = ""
-  for (start, end, text) in events {
+  for (start, end, style, text) in events {
     times = [start, end].map(time => timing.format(time).replace(",", "."))
     script.add("Dialogue: {times.join(",")},{style},{text}\n")
   }
@@ -209,7 +214,7 @@ fn expect_track(style: Str, events: Rows, cues: Rows) {
   }
 
   with_tool(() => {
-    expect run_command("-", input: script) == CommandResult { stdout: track }
+    expect run_command("- {options}", input: script) == CommandResult { stdout: track, stderr }
   })
 }
 
@@ -390,4 +395,139 @@ test "a number that's typed and at once erased is shown whole" with scenarios {
     List.filled_by(lengths.size, i => (1000 + i * 100, 1100 + i * 100, "Room 123"[..lengths[i]]))
   counter: Rows = [(4000, 4100, "HP 100"), (4100, 4200, "HP 10"), (4200, 6000, "HP 1")]
   expect_track("Sign", room + counter, [(1000, 2500, "[Room 123]"), (4000, 6000, "[HP 1]")])
+}
+
+test "a width has to be a whole number from 1 up" with scenarios {
+  with_tool(() => {
+    outcome = run_command("in.ass --width {each("0", "-1", "4.5", "wide", "")}")
+    expect outcome.exit_code == 2 and outcome.stdout == "" and outcome.stderr.contains("width")
+  })
+}
+
+test "long lines are wrapped, and keep their own breaks if they can" with scenarios {
+  expect_run(
+    "--width 42",
+    [
+      (1000, 4000, "Default", "I told you already, we can't go back until the snow melts."),
+      (5000, 6000, "Default", `No.\NNot before the spring comes.`),
+      (7000, 8000, "Default", "This line is just forty-two columns across"),
+      (9000, 10000, "Default", "This line is just forty-three columns long."),
+      (11000, 13000, "Default", `Listen.\NWe can't go back to the village until it thaws.`),
+    ],
+    [
+      (1000, 4000, "I told you already, we can't\ngo back until the snow melts."),
+      (5000, 6000, "No.\nNot before the spring comes."),
+      (7000, 8000, "This line is just forty-two columns across"),
+      (9000, 10000, "This line is just\nforty-three columns long."),
+      (11000, 13000, "Listen. We can't go back to\nthe village until it thaws."),
+    ],
+  )
+}
+
+test "wrapping is even, breaks early on a tie, and measures what's written" with scenarios {
+  expect_run(
+    "--width 12 --lines 3",
+    [
+      (1000, 2000, "Default", `Listen.\NWe cannot go back.`),
+      (3000, 4000, "Default", "tick tock tick"),
+      (5000, 6000, "Default", "Tu viens ? Non merci"),
+      (7000, 8000, "Default", "Go ---> north"),
+    ],
+    [
+      (1000, 2000, "Listen.\nWe cannot\ngo back."),
+      (3000, 4000, "tick\ntock tick"),
+      (5000, 6000, "Tu viens ?\nNon merci"),
+      (7000, 8000, "Go -> north"),
+    ],
+  )
+}
+
+test "wide characters take two columns, and may have a break between them" with scenarios {
+  expect_run(
+    "--width 12",
+    [
+      (1000, 2000, "Default", "今日はいい天気ですね"),
+      (3000, 4000, "Default", "そうですね、行こうよ"),
+      (5000, 6000, "Default", "彼は小声「行こう」"),
+      (7000, 8000, "Default", "감사합니다 친구"),
+      (9000, 10000, "Default", "cafe\u{301} au lait"),
+    ],
+    [
+      (1000, 2000, "今日はいい\n天気ですね"),
+      (3000, 4000, "そうです\nね、行こうよ"),
+      (5000, 6000, "彼は小声\n「行こう」"),
+      (7000, 8000, "감사합니다\n친구"),
+      (9000, 10000, "cafe\u{301} au lait"),
+    ],
+  )
+}
+
+test "speakers run on if they can't have a line each" with scenarios {
+  expect_run(
+    "--width 20",
+    [
+      (1000, 4000, "Default", "We can't get through there."),
+      (2000, 3000, "Default", "Why not?"),
+      (5000, 7000, "Default", `Who is\Nthere?`),
+      (5000, 7000, "Default", "Me."),
+      (6000, 7000, "Default", "And me."),
+    ],
+    [
+      (1000, 2000, "We can't get\nthrough there."),
+      (2000, 3000, "We can't get through\nthere. / Why not?"),
+      (3000, 4000, "We can't get\nthrough there."),
+      (5000, 6000, "Who is there?\nMe."),
+      (6000, 7000, "Who is there?\nMe. / And me."),
+    ],
+  )
+}
+
+test "a wrapped sign is shown whole or not at all" with scenarios {
+  expect_run(
+    "--width 20",
+    [
+      (1000, 7000, "Sign", "The pass is closed today"),
+      (2000, 3000, "Default", "Look!"),
+      (5000, 6000, "Default", "We can't get through there."),
+      (8000, 11000, "Sign", "Exit"),
+      (9000, 10000, "Default", "We can't get through there."),
+      (12000, 13000, "Sign", "Nineteen characters"),
+    ],
+    [
+      (1000, 2000, "[The pass is\nclosed today]"),
+      (2000, 3000, "Look!"),
+      (3000, 5000, "[The pass is\nclosed today]"),
+      (5000, 6000, "We can't get\nthrough there."),
+      (6000, 7000, "[The pass is\nclosed today]"),
+      (8000, 9000, "[Exit]"),
+      (9000, 10000, "We can't get\nthrough there."),
+      (10000, 11000, "[Exit]"),
+      (12000, 13000, "[Nineteen\ncharacters]"),
+    ],
+    stderr: "subflat: these signs gave way:\n{list_header}"
+      + "00:00:02,000\t00:00:03,000\tpart\t3\tThe pass is closed today\n"
+      + "00:00:05,000\t00:00:06,000\tpart\t3\tThe pass is closed today\n"
+      + "00:00:09,000\t00:00:10,000\tpart\t6\tExit\n",
+  )
+}
+
+test "a sign that can't fit by itself gives way" with scenarios {
+  expect_run(
+    "--width 20",
+    [
+      (1000, 3000, "Sign", "The northern pass is closed to all travellers until spring"),
+      (1000, 4000, "Sign", `Border\Npost`),
+      (2000, 3000, "Default", "Oh no."),
+      (5000, 7000, "Sign", "Llanfairpwllgwyngyll"),
+    ],
+    [
+      (1000, 2000, "[Border\npost]"),
+      (2000, 3000, "[Border post]\nOh no."),
+      (3000, 4000, "[Border\npost]"),
+    ],
+    stderr: "subflat: these signs gave way:\n{list_header}"
+      + "00:00:01,000\t00:00:03,000\twhole\t3\t"
+      + "The northern pass is closed to all travellers until spring\n"
+      + "00:00:05,000\t00:00:07,000\twhole\t6\tLlanfairpwllgwyngyll\n",
+  )
 }

@@ -3,31 +3,32 @@ part proofs/srt
 
 import ./caption { Caption, are_lines, is_line }
 import ./lookalikes { are_tag_free, is_tag_free, joined_is_tag_free }
-import ./player { LineLimit, bracket, in_brackets, shorten_arrows, without_dashes }
+import ./player { LineLimit, Player, bracket, in_brackets, shorten_arrows, without_dashes }
 import ./timeline { Cue, signs_fit }
 import ./timing
+import ./wrapping { Wrapped, without_spaces }
 
 spec fn has_no_tags(cue: Cue) -> Bool {
   (every caption in cue.dialogue { is_tag_free(caption.words) })
     and every sign in cue.signs { is_tag_free(sign.words) }
 }
 
-pub fn format(cues: [Cue], max_lines: LineLimit) -> Text {
-  proved require every cue in cues { not cue.is_empty() and signs_fit(cue, max_lines) }
+pub fn format(cues: [Cue], player: Player) -> Text {
+  proved require every cue in cues { not cue.is_empty() and signs_fit(cue, player.lines) }
   proved require every cue in cues { has_no_tags(cue) }
 
   // Split at its line feeds, the file is each cue's rows and nothing else.
   claim result.parts('\n')
-    == range_list(0, cues.size).flat_map(i => rows_of(i + 1, cues[i], max_lines)) + [""]
+    == range_list(0, cues.size).flat_map(i => rows_of(i + 1, cues[i], player)) + [""]
 
   claim is_tag_free(result)
 
   var srt = ""
   for index, cue in cues {
     invariant srt.parts('\n')
-      == range_list(0, index).flat_map(i => rows_of(i + 1, cues[i], max_lines)) + [""]
+      == range_list(0, index).flat_map(i => rows_of(i + 1, cues[i], player)) + [""]
 
-    add_rows(edit srt, rows_of(index + 1, cue, max_lines))
+    add_rows(edit srt, rows_of(index + 1, cue, player))
   }
 
   srt
@@ -49,9 +50,9 @@ fn add_rows(edit srt: Text, rows: [Text]) {
 spec fn ended_rows(text: [u8]) -> [[u8]] { text.parts('\n')[..text.parts('\n').size - 1] }
 
 // A cue's number, its times, its text and the blank row that ends it.
-fn rows_of(number: Int, cue: Cue, max_lines: LineLimit) -> List<Text> {
-  proved require not cue.is_empty() and signs_fit(cue, max_lines)
-  claim 1 <= result.size - 3 <= max_lines
+fn rows_of(number: Int, cue: Cue, player: Player) -> List<Text> {
+  proved require not cue.is_empty() and signs_fit(cue, player.lines)
+  claim 1 <= result.size - 3 <= player.lines
   claim result[0] == "{number}"
   claim result[1] == "{timing.format(cue.span.start)} --> {timing.format(cue.span.end)}"
   claim result[result.size - 1] == ""
@@ -61,27 +62,31 @@ fn rows_of(number: Int, cue: Cue, max_lines: LineLimit) -> List<Text> {
   // No text can end the cue early or start another.
   claim every row in result[2..result.size - 1] { is_line(row) and not row.contains("-->") }
 
-  // The text is all that the cue has to say, apart from the dashes of an arrow.
-  claim without_dashes(read_out(result[2..result.size - 1]))
-    == without_dashes(wording_of(cue, max_lines))
-  claim if not wording_of(cue, max_lines).contains("-->") {
-    read_out(result[2..result.size - 1]) == wording_of(cue, max_lines)
-  }
+  // The text is all that the cue has to say. Only a width makes all the speakers run on.
+  claim says(result[2..result.size - 1], wording_of(cue, player.lines), player)
+    or (player.width is not none and says(result[2..result.size - 1], wording_of(cue, 1), player))
 
   times = "{timing.format(cue.span.start)} --> {timing.format(cue.span.end)}"
-  lines = lay_out(cue, max_lines)
-  text = lines.map(line => shorten_arrows(line))
-  proof same_without_dashes(text, lines)
-  proof read_out_contains(lines, "-->")
-  prove if not wording_of(cue, max_lines).contains("-->") { text == lines }
   var rows: List<Text> = ["{number}", times]
-  rows.extend(text)
+  rows.append(lay_out(cue, player))
   rows.push("")
   rows
 }
 
 // What a viewer reads, wherever the lines break. Each text is followed by a space.
 spec fn read_out(texts: [[u8]]) -> [u8] { texts.flat_map(text => text + " ") }
+
+// The lines read as the wording, apart from the dashes of an arrow, and from spaces if there's a
+// width to wrap them for.
+spec fn says(lines: [[u8]], wording: [u8], player: Player) -> Bool {
+  (written, meant) = if player.width is none {
+    (read_out(lines), wording)
+  } else {
+    (without_spaces(read_out(lines)), without_spaces(wording))
+  }
+
+  without_dashes(written) == without_dashes(meant) and (wording.contains("-->") or written == meant)
+}
 
 // Each speaker's words, once and in order, with a slash between those that have to share a line.
 spec fn speech_of(dialogue: [Caption], max_lines: LineLimit) -> [u8] {
@@ -96,14 +101,49 @@ spec fn wording_of(cue: Cue, max_lines: LineLimit) -> [u8] {
     + speech_of(cue.dialogue, max_lines)
 }
 
-// Signs go above the dialogue, and are the first to give up their breaks.
-fn lay_out(cue: Cue, max_lines: LineLimit) -> List<Text> {
+// In order of preference. A cue that has signs always fits in one of the first two.
+type Layout = own_breaks | fewer_breaks | run_on
+
+// Uses the first layout that fits the player. If none does, it's the first of those that would fit
+// the narrowest player that has as many lines.
+fn lay_out(cue: Cue, player: Player) -> List<Text> {
+  proved require not cue.is_empty() and signs_fit(cue, player.lines)
+
+  var narrowest: Wrapped? = none
+  for layout in Layout.all {
+    texts = arrange(cue, layout, player.lines)
+    if texts.size > player.lines { continue }
+
+    written = texts.map(text => shorten_arrows(text))
+    proof same_without_dashes(written, texts)
+    proof read_out_contains(texts, "-->")
+    width = player.width else return written
+    wrapped = wrapping.fit(written, width, player.lines)
+    if wrapped.width == width { return wrapped.lines }
+    if narrowest is some(best) and best.width <= wrapped.width { continue }
+    narrowest = wrapped
+  }
+
+  narrowest?.lines else panic("a layout with fewer breaks never has too many lines")
+}
+
+// The lines before they're wrapped. Signs go above the dialogue, and are the first to give up their
+// breaks.
+fn arrange(cue: Cue, layout: Layout, max_lines: LineLimit) -> List<Text> {
   proved require signs_fit(cue, max_lines)
-  claim result.size <= max_lines
+  claim if layout is not :own_breaks { result.size <= max_lines }
   claim result.is_empty() == cue.is_empty()
   claim are_lines(result)
-  claim read_out(result) == wording_of(cue, max_lines)
+  claim if result.size <= max_lines {
+    read_out(result) == wording_of(cue, max_lines)
+      or (layout is :run_on and read_out(result) == wording_of(cue, 1))
+  }
+
   claim if has_no_tags(cue) { are_tag_free(result) }
+
+  if cue.signs.is_empty() and layout is not :own_breaks {
+    return squeeze(cue.dialogue, if layout is :run_on { 1 } else { max_lines })
+  }
 
   var speech = List<Text>()
   for at, caption in cue.dialogue {
@@ -122,10 +162,11 @@ fn lay_out(cue: Cue, max_lines: LineLimit) -> List<Text> {
   var notices = List<Text>()
   for at, sign in signs {
     invariant notices.size >= at and are_lines(notices)
+    invariant if layout is not :own_breaks { notices.size == at }
     invariant if has_no_tags(cue) { are_tag_free(notices) }
     invariant read_out(notices) == read_out(signs[..at].map(one => in_brackets(one.words)))
 
-    lines = bracket(sign.lines)
+    lines = bracket(if layout is :own_breaks { sign.lines } else { [sign.words] })
     proof read_out_join(notices, lines)
     proof read_out_is_joined(lines)
     proof joined_is_tag_free(sign.lines, " ")
@@ -133,14 +174,7 @@ fn lay_out(cue: Cue, max_lines: LineLimit) -> List<Text> {
   }
 
   proof read_out_join(notices, speech)
-  with_all_breaks = notices + speech
-  if with_all_breaks.size <= max_lines { return with_all_breaks }
-  if signs.is_empty() { return squeeze(cue.dialogue, max_lines) }
-
-  one_each = signs.map(sign => bracket([sign.words])[0])
-  prove one_each == signs.map(sign => in_brackets(sign.words))
-  proof read_out_join(one_each, speech)
-  one_each + speech
+  notices + speech
 }
 
 fn in_order(signs: [Caption]) -> List<Caption> {

@@ -4,6 +4,8 @@ import ./lookalikes { are_tag_free }
 
 pub type Width = Int where it >= 1
 
+pub spec fn without_spaces(text: [u8]) -> [u8] { text.filter(byte => byte != ' ') }
+
 // A part of a text that no break may cut. It starts at a byte, and lies between two columns.
 type Piece { start: Size, left: Int, right: Int }
 
