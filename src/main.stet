@@ -141,7 +141,7 @@ fn check_paths(options: Options) {
   }
 }
 
-type Outputs { track: Text, absences: List<gave_way.Absence> }
+type Outputs { track: srt.Track, absences: List<gave_way.Absence> }
 
 // Everything that can refuse a run happens here, before anything is written.
 fn prepare(options: Options) -> Outputs {
@@ -156,7 +156,7 @@ fn prepare(options: Options) -> Outputs {
 }
 
 fn convert(take captions: extract.Captions, player: Player) -> Outputs {
-  claim lookalikes.is_tag_free(result.track)
+  claim lookalikes.is_tag_free(result.track.text)
 
   dialogue = lookalikes.replace_all(layers.stack(captions.dialogue))
   shown = reveals.stack(captions.signs)
@@ -179,8 +179,11 @@ fn convert(take captions: extract.Captions, player: Player) -> Outputs {
   Outputs { track: srt.format(cues, player), absences: gave_way.find(signs, cues) }
 }
 
-// The list goes first, so that a new track is never there without it.
+// The warnings and the list go first, so that a new track is never there without them.
 fn deliver(outputs: Outputs, out: Path?, list: Path?) {
+  warnings = outputs.track.wide_cues.map(cue => "subflat: {cue.warning()}\n")
+  if not warnings.is_empty() { write_stderr(warnings.join("")) }
+
   if list is not none {
     write(list, gave_way.format(outputs.absences))
 
@@ -190,7 +193,7 @@ fn deliver(outputs: Outputs, out: Path?, list: Path?) {
     write_stderr("subflat: these signs gave way:\n{gave_way.format(outputs.absences)}")
   }
 
-  write(out, outputs.track)
+  write(out, outputs.track.text)
 }
 
 fn report(trouble: Trouble, message: Str) -> u8 {

@@ -531,3 +531,36 @@ test "a sign that can't fit by itself gives way" with scenarios {
       + "00:00:05,000\t00:00:07,000\twhole\t6\tLlanfairpwllgwyngyll\n",
   )
 }
+
+test "dialogue that's too wide keeps its words, has no sign, and gets a warning" with scenarios {
+  expect_run(
+    "--width 20",
+    [
+      (1000, 3000, "Default", "I told you already, we can't go back until it thaws."),
+      (4000, 6000, "Default", "We can't get through."),
+      (4000, 6000, "Default", "Then we go round it."),
+      (7000, 9000, "Default", "Llanfairpwllgwyngyll!"),
+      (7000, 9000, "Sign", "Wales"),
+    ],
+    [
+      (1000, 3000, "I told you already, we can't\ngo back until it thaws."),
+      (4000, 6000, "We can't get through.\nThen we go round it."),
+      (7000, 9000, "Llanfairpwllgwyngyll!"),
+    ],
+    stderr: "subflat: cue 1 is 28 columns wide (script lines: 3)\n"
+      + "subflat: cue 2 is 21 columns wide (script lines: 4, 5)\n"
+      + "subflat: cue 3 is 21 columns wide (script lines: 6)\n"
+      + "subflat: these signs gave way:\n{list_header}"
+      + "00:00:07,000\t00:00:09,000\twhole\t7\tWales\n",
+  )
+}
+
+test "a warning names speakers in the cue's order, and is given even with a list" with scenarios {
+  expect_run(
+    "--width 3 --gave-way list",
+    [(1000, 2000, "Default", "No"), (0, 2000, "Default", "Wait"), (0, 2000, "Default", "Wait")],
+    [(0, 1000, "Wait"), (1000, 2000, "Wait\nNo")],
+    stderr: "subflat: cue 1 is 4 columns wide (script lines: 4)\n"
+      + "subflat: cue 2 is 4 columns wide (script lines: 4, 3)\n",
+  )
+}

@@ -1,6 +1,7 @@
 // Lays out each cue in the lines that the player has, and writes the cues as SRT.
 part proofs/srt
 
+import unicode
 import ./caption { Caption, are_lines, is_line }
 import ./lookalikes { are_tag_free, is_tag_free, joined_is_tag_free }
 import ./player { LineLimit, Player, bracket, in_brackets, shorten_arrows, without_dashes }
@@ -13,25 +14,49 @@ spec fn has_no_tags(cue: Cue) -> Bool {
     and every sign in cue.signs { is_tag_free(sign.words) }
 }
 
-pub fn format(cues: [Cue], player: Player) -> Text {
+// A cue that's wider than the player, and where its speakers are in the script.
+pub data WideCue { number: Int, columns: Int, script_lines: List<Int> }
+
+pub data Track { text: Text, wide_cues: List<WideCue> }
+
+pub fn format(cues: [Cue], player: Player) -> Track {
   proved require every cue in cues { not cue.is_empty() and signs_fit(cue, player.lines) }
   proved require every cue in cues { has_no_tags(cue) }
 
   // Split at its line feeds, the file is each cue's rows and nothing else.
-  claim result.parts('\n')
+  claim result.text.parts('\n')
     == range_list(0, cues.size).flat_map(i => rows_of(i + 1, cues[i], player)) + [""]
 
-  claim is_tag_free(result)
+  claim is_tag_free(result.text)
 
-  var srt = ""
+  var srt = "", wide_cues = List<WideCue>()
   for index, cue in cues {
     invariant srt.parts('\n')
       == range_list(0, index).flat_map(i => rows_of(i + 1, cues[i], player)) + [""]
 
-    add_rows(edit srt, rows_of(index + 1, cue, player))
+    rows = rows_of(index + 1, cue, player)
+    add_rows(edit srt, rows)
+    if player.width is some(width) {
+      columns = widest(rows[2..rows.size - 1])
+      if columns > width {
+        script_lines = cue.dialogue.map(caption => caption.line_number)
+        wide_cues.push(WideCue { number: index + 1, columns, script_lines })
+      }
+    }
   }
 
-  srt
+  Track { text: srt, wide_cues }
+}
+
+fn widest(lines: [Text]) -> Int {
+  var columns = 0
+  for line in lines { columns = max(columns, unicode.display_width(line)) }
+  columns
+}
+
+pub fn WideCue.warning(self) -> Text {
+  lines = @script_lines.map(line => "{line}").join(", ")
+  "cue {@number} is {@columns} columns wide (script lines: {lines})"
 }
 
 fn add_rows(edit srt: Text, rows: [Text]) {

@@ -36,6 +36,7 @@ for track in new old; do
   refused 2 missing.ass -o "$track" --gave-way list
   refused 2 in.ass -o "$track" --gave-way in.ass
   refused 2 in.ass -o "$track" --gave-way list --lines 0
+  refused 2 in.ass -o "$track" --gave-way list --width 0
 done
 
 # New files that only have the same name are apart.

@@ -30,6 +30,12 @@ if [ -c /dev/full ]; then
   "$PROGRAM" crowded.ass --lines 1 -o unlisted.srt 2> /dev/full || code=$?
   test "$code" = 3
   test ! -e unlisted.srt
+
+  # The same goes for the warning that a cue is too wide.
+  code=0
+  "$PROGRAM" in.ass --width 1 -o unwarned.srt 2> /dev/full || code=$?
+  test "$code" = 3
+  test ! -e unwarned.srt
 fi
 
 # A file that standard input comes from is the input too.
