@@ -2,37 +2,50 @@
 // steps through time. The model calls none of the program's code.
 import server/scenarios { read_file, run_command }
 import ./main
+import ./wrapping_model { widest, wrap_slowly }
 
 // Time moves in ticks of 50 ms.
 const readable_ticks = 10
 const max_gap_ticks = 2
 
 type Lines = Int where 1 <= it <= 4
+type Columns = Int where 1 <= it <= 24
 
-table Phrase | source: Str                 | words: Str   | line_count: Int {
-  stop       | `Stop`                      | "Stop"       | 1
-  commas     | `No,{\i1} no,`              | "No, no,"    | 1
-  two_lines  | `Keep\Nout`                 | "Keep out"   | 2
-  with_shape | `{\p1}m 0 0 l 9 9{\p0}Exit` | "Exit"       | 1
-  drawing    | `{\p1}m 0 0 l 9 9`          | ""           | 0
-  ke         | `{\pos(1,2)}Ke`             | "Ke"         | 1
-  ke_cursor  | `Ke_`                       | "Ke_"        | 1
-  keep_block | `Keep█`                     | "Keep█"      | 1
-  keep       | `Keep`                      | "Keep"       | 1
-  hp         | `HP`                        | "HP"         | 1
-  hp_10      | `HP 10`                     | "HP 10"      | 1
-  hp_100     | `HP 100`                    | "HP 100"     | 1
-  hp_1       | `HP 1`                      | "HP 1"       | 1
-  hp_9       | `HP {\b1}9`                 | "HP 9"       | 1
-  hp_10_left | `HP 10 left`                | "HP 10 left" | 1
-  hp_9_left  | `HP 9 left`                 | "HP 9 left"  | 1
-  hp_minus   | `HP −2`                     | "HP −2"      | 1
-  hp_grouped | `HP 2,000.5`                | "HP 2,000.5" | 1
+// No cue in these tests is as wide as the default.
+data Room { lines: Int, width: Int = 1000 }
+
+table Phrase | source: Str                 | text: Str {
+  stop       | `Stop`                      | "Stop"
+  commas     | `No,{\i1} no,`              | "No, no,"
+  two_lines  | `Keep\Nout`                 | "Keep\nout"
+  with_shape | `{\p1}m 0 0 l 9 9{\p0}Exit` | "Exit"
+  drawing    | `{\p1}m 0 0 l 9 9`          | ""
+  ke         | `{\pos(1,2)}Ke`             | "Ke"
+  ke_cursor  | `Ke_`                       | "Ke_"
+  keep_block | `Keep█`                     | "Keep█"
+  keep       | `Keep`                      | "Keep"
+  hp         | `HP`                        | "HP"
+  hp_10      | `HP 10`                     | "HP 10"
+  hp_100     | `HP 100`                    | "HP 100"
+  hp_1       | `HP 1`                      | "HP 1"
+  hp_9       | `HP {\b1}9`                 | "HP 9"
+  hp_10_left | `HP 10 left`                | "HP 10 left"
+  hp_9_left  | `HP 9 left`                 | "HP 9 left"
+  hp_minus   | `HP −2`                     | "HP −2"
+  hp_grouped | `HP 2,000.5`                | "HP 2,000.5"
+  long       | `We can not go back`        | "We can not go back"
+  uneven     | `Oh\Nyou go on now`         | "Oh\nyou go on now"
+  question   | `Tu viens\N? Non`           | "Tu viens\n? Non"
+  japanese   | `駅前、「駅」\N前駅。`      | "駅前、「駅」\n前駅。"
+  arrow      | `Go --> \{up\}`             | "Go --> (up)"
+  bracketed  | `[Way in]`                  | "[Way in]"
 }
+
+fn Phrase.words(self) -> Text { @text.replace("\n", " ") }
 
 // Whether the second phrase has all of the first at its start, apart from a cursor.
 fn types_into(first: Phrase, second: Phrase) -> Bool {
-  second.words.starts_with(first.words.replace("_", "").replace("█", ""))
+  second.words().starts_with(first.words().replace("_", "").replace("█", ""))
 }
 
 // Each row has the phrases that differ only in their number.
@@ -230,58 +243,81 @@ fn signs_of(events: [Event]) -> List<Run> {
 
 fn Screen.has(self, phrase: Phrase) -> Bool { (@speech + @signs).any(run => run.phrase == phrase) }
 
-fn screens_of(events: [Event], max_lines: Int) -> List<Screen> {
+// Wraps each line of the texts separately, as it's written. Returns none if they don't all fit.
+fn Room.fit(self, texts: [Text]) -> List<Text>? {
+  lines = texts.flat_map(text => text.replace("-->", "->").lines().map(line => copy line))
+  wrap_slowly(lines, @width, @lines)
+}
+
+fn in_brackets(text: Str) -> Text {
+  if text.starts_with("[") { text } else { "[{text}]" }
+}
+
+// The dialogue with its own breaks, below signs that may have given up theirs.
+fn Screen.texts(self, signs_keep_breaks: Bool) -> List<Text> {
+  signs = @signs.sorted_by(run => (run.start, run.line)).map(run => {
+    in_brackets(if signs_keep_breaks { run.phrase.text } else { run.phrase.words() })
+  })
+
+  signs + @speech.map(run => copy run.phrase.text)
+}
+
+fn screens_of(events: [Event], room: Room) -> List<Screen> {
   var screens = List.filled(ticks_of(events), Screen {})
   for run in runs_of(events, is_sign: false) {
     for tick in run.start..run.end { screens[tick].speech.push(run) }
   }
 
   for sign in signs_of(events).sorted_by(run => (run.is_flash(), run.end - run.start)) {
-    is_free = screens.map(screen => {
-      screen.speech.sum(run => run.phrase.line_count) + screen.signs.size < max_lines
+    is_free = screens[sign.start..sign.end].map(screen => {
+      with_sign = Screen { ..screen, signs: screen.signs + [sign] }
+      room.fit(with_sign.texts(signs_keep_breaks: false)) is not none
         and not screen.has(sign.phrase)
     })
 
     needed = min(readable_ticks, sign.end - sign.start)
-    for from in sign.start..=sign.end - needed {
+    for from in 0..=is_free.size - needed {
       if is_free[from..from + needed].has(false) { continue }
-      for tick in from..from + needed { screens[tick].signs.push_unique(sign) }
+      for tick in from..from + needed { screens[sign.start + tick].signs.push_unique(sign) }
     }
   }
 
   screens
 }
 
-fn Screen.lines(self, max_lines: Int) -> List<Text> {
-  signs = @signs.sorted_by(run => (run.start, run.line)).map(run => "[{run.phrase.words}]")
-  speech = @speech.map(run => copy run.phrase.words)
-  for (sign_text, speech_text) in [("Keep\nout", "Keep\nout"), ("Keep out", "Keep\nout")] {
-    text = signs.map(line => line.replace("Keep out", sign_text))
-      + speech.map(line => line.replace("Keep out", speech_text))
-    lines = text.join("\n").lines().map(line => copy line)
-    if lines.size <= max_lines { return lines }
-  }
+fn Screen.lines(self, room: Room) -> List<Text> {
+  if room.fit(@texts(signs_keep_breaks: true)) is some(lines) { return lines }
+  if room.fit(@texts(signs_keep_breaks: false)) is some(lines) { return lines }
 
-  if speech.size <= max_lines { return speech }
-  speech[..max_lines - 1] + [speech[max_lines - 1..].join(" / ")]
+  speech = @speech.map(run => run.phrase.words())
+  last = min(speech.size, room.lines) - 1
+  room.fit(speech[..last] + [speech[last..].join(" / ")])
+    else room.fit([speech.join(" / ")])
+    else @lines(Room { ..room, width: room.width + 1 })
 }
 
 fn time_of(tick: Int) -> Text { "00:00:{seconds_of(tick, ",")}0" }
 
-fn srt_of(screens: [Screen], max_lines: Int) -> Text {
-  var srt = "", count = 0, start = 0
+// The SRT and the warnings.
+fn outcome_of(screens: [Screen], room: Room) -> scenarios.CommandResult {
+  var srt = "", warnings = "", count = 0, start = 0
   for tick in 1..screens.size {
     if screens[tick] == screens[start] { continue }
     if screens[start] != Screen {} {
       count += 1
-      lines = screens[start].lines(max_lines)
+      lines = screens[start].lines(room)
       srt.add("{count}\n{time_of(start)} --> {time_of(tick)}\n{lines.join("\n")}\n\n")
+      if widest(lines) > room.width {
+        places = screens[start].speech.map(run => "{run.line}").join(", ")
+        warnings.add("subflat: cue {count} is {widest(lines)} columns wide ")
+        warnings.add("(script lines: {places})\n")
+      }
     }
 
     start = tick
   }
 
-  srt
+  scenarios.CommandResult { stdout: srt, stderr: warnings }
 }
 
 fn list_of(events: [Event], screens: [Screen]) -> Text {
@@ -295,18 +331,23 @@ fn list_of(events: [Event], screens: [Screen]) -> Text {
       var to = from
       while to < sign.end and not screens[to].has(sign.phrase) { to += 1 }
       lost = if from == sign.start and to == sign.end { "whole" } else { "part" }
-      list.add("{time_of(from)}\t{time_of(to)}\t{lost}\t{sign.line}\t{sign.phrase.words}\n")
+      list.add("{time_of(from)}\t{time_of(to)}\t{lost}\t{sign.line}\t{sign.phrase.words()}\n")
     }
   }
 
   list
 }
 
-fn compare_with_model(events: [Event], max_lines: Lines) {
-  screens = screens_of(events, max_lines)
+fn compare_with_model(events: [Event], max_lines: Lines, width: Columns? = none) {
+  var room = Room { lines: max_lines }, options = "--lines {max_lines} --gave-way list"
+  if width is some(columns) {
+    room.width = columns
+    options.add(" --width {columns}")
+  }
+
+  screens = screens_of(events, room)
   scenarios.run(main.main, autostart: false, () => {
-    outcome = run_command("- --lines {max_lines} --gave-way list", input: script_of(events))
-    expect outcome == scenarios.CommandResult { stdout: srt_of(screens, max_lines) }
+    expect run_command("- {options}", input: script_of(events)) == outcome_of(screens, room)
     expect read_file("list") == list_of(events, screens)
   })
 }
@@ -324,6 +365,24 @@ fn Still.event(self) -> Event {
 test "the track and the list match the model" (stills: List<Still>, max_lines: Lines)
     with scenarios {
   compare_with_model(stills.map(still => still.event()), max_lines)
+}
+
+type WordyPhrase = Phrase
+  where it is :stop | :two_lines | :long | :uneven | :question | :japanese | :arrow | :bracketed
+
+data Wordy { is_sign: Bool, phrase: WordyPhrase, start: Beat, length: Beats }
+type Wordies = List<Wordy> where it.size <= 8
+
+fn Wordy.event(self) -> Event {
+  Event { is_sign: @is_sign, phrase: @phrase, start: @start * 4, end: (@start + @length) * 4 }
+}
+
+test "at any width, the track, the warnings and the list match the model" (
+  wordies: Wordies,
+  max_lines: Lines,
+  width: Columns,
+) with scenarios {
+  compare_with_model(wordies.map(wordy => wordy.event()), max_lines, width)
 }
 
 // A frame's phrase comes from its reel's theme, so that most frames have to do with the one before.
