@@ -55,6 +55,8 @@ pub fn shorten_arrows(line: Str) -> Text {
   claim if is_line(line) { is_line(result) }
   claim if is_tag_free(line) { is_tag_free(result) }
 
+  if not line.contains("-->") { return line }
+
   var shortened = ""
   for c in line.chars {
     invariant _rest.size <= line.size and _rest == line[line.size - _rest.size..]

@@ -134,10 +134,10 @@ type Layout = own_breaks | fewer_breaks | run_on
 fn lay_out(cue: Cue, player: Player) -> List<Text> {
   proved require not cue.is_empty() and signs_fit(cue, player.lines)
 
-  var narrowest: Wrapped? = none
+  var narrowest: Wrapped? = none, tried = List<Text>()
   for layout in Layout.all {
     texts = arrange(cue, layout, player.lines)
-    if texts.size > player.lines { continue }
+    if texts.size > player.lines or texts == tried { continue }
 
     written = texts.map(text => shorten_arrows(text))
     proof same_without_dashes(written, texts)
@@ -145,6 +145,8 @@ fn lay_out(cue: Cue, player: Player) -> List<Text> {
     width = player.width else return written
     wrapped = wrapping.fit(written, width, player.lines)
     if wrapped.width == width { return wrapped.lines }
+
+    tried = texts
     if narrowest is some(best) and best.width <= wrapped.width { continue }
     narrowest = wrapped
   }

@@ -26,20 +26,21 @@ fn may_break(before: Char, after: Char, is_at_space: Bool) -> Bool {
     and not clings_to_previous(after)
 }
 
-// Visits each character that a reader sees, with its marks. An ASCII word has no break in it, so
-// it's visited whole.
-fn for_each_cluster(word: Str, visit: fn(Str)) {
-  if word.is_ascii() { return visit(word) }
-  for cluster in unicode.graphemes(word) { visit(cluster) }
+// Visits each character that a reader sees, with its marks, and gives its columns. An ASCII word
+// has no break in it, so it's visited whole.
+fn for_each_cluster(word: Str, visit: fn(Str, Int)) {
+  if word.is_ascii() { return visit(word, word.size) }
+  for cluster in unicode.graphemes(word) { visit(cluster, unicode.display_width(cluster)) }
 }
 
 fn pieces_of(text: Str) -> List<Piece> {
   var pieces = List<Piece>(), at: Size = 0, column = 0, before = ' '
+  pieces.reserve(text.size / 3)
   for word in text.split(' ') {
     word_start = at
-    for_each_cluster(word, cluster => {
+    for_each_cluster(word, (cluster, columns) => {
       first = cluster.chars.first() else return
-      right = column + unicode.display_width(cluster)
+      right = column + columns
       if pieces.is_empty() or may_break(before, first, is_at_space: at == word_start) {
         pieces.push(Piece { start: at, left: column, right })
       } else {
@@ -81,12 +82,19 @@ fn widest_piece(pieces: [Piece]) -> Int {
   widest
 }
 
-// Returns the least width from `low` up that's enough, given that `high` is.
+// No way to break the text into this many lines has a narrower widest line. Each break saves at
+// most a space.
+fn width_floor(pieces: [Piece], max_lines: Int) -> Int {
+  max(widest_piece(pieces), pieces[pieces.size - 1].right / max_lines)
+}
+
+// Returns the least width from `low` up that's enough, given that `high` is. It's usually near
+// `low`, so the search starts there and doubles its steps.
 fn least_width(low: Int, high: Int, is_enough: fn(Int) -> Bool) -> Int {
   var from = low, enough = high
   while from < enough {
-    middle = from + (enough - from) / 2
-    if is_enough(middle) { enough = middle } else { from = middle + 1 }
+    tried = from + min(from - low, (enough - from) / 2)
+    if is_enough(tried) { enough = tried } else { from = tried + 1 }
   }
 
   enough
@@ -97,7 +105,8 @@ fn wrap(text: Str, pieces: [Piece], width: Int) -> List<Text> {
   count = count_lines(pieces, width)
   if count <= 1 { return [text] }
 
-  narrowest = least_width(widest_piece(pieces), width, tried => count_lines(pieces, tried) <= count)
+  low = width_floor(pieces, count)
+  narrowest = least_width(low, width, tried => count_lines(pieces, tried) <= count)
   var lines = List<Text>(), rest = text, end: Size = pieces.size
   for _ in 0..count {
     end = line_start(pieces, end, narrowest)
@@ -131,7 +140,7 @@ pub fn fit(texts: [Text], width: Width, max_lines: Int) -> Wrapped {
   pieces = texts.map(text => pieces_of(text))
   var low: Int = width, high: Int = width
   for ones in pieces {
-    low = max(low, widest_piece(ones))
+    low = max(low, width_floor(ones, max_lines - (texts.size - 1)))
     high = max(high, ones[ones.size - 1].right)
   }
 
