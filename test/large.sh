@@ -32,3 +32,14 @@ test "$(grep -c '^\[Shop [0-9]*\]$' film.srt)" = 5400
 test "$(grep -c '^\[Logo\]$' film.srt)" = 2700
 test "$(grep -c 'part.3.Logo$' film.tsv)" = 2700
 test "$(wc -l < film.tsv)" -eq 2701
+
+# At 42 columns nothing here needs wrapping, and at 10 each line of dialogue takes both lines.
+"$PROGRAM" film.ass --width 42 -o wide.srt --gave-way wide.tsv
+cmp film.srt wide.srt
+cmp film.tsv wide.tsv
+
+"$PROGRAM" film.ass --width 10 -o narrow.srt --gave-way narrow.tsv 2> warnings
+test ! -s warnings
+test "$(grep -c '^.\{11\}' narrow.srt)" = "$(grep -c -e '-->' narrow.srt)"
+test "$(grep -c '[0-9]\.$' narrow.srt)" = 2700
+test "$(grep -c 'part.*Shop [0-9]*$' narrow.tsv)" = 2700
