@@ -107,14 +107,38 @@ fn wrap(text: Str, pieces: [Piece], width: Int) -> List<Text> {
 
   low = width_floor(pieces, count)
   narrowest = least_width(low, width, tried => count_lines(pieces, tried) <= count)
-  var lines = List<Text>(), rest = text, end: Size = pieces.size
-  for _ in 0..count {
+  var parts = List<Str>(), rest = text, end: Size = pieces.size
+  for _ in 1..count {
     end = line_start(pieces, end, narrowest)
-    lines.push(rest[pieces[end].start..].trim_suffix(" "))
+    parts.push(rest[pieces[end].start..])
     rest = rest[..pieces[end].start]
   }
 
-  lines.reverse()
+  parts.push(rest)
+  parts.reverse()
+  lines_of(parts)
+}
+
+// A character such as a zero-width space, which a player may trim.
+fn is_invisible(c: Char) -> Bool {
+  Int(c) > 127 and unicode.category(c) is :format and unicode.char_width(c) == 0
+}
+
+// Makes a line of each part, without the space at its end. A line with nothing to see could end the
+// cue, so such a part joins its neighbor, where it takes no column once its spaces are gone.
+fn lines_of(parts: [Str]) -> List<Text> {
+  var lines = List<Text>(), line = "", is_visible = false
+  for part in parts {
+    if part.chars.all(c => c == ' ' or is_invisible(c)) {
+      line.add(part.replace(" ", ""))
+    } else {
+      if is_visible { lines.push(replace(edit line, "")) }
+      line.add(part.trim_chars(" "))
+      is_visible = true
+    }
+  }
+
+  lines.push(line)
   lines
 }
 

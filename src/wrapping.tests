@@ -37,6 +37,14 @@ test "texts that don't fit are wrapped for the least width at which they do" {
     == Wrapped { lines: ["abcdef", "g h", "i j k l"], width: 7 }
 }
 
+test "no line has only invisible characters" {
+  blank = each("\u{200B}", "\u{FEFF}", "\u{202B}")
+  expect wrapped("{blank} ab", 2) == "{blank}ab"
+  expect wrapped("ab {blank}", 2) == "ab{blank}"
+  expect wrapped("ab {blank} {blank} cd", 2) == "ab{blank}{blank}|cd"
+  expect wrapped("ab {blank} cd", 3) == "ab|{blank} cd"
+}
+
 test "the width and the number of lines may be as large as any number" {
   expect fit(["a b"], Int.max_value(), 1).lines == ["a b"]
   expect fit(["a b"], 1, Int.max_value()).lines == ["a", "b"]
