@@ -11,6 +11,8 @@ pub data Player { lines: LineLimit, width: Width? = none }
 
 // How many lines dialogue takes if it keeps its own breaks, or none if those can't all fit.
 pub fn Player.speech_height(self, speech: Caption) -> Size? {
+  claim if result is some(height) { height >= speech.lines.size }
+
   width = @width else return speech.lines.size
   var height: Size = 0
   for line in speech.lines { height += try lines_needed(shorten_arrows(line), width) }
@@ -19,6 +21,8 @@ pub fn Player.speech_height(self, speech: Caption) -> Size? {
 
 // The same for a sign, which can do without its own breaks.
 pub fn Player.sign_height(self, sign: Caption) -> Size? {
+  claim result != 0
+
   width = @width else return 1
   lines_needed(shorten_arrows(bracket([sign.words])[0]), width)
 }

@@ -7,7 +7,7 @@ import ./lookalikes { are_tag_free, is_tag_free, joined_is_tag_free }
 import ./player { LineLimit, Player, bracket, in_brackets, shorten_arrows, without_dashes }
 import ./timeline { Cue, signs_fit }
 import ./timing
-import ./wrapping { Wrapped, without_spaces }
+import ./wrapping { Wrapped, have_no_arrow, letters_of, without_spaces }
 
 spec fn has_no_tags(cue: Cue) -> Bool {
   (every caption in cue.dialogue { is_tag_free(caption.words) })
@@ -19,6 +19,12 @@ pub data WideCue { number: Int, columns: Int, script_lines: List<Int> }
 
 pub data Track { text: Text, wide_cues: List<WideCue> }
 
+// Some line of the cue's text doesn't fit.
+spec fn is_too_wide(rows: [Text], player: Player) -> Bool {
+  player.width is some(width)
+    and any i in 2..rows.size - 1 { unicode.display_width(rows[i]) > width }
+}
+
 pub fn format(cues: [Cue], player: Player) -> Track {
   proved require every cue in cues { not cue.is_empty() and signs_fit(cue, player.lines) }
   proved require every cue in cues { has_no_tags(cue) }
@@ -29,10 +35,16 @@ pub fn format(cues: [Cue], player: Player) -> Track {
 
   claim is_tag_free(result.text)
 
+  // There's a warning for just the cues that have a line that's too wide, in order.
+  claim result.wide_cues.map(wide => wide.number - 1)
+    == range_list(0, cues.size).filter(i => is_too_wide(rows_of(i + 1, cues[i], player), player))
+
   var srt = "", wide_cues = List<WideCue>()
   for index, cue in cues {
     invariant srt.parts('\n')
       == range_list(0, index).flat_map(i => rows_of(i + 1, cues[i], player)) + [""]
+    invariant wide_cues.map(wide => wide.number - 1)
+      == range_list(0, index).filter(i => is_too_wide(rows_of(i + 1, cues[i], player), player))
 
     rows = rows_of(index + 1, cue, player)
     add_rows(edit srt, rows)
@@ -49,6 +61,9 @@ pub fn format(cues: [Cue], player: Player) -> Track {
 }
 
 fn widest(lines: [Text]) -> Int {
+  claim every line in lines { unicode.display_width(line) <= result }
+  claim result == 0 or any line in lines { unicode.display_width(line) == result }
+
   var columns = 0
   for line in lines { columns = max(columns, unicode.display_width(line)) }
   columns
@@ -87,9 +102,7 @@ fn rows_of(number: Int, cue: Cue, player: Player) -> List<Text> {
   // No text can end the cue early or start another.
   claim every row in result[2..result.size - 1] { is_line(row) and not row.contains("-->") }
 
-  // The text is all that the cue has to say. Only a width makes all the speakers run on.
-  claim says(result[2..result.size - 1], wording_of(cue, player.lines), player)
-    or (player.width is not none and says(result[2..result.size - 1], wording_of(cue, 1), player))
+  claim says_all(result[2..result.size - 1], cue, player)
 
   times = "{timing.format(cue.span.start)} --> {timing.format(cue.span.end)}"
   var rows: List<Text> = ["{number}", times]
@@ -126,6 +139,20 @@ spec fn wording_of(cue: Cue, max_lines: LineLimit) -> [u8] {
     + speech_of(cue.dialogue, max_lines)
 }
 
+// The text is all that the cue has to say. Only a width makes all the speakers run on.
+spec fn says_all(lines: [[u8]], cue: Cue, player: Player) -> Bool {
+  says(lines, wording_of(cue, player.lines), player)
+    or (player.width is not none and says(lines, wording_of(cue, 1), player))
+}
+
+spec fn is_laid_out(lines: [Text], cue: Cue, player: Player) -> Bool {
+  1 <= lines.size <= player.lines
+    and are_lines(lines)
+    and have_no_arrow(lines)
+    and (not has_no_tags(cue) or are_tag_free(lines))
+    and says_all(lines, cue, player)
+}
+
 // In order of preference. A cue that has signs always fits in one of the first two.
 type Layout = own_breaks | fewer_breaks | run_on
 
@@ -133,17 +160,25 @@ type Layout = own_breaks | fewer_breaks | run_on
 // the narrowest player that has as many lines.
 fn lay_out(cue: Cue, player: Player) -> List<Text> {
   proved require not cue.is_empty() and signs_fit(cue, player.lines)
+  claim is_laid_out(result, cue, player)
 
   var narrowest: Wrapped? = none, tried = List<Text>()
-  for layout in Layout.all {
+  for at, layout in Layout.all {
+    invariant narrowest is not none or (at <= 1 and tried.is_empty())
+    invariant if narrowest is some(best) { is_laid_out(best.lines, cue, player) }
+
     texts = arrange(cue, layout, player.lines)
     if texts.size > player.lines or texts == tried { continue }
 
     written = texts.map(text => shorten_arrows(text))
     proof same_without_dashes(written, texts)
     proof read_out_contains(texts, "-->")
+    prove if not read_out(texts).contains("-->") { written == texts }
+    prove says(written, read_out(texts), Player { lines: player.lines })
     width = player.width else return written
     wrapped = wrapping.fit(written, width, player.lines)
+    proof still_says(wrapped.lines, written, read_out(texts), player)
+    prove is_laid_out(wrapped.lines, cue, player)
     if wrapped.width == width { return wrapped.lines }
 
     tried = texts
@@ -151,6 +186,8 @@ fn lay_out(cue: Cue, player: Player) -> List<Text> {
     narrowest = wrapped
   }
 
+  // Every cue gets a layout.
+  prove narrowest is not none
   narrowest?.lines else panic("a layout with fewer breaks never has too many lines")
 }
 

@@ -47,6 +47,33 @@ pub spec fn signs_fit(cue: Cue, max_lines: Int) -> Bool {
   cue.signs.is_empty() or cue.dialogue.sum(one => one.lines.size) + cue.signs.size <= max_lines
 }
 
+// The lines that these take once they're wrapped. What's too wide takes more than there are.
+spec fn speech_height(dialogue: [Caption], player: Player) -> Int {
+  dialogue.sum(one => if player.speech_height(one) is some(height) {
+    height
+  } else {
+    player.lines + 1
+  })
+}
+
+spec fn signs_height(signs: [Caption], player: Player) -> Int {
+  signs.sum(one => if player.sign_height(one) is some(height) { height } else { player.lines + 1 })
+}
+
+// The same holds once the dialogue and the signs are wrapped.
+spec fn wrapped_signs_fit(cue: Cue, player: Player) -> Bool {
+  cue.signs.is_empty()
+    or speech_height(cue.dialogue, player) + signs_height(cue.signs, player) <= player.lines
+}
+
+// If the slice has lines to spare, they're really there, whether or not its text is wrapped.
+spec fn has_spare_lines(slice: Cue, player: Player) -> Bool {
+  room = player.lines - slice.spare_lines
+  slice.spare_lines <= 0
+    or (slice.dialogue.sum(one => one.lines.size) + slice.signs.size <= room
+      and speech_height(slice.dialogue, player) + signs_height(slice.signs, player) <= room)
+}
+
 pub spec fn has_no_repeats(cue: Cue) -> Bool {
   all_differ(cue.dialogue)
     and all_differ(cue.signs)
@@ -73,7 +100,10 @@ pub fn flatten(dialogue: [Caption], signs: [Caption], player: Player) -> List<Cu
   claim every cue in result { has_no_repeats(cue) }
 
   // Signs give way before dialogue, and are never shown outside their own times.
-  claim every cue in result { signs_fit(cue, player.lines) }
+  claim every cue in result {
+    signs_fit(cue, player.lines) and wrapped_signs_fit(cue, player)
+  }
+
   claim every words: Text, time: Int {
     if shows_sign(result, words, time) { shows(signs, words, time) }
   }
@@ -103,7 +133,7 @@ spec fn is_cut_for(slices: [Cue], span: Span) -> Bool {
 fn cut(captions: [Caption], player: Player) -> List<Cue> {
   claim are_in_order(result)
   claim every caption in captions { is_cut_for(result, caption.span) }
-  claim every slice in result { slice.is_empty() }
+  claim every slice in result { slice.is_empty() and slice.spare_lines == player.lines }
 
   timing.cut(captions.map(caption => caption.span))
     .map(span => Cue { span, spare_lines: player.lines })
@@ -134,11 +164,12 @@ proof fn slices_show_exactly(slices: [Cue], dialogue: [Caption]) {
 
 fn add_dialogue(edit slices: [Cue], dialogue: [Caption], player: Player) {
   proved require are_in_order(slices)
-  proved require every slice in slices { slice.is_empty() }
+  proved require every slice in slices { slice.is_empty() and slice.spare_lines == player.lines }
   claim every i in 0..slices.size {
     slices[i].span == (old slices)[i].span
       and slices[i].signs.is_empty()
       and slices[i].dialogue == showing_at(dialogue, slices[i].span.start)
+      and has_spare_lines(slices[i], player)
   }
 
   for at, caption in dialogue {
@@ -146,6 +177,7 @@ fn add_dialogue(edit slices: [Cue], dialogue: [Caption], player: Player) {
       slices[i].span == (old slices)[i].span
         and slices[i].signs.is_empty()
         and slices[i].dialogue == showing_at(dialogue[..at], slices[i].span.start)
+        and has_spare_lines(slices[i], player)
     }
 
     // Dialogue that's too wide leaves no line over.
@@ -159,11 +191,13 @@ fn add_dialogue(edit slices: [Cue], dialogue: [Caption], player: Player) {
 }
 
 // Each slice is as it was, except that it may have gained some of these signs, within the rules.
-spec fn only_gained(slices: [Cue], before: [Cue], signs: [Caption], max_lines: Int) -> Bool {
+spec fn only_gained(slices: [Cue], before: [Cue], signs: [Caption], player: Player) -> Bool {
   slices.size == before.size and every i in 0..slices.size {
     slices[i].span == before[i].span
       and slices[i].dialogue == before[i].dialogue
-      and signs_fit(slices[i], max_lines)
+      and signs_fit(slices[i], player.lines)
+      and wrapped_signs_fit(slices[i], player)
+      and has_spare_lines(slices[i], player)
       and has_no_repeats(slices[i])
       and every sign in slices[i].signs { signs.has(sign) and sign.span.has(slices[i].span.start) }
   }
@@ -172,17 +206,18 @@ spec fn only_gained(slices: [Cue], before: [Cue], signs: [Caption], max_lines: I
 fn add_signs(edit slices: [Cue], signs: [Caption], player: Player) {
   proved require are_in_order(slices)
   proved require every slice in slices { slice.signs.is_empty() and all_differ(slice.dialogue) }
-  claim only_gained(slices, old slices, signs, player.lines)
+  proved require every slice in slices { has_spare_lines(slice, player) }
+  claim only_gained(slices, old slices, signs, player)
 
   // A short sign has no other chance to be read, so it chooses first, unless it's only a flash.
   for sign in signs.sorted_by(one => (one.span.is_flash(), one.span.length())) {
-    invariant only_gained(slices, old slices, signs, player.lines)
+    invariant only_gained(slices, old slices, signs, player)
 
     height = player.sign_height(sign) else continue
     (from, to) = find_slices(slices, sign.span)
     var at = from
     while at < to {
-      invariant from <= at and only_gained(slices, old slices, signs, player.lines)
+      invariant from <= at and only_gained(slices, old slices, signs, player)
 
       end = at + (slices[at..to].find_where(slice => not slice.can_take(sign, height)) else to - at)
       if end > at and is_worth_showing(sign, Span {
@@ -190,7 +225,7 @@ fn add_signs(edit slices: [Cue], signs: [Caption], player: Player) {
         end: slices[end - 1].span.end,
       }) {
         for index in at..end {
-          invariant only_gained(slices, old slices, signs, player.lines)
+          invariant only_gained(slices, old slices, signs, player)
           invariant every i in index..end { slices[i].can_take(sign, height) }
 
           slices[index].signs.push(sign)

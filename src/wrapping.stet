@@ -1,13 +1,23 @@
 // Breaks text into lines that fit a width, which is counted in a terminal's columns.
+part proofs/wrapping
+
 import unicode
-import ./lookalikes { are_tag_free }
+import ./caption { are_lines, is_line }
+import ./lookalikes { are_tag_free, is_tag_free }
 
 pub type Width = Int where it >= 1
 
 pub spec fn without_spaces(text: [u8]) -> [u8] { text.filter(byte => byte != ' ') }
 
+// All that the texts have, in order, apart from their spaces and breaks.
+pub spec fn letters_of(texts: [[u8]]) -> [u8] { texts.flat_map(text => without_spaces(text)) }
+
+pub spec fn have_no_arrow(texts: [[u8]]) -> Bool {
+  every text in texts { not text.contains("-->") }
+}
+
 // A part of a text that no break may cut. It starts at a byte, and lies between two columns.
-type Piece { start: Size, left: Int, right: Int }
+type Piece { start: Size, left: Size, right: Size }
 
 fn clings_to_previous(c: Char) -> Bool {
   c is '/' | '!' | '?' | ':' | ';' | '»' | '、' | '。' | '，' | '！' | '？' | '」' | '』' | '）'
@@ -34,14 +44,17 @@ fn for_each_cluster(word: Str, visit: fn(Str, Int)) {
 }
 
 fn pieces_of(text: Str) -> List<Piece> {
-  var pieces = List<Piece>(), at: Size = 0, column = 0, before = ' '
+  claim result.size > 0
+
+  var pieces: List<Piece> = [Piece { start: 0, left: 0, right: 0 }]
+  var at: Size = 0, column: Size = 0, before = ' '
   pieces.reserve(text.size / 3)
   for word in text.split(' ') {
     word_start = at
     for_each_cluster(word, (cluster, columns) => {
       first = cluster.chars.first() else return
       right = column + columns
-      if pieces.is_empty() or may_break(before, first, is_at_space: at == word_start) {
+      if at > 0 and may_break(before, first, is_at_space: at == word_start) {
         pieces.push(Piece { start: at, left: column, right })
       } else {
         pieces[pieces.size - 1].right = right
@@ -62,13 +75,28 @@ fn pieces_of(text: Str) -> List<Piece> {
 // Returns the first piece of the longest line that ends just before the piece `end`. Filling lines
 // from the last one back takes the fewest of them, and puts each break as early as it can be.
 fn line_start(pieces: [Piece], end: Size, width: Int) -> Size {
+  require 0 < end <= pieces.size
+  claim result < end
+  claim if pieces[end - 1].right <= width { result == 0 }
+
   pieces[..end - 1].partition_point(piece => pieces[end - 1].right - piece.left > width)
 }
 
 // A piece that's too wide counts as a line.
 fn count_lines(pieces: [Piece], width: Int) -> Size {
+  claim never panics
+  claim terminates
+  claim (result > 0) == (pieces.size > 0)
+  claim if pieces.last() is some(last) and last.right <= width { result == 1 }
+
   var count: Size = 0, end: Size = pieces.size
   while end > 0 {
+    invariant count + end <= pieces.size
+    invariant (count == 0) == (end == pieces.size)
+    invariant if pieces.last() is some(last) and last.right <= width and count > 0 {
+      count == 1 and end == 0
+    }
+
     end = line_start(pieces, end, width)
     count += 1
   }
@@ -91,6 +119,9 @@ fn width_floor(pieces: [Piece], max_lines: Int) -> Int {
 // Returns the least width from `low` up that's enough, given that `high` is. It's usually near
 // `low`, so the search starts there and doubles its steps.
 fn least_width(low: Int, high: Int, is_enough: fn(Int) -> Bool) -> Int {
+  claim result == high or is_enough(result)
+  claim if low <= high { low <= result <= high }
+
   var from = low, enough = high
   while from < enough {
     tried = from + min(from - low, (enough - from) / 2)
@@ -102,40 +133,74 @@ fn least_width(low: Int, high: Int, is_enough: fn(Int) -> Bool) -> Int {
 
 // Breaks a text into the fewest lines that fit, and makes the widest as narrow as it can be.
 fn wrap(text: Str, pieces: [Piece], width: Int) -> List<Text> {
+  proved require is_line(text) and not text.contains("-->")
+  claim 1 <= result.size <= max(count_lines(pieces, width), 1)
+  claim letters_of(result) == without_spaces(text)
+  claim are_lines(result) and have_no_arrow(result)
+  claim if is_tag_free(text) { are_tag_free(result) }
+
   count = count_lines(pieces, width)
   if count <= 1 { return [text] }
 
   low = width_floor(pieces, count)
   narrowest = least_width(low, width, tried => count_lines(pieces, tried) <= count)
-  var parts = List<Str>(), rest = text, end: Size = pieces.size
-  for _ in 1..count {
+  var ends: List<Size> = [text.size], end: Size = pieces.size
+  for done in 1..count {
+    invariant ends.size == done and ends[0] == text.size
+
     end = line_start(pieces, end, narrowest)
-    parts.push(rest[pieces[end].start..])
-    rest = rest[..pieces[end].start]
+    ends.push(pieces[end].start)
   }
 
-  parts.push(rest)
-  parts.reverse()
-  lines_of(parts)
+  ends.reverse()
+  cut(text, ends)
 }
 
-// A character such as a zero-width space, which a player may trim.
-fn is_invisible(c: Char) -> Bool {
-  Int(c) > 127 and unicode.category(c) is :format and unicode.char_width(c) == 0
+// It has only spaces, and characters such as a zero-width space, which a player may trim.
+fn is_blank(text: Str) -> Bool {
+  claim if result { is_beyond_ascii(without_spaces(text)) }
+  claim if text.is_empty() { result }
+
+  text.bytes.all(byte => byte == ' ' or byte > 127) and text.chars.all(c => {
+    c == ' ' or (unicode.category(c) is :format and unicode.char_width(c) == 0)
+  })
 }
 
 // Makes a line of each part, without the space at its end. A line with nothing to see could end the
 // cue, so such a part joins its neighbor, where it takes no column once its spaces are gone.
-fn lines_of(parts: [Str]) -> List<Text> {
-  var lines = List<Text>(), line = "", is_visible = false
-  for part in parts {
-    if part.chars.all(c => c == ' ' or is_invisible(c)) {
+fn cut(text: Str, ends: [Size]) -> List<Text> {
+  proved require is_line(text) and not text.contains("-->")
+  proved require ends.last() == text.size
+  claim 1 <= result.size <= ends.size
+  claim letters_of(result) == without_spaces(text)
+  claim are_lines(result) and have_no_arrow(result)
+  claim if is_tag_free(text) { are_tag_free(result) }
+
+  var lines = List<Text>(), line = "", is_visible = false, start: Size = 0
+  for at, end in ends {
+    invariant start <= text.size and start == if at == 0 { 0 } else { ends[at - 1] }
+    invariant lines.size + (if is_visible { 1 } else { 0 }) <= at
+    invariant letters_of(lines) + without_spaces(line) == without_spaces(text[..start])
+    invariant are_lines(lines) and have_no_arrow(lines)
+    invariant if is_tag_free(text) { are_tag_free(lines) and is_tag_free(line) }
+    invariant not line.contains("-->")
+    invariant if is_visible { is_line(line) } else { lines.is_empty() and is_beyond_ascii(line) }
+
+    part = text[start..end].trim_chars(" ")
+    proof trimmed_part(text, start, end)
+    proof spaces_replaced(part)
+    spec before = letters_of(lines) + without_spaces(line)
+    if is_blank(part) {
+      proof spaces_added(line, part)
       line.add(part.replace(" ", ""))
     } else {
       if is_visible { lines.push(replace(edit line, "")) }
-      line.add(part.trim_chars(" "))
+      line.add(part)
       is_visible = true
     }
+
+    prove letters_of(lines) + without_spaces(line) == before + without_spaces(part)
+    start = end
   }
 
   lines.push(line)
@@ -144,6 +209,8 @@ fn lines_of(parts: [Str]) -> List<Text> {
 
 // How many lines the text takes when it's wrapped, or none if part of it is too wide for any.
 pub fn lines_needed(text: Str, width: Width) -> Size? {
+  claim result != 0
+
   if unicode.display_width(text) <= width { return 1 }
   pieces = pieces_of(text)
   if widest_piece(pieces) <= width { count_lines(pieces, width) } else { none }
@@ -155,7 +222,15 @@ pub data Wrapped { lines: List<Text>, width: Int }
 // Wraps each text separately. If they don't fit in `max_lines` at this width, they're wrapped for
 // the least width at which they do.
 pub fn fit(texts: [Text], width: Width, max_lines: Int) -> Wrapped {
-  require texts.size <= max_lines
+  proved require texts.size <= max_lines and are_lines(texts) and have_no_arrow(texts)
+  claim texts.size <= result.lines.size <= max_lines
+
+  // Wrapping changes nothing in a text but its spaces and breaks.
+  claim letters_of(result.lines) == letters_of(texts)
+
+  // It makes no line that could end a cue, start one or pass for a tag.
+  claim are_lines(result.lines) and have_no_arrow(result.lines)
+  claim if are_tag_free(texts) { are_tag_free(result.lines) }
 
   if texts.all(text => unicode.display_width(text) <= width) {
     return Wrapped { lines: copy texts, width }
@@ -163,13 +238,26 @@ pub fn fit(texts: [Text], width: Width, max_lines: Int) -> Wrapped {
 
   pieces = texts.map(text => pieces_of(text))
   var low: Int = width, high: Int = width
-  for ones in pieces {
+  for at, ones in pieces {
+    invariant every done in pieces[..at] { done.size > 0 and done[done.size - 1].right <= high }
+
     low = max(low, width_floor(ones, max_lines - (texts.size - 1)))
     high = max(high, ones[ones.size - 1].right)
   }
 
   least = least_width(low, high, tried => pieces.sum(ones => count_lines(ones, tried)) <= max_lines)
+  prove every ones in pieces { count_lines(ones, high) == 1 }
+  prove pieces.sum(ones => count_lines(ones, high)) == texts.size
+  prove pieces.sum(ones => count_lines(ones, least)) <= max_lines
   var lines = List<Text>()
-  for at, text in texts { lines.append(wrap(text, pieces[at], least)) }
+  for at, text in texts {
+    invariant at <= lines.size <= pieces[..at].sum(ones => count_lines(ones, least))
+    invariant letters_of(lines) == letters_of(texts[..at])
+    invariant are_lines(lines) and have_no_arrow(lines)
+    invariant if are_tag_free(texts) { are_tag_free(lines) }
+
+    lines.append(wrap(text, pieces[at], least))
+  }
+
   Wrapped { lines, width: least }
 }

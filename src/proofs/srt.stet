@@ -29,3 +29,22 @@ proof fn read_out_contains(texts: [[u8]], part: [u8]) {
 
   if texts.size > 0 { read_out_contains(texts[..texts.size - 1], part) }
 }
+
+proof fn read_out_letters(texts: [[u8]]) {
+  claim without_spaces(read_out(texts)) == letters_of(texts)
+}
+
+proof fn filters_commute(text: [u8]) {
+  claim without_dashes(without_spaces(text)) == without_spaces(without_dashes(text))
+}
+
+proof fn still_says(lines: [[u8]], unwrapped: [[u8]], wording: [u8], player: Player) {
+  require player.width is not none, letters_of(lines) == letters_of(unwrapped)
+  require says(unwrapped, wording, Player { lines: player.lines })
+  claim says(lines, wording, player)
+
+  read_out_letters(lines)
+  read_out_letters(unwrapped)
+  filters_commute(read_out(unwrapped))
+  filters_commute(wording)
+}
