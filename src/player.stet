@@ -65,18 +65,12 @@ pub fn shorten_arrows(line: Str) -> Text {
   for c in line.chars {
     invariant _rest.size <= line.size and _rest == line[line.size - _rest.size..]
     invariant not shortened.contains("-->")
-    invariant if not line.contains("-->") { shortened == line[..line.size - _rest.size] }
     invariant without_dashes(shortened) == without_dashes(line[..line.size - _rest.size])
     invariant if is_line(line) and _rest.size < line.size { is_line(shortened) }
-    invariant if _rest.size == line.size { shortened.is_empty() }
-    invariant if is_tag_free(line) { is_tag_free(shortened) }
     invariant shortened.last() == line.bytes[..line.size - _rest.size].last()
 
     if c == '>' {
       spec before = shortened
-      prove if before.ends_with("--") and not line.contains("-->") {
-        appears_at(line, "-->", before.size - 2)
-      }
 
       while shortened.ends_with("--") {
         invariant shortened.size <= before.size and shortened == before[..shortened.size]

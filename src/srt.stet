@@ -163,10 +163,7 @@ fn lay_out(cue: Cue, player: Player) -> List<Text> {
   claim is_laid_out(result, cue, player)
 
   var narrowest: Wrapped? = none, tried = List<Text>()
-  for at, layout in Layout.all {
-    invariant narrowest is not none or (at <= 1 and tried.is_empty())
-    invariant if narrowest is some(best) { is_laid_out(best.lines, cue, player) }
-
+  for layout in Layout.all {
     texts = arrange(cue, layout, player.lines)
     if texts.size > player.lines or texts == tried { continue }
 
@@ -174,11 +171,9 @@ fn lay_out(cue: Cue, player: Player) -> List<Text> {
     proof same_without_dashes(written, texts)
     proof read_out_contains(texts, "-->")
     prove if not read_out(texts).contains("-->") { written == texts }
-    prove says(written, read_out(texts), Player { lines: player.lines })
     width = player.width else return written
     wrapped = wrapping.fit(written, width, player.lines)
     proof still_says(wrapped.lines, written, read_out(texts), player)
-    prove is_laid_out(wrapped.lines, cue, player)
     if wrapped.width == width { return wrapped.lines }
 
     tried = texts

@@ -91,12 +91,6 @@ fn count_lines(pieces: [Piece], width: Int) -> Size {
 
   var count: Size = 0, end: Size = pieces.size
   while end > 0 {
-    invariant count + end <= pieces.size
-    invariant (count == 0) == (end == pieces.size)
-    invariant if pieces.last() is some(last) and last.right <= width and count > 0 {
-      count == 1 and end == 0
-    }
-
     end = line_start(pieces, end, width)
     count += 1
   }
@@ -179,10 +173,8 @@ fn cut(text: Str, ends: [Size]) -> List<Text> {
   var lines = List<Text>(), line = "", is_visible = false, start: Size = 0
   for at, end in ends {
     invariant start <= text.size and start == if at == 0 { 0 } else { ends[at - 1] }
-    invariant lines.size + (if is_visible { 1 } else { 0 }) <= at
     invariant letters_of(lines) + without_spaces(line) == without_spaces(text[..start])
     invariant are_lines(lines) and have_no_arrow(lines)
-    invariant if is_tag_free(text) { are_tag_free(lines) and is_tag_free(line) }
     invariant not line.contains("-->")
     invariant if is_visible { is_line(line) } else { lines.is_empty() and is_beyond_ascii(line) }
 
@@ -246,15 +238,15 @@ pub fn fit(texts: [Text], width: Width, max_lines: Int) -> Wrapped {
   }
 
   least = least_width(low, high, tried => pieces.sum(ones => count_lines(ones, tried)) <= max_lines)
+
+  // The search has an answer, since at its upper end each text takes one line.
   prove every ones in pieces { count_lines(ones, high) == 1 }
   prove pieces.sum(ones => count_lines(ones, high)) == texts.size
   prove pieces.sum(ones => count_lines(ones, least)) <= max_lines
+
   var lines = List<Text>()
   for at, text in texts {
     invariant at <= lines.size <= pieces[..at].sum(ones => count_lines(ones, least))
-    invariant letters_of(lines) == letters_of(texts[..at])
-    invariant are_lines(lines) and have_no_arrow(lines)
-    invariant if are_tag_free(texts) { are_tag_free(lines) }
 
     lines.append(wrap(text, pieces[at], least))
   }

@@ -43,6 +43,7 @@ proof fn still_says(lines: [[u8]], unwrapped: [[u8]], wording: [u8], player: Pla
   require says(unwrapped, wording, Player { lines: player.lines })
   claim says(lines, wording, player)
 
+  // Neither side's spaces matter, whether they go before or after its dashes.
   read_out_letters(lines)
   read_out_letters(unwrapped)
   filters_commute(read_out(unwrapped))

@@ -17,13 +17,10 @@ proof fn trimmed_part(text: [u8], start: Int, end: Int) {
   claim if is_tag_free(text) { is_tag_free(part) }
 
   spaces_trimmed(text[start..end])
-  prove text[..end] == text[..start] + text[start..end]
 }
 
 proof fn spaces_added(line: [u8], part: [u8]) {
   claim without_spaces(line + without_spaces(part)) == without_spaces(line) + without_spaces(part)
-
-  filter_all(without_spaces(part), byte => byte != ' ')
 }
 
 proof fn spaces_trimmed(text: [u8]) {
@@ -33,5 +30,4 @@ proof fn spaces_trimmed(text: [u8]) {
   spec start = text[..end].skip(0, " ")
   filter_none(text[end..], byte => byte != ' ')
   filter_none(text[..start], byte => byte != ' ')
-  prove text == text[..start] + text.trim_chars(" ") + text[end..]
 }
