@@ -1,13 +1,11 @@
 # Notes
 
 ## Open questions
-- **How many lines does a player have?** Two, unless the user says otherwise.
-- **May wrapping leave a line with nothing to see,** as when a zero-width space stands alone beside a word that fills its line? A player could take that for the end of the cue, so rule 9 wins. Those characters join the line next to them, without their spaces, and still count as a line when a layout is chosen.
-- **Should text that's typeset as one event for each letter or syllable be put back together,** as with curved signs and generated karaoke? It isn't, since the script no longer says where the spaces were. Each piece is a sign, and those that don't fit are listed.
+- **Does a text start with a dash if invisible characters come before it,** as a direction mark often does in Arabic or Hebrew? It does, since a viewer would otherwise see two. A text that needs a dash gets it before such characters, and keeps any space that follows them.
 
 ## Rules that must always hold
 1. Cues never overlap: each one ends before the next begins, or just as it does.
-2. Dialogue is visible for exactly its original times, at any width.
+2. Dialogue keeps all its words, and is visible for exactly its original times, at any width and with or without dashes.
 3. Signs give way before dialogue does, and no cue has more lines than the player can show.
 4. Whenever a sign has to give way, to other text or to the width, the list says so.
 5. A comma in the text never shifts a column.
@@ -19,6 +17,7 @@
 11. A run that exits with 1 or 2 creates and changes no file.
 12. No line is wider than `--width`, except in a cue whose dialogue fits in none of the layouts. Just those cues get a warning.
 13. Wrapping changes nothing in a text but its spaces and breaks.
+14. With `--dashes`, every speaker in a cue that has two or more starts with a dash, and no other text gains one.
 
 ## Other rules
 Reading
@@ -61,11 +60,17 @@ Lines
 - A `<` that's shown just before `/` or a letter from A to Z becomes `‹`, and the next `>` that its event shows becomes `›`. A brace that's text becomes a round bracket. The list has the same text.
 - `-->` in the text becomes `->`, so that a player doesn't take it for times.
 
+Dashes, which are only added with `--dashes`
+- Copies of a line are one speaker, and so is an event with several lines. A sign isn't a speaker.
+- Texts are compared before they get their dashes. So `No` and `-No` are two speakers, who both read `-No`, and the sign `No` isn't shown beside the first.
+- A dash takes a column, just in the cues that have it. So it can change a cue's layout, take a sign's line or bring a warning.
+
 Wrapping, which only happens with `--width`
-- A line is measured as it's written, with its brackets and respellings, in a terminal's columns. A wide character takes two, a combining mark none, and an emoji that's made of several characters two in all.
+- A line is measured as it's written, with its brackets, dashes and respellings, in a terminal's columns. A wide character takes two, a combining mark none, and an emoji that's made of several characters two in all.
 - A line may break at a space, which is dropped, or between two wide characters if neither is Hangul. It never breaks just before one of `/!?:;»、。，！？」』）`, or just after one of `«「『（`, even at a space.
 - A character is never parted from its marks, or an emoji from the rest of it. The first character of such a group says whether it's wide.
 - A text takes the fewest lines that fit. Of the ways to do that, it takes the one whose widest line is narrowest, and on a tie each break comes as early as it can.
+- Invisible characters never get a line to themselves. They join the line next to them, without their spaces, and still count as a line when a layout is chosen.
 - The warnings about cues that are too wide come before the list and the SRT. If they can't be written, the run exits with 3 and writes neither.
 
 Files
