@@ -5,6 +5,7 @@ import io
 import system
 import ./animation
 import ./caption { merge_copies }
+import ./dashes
 import ./extract
 import ./gave_way
 import ./layers
@@ -24,6 +25,7 @@ data Options {
   gave_way: cli.File?,         // list the signs that gave way here, and not on standard error
   lines: LineLimit = 2,        // how many lines the player can show
   width: Width?,               // wrap lines to this many columns
+  dashes: Bool,                // start each speaker with a dash in cues that have two or more
   sign_style: List<Text>,      // treat this style as signs
   dialogue_style: List<Text>,  // treat this style as dialogue
 }
@@ -34,6 +36,7 @@ Options is cli.Cli {
   gave_way as "--gave-way FILE",
   lines as "--lines N",
   width as "--width N",
+  dashes as "--dashes",
   sign_style as "--sign-style NAME",
   dialogue_style as "--dialogue-style NAME"
 }
@@ -152,7 +155,7 @@ fn prepare(options: Options) -> Outputs {
     Log.line("subflat: line {number}: skipped an event that ends before it starts")
   }
 
-  convert(captions, Player { lines: options.lines, width: options.width })
+  convert(captions, Player { lines: options.lines, width: options.width, dashes: options.dashes })
 }
 
 fn convert(take captions: extract.Captions, player: Player) -> Outputs {
@@ -176,7 +179,8 @@ fn convert(take captions: extract.Captions, player: Player) -> Outputs {
   }
 
   prove every sign in signs { lookalikes.is_tag_free(sign.words) }
-  Outputs { track: srt.format(cues, player), absences: gave_way.find(signs, cues) }
+  absences = gave_way.find(signs, cues)
+  Outputs { track: srt.format(dashes.mark_speakers(cues, player), player), absences }
 }
 
 // The warnings and the list go first, so that a new track is never there without them.

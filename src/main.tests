@@ -564,3 +564,131 @@ test "a warning names speakers in the cue's order, and is given even with a list
       + "subflat: cue 2 is 4 columns wide (script lines: 4, 3)\n",
   )
 }
+
+test "speakers get dashes only if they're asked for, and only while they overlap" with scenarios {
+  (options, both) =
+    each(("--dashes", "-Is this our train?\n-No, run!"), ("", "Is this our train?\nNo, run!"))
+  expect_run(
+    options,
+    [(1000, 4000, "Default", "Is this our train?"), (3000, 6000, "Default", "No, run!")],
+    [(1000, 3000, "Is this our train?"), (3000, 4000, both), (4000, 6000, "No, run!")],
+  )
+}
+
+test "--dashes is in the help, and takes no value" with scenarios {
+  with_tool(() => {
+    expect run_command("--help").stdout.contains("--dashes  ")
+    expect run_command("--dashes in.ass") == CommandResult { stdout: greeting_srt }
+    expect run_command("in.ass --dashes=yes").exit_code == 2
+  })
+}
+
+test "a speaker's later lines get no dash, and nor does a sign" with scenarios {
+  expect_run(
+    "--dashes --lines 4",
+    [
+      (1000, 3000, "Sign", "Platform 9"),
+      (1000, 3000, "Default", `Is this\Nour train?`),
+      (1000, 3000, "Default", "No, run!"),
+    ],
+    [(1000, 3000, "[Platform 9]\n-Is this\nour train?\n-No, run!")],
+  )
+}
+
+test "speakers who share a line each get a dash" with scenarios {
+  expect_run(
+    "--dashes",
+    [
+      (1000, 5000, "Default", `Is this\Nour train?`),
+      (2000, 5000, "Default", "No, run!"),
+      (3000, 4000, "Default", "Wait!"),
+    ],
+    [
+      (1000, 2000, "Is this\nour train?"),
+      (2000, 3000, "-Is this our train?\n-No, run!"),
+      (3000, 4000, "-Is this our train?\n-No, run! / -Wait!"),
+      (4000, 5000, "-Is this our train?\n-No, run!"),
+    ],
+  )
+
+  expect_run(
+    "--dashes --lines 1",
+    [(1000, 3000, "Default", "Ready?"), (2000, 3000, "Default", "Yes.")],
+    [(1000, 2000, "Ready?"), (2000, 3000, "-Ready? / -Yes.")],
+  )
+}
+
+test "a speaker who's shown with a dash doesn't get another" with scenarios {
+  expect_run(
+    "--dashes --lines 4",
+    [
+      (1000, 3000, "Default", `{\i1}- Who's there?`),
+      (1000, 3000, "Default", "–Only me."),
+      (1000, 3000, "Default", "—and me."),
+      (1000, 3000, "Default", `{\alpha&HFF&}-{\alpha&H00&}Come in.`),
+    ],
+    [(1000, 3000, "- Who's there?\n–Only me.\n—and me.\n-Come in.")],
+  )
+}
+
+test "only the first thing that's seen of a speaker counts as their dash" with scenarios {
+  (source, written) = each(
+    ("\u{200F}-Yes", "\u{200F}-Yes"),
+    ("\u{202B} –Yes", "\u{202B} –Yes"),
+    ("\u{200F}Yes", "-\u{200F}Yes"),
+    (`\N\h<i>-Yes</i>`, "-Yes"),
+    (`Yes\N-No`, "-Yes\n-No"),
+    ("−2", "-−2"),
+    ("--> Go", "-> Go"),
+    ("<Go>", "-‹Go›"),
+  )
+
+  expect_run(
+    "--dashes --lines 3",
+    [(0, 1000, "Default", "Hi"), (0, 1000, "Default", source)],
+    [(0, 1000, "-Hi\n{written}")],
+  )
+}
+
+test "copies of a line are one speaker, and so is an event with several lines" with scenarios {
+  expect_run(
+    "--dashes",
+    [
+      (1000, 3000, "Default", `{\bord4}Stop!`),
+      (1000, 3000, "Default", `{\bord0}Stop!`),
+      (4000, 6000, "Default", `One line,\Nthen another.`),
+    ],
+    [(1000, 3000, "Stop!"), (4000, 6000, "One line,\nthen another.")],
+  )
+}
+
+test "a lone speaker under a sign gets no dash, and nor does the list" with scenarios {
+  expect_run(
+    "--dashes",
+    [
+      (1000, 4000, "Sign", "Platform 9"),
+      (1000, 4000, "Default", "Is this our train?"),
+      (3000, 4000, "Default", "No, run!"),
+    ],
+    [
+      (1000, 3000, "[Platform 9]\nIs this our train?"),
+      (3000, 4000, "-Is this our train?\n-No, run!"),
+    ],
+    stderr: "subflat: these signs gave way:\n{list_header}"
+      + "00:00:03,000\t00:00:04,000\tpart\t3\tPlatform 9\n",
+  )
+}
+
+test "texts are compared before they get their dashes" with scenarios {
+  expect_run(
+    "--dashes --lines 4",
+    [
+      (0, 1000, "Default", "No"),
+      (0, 1000, "Default", "-No"),
+      (0, 1000, "Default", "Go"),
+      (0, 1000, "Sign", "No"),
+      (0, 1000, "Sign", "-Go"),
+    ],
+    [(0, 1000, "[-Go]\n-No\n-No\n-Go")],
+  )
+}

@@ -1,4 +1,5 @@
 // What the player can show, and how text is spelled for it.
+import unicode
 import ./caption { Caption, are_lines, is_line }
 import ./lookalikes { are_tag_free, is_tag_free }
 import ./wrapping { Width, lines_needed }
@@ -7,7 +8,10 @@ import ./wrapping { Width, lines_needed }
 pub type LineLimit = Int where it >= 1
 
 // If it has no width, a line of any length fits.
-pub data Player { lines: LineLimit, width: Width? = none }
+pub data Player { lines: LineLimit, width: Width? = none, dashes: Bool = false }
+
+// Whether a cue with this many speakers gives each of them a dash.
+pub fn Player.marks(self, speaker_count: Size) -> Bool { @dashes and speaker_count >= 2 }
 
 // How many lines dialogue takes if it keeps its own breaks, or none if those can't all fit.
 pub fn Player.speech_height(self, speech: Caption) -> Size? {
@@ -49,6 +53,21 @@ pub fn bracket(take lines: List<Text>) -> List<Text> {
   }
 
   lines
+}
+
+// The first thing that a viewer sees of the text is a dash.
+pub fn starts_with_dash(text: Str) -> Bool {
+  text.chars.first_where(c => c != ' ' and not unicode.is_default_ignorable(c))
+    is some('-' | '–' | '—')
+}
+
+// A dash tells one speaker from the next. Speech that comes with a dash doesn't get a second.
+pub fn with_dash(speech: Caption) -> Caption {
+  if starts_with_dash(speech.words) { return speech }
+
+  var lines = copy speech.lines
+  lines[0].insert(0, "-")
+  Caption(speech.span, lines, speech.line_number)
 }
 
 // SRT has no escapes, and players take a line that has "-->" for the times of a new cue.
