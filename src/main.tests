@@ -692,3 +692,60 @@ test "texts are compared before they get their dashes" with scenarios {
     [(0, 1000, "[-Go]\n-No\n-No\n-Go")],
   )
 }
+
+test "a dash takes a column, and stays with its word" with scenarios {
+  expect_run(
+    "--dashes --width 8 --lines 3",
+    [
+      (0, 2000, "Default", "Go on in"),
+      (1000, 2000, "Default", "No"),
+      (3000, 5000, "Default", "東京駅前"),
+      (4000, 5000, "Default", "- Go now"),
+      (6000, 8000, "Default", "Quickly!"),
+      (7000, 8000, "Default", "No"),
+    ],
+    [
+      (0, 1000, "Go on in"),
+      (1000, 2000, "-Go\non in\n-No"),
+      (3000, 4000, "東京駅前"),
+      (4000, 5000, "-東京\n駅前\n- Go now"),
+      (6000, 7000, "Quickly!"),
+      (7000, 8000, "-Quickly!\n-No"),
+    ],
+    stderr: "subflat: cue 6 is 9 columns wide (script lines: 7, 8)\n",
+  )
+}
+
+test "speakers who run on keep their dashes" with scenarios {
+  expect_run(
+    "--dashes --width 21",
+    [(0, 1000, "Default", "We can't get through there."), (0, 1000, "Default", "Why not?")],
+    [(0, 1000, "-We can't get through\nthere. / -Why not?")],
+  )
+}
+
+test "a sign gives way to a dash, but only while the dash is there" with scenarios {
+  expect_run(
+    "--dashes --width 8 --lines 3",
+    [
+      (0, 3000, "Sign", "Way out"),
+      (0, 2000, "Default", "Go on in"),
+      (1000, 3000, "Default", "No"),
+      (4000, 7000, "Sign", "Exit"),
+      (4000, 6000, "Default", "Go on in"),
+      (5000, 7000, "Default", "No"),
+      (6000, 7000, "Default", "-Go back"),
+    ],
+    [
+      (0, 1000, "[Way\nout]\nGo on in"),
+      (1000, 2000, "-Go\non in\n-No"),
+      (2000, 3000, "[Way\nout]\nNo"),
+      (4000, 5000, "[Exit]\nGo on in"),
+      (5000, 6000, "-Go\non in\n-No"),
+      (6000, 7000, "[Exit]\n-No\n-Go back"),
+    ],
+    stderr: "subflat: these signs gave way:\n{list_header}"
+      + "00:00:01,000\t00:00:02,000\tpart\t3\tWay out\n"
+      + "00:00:05,000\t00:00:06,000\tpart\t6\tExit\n",
+  )
+}

@@ -14,12 +14,18 @@ pub data Player { lines: LineLimit, width: Width? = none, dashes: Bool = false }
 pub fn Player.marks(self, speaker_count: Size) -> Bool { @dashes and speaker_count >= 2 }
 
 // How many lines dialogue takes if it keeps its own breaks, or none if those can't all fit.
-pub fn Player.speech_height(self, speech: Caption) -> Size? {
+pub fn Player.speech_height(self, speech: Caption, has_dash: Bool) -> Size? {
   claim if result is some(height) { height >= speech.lines.size }
 
   width = @width else return speech.lines.size
+  if has_dash { height_of(with_dash(speech).lines, width) } else { height_of(speech.lines, width) }
+}
+
+fn height_of(lines: [Text], width: Width) -> Size? {
+  claim if result is some(height) { height >= lines.size }
+
   var height: Size = 0
-  for line in speech.lines { height += try lines_needed(shorten_arrows(line), width) }
+  for line in lines { height += try lines_needed(shorten_arrows(line), width) }
   height
 }
 

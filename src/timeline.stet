@@ -48,8 +48,8 @@ pub spec fn signs_fit(cue: Cue, max_lines: Int) -> Bool {
 }
 
 // The lines that these take once they're wrapped. What's too wide takes more than there are.
-spec fn speech_height(dialogue: [Caption], player: Player) -> Int {
-  dialogue.sum(one => if player.speech_height(one) is some(height) {
+spec fn speech_height(dialogue: [Caption], has_dashes: Bool, player: Player) -> Int {
+  dialogue.sum(one => if player.speech_height(one, has_dashes) is some(height) {
     height
   } else {
     player.lines + 1
@@ -60,10 +60,14 @@ spec fn signs_height(signs: [Caption], player: Player) -> Int {
   signs.sum(one => if player.sign_height(one) is some(height) { height } else { player.lines + 1 })
 }
 
-// The same holds once the dialogue and the signs are wrapped.
+spec fn wrapped_height(cue: Cue, player: Player) -> Int {
+  speech_height(cue.dialogue, player.marks(cue.dialogue.size), player)
+    + signs_height(cue.signs, player)
+}
+
+// The same holds once the speakers have any dashes, and everything is wrapped.
 spec fn wrapped_signs_fit(cue: Cue, player: Player) -> Bool {
-  cue.signs.is_empty()
-    or speech_height(cue.dialogue, player) + signs_height(cue.signs, player) <= player.lines
+  cue.signs.is_empty() or wrapped_height(cue, player) <= player.lines
 }
 
 // If the slice has lines to spare, they're really there, whether or not its text is wrapped.
@@ -71,7 +75,7 @@ spec fn has_spare_lines(slice: Cue, player: Player) -> Bool {
   room = player.lines - slice.spare_lines
   slice.spare_lines <= 0
     or (slice.dialogue.sum(one => one.lines.size) + slice.signs.size <= room
-      and speech_height(slice.dialogue, player) + signs_height(slice.signs, player) <= room)
+      and wrapped_height(slice, player) <= room)
 }
 
 pub spec fn has_no_repeats(cue: Cue) -> Bool {
@@ -111,7 +115,8 @@ pub fn flatten(dialogue: [Caption], signs: [Caption], player: Player) -> List<Cu
   speech = merge_copies(dialogue, max_gap: 0)
   notices = merge_copies(signs, max_gap: 0)
   var slices = cut(speech + notices, player)
-  add_dialogue(edit slices, speech, player)
+  add_dialogue(edit slices, speech)
+  reserve_lines(edit slices, speech, player)
   add_signs(edit slices, notices, player)
 
   // The claim on dialogue proves without this step, but only after a long search.
@@ -162,29 +167,58 @@ proof fn slices_show_exactly(slices: [Cue], dialogue: [Caption]) {
   }
 }
 
-fn add_dialogue(edit slices: [Cue], dialogue: [Caption], player: Player) {
+fn add_dialogue(edit slices: [Cue], dialogue: [Caption]) {
   proved require are_in_order(slices)
-  proved require every slice in slices { slice.is_empty() and slice.spare_lines == player.lines }
+  proved require every slice in slices { slice.is_empty() }
   claim every i in 0..slices.size {
     slices[i].span == (old slices)[i].span
       and slices[i].signs.is_empty()
+      and slices[i].spare_lines == (old slices)[i].spare_lines
       and slices[i].dialogue == showing_at(dialogue, slices[i].span.start)
-      and has_spare_lines(slices[i], player)
   }
 
   for at, caption in dialogue {
     invariant every i in 0..slices.size {
       slices[i].span == (old slices)[i].span
         and slices[i].signs.is_empty()
+        and slices[i].spare_lines == (old slices)[i].spare_lines
         and slices[i].dialogue == showing_at(dialogue[..at], slices[i].span.start)
-        and has_spare_lines(slices[i], player)
     }
 
+    (from, to) = find_slices(slices, caption.span)
+    for index in from..to { slices[index].dialogue.push(caption) }
+  }
+}
+
+// Takes the dialogue's lines from those that are spare. A dash can cost a speaker another line, so
+// each slice has to have all its speakers first.
+fn reserve_lines(edit slices: [Cue], dialogue: [Caption], player: Player) {
+  proved require are_in_order(slices)
+  proved require every slice in slices {
+    slice.signs.is_empty()
+      and slice.spare_lines == player.lines
+      and slice.dialogue == showing_at(dialogue, slice.span.start)
+  }
+
+  claim every i in 0..slices.size {
+    slices[i].span == (old slices)[i].span
+      and slices[i].signs.is_empty()
+      and slices[i].dialogue == (old slices)[i].dialogue
+      and has_spare_lines(slices[i], player)
+  }
+
+  for caption in dialogue {
     // Dialogue that's too wide leaves no line over.
-    height = player.speech_height(caption) else player.lines
+    plain = player.speech_height(caption, has_dash: false) else player.lines
+    dashed = if player.dashes {
+      player.speech_height(caption, has_dash: true) else player.lines
+    } else {
+      plain
+    }
+
     (from, to) = find_slices(slices, caption.span)
     for index in from..to {
-      slices[index].dialogue.push(caption)
+      height = if player.marks(slices[index].dialogue.size) { dashed } else { plain }
       slices[index].spare_lines = max(slices[index].spare_lines - height, 0)
     }
   }
