@@ -12,7 +12,7 @@ type Lines = Int where 1 <= it <= 4
 type Columns = Int where 1 <= it <= 24
 
 // No cue in these tests is as wide as the default.
-data Room { lines: Int, width: Int = 1000 }
+data Room { lines: Int, width: Int = 1000, dashes: Bool = false }
 
 table Phrase | source: Str                 | text: Str {
   stop       | `Stop`                      | "Stop"
@@ -39,6 +39,9 @@ table Phrase | source: Str                 | text: Str {
   japanese   | `駅前、「駅」\N前駅。`      | "駅前、「駅」\n前駅。"
   arrow      | `Go --> \{up\}`             | "Go --> (up)"
   bracketed  | `[Way in]`                  | "[Way in]"
+  hyphened   | `-Stop`                     | "-Stop"
+  en_dashed  | `{\i1}– Why\Nnot`           | "– Why\nnot"
+  em_dashed  | `—and me`                   | "—and me"
 }
 
 fn Phrase.words(self) -> Text { @text.replace("\n", " ") }
@@ -253,13 +256,22 @@ fn in_brackets(text: Str) -> Text {
   if text.starts_with("[") { text } else { "[{text}]" }
 }
 
+// Each speaker's text, with its own breaks.
+fn Screen.speakers(self, room: Room) -> List<Text> {
+  @speech.map(run => {
+    has_own = run.phrase is :hyphened | :en_dashed | :em_dashed
+    dash = if room.dashes and @speech.size > 1 and not has_own { "-" } else { "" }
+    "{dash}{run.phrase.text}"
+  })
+}
+
 // The dialogue with its own breaks, below signs that may have given up theirs.
-fn Screen.texts(self, signs_keep_breaks: Bool) -> List<Text> {
+fn Screen.texts(self, room: Room, signs_keep_breaks: Bool) -> List<Text> {
   signs = @signs.sorted_by(run => (run.start, run.line)).map(run => {
     in_brackets(if signs_keep_breaks { run.phrase.text } else { run.phrase.words() })
   })
 
-  signs + @speech.map(run => copy run.phrase.text)
+  signs + @speakers(room)
 }
 
 fn screens_of(events: [Event], room: Room) -> List<Screen> {
@@ -271,7 +283,7 @@ fn screens_of(events: [Event], room: Room) -> List<Screen> {
   for sign in signs_of(events).sorted_by(run => (run.is_flash(), run.end - run.start)) {
     is_free = screens[sign.start..sign.end].map(screen => {
       with_sign = Screen { ..screen, signs: screen.signs + [sign] }
-      room.fit(with_sign.texts(signs_keep_breaks: false)) is not none
+      room.fit(with_sign.texts(room, signs_keep_breaks: false)) is not none
         and not screen.has(sign.phrase)
     })
 
@@ -286,10 +298,10 @@ fn screens_of(events: [Event], room: Room) -> List<Screen> {
 }
 
 fn Screen.lines(self, room: Room) -> List<Text> {
-  if room.fit(@texts(signs_keep_breaks: true)) is some(lines) { return lines }
-  if room.fit(@texts(signs_keep_breaks: false)) is some(lines) { return lines }
+  if room.fit(@texts(room, signs_keep_breaks: true)) is some(lines) { return lines }
+  if room.fit(@texts(room, signs_keep_breaks: false)) is some(lines) { return lines }
 
-  speech = @speech.map(run => run.phrase.words())
+  speech = @speakers(room).map(text => text.replace("\n", " "))
   last = min(speech.size, room.lines) - 1
   room.fit(speech[..last] + [speech[last..].join(" / ")])
     else room.fit([speech.join(" / ")])
@@ -338,8 +350,14 @@ fn list_of(events: [Event], screens: [Screen]) -> Text {
   list
 }
 
-fn compare_with_model(events: [Event], max_lines: Lines, width: Columns? = none) {
-  var room = Room { lines: max_lines }, options = "--lines {max_lines} --gave-way list"
+fn compare_with_model(
+  events: [Event],
+  max_lines: Lines,
+  width: Columns? = none,
+  dashes: Bool = false,
+) {
+  var room = Room { lines: max_lines, dashes }, options = "--lines {max_lines} --gave-way list"
+  if dashes { options.add(" --dashes") }
   if width is some(columns) {
     room.width = columns
     options.add(" --width {columns}")
@@ -383,6 +401,42 @@ test "at any width, the track, the warnings and the list match the model" (
   width: Columns,
 ) with scenarios {
   compare_with_model(wordies.map(wordy => wordy.event()), max_lines, width)
+}
+
+// These all start within a few beats, so that most cues have several speakers.
+type ChatPhrase = Phrase
+  where it is :hyphened | :en_dashed | :em_dashed or WordyPhrase.of(it) is not none
+
+type EarlyBeat = Int where 0 <= it < 4
+data Chat { is_sign: Bool, phrase: ChatPhrase, start: EarlyBeat, length: Beats }
+type Chats = List<Chat> where it.size <= 6
+
+fn Chat.event(self) -> Event {
+  Event { is_sign: @is_sign, phrase: @phrase, start: @start * 4, end: (@start + @length) * 4 }
+}
+
+test "with dashes, the track, the warnings and the list match the model" (
+  chats: Chats,
+  max_lines: Lines,
+  width: Columns?,
+) with scenarios {
+  compare_with_model(chats.map(chat => chat.event()), max_lines, width, dashes: true)
+}
+
+// A dash seldom decides whether a sign has room, so this tries every width.
+test "a sign has just the room beside dashes that the model gives it" with scenarios {
+  events: List<Event> = [
+    Event { is_sign: true, phrase: :stop, start: 0, end: 30 },
+    Event {
+      is_sign: false,
+      phrase: each(:long, :uneven, :japanese, :em_dashed),
+      start: 0,
+      end: 20,
+    },
+    Event { is_sign: false, phrase: :commas, start: 10, end: 30 },
+  ]
+
+  compare_with_model(events, each(3, 4), width: each(5..=20), dashes: true)
 }
 
 // A frame's phrase comes from its reel's theme, so that most frames have to do with the one before.
