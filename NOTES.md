@@ -2,6 +2,7 @@
 
 ## Open questions
 - **Does a text start with a dash if invisible characters come before it,** as a direction mark often does in Arabic or Hebrew? It does, since a viewer would otherwise see two. A text that needs a dash gets it before such characters, and keeps any space that follows them.
+- **Are a soft hyphen and a Hangul filler invisible when a text is wrapped?** Not here, since they take columns, and joining them to a full line would break rule 12. So one that stands between spaces can get a line to itself. A stray variation selector does join its neighbor, by rule 9. If that turns a symbol into an emoji and the line no longer fits, the cue gets a warning.
 
 ## Rules that must always hold
 1. Cues never overlap: each one ends before the next begins, or just as it does.

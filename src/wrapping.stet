@@ -156,7 +156,8 @@ fn is_blank(text: Str) -> Bool {
   claim if text.is_empty() { result }
 
   text.bytes.all(byte => byte == ' ' or byte > 127) and text.chars.all(c => {
-    c == ' ' or (unicode.category(c) is :format and unicode.char_width(c) == 0)
+    is_invisible = unicode.category(c) is :format or unicode.is_default_ignorable(c)
+    c == ' ' or (is_invisible and unicode.char_width(c) == 0)
   })
 }
 

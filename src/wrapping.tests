@@ -38,7 +38,7 @@ test "texts that don't fit are wrapped for the least width at which they do" {
 }
 
 test "no line has only invisible characters" {
-  blank = each("\u{200B}", "\u{FEFF}", "\u{202B}")
+  blank = each("\u{200B}", "\u{FEFF}", "\u{202B}", "\u{FE0F}", "\u{34F}")
   expect wrapped("{blank} ab", 2) == "{blank}ab"
   expect wrapped("ab {blank}", 2) == "ab{blank}"
   expect wrapped("ab {blank} {blank} cd", 2) == "ab{blank}{blank}|cd"
