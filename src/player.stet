@@ -63,15 +63,34 @@ pub fn bracket(take lines: List<Text>) -> List<Text> {
 
 // The first thing that a viewer sees of the text is a dash.
 pub fn starts_with_dash(text: Str) -> Bool {
+  claim if text.starts_with("-") or text.starts_with("–") or text.starts_with("—") { result }
+  claim if text.size > 0 and text[0] is '!'..='~' { result == (text[0] == '-') }
+
   text.chars.first_where(c => c != ' ' and not unicode.is_default_ignorable(c))
     is some('-' | '–' | '—')
 }
 
+// It's the same speech, with a hyphen before its first line unless that has a dash already.
+pub spec fn is_dashed(written: Caption, speech: Caption) -> Bool {
+  dash = if starts_with_dash(speech.words) { "" } else { "-" }
+  written.span == speech.span
+    and written.line_number == speech.line_number
+    and written.words == dash + speech.words
+    and written.lines.size == speech.lines.size
+    and written.lines[0] == dash + speech.lines[0]
+    and written.lines[1..] == speech.lines[1..]
+}
+
 // A dash tells one speaker from the next. Speech that comes with a dash doesn't get a second.
 pub fn with_dash(speech: Caption) -> Caption {
+  claim is_dashed(result, speech)
+  claim starts_with_dash(result.words)
+  claim if is_tag_free(speech.words) { is_tag_free(result.words) }
+
   if starts_with_dash(speech.words) { return speech }
 
   var lines = copy speech.lines
+  proof join_with_prefix(lines, "-")
   lines[0].insert(0, "-")
   Caption(speech.span, lines, speech.line_number)
 }

@@ -190,6 +190,14 @@ fn add_dialogue(edit slices: [Cue], dialogue: [Caption]) {
   }
 }
 
+// Any lines that the slice has to spare are left over by these of its speakers.
+spec fn has_reserved(slice: Cue, speakers: [Caption], player: Player) -> Bool {
+  room = player.lines - slice.spare_lines
+  slice.spare_lines <= 0
+    or (speakers.sum(one => one.lines.size) <= room
+      and speech_height(speakers, player.marks(slice.dialogue.size), player) <= room)
+}
+
 // Takes the dialogue's lines from those that are spare. A dash can cost a speaker another line, so
 // each slice has to have all its speakers first.
 fn reserve_lines(edit slices: [Cue], dialogue: [Caption], player: Player) {
@@ -207,7 +215,14 @@ fn reserve_lines(edit slices: [Cue], dialogue: [Caption], player: Player) {
       and has_spare_lines(slices[i], player)
   }
 
-  for caption in dialogue {
+  for at, caption in dialogue {
+    invariant every i in 0..slices.size {
+      slices[i].span == (old slices)[i].span
+        and slices[i].signs.is_empty()
+        and slices[i].dialogue == (old slices)[i].dialogue
+        and has_reserved(slices[i], showing_at(dialogue[..at], slices[i].span.start), player)
+    }
+
     // Dialogue that's too wide leaves no line over.
     plain = player.speech_height(caption, has_dash: false) else player.lines
     dashed = if player.dashes {
