@@ -43,3 +43,23 @@ test ! -s warnings
 test "$(grep -c '^.\{11\}' narrow.srt)" = "$(grep -c -e '-->' narrow.srt)"
 test "$(grep -c '[0-9]\.$' narrow.srt)" = 2700
 test "$(grep -c 'part.*Shop [0-9]*$' narrow.tsv)" = 2700
+
+# Nobody in this film talks over anyone else, so it gets no dashes.
+"$PROGRAM" film.ass --dashes -o lone.srt --gave-way lone.tsv
+cmp film.srt lone.srt
+cmp film.tsv lone.tsv
+
+# Here someone answers each line for its last second. At 16 columns the dash wraps the lines from
+# 1000 on, and those cues have no line left for a sign.
+awk -F, -v OFS=, '$4 == "Default" {
+  split($3, end, ":")
+  print $1, sprintf("%s:%s:%05.2f", end[1], end[2], end[3] - 1), $3, $4, "No."
+}' film.ass > answers
+cat answers >> film.ass
+"$PROGRAM" film.ass --dashes --width 16 --lines 3 -o dashes.srt --gave-way dashes.tsv 2> warnings
+test ! -s warnings
+test "$(grep -c '^-Well' dashes.srt)" = 2700
+test "$(grep -c '^-No\.$' dashes.srt)" = 2700
+test "$(grep -c '^-' dashes.srt)" = 5400
+test "$(grep -c '^Well, line [0-9]*\.$' dashes.srt)" = 2700
+test "$(grep -c 'part.*Shop [0-9]*$' dashes.tsv)" = 1700
