@@ -60,3 +60,76 @@ These follow the written rules, or are gaps that README.md or NOTES.md names. Ea
 - **A soft hyphen between spaces can get a line to itself,** though the ticket says that invisible characters never do. That's an open question in NOTES.md.
 
 The limits that the owner has already settled are as README.md gives them: `Room 101` is lost before `Room 237` with no row, text that only its style hides is shown, a sign that's set letter by letter is shown in pieces, and Thai isn't wrapped.
+
+## 2027-01-09, second review, at 7a2d323
+
+The code is the same as in the review above, so its bugs stand and aren't repeated.
+
+Tried:
+- About 12,000 generated signs that are typed, erased or counted, at real frame rates, with lagging shadows, and with frames that overlap or leave gaps. Only overlaps and shadows showed a bug.
+- By hand: the spelling of style names, digits and direction marks in other alphabets, hard spaces, the order of layered speakers, odd times, and the largest `--lines` and `--width`.
+- Pipes, hard links, closed streams, long and non-UTF-8 file names, permissions, and eight runs that write the same files at once.
+- Large input: 100,000 scrolling comments, a page that's typed letter by letter, a layer for each letter, gradients and a three-hour stopwatch. The slowest was 200 scrambling signs for a minute, at 7 s. The most memory was 840 MB, for 100,000 partly hidden layers in a 26 MB script.
+
+### Bugs, worst first
+Each script here starts with these two lines:
+
+    [Events]
+    Format: Start, End, Style, Text
+
+**1. Speech in the style `FlashBack` is taken for a sign, and loses its line.**
+
+    Dialogue: 0:00:01.00,0:00:03.00,FlashBack,{\pos(640,60)}Wait for me!
+    Dialogue: 0:00:01.00,0:00:03.00,Default,No.\NWe're late.
+
+- Right: `Wait for me!` above `No. We're late.`, as with `Flashback`, `flashback` or `FLASHBACK`. NOTES.md names Flashback as a style for dialogue, in which `\pos` alone doesn't make a sign.
+- Got: only `No.` and `We're late.`, with `Wait for me!` listed as a sign.
+- It goes the other way too. NOTES.md makes a sign of a style whose name has Onscreen, Typeset or Title, but text without `\pos` in `OnScreen`, `TypeSet` or `Title_Sub` is dialogue. It gets no brackets and never gives way, and with `--dashes` it's a speaker: `-Exit` above `-Is this our train?`.
+
+**2. If an animation's frames overlap, two of them can be shown at once as two signs.** There are two ways to get this.
+
+(a) Text that comes back, in frames that overlap at all. Here that's by 10 ms, as rounding can leave them:
+
+    Dialogue: 0:00:01.00,0:00:01.09,Sign,Sto
+    Dialogue: 0:00:01.08,0:00:01.17,Sign,Stop
+    Dialogue: 0:00:01.16,0:00:01.25,Sign,Sto
+
+- Right: one cue, `[Stop]`, as when the frames just touch. NOTES.md says that typed text is shown whole from its start, and that a frame that erases its end is part of it.
+- Got: `[Sto]` throughout, with `[Stop]` under it for 90 ms. With `--lines 1`, only those 90 ms are shown, and `Sto` is listed as a sign that gave way. A counter that goes 1, 2, 1 does the like, and so do frames that touch but have a shadow that's one frame late.
+
+(b) Plain typing or counting, in frames that overlap by more than 100 ms, as in a cross-fade:
+
+    Dialogue: 0:00:01.00,0:00:01.30,Sign,HP 98
+    Dialogue: 0:00:01.15,0:00:01.45,Sign,HP 99
+    Dialogue: 0:00:01.30,0:00:03.00,Sign,HP 100
+
+- Right: one cue, `[HP 100]`, as when they overlap by 100 ms. NOTES.md says that a sign of under half a second is a frame of the next if that one changes only its numbers. Neither it nor README.md limits how far they may overlap.
+- Got: three cues, of which the second has `[HP 100]` above `[HP 99]`. Typing gives `[Hello]` above `[Hell]`. Unlike the typing in the first review, each of these frames is under half a second.
+
+**3. A counter isn't collapsed unless its digits are ASCII.**
+
+    Dialogue: 0:00:01.00,0:00:01.10,Sign,残り９秒
+    Dialogue: 0:00:01.10,0:00:01.20,Sign,残り８秒
+    Dialogue: 0:00:01.20,0:00:03.00,Sign,残り７秒
+
+- Right: one cue, `[残り７秒]`, as with `9`, `8` and `7`. Only the number changes, and neither NOTES.md nor README.md limits which digits count.
+- Got: a cue for each frame, too short to read. The Arabic digits `٩`, `٨` and `٧` do the same.
+
+**4. Two speakers change places in mid-sentence when a layer of the first one starts or ends.**
+
+    Dialogue: 0:00:01.00,0:00:05.00,Default,I will {\alpha&HFF&}never{\alpha&H00&} go.
+    Dialogue: 0:00:03.00,0:00:05.00,Default,{\alpha&HFF&}I will {\alpha&H00&}never{\alpha&HFF&} go.
+    Dialogue: 0:00:02.00,0:00:05.00,Default,Why not?
+
+- Right: `I will never go.` above `Why not?` from 3 s. NOTES.md says that the first two events are one line, and that speakers are stacked in the order that they started.
+- Got: `I will go.` above `Why not?` until 3 s, and then `Why not?` above `I will never go.`
+
+### For the owner to decide
+These follow the written rules, or the rules don't say. Each was seen, and could hurt a viewer.
+
+- **Dialogue that looks like HTML styling loses words,** with no warning. `Press <B> to jump, <S> to save.` becomes `Press to jump, to save.`, though neither is ever closed.
+- **A timer that runs for a long time shows its last value from the start.** A minute's countdown in hundredths is one cue of `[Bomb: 0.00]`, with no row in the list.
+- **Invisible differences keep copies and frames apart.** `Stop!` with and without a direction mark is two speakers, and so is `café` with its accent in one character or two. Typed Hebrew gets a cue for each frame if each is enclosed in U+202B and U+202C.
+- **A word's layer is a second speaker if it leaves off the hidden text after the word.** In bug 4, ending the second event at `never` gives `I will go.` and `never` on separate lines.
+- **`--width` breaks a line at a hard space,** whether it's `\h` or U+00A0. At 20 columns, `Il me doit 100\h000\heuros, tu sais` is broken between `100` and `000`.
+- **Width warnings are lost if standard error goes to an output file,** as in `--width 10 -o out.srt --gave-way list.tsv 2> list.tsv`. The run exits with 0.
