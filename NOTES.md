@@ -1,8 +1,7 @@
 # Notes
 
 ## Open questions
-- **Does a text start with a dash if invisible characters come before it,** as a direction mark often does in Arabic or Hebrew? It does, since a viewer would otherwise see two. A text that needs a dash gets it before such characters, and keeps any space that follows them.
-- **Are a soft hyphen and a Hangul filler invisible when a text is wrapped?** Not here, since they take columns, and joining them to a full line would break rule 12. So one that stands between spaces can get a line to itself. A stray variation selector does join its neighbor, by rule 9. If that turns a symbol into an emoji and the line no longer fits, the cue gets a warning.
+None.
 
 ## Rules that must always hold
 1. Cues never overlap: each one ends before the next begins, or just as it does.
@@ -63,6 +62,7 @@ Lines
 
 Dashes, which are only added with `--dashes`
 - Copies of a line are one speaker, and so is an event with several lines. A sign isn't a speaker.
+- A dash that comes after invisible characters, as it often does in Arabic or Hebrew, is the speaker's own. A text that needs a dash gets it before such characters, and keeps any space that follows them.
 - Texts are compared before they get their dashes. So `No` and `-No` are two speakers, who both read `-No`, and the sign `No` isn't shown beside the first.
 - A dash takes a column, just in the cues that have it. So it can change a cue's layout, take a sign's line or bring a warning.
 
@@ -71,7 +71,8 @@ Wrapping, which only happens with `--width`
 - A line may break at a space, which is dropped, or between two wide characters if neither is Hangul. It never breaks just before one of `/!?:;»、。，！？」』）`, or just after one of `«「『（`, even at a space.
 - A character is never parted from its marks, or an emoji from the rest of it. The first character of such a group says whether it's wide.
 - A text takes the fewest lines that fit. Of the ways to do that, it takes the one whose widest line is narrowest, and on a tie each break comes as early as it can.
-- Invisible characters never get a line to themselves. They join the line next to them, without their spaces, and still count as a line when a layout is chosen.
+- Invisible characters never get a line to themselves. They join the line next to them, without their spaces, and still count as a line when a layout is chosen. If a stray variation selector so turns a symbol into an emoji, and the line no longer fits, the cue gets a warning.
+- A soft hyphen and a Hangul filler take columns, and aren't invisible to wrapping. So one that stands between spaces can get a line to itself.
 - The warnings about cues that are too wide come before the list and the SRT. If they can't be written, the run exits with 3 and writes neither.
 
 Files
