@@ -749,3 +749,55 @@ test "a sign gives way to a dash, but only while the dash is there" with scenari
       + "00:00:05,000\t00:00:06,000\tpart\t6\tExit\n",
   )
 }
+
+test "a spoken word stays in its sentence if its layer turns" with scenarios {
+  expect_run(
+    "--lines 1",
+    [
+      (1000, 3000, "Default", `{\pos(640,680)}I will {\alpha&HFF&}never{\alpha&H00&} forgive you.`),
+      (
+        1000,
+        3000,
+        "Default",
+        `{\pos(640,680)\t(\frz3)\alpha&HFF&}I will {\alpha&H00&}never{\alpha&HFF&} forgive you.`,
+      ),
+    ],
+    [(1000, 3000, "I will never forgive you.")],
+  )
+}
+
+test "a layer of speech is dialogue for all its time, unless it's named as a sign" with scenarios {
+  expect_run(
+    "",
+    [
+      (1000, 3000, "Default", `I will {\alpha&HFF&}never{\alpha&H00&} go.`),
+      (2000, 4000, "Glow", `{\move(1,2,3,4)\alpha&HFF&}I will {\alpha&H00&}never{\alpha&HFF&} go.`),
+      (5000, 6000, "Default", "Run for it!"),
+      (5000, 6000, "Default", `{\pos(1,2)\frz3}Run{\alpha&HFF&} for it!`),
+      (7000, 8000, "Default", "Keep out"),
+      (7000, 8000, "Sign", `Keep{\alpha&HFF&} out`),
+      (9000, 10000, "Default", "Open late"),
+      (10000, 11000, "Default", `{\pos(1,2)\frz3}Open{\alpha&HFF&} late`),
+    ],
+    [
+      (1000, 2000, "I will go."),
+      (2000, 3000, "I will never go."),
+      (3000, 4000, "never"),
+      (5000, 6000, "Run for it!"),
+      (7000, 8000, "[Keep]\nKeep out"),
+      (9000, 10000, "Open late"),
+      (10000, 11000, "[Open]"),
+    ],
+  )
+}
+
+test "a moving layer that's first in the script gives the line its breaks" with scenarios {
+  expect_run(
+    "",
+    [
+      (0, 1000, "Default", `{\move(1,2,3,4)}Run\N{\alpha&HFF&}for it!`),
+      (0, 1000, "Default", `{\alpha&HFF&}Run {\r}for it!`),
+    ],
+    [(0, 1000, "Run\nfor it!")],
+  )
+}
