@@ -544,6 +544,68 @@ test "the layers of a line read as one line, of all that any of them shows" (lay
   })
 }
 
+// What a layer has besides its hidden pieces. The style Shop is named by --sign-style.
+table Look   | style: Str | lead_in: Str {
+  plain      | "Default"  | ""
+  placed     | "Default"  | `{\pos(1,2)}`
+  turning    | "Default"  | `{\pos(1,2)\t(\frz3)}`
+  moving     | "Main"     | `{\move(1,2,3,4)}`
+  glowing    | "Glow"     | `{\pos(1,2)}`
+  sign_style | "Sign"     | `{\pos(1,2)}`
+  chosen     | "Shop"     | `{\pos(1,2)}`
+  other_text | "Default"  | `{\move(1,2,3,4)}Oh `
+}
+
+data Dressed { look: Look, start: Beat, length: Beats, hides: Hides? }
+
+fn Dressed.layer(self) -> Layer {
+  Layer { start: @start, length: @length, hides: @hides else [false; 5] }
+}
+
+fn Dressed.row(self) -> Text {
+  @layer().row().replace("Default,", "{@look.style},{@look.lead_in}")
+}
+
+fn Dressed.is_speech_by_itself(self) -> Bool {
+  @look is :plain | :placed and @layer().hides.has(false)
+}
+
+fn Dressed.is_speech(self, others: [Dressed]) -> Bool {
+  if @look is not :turning | :moving | :glowing { return @is_speech_by_itself() }
+  others.any(other => {
+    other.is_speech_by_itself()
+      and max(@start, other.start) < min(@start + @length, other.start + other.length)
+      and (@layer().hides.has(true) or other.layer().hides.has(true))
+  })
+}
+
+// What an SRT shows at this tick, below any signs.
+fn speech_in(srt: Str, tick: Int) -> Text {
+  for cue in srt.split_text("\n\n") {
+    rows = cue.lines()
+    (start, some(end)) = (rows.get(1) else continue).cut_text(" --> ") else continue
+    if start <= time_of(tick) < end {
+      last_sign = rows.find_last_where(row => row.ends_with("]")) else 1
+      return rows[last_sign + 1..].join("\n")
+    }
+  }
+
+  ""
+}
+
+test "whatever its layers' tags, a spoken line has just the letters that they show" (
+  events: List<Dressed>,
+) with scenarios {
+  speech = events.filter(event => event.is_speech(events)).map(event => event.layer())
+  script = "[Events]\nFormat: Start, End, Style, Text\n" + events.map(event => event.row()).join("")
+  scenarios.run(main.main, autostart: false, () => {
+    srt = run_command("- --sign-style Shop", input: script).stdout
+    for beat in 0..16 {
+      expect speech_in(srt, beat * 4) == seen_through(speech, beat)
+    }
+  })
+}
+
 // No mix of these scraps spells an HTML styling tag, apart from those that are one.
 table Scrap    | source: Str                | shown: Str {
   less         | `<`                        | "<"
