@@ -39,6 +39,10 @@ Signs and dialogue, where the first rule that applies decides
 - In any other style, it's a sign if it has `\pos` or `\move`.
 - Anything else is dialogue, since dialogue is never dropped. That includes plain lyrics, and a sign in the style `Default` that has only `\pos`.
 
+Layers of speech
+- An event that's a sign only by its tags is dialogue, for all its time, if it overlaps an event that's dialogue by itself, they have the same text (counting hidden letters), and either hides some. An event that's named as a sign, by an option, its style, its actor or its effect, stays one.
+- Events that only touch don't overlap. An event that hides all its text is skipped first, so it makes no other event dialogue.
+
 Copies and animation
 - Events with the same words that overlap or touch are copies, whatever their layers, styles and line breaks. So two people who say the same thing at once are shown once.
 - Copies of a sign may also be up to 100 ms apart, and the gap is filled. If the gap holds a frame of the sign with other text, as when a counter goes 1, 2, 1, the three are frames in a row.

@@ -32,6 +32,11 @@ pub spec fn Caption.covers(self, other: Caption) -> Bool {
   @words == other.words and @span.contains(other.span)
 }
 
+// They have the same words, and are on screen together for some time.
+pub spec fn Caption.meets(self, other: Caption) -> Bool {
+  @words == other.words and not @span.is_apart_from(other.span)
+}
+
 pub spec fn shows(captions: [Caption], words: Text, time: Int) -> Bool {
   any caption in captions { caption.words == words and caption.span.has(time) }
 }
@@ -124,4 +129,36 @@ pub fn merge_copies_across(
 
   merged.sort_by(caption => (caption.span.start, caption.line_number))
   merged
+}
+
+// When each text is on screen, arranged for quick searches.
+pub type Showings { pub readonly captions: List<Caption> }
+  claim every j in 0..@captions.size {
+    every i in 0..j {
+      (earlier, later) = (@captions[i], @captions[j])
+      earlier.words < later.words
+        or (earlier.words == later.words and earlier.span.end < later.span.start)
+    }
+  }
+
+pub fn Showings.new(captions: [Caption]) -> Showings {
+  claim every other: Caption {
+    (any one in result.captions { one.meets(other) }) == any one in captions { one.meets(other) }
+  }
+
+  var merged = merge_copies(captions, max_gap: 0)
+  merged.sort_by(caption => (caption.words[..], caption.span.start))
+  Showings { captions: merged }
+}
+
+// Whether the caption's words are on screen at some point in its time.
+pub fn Showings.meet(self, caption: Caption) -> Bool {
+  claim result == any one in @captions { one.meets(caption) }
+
+  at = @captions.partition_point(one => {
+    one.words < caption.words or (one.words == caption.words and one.span.end <= caption.span.start)
+  })
+
+  next = @captions.get(at) else return false
+  next.words == caption.words and next.span.start < caption.span.end
 }

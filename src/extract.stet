@@ -1,8 +1,8 @@
 // Finds the dialogue and the signs among a script's events.
-import ./caption { Caption }
+import ./caption { Caption, Showings }
 import ./layers { Layer }
 import ./markup { PlainText }
-import ./roles { Overrides }
+import ./roles { Overrides, Role }
 import ./script { Event, Script }
 import ./timing { Span }
 
@@ -21,15 +21,34 @@ spec fn is_layer_of(layer: Layer, event: Event, text: PlainText) -> Bool {
     and layer.hidden == text.hidden
 }
 
+// The event is dialogue by itself, and the layer is part of its line.
+spec fn speaks_with(event: Event, layer: Layer, source: Script, overrides: Overrides) -> Bool {
+  text = markup.strip(event.text, source.keeps_soft_breaks)
+  text.lines.size > 0
+    and roles.role_of(event, text, overrides) is :dialogue
+    and text.whole_lines.join(" ") == layer.caption.words
+    and max(event.start, layer.caption.span.start) < min(event.end, layer.caption.span.end)
+    and not (text.hidden.is_empty() and layer.hidden.is_empty())
+}
+
+spec fn is_spoken(layer: Layer, role: Role, source: Script, overrides: Overrides) -> Bool {
+  role is :dialogue
+    or (role is :sign_by_tags
+      and any event in source.events { speaks_with(event, layer, source, overrides) })
+}
+
 pub fn captions(source: Script, overrides: Overrides) -> Captions {
-  // Each event with words and a length becomes dialogue or a sign, as its role says.
+  // Each event with words and a length becomes dialogue or a sign.
   claim every event in source.events {
     text = markup.strip(event.text, source.keeps_soft_breaks)
     if text.lines.size > 0 and event.start < event.end {
-      match roles.role_of(event, text, overrides) {
-        :dialogue => any layer in result.dialogue { is_layer_of(layer, event, text) }
-        :sign => any layer in result.signs { is_layer_of(layer, event, text) }
-      }
+      role = roles.role_of(event, text, overrides)
+      (any layer in result.dialogue {
+        is_layer_of(layer, event, text) and is_spoken(layer, role, source, overrides)
+      })
+        or any layer in result.signs {
+          is_layer_of(layer, event, text) and not is_spoken(layer, role, source, overrides)
+        }
     }
   }
 
@@ -39,7 +58,7 @@ pub fn captions(source: Script, overrides: Overrides) -> Captions {
       text = markup.strip(event.text, source.keeps_soft_breaks)
       text.lines.size > 0
         and is_layer_of(layer, event, text)
-        and roles.role_of(event, text, overrides) is :dialogue
+        and is_spoken(layer, roles.role_of(event, text, overrides), source, overrides)
     }
   }
 
@@ -48,7 +67,7 @@ pub fn captions(source: Script, overrides: Overrides) -> Captions {
       text = markup.strip(event.text, source.keeps_soft_breaks)
       text.lines.size > 0
         and is_layer_of(layer, event, text)
-        and roles.role_of(event, text, overrides) is :sign
+        and not is_spoken(layer, roles.role_of(event, text, overrides), source, overrides)
     }
   }
 
@@ -60,7 +79,7 @@ pub fn captions(source: Script, overrides: Overrides) -> Captions {
     }
   }
 
-  var found = Captions {}
+  var found = Captions {}, unsure = List<Layer>()
   for event in source.events {
     text = markup.strip(event.text, source.keeps_soft_breaks)
     if text.lines.is_empty() or event.start == event.end { continue }
@@ -71,11 +90,51 @@ pub fn captions(source: Script, overrides: Overrides) -> Captions {
 
     caption =
       Caption(Span { start: event.start, end: event.end }, text.whole_lines, event.line_number)
+    layer = Layer { caption, hidden: text.hidden }
     match roles.role_of(event, text, overrides) {
-      :dialogue => found.dialogue.push(Layer { caption, hidden: text.hidden })
-      :sign => found.signs.push(Layer { caption, hidden: text.hidden })
+      :dialogue => found.dialogue.push(layer)
+      :sign => found.signs.push(layer)
+      :sign_by_tags => unsure.push(layer)
     }
   }
 
+  settle(edit found.dialogue, edit found.signs, unsure)
   found
+}
+
+// It overlaps dialogue that has the same text, and one of the two hides some of that.
+spec fn is_layer_among(layer: Layer, dialogue: [Layer]) -> Bool {
+  any speech in dialogue {
+    speech.caption.meets(layer.caption)
+      and not (speech.hidden.is_empty() and layer.hidden.is_empty())
+  }
+}
+
+// Adds each sign by its tags to the dialogue if it's a layer of that, and otherwise to the signs.
+fn settle(edit dialogue: List<Layer>, edit signs: List<Layer>, take unsure: List<Layer>) {
+  claim every layer: Layer {
+    dialogue.has(layer)
+      == ((old dialogue).has(layer)
+        or ((old unsure).has(layer) and is_layer_among(layer, old dialogue)))
+  }
+
+  claim every layer: Layer {
+    signs.has(layer)
+      == ((old signs).has(layer)
+        or ((old unsure).has(layer) and not is_layer_among(layer, old dialogue)))
+  }
+
+  if unsure.is_empty() { return }
+
+  spoken = Showings(dialogue.map(speech => speech.caption))
+  partly_hidden =
+    Showings(dialogue.filter(speech => not speech.hidden.is_empty()).map(speech => speech.caption))
+  for layer in take unsure {
+    partners = if layer.hidden.is_empty() { partly_hidden } else { spoken }
+    if partners.meet(layer.caption) { dialogue.push(layer) } else { signs.push(layer) }
+  }
+
+  // Of copies that start together, the first in the script is the one that's shown.
+  dialogue.sort_by_int(layer => layer.caption.line_number)
+  signs.sort_by_int(layer => layer.caption.line_number)
 }

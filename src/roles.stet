@@ -4,7 +4,8 @@ import unicode
 import ./markup { PlainText }
 import ./script { Event }
 
-pub type Role = dialogue | sign
+// What an event is by itself. A sign by its tags may still turn out to be a layer of a spoken line.
+pub type Role = dialogue | sign | sign_by_tags
 
 // The styles whose role the user has named.
 pub data Overrides { sign_styles: List<Text> = [], dialogue_styles: List<Text> = [] }
@@ -26,8 +27,8 @@ pub fn role_of(event: Event, text: PlainText, overrides: Overrides) -> Role {
 // Dialogue is often placed too, to keep it clear of something in the picture.
 table guess(style: Role?, is_placed: Bool, is_typeset: Bool) -> Role {
   some(:sign)     | _    | _    => :sign
-  some(:dialogue) | true | true => :sign
-  none            | true | _    => :sign
+  some(:dialogue) | true | true => :sign_by_tags
+  none            | true | _    => :sign_by_tags
   _               | _    | _    => :dialogue
 }
 

@@ -21,14 +21,22 @@ test "so can the actor or the effect" {
 }
 
 test "placed text is a sign, unless its style is one for dialogue" {
-  expect role("Shop", `{\pos(1,2)}Open`) == :sign
+  expect role("Shop", `{\pos(1,2)}Open`) == :sign_by_tags
   expect role(each("Default", "Main-Top", "Flashback"), `{\pos(1,2)}Hi`) == :dialogue
 }
 
 test "in a style for dialogue, a sign has to be both placed and typeset" {
   expect role("Default", each(`{\pos(1,2)\frz9}a`, `{\pos(1,2)\fs9}a`, `{\move(1,2,3,4)}a`))
-    == :sign
+    == :sign_by_tags
   expect role("Default", each(`{\fs60}Hey!`, `{\clip(1,2,3,4)}Hi`, `{\an8}Hi`)) == :dialogue
+}
+
+test "tags don't change the role of an event that's named as a sign" {
+  text = `{\move(1,2,3,4)}Open`
+  expect role("Sign", text) == :sign
+  expect role("Default", text, actor: "Sign") == :sign
+  expect role("Default", text, effect: each("Sign", "Banner;10")) == :sign
+  expect role("Shop", text, overrides: Overrides { sign_styles: ["Shop"] }) == :sign
 }
 
 test "the user's word beats every guess" {
