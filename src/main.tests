@@ -801,3 +801,30 @@ test "a moving layer that's first in the script gives the line its breaks" with 
     [(0, 1000, "Run\nfor it!")],
   )
 }
+
+test "a style's name means the same in one word or two" with scenarios {
+  expect_run(
+    "",
+    [
+      (1000, 3000, "FlashBack", `{\pos(640,60)}Wait for me!`),
+      (1000, 3000, "Default", `No.\NWe're late.`),
+      (4000, 5000, "Over_lap", `{\pos(640,60)}Me too.`),
+      (5000, 6000, "SubTitle", `{\pos(640,60)}Hurry!`),
+      (6000, 7000, "OnScreen", "Exit"),
+      (7000, 8000, "Type Set", "Tickets"),
+      (8000, 9000, "Title_Sub", "Part two"),
+      (9000, 10000, "Design", "Hello."),
+      (10000, 11000, "T.S.", "Goodbye."),
+    ],
+    [
+      (1000, 3000, "Wait for me!\nNo. We're late."),
+      (4000, 5000, "Me too."),
+      (5000, 6000, "Hurry!"),
+      (6000, 7000, "[Exit]"),
+      (7000, 8000, "[Tickets]"),
+      (8000, 9000, "[Part two]"),
+      (9000, 10000, "Hello."),
+      (10000, 11000, "Goodbye."),
+    ],
+  )
+}
