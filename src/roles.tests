@@ -46,3 +46,57 @@ test "the user's word beats every guess" {
   expect overrides.conflict() is none
   expect Overrides { sign_styles: ["a", "B"], dialogue_styles: ["b"] }.conflict() == "B"
 }
+
+// What a style's name is made of. Some of these can be written as one word or as two.
+table Term    | first: Str | second: Str | role: Role? {
+  flashback   | "Flash"    | "Back"      | :dialogue
+  overlap     | "Over"     | "Lap"       | :dialogue
+  subtitle    | "Sub"      | "Title"     | :dialogue
+  subtitles   | "Sub"      | "Titles"    | :dialogue
+  sub         | "Sub"      | ""          | :dialogue
+  main        | "Main"     | ""          | :dialogue
+  onscreen    | "On"       | "Screen"    | :sign
+  typeset     | "Type"     | "Set"       | :sign
+  typesetting | "Type"     | "Setting"   | :sign
+  ep_title    | "Ep"       | "Title"     | :sign
+  title       | "Title"    | ""          | :sign
+  sign        | "Sign"     | ""          | :sign
+  design      | "Design"   | ""          | none
+  initials    | "T.S."     | ""          | none
+  screen      | "Screen"   | ""          | none
+}
+
+table Gap | text: Str {
+  capital | ""
+  space   | " "
+  low     | "_"
+  hyphen  | " - "
+  point   | "."
+}
+
+// A term with no gap inside it is one word.
+data Spelled { term: Term, inside: Gap?, after: Gap }
+type Name = List<Spelled> where it.size <= 3
+
+fn Spelled.text(self) -> Text {
+  rest = if @inside is some(gap) { "{gap.text}{@term.second}" } else { @term.second.lower_ascii() }
+  "{@term.first}{rest}{@after.text}"
+}
+
+test "a style's name means what its terms do, however they're spelled" (name: Name) {
+  var meanings = List<Role>()
+  for at, one in name {
+    if one.term is :title and name[..at].last()?.term == :sub { continue }
+    if one.term.role is some(meaning) { meanings.push(meaning) }
+  }
+
+  style = name.map(one => one.text()).join("")
+  expect (role(style), role(style, `{\pos(1,2)}Hi`))
+    == if meanings.has(:sign) {
+      (Role.sign, Role.sign)
+    } else if meanings.has(:dialogue) {
+      (Role.dialogue, Role.dialogue)
+    } else {
+      (Role.dialogue, Role.sign_by_tags)
+    }
+}
