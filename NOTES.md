@@ -34,10 +34,13 @@ Reading
 Signs and dialogue, where the first rule that applies decides
 - `--sign-style` and `--dialogue-style` match a style's whole name, in any case.
 - It's a sign if its actor or effect is Sign, TS, Typeset or Onscreen, or its effect is a banner or a scroll.
-- It's a sign if its style's name has one of those words, or Title.
+- It's a sign if its style's name has one of those words, or a Title that doesn't come just after Sub.
 - In a style that's named for dialogue, such as Default, Main or Flashback, it's a sign if it has `\move`, or `\pos` along with a rotation, slant, clip, font or size.
 - In any other style, it's a sign if it has `\pos` or `\move`.
 - Anything else is dialogue, since dialogue is never dropped. That includes plain lyrics, and a sign in the style `Default` that has only `\pos`.
+
+Styles' names
+- Flashback, Overlap, Subtitle, Onscreen, Typeset and Typesetting also count when they're written as two words, parted by a capital, a space or punctuation, but not by a number. `Design` and `T.S.` aren't named as signs.
 
 Layers of speech
 - An event that's a sign only by its tags is dialogue, for all its time, if it overlaps an event that's dialogue by itself, they have the same text (counting hidden letters), and either hides some. An event that's named as a sign, by an option, its style, its actor or its effect, stays one.

@@ -45,26 +45,56 @@ const dialogue_words: List<Text> = [
   "italic", "italics", "overlap", "flashback", "narration", "narrator", "thought", "thoughts",
 ]
 
+// These also count when they're written as two words.
+const compounds: List<Text> = [
+  "flashback", "overlap", "subtitle", "subtitles", "onscreen", "typeset", "typesetting",
+]
+
 fn role_in_name(style: Str) -> Role? {
-  words = words_in_name(style)
-  if words.any(word => sign_words.has(word)) { return :sign }
-  if words.any(word => title_words.has(word)) and not words.has("sub") { return :sign }
+  words = join_compounds(words_in_name(style))
+  if words.any(word => sign_words.has(word) or title_words.has(word)) { return :sign }
   if words.any(word => dialogue_words.has(word)) { :dialogue } else { none }
 }
 
+fn join_compounds(take words: List<Text>) -> List<Text> {
+  var joined = List<Text>()
+  for word in take words {
+    if edit joined.last() is some(last) and compounds.has("{last}{word}") {
+      last.add(word)
+    } else {
+      joined.push(word)
+    }
+  }
+
+  joined
+}
+
 // The whole field has to say so, since an actor called "Sign Painter" is a speaker.
-fn is_labeled_sign(field: Str) -> Bool { sign_words.has(words_in_name(field).join("")) }
+fn is_labeled_sign(field: Str) -> Bool {
+  var letters = ""
+  for c in field.chars {
+    if unicode.is_letter(c) { letters.push_char(c.lower_ascii()) }
+  }
+
+  sign_words.has(letters)
+}
 
 fn is_scrolling(effect: Str) -> Bool {
   effect.cut(';').0.lower_ascii() is "banner" | "scroll up" | "scroll down"
 }
 
-// Splits a name such as "EpTitle_2" into "ep" and "title", so that "Design" doesn't hold "sign".
+// Splits a name such as "EpTitle_2" into "ep", "title" and "2", so that "Design" doesn't hold
+// "sign".
 fn words_in_name(name: Str) -> List<Text> {
   var spaced = "", follows_lower = false
   for c in name.chars {
     if follows_lower and unicode.is_upper(c) { spaced.push(' ') }
-    spaced.push_char(if unicode.is_letter(c) { c.lower_ascii() } else { ' ' })
+    if unicode.is_digit(c) {
+      spaced.add(" {c} ")
+    } else {
+      spaced.push_char(if unicode.is_letter(c) { c.lower_ascii() } else { ' ' })
+    }
+
     follows_lower = unicode.is_lower(c)
   }
 

@@ -20,6 +20,11 @@ test "so can the actor or the effect" {
   expect role("Default", actor: "Sign Painter", effect: "Karaoke") == :dialogue
 }
 
+test "two words that a number stands between don't count as one" {
+  expect role("On2Screen") == :dialogue
+  expect role(each("OnScreen2", "Sub 2 Title")) == :sign
+}
+
 test "placed text is a sign, unless its style is one for dialogue" {
   expect role("Shop", `{\pos(1,2)}Open`) == :sign_by_tags
   expect role(each("Default", "Main-Top", "Flashback"), `{\pos(1,2)}Hi`) == :dialogue
