@@ -201,18 +201,24 @@ fn expect_track(style: Str, events: Rows, cues: Rows) {
   expect_run("", events.map(((start, end, text)) => (start, end, style, text)), cues)
 }
 
+fn track_of(cues: Rows) -> Text {
+  var track = ""
+  for index, (start, end, text) in cues {
+    track.add("{index + 1}\n{timing.format(start)} --> {timing.format(end)}\n{text}\n\n")
+  }
+
+  track
+}
+
 // Here each event has its own style, which comes before its text.
 fn expect_run(options: Str, events: [(Millis, Millis, Str, Str)], cues: Rows, stderr: Str = "") {
-  var script = copy header, track = ""
+  var script = copy header
   for (start, end, style, text) in events {
     times = [start, end].map(time => timing.format(time).replace(",", "."))
     script.add("Dialogue: {times.join(",")},{style},{text}\n")
   }
 
-  for index, (start, end, text) in cues {
-    track.add("{index + 1}\n{timing.format(start)} --> {timing.format(end)}\n{text}\n\n")
-  }
-
+  track = track_of(cues)
   with_tool(() => {
     expect run_command("- {options}", input: script) == CommandResult { stdout: track, stderr }
   })
@@ -827,4 +833,33 @@ test "a style's name means the same in one word or two" with scenarios {
       (10000, 11000, "Goodbye."),
     ],
   )
+}
+
+test "a speaker called T.S. keeps his lines" with scenarios {
+  script = """
+    [Events]
+    Format: Start, End, Style, Name, Text
+    Dialogue: 0:00:01.00,0:00:03.00,Default,T.S.,Wait for me!
+    Dialogue: 0:00:01.00,0:00:03.00,Default,Brodie,No.\\NWe're late.
+    Dialogue: 0:00:04.00,0:00:05.00,Default,T's,Me too.
+    Dialogue: 0:00:05.00,0:00:06.00,Default,T-S,Hurry!
+    Dialogue: 0:00:06.00,0:00:07.00,Default,ts,Exit
+    Dialogue: 0:00:07.00,0:00:08.00,Default,TS1,Tickets
+    Dialogue: 0:00:08.00,0:00:09.00,Default,Sign 2,Closed
+    Dialogue: 0:00:09.00,0:00:10.00,Default,On-screen,Platform
+    """
+
+  track = track_of([
+    (1000, 3000, "Wait for me!\nNo. We're late."),
+    (4000, 5000, "Me too."),
+    (5000, 6000, "Hurry!"),
+    (6000, 7000, "[Exit]"),
+    (7000, 8000, "[Tickets]"),
+    (8000, 9000, "[Closed]"),
+    (9000, 10000, "[Platform]"),
+  ])
+
+  with_tool(() => {
+    expect run_command("-", input: script) == CommandResult { stdout: track }
+  })
 }
