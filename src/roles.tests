@@ -105,3 +105,30 @@ test "a style's name means what its terms do, however they're spelled" (name: Na
       (Role.dialogue, Role.sign_by_tags)
     }
 }
+
+// What may stand in a label besides its letters.
+table Filler | text: Str {
+  point      | "."
+  space      | " "
+  apostrophe | "'"
+  hyphen     | "-"
+  digit      | "1"
+  middle_dot | "・"
+}
+
+fn filled(fillers: [Filler]) -> Text { fillers.map(filler => filler.text).join("") }
+
+test "an actor or an effect is TS just when nothing stands between its letters" (
+  before: List<Filler>,
+  between: List<Filler>,
+  after: List<Filler>,
+) {
+  expected = if between.is_empty() { Role.sign } else { Role.dialogue }
+  for (t, s) in [("T", "S"), ("T", "s"), ("t", "S"), ("t", "s")] {
+    label = "{filled(before)}{t}{filled(between)}{s}{filled(after)}"
+    expect role("Default", actor: label) == expected
+    expect role("Default", effect: label) == expected
+  }
+
+  expect role("Default", actor: "{filled(before)}On{filled(between)}screen{filled(after)}") == :sign
+}
