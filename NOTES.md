@@ -33,7 +33,7 @@ Reading
 
 Signs and dialogue, where the first rule that applies decides
 - `--sign-style` and `--dialogue-style` match a style's whole name, in any case.
-- It's a sign if its actor or effect is Sign, TS, Typeset or Onscreen, or its effect is a banner or a scroll.
+- It's a sign if its actor or effect is Sign, TS, Typeset or Onscreen, or its effect is a banner or a scroll. Only the field's letters count, as in `TS1` or `On-screen`, but nothing may stand between the two of TS.
 - It's a sign if its style's name has one of those words, or a Title that doesn't come just after Sub.
 - In a style that's named for dialogue, such as Default, Main or Flashback, it's a sign if it has `\move`, or `\pos` along with a rotation, slant, clip, font or size.
 - In any other style, it's a sign if it has `\pos` or `\move`.

@@ -76,7 +76,8 @@ fn is_labeled_sign(field: Str) -> Bool {
     if unicode.is_letter(c) { letters.push_char(c.lower_ascii()) }
   }
 
-  sign_words.has(letters)
+  // With anything between them, these two are someone's initials.
+  if letters == "ts" { field.lower_ascii().contains("ts") } else { sign_words.has(letters) }
 }
 
 fn is_scrolling(effect: Str) -> Bool {
