@@ -863,3 +863,53 @@ test "a speaker called T.S. keeps his lines" with scenarios {
     expect run_command("-", input: script) == CommandResult { stdout: track }
   })
 }
+
+test "a speaker's own dash stays with their first word" with scenarios {
+  (options, first) = each(("--dashes", "-Has"), ("", "Has"))
+  expect_run(
+    "--width 42 {options}",
+    [
+      (1000, 3000, "Default", "Has anyone seen the keys to the car?"),
+      (1000, 3000, "Default", "- No, not since you drove home last Sunday."),
+    ],
+    [
+      (
+        1000,
+        3000,
+        "{first} anyone seen the keys to the car?\n- No, not since you drove home last Sunday.",
+      ),
+    ],
+    stderr: "subflat: cue 1 is 43 columns wide (script lines: 3, 4)\n",
+  )
+}
+
+test "so does a dash that starts a later line, but not one inside a line" with scenarios {
+  expect_run(
+    "--width 21",
+    [
+      (1000, 3000, "Default", `- Is this ours?\N- No, run\Nfor it now!`),
+      (4000, 6000, "Default", `– Is this ours?\N— No, run\Nfor it now!`),
+      (7000, 9000, "Default", "Wait for us - we cannot run"),
+    ],
+    [
+      (1000, 3000, "- Is this ours?\n- No, run for it now!"),
+      (4000, 6000, "– Is this ours?\n— No, run for it now!"),
+      (7000, 9000, "Wait for us -\nwe cannot run"),
+    ],
+  )
+}
+
+test "a dash and its word are one word for signs and warnings, but not in a sign" with scenarios {
+  expect_run(
+    "--width 7 --lines 3",
+    [
+      (0, 1000, "Default", "- Hurry!"),
+      (0, 1000, "Sign", "Exit"),
+      (2000, 3000, "Sign", `Go\N- Closed`),
+    ],
+    [(0, 1000, "- Hurry!"), (2000, 3000, "[Go\n-\nClosed]")],
+    stderr: "subflat: cue 1 is 8 columns wide (script lines: 3)\n"
+      + "subflat: these signs gave way:\n{list_header}"
+      + "00:00:00,000\t00:00:01,000\twhole\t4\tExit\n",
+  )
+}
