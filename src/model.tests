@@ -42,6 +42,8 @@ table Phrase | source: Str                 | text: Str {
   hyphened   | `-Stop`                     | "-Stop"
   en_dashed  | `{\i1}– Why\Nnot`           | "– Why\nnot"
   em_dashed  | `—and me`                   | "—and me"
+  exchange   | `- Go - on\N— Never`        | "- Go - on\n— Never"
+  lone_dash  | `Go --> on\N-\N- Back`      | "Go --> on\n-\n- Back"
 }
 
 fn Phrase.words(self) -> Text { @text.replace("\n", " ") }
@@ -249,21 +251,29 @@ fn Screen.has(self, phrase: Phrase) -> Bool { (@speech + @signs).any(run => run.
 // Wraps each line of the texts separately, as it's written. Returns none if they don't all fit.
 fn Room.fit(self, texts: [Text]) -> List<Text>? {
   lines = texts.flat_map(text => text.replace("-->", "->").lines().map(line => copy line))
-  wrap_slowly(lines, @width, @lines)
+  (try wrap_slowly(lines, @width, @lines)).map(line => line.replace("~", " "))
 }
 
 fn in_brackets(text: Str) -> Text {
   if text.starts_with("[") { text } else { "[{text}]" }
 }
 
-// Each speaker's text, with its own breaks.
+// Each speaker's text, with its own breaks. A ~ stands for a space that wrapping can't break at.
 fn Screen.speakers(self, room: Room) -> List<Text> {
   @speech.map(run => {
-    has_own = run.phrase is :hyphened | :en_dashed | :em_dashed
+    has_own = run.phrase is :hyphened | :en_dashed | :em_dashed | :exchange
     dash = if room.dashes and @speech.size > 1 and not has_own { "-" } else { "" }
-    "{dash}{run.phrase.text}"
+    lines = run.phrase.text.lines().map(line => match line.cut(' ') {
+      ("-" | "–" | "—", some(rest)) => "{line.cut(' ').0}~{rest}"
+      else => copy line
+    })
+
+    "{dash}{lines.join("\n")}"
   })
 }
+
+// A dash that had a line to itself stays with the next word too.
+fn on_one_line(speech: Str) -> Text { speech.replace("\n-\n", " -~").replace("\n", " ") }
 
 // The dialogue with its own breaks, below signs that may have given up theirs.
 fn Screen.texts(self, room: Room, signs_keep_breaks: Bool) -> List<Text> {
@@ -301,7 +311,7 @@ fn Screen.lines(self, room: Room) -> List<Text> {
   if room.fit(@texts(room, signs_keep_breaks: true)) is some(lines) { return lines }
   if room.fit(@texts(room, signs_keep_breaks: false)) is some(lines) { return lines }
 
-  speech = @speakers(room).map(text => text.replace("\n", " "))
+  speech = @speakers(room).map(text => on_one_line(text))
   last = min(speech.size, room.lines) - 1
   room.fit(speech[..last] + [speech[last..].join(" / ")])
     else room.fit([speech.join(" / ")])
@@ -387,6 +397,7 @@ test "the track and the list match the model" (stills: List<Still>, max_lines: L
 
 type WordyPhrase = Phrase
   where it is :stop | :two_lines | :long | :uneven | :question | :japanese | :arrow | :bracketed
+    or it is :exchange | :lone_dash
 
 data Wordy { is_sign: Bool, phrase: WordyPhrase, start: Beat, length: Beats }
 type Wordies = List<Wordy> where it.size <= 8
@@ -437,6 +448,53 @@ test "a sign has just the room beside dashes that the model gives it" with scena
   ]
 
   compare_with_model(events, each(3, 4), width: each(5..=20), dashes: true)
+}
+
+// How a line of speech starts. Every dash here is a speaker's, and has a word after it.
+table Opening   | source: Str {
+  bare          | ""
+  hyphen        | "- "
+  en_dash       | `{\i1}–\h`
+  em_dash       | "— "
+  after_hidden  | `{\alpha&HFF&}So {\r}- `
+  before_hidden | `-{\alpha&HFF&}so{\r} `
+  mark          | "\u{200F} "
+  after_mark    | "\u{202B} - "
+  before_mark   | "-\u{200F} "
+  before_marks  | "- \u{200F} \u{200B} "
+  after_soft    | "\u{AD}- "
+}
+
+table Saying | source: Str {
+  short      | "No."
+  long       | "Unbelievable, is it"
+  japanese   | "東京駅前"
+}
+
+type Turn = List<(Opening, Saying)> where 1 <= it.size <= 3
+type Turns = List<Turn> where it.size <= 3
+
+test "no line ends with a speaker's dash" (
+  turns: Turns,
+  max_lines: Lines,
+  width: Columns,
+  dashes: Bool,
+) with scenarios {
+  var script = "[Events]\nFormat: Start, End, Text\n"
+  for turn in turns {
+    lines = turn.map(((opening, saying)) => "{opening.source}{saying.source}")
+    script.add("Dialogue: 0:00:00.00,0:00:01.00,{lines.join(`\N`)}\n")
+  }
+
+  options = "--lines {max_lines} --width {width}{if dashes { " --dashes" } else { "" }}"
+  scenarios.run(main.main, autostart: false, () => {
+    outcome = run_command("- {options}", input: script)
+    expect outcome.exit_code == 0
+    for line in outcome.stdout.lines() {
+      last_seen = line.char_list().last_where(c => c is not ' ' | '\u{200B}' | '\u{200F}')
+      expect last_seen is not some('-' | '–' | '—')
+    }
+  })
 }
 
 // A frame's phrase comes from its reel's theme, so that most frames have to do with the one before.
