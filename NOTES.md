@@ -1,7 +1,7 @@
 # Notes
 
 ## Open questions
-None.
+- **Is a dash that follows a soft hyphen or a Hangul filler kept with its word?** Those aren't invisible to wrapping, but `--dashes` takes the dash after them for the speaker's own. So it's kept, by rule 15.
 
 ## Rules that must always hold
 1. Cues never overlap: each one ends before the next begins, or just as it does.
@@ -18,6 +18,7 @@ None.
 12. No line is wider than `--width`, except in a cue whose dialogue fits in none of the layouts. Just those cues get a warning.
 13. Wrapping changes nothing in a text but its spaces and breaks.
 14. With `--dashes`, every speaker in a cue that has two or more starts with a dash, and no other text gains one.
+15. Wrapping never parts a speaker's dash from the word after it.
 
 ## Other rules
 Reading
@@ -76,6 +77,8 @@ Dashes, which are only added with `--dashes`
 Wrapping, which only happens with `--width`
 - A line is measured as it's written, with its brackets, dashes and respellings, in a terminal's columns. A wide character takes two, a combining mark none, and an emoji that's made of several characters two in all.
 - A line may break at a space, which is dropped, or between two wide characters if neither is Hangul. It never breaks just before one of `/!?:;»、。，！？」』）`, or just after one of `«「『（`, even at a space.
+- Nor does it break between a `-`, `–` or `—` that starts any of an event's lines of dialogue, as they're shown, and the next word that can be seen. The space stays, and the two count as one word for layouts, for the lines left to signs and for warnings. Other dashes, and those in signs, wrap like any word.
+- A dash that an event puts on a line of its own stays there in layout 1. In the others it stays with the next line's first word.
 - A character is never parted from its marks, or an emoji from the rest of it. The first character of such a group says whether it's wide.
 - A text takes the fewest lines that fit. Of the ways to do that, it takes the one whose widest line is narrowest, and on a tie each break comes as early as it can.
 - Invisible characters never get a line to themselves. They join the line next to them, without their spaces, and still count as a line when a layout is chosen. If a stray variation selector so turns a symbol into an emoji, and the line no longer fits, the cue gets a warning.

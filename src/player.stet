@@ -2,7 +2,7 @@
 import unicode
 import ./caption { Caption, are_lines, is_line }
 import ./lookalikes { are_tag_free, is_tag_free }
-import ./wrapping { Width, lines_needed }
+import ./wrapping { Ties, Width, is_blank, lines_needed }
 
 // How many lines the player can show at once.
 pub type LineLimit = Int where it >= 1
@@ -25,7 +25,10 @@ fn height_of(lines: [Text], width: Width) -> Size? {
   claim if result is some(height) { height >= lines.size }
 
   var height: Size = 0
-  for line in lines { height += try lines_needed(shorten_arrows(line), width) }
+  for line in lines {
+    height += try lines_needed(shorten_arrows(line), width, tie_dashes([line]))
+  }
+
   height
 }
 
@@ -66,8 +69,35 @@ pub fn starts_with_dash(text: Str) -> Bool {
   claim if text.starts_with("-") or text.starts_with("–") or text.starts_with("—") { result }
   claim if text.size > 0 and text[0] is '!'..='~' { result == (text[0] == '-') }
 
-  text.chars.first_where(c => c != ' ' and not unicode.is_default_ignorable(c))
-    is some('-' | '–' | '—')
+  after_dash(text) is not none
+}
+
+// Returns the rest of a text that starts with a dash.
+fn after_dash(text: Str) -> Str? {
+  var (_, rest) = unicode.split_prefix_where(text, c => c == ' ' or unicode.is_default_ignorable(c))
+  if rest.next_char() is some('-' | '–' | '—') { rest } else { none }
+}
+
+// Ties each dash that starts one of the lines to the next word that can be seen, even if that's on
+// a later line.
+pub fn tie_dashes(lines: [Str]) -> Ties {
+  var ties = Ties(), number: Size = 0, is_after_dash = false
+  for line in lines {
+    var is_before_dash = starts_with_dash(line)
+    for word in line.split(' ') {
+      if is_after_dash { ties.add(number) }
+      if is_before_dash and after_dash(word) is some(rest) {
+        is_before_dash = false
+        is_after_dash = is_blank(rest)
+      } else {
+        is_after_dash = is_after_dash and is_blank(word)
+      }
+
+      number += 1
+    }
+  }
+
+  ties
 }
 
 // It's the same speech, with a hyphen before its first line unless that has a dash already.

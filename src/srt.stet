@@ -4,10 +4,12 @@ part proofs/srt
 import unicode
 import ./caption { Caption, are_lines, is_line }
 import ./lookalikes { are_tag_free, is_tag_free, joined_is_tag_free }
-import ./player { LineLimit, Player, bracket, in_brackets, shorten_arrows, without_dashes }
+import ./player {
+  LineLimit, Player, bracket, in_brackets, shorten_arrows, tie_dashes, without_dashes,
+}
 import ./timeline { Cue, signs_fit }
 import ./timing
-import ./wrapping { Wrapped, have_no_arrow, letters_of, without_spaces }
+import ./wrapping { Ties, Wrapped, have_no_arrow, letters_of, without_spaces }
 
 spec fn has_no_tags(cue: Cue) -> Bool {
   (every caption in cue.dialogue { is_tag_free(caption.words) })
@@ -156,6 +158,11 @@ spec fn is_laid_out(lines: [Text], cue: Cue, player: Player) -> Bool {
 // In order of preference. A cue that has signs always fits in one of the first two.
 type Layout = own_breaks | fewer_breaks | run_on
 
+// How many speakers may start a line. Each later one follows a slash.
+fn Layout.max_speakers(self, max_lines: LineLimit) -> LineLimit {
+  if self is :run_on { 1 } else { max_lines }
+}
+
 // Uses the first layout that fits the player. If none does, it's the first of those that would fit
 // the narrowest player that has as many lines.
 fn lay_out(cue: Cue, player: Player) -> List<Text> {
@@ -172,7 +179,7 @@ fn lay_out(cue: Cue, player: Player) -> List<Text> {
     proof read_out_contains(texts, "-->")
     prove if not read_out(texts).contains("-->") { written == texts }
     width = player.width else return written
-    wrapped = wrapping.fit(written, width, player.lines)
+    wrapped = wrapping.fit(written, width, player.lines, ties_in(cue, layout, player.lines))
     proof still_says(wrapped.lines, written, read_out(texts), player)
     if wrapped.width == width { return wrapped.lines }
 
@@ -201,7 +208,7 @@ fn arrange(cue: Cue, layout: Layout, max_lines: LineLimit) -> List<Text> {
   claim if has_no_tags(cue) { are_tag_free(result) }
 
   if cue.signs.is_empty() and layout is not :own_breaks {
-    return squeeze(cue.dialogue, if layout is :run_on { 1 } else { max_lines })
+    return squeeze(cue.dialogue, layout.max_speakers(max_lines))
   }
 
   var speech = List<Text>()
@@ -234,6 +241,18 @@ fn arrange(cue: Cue, layout: Layout, max_lines: LineLimit) -> List<Text> {
 
   proof read_out_join(notices, speech)
   notices + speech
+}
+
+// The words that stay with a speaker's dash, among those that `arrange` gives. Only the speakers'
+// own lines show which dashes are theirs. A sign's dash is never first, since its bracket is.
+fn ties_in(cue: Cue, layout: Layout, max_lines: LineLimit) -> Ties {
+  var lines = cue.signs.flat_map(sign => bracket([sign.words]))
+  for at, speech in cue.dialogue {
+    if at >= layout.max_speakers(max_lines) { lines.push("/") }
+    lines.extend(speech.lines)
+  }
+
+  tie_dashes(lines)
 }
 
 fn in_order(signs: [Caption]) -> List<Caption> {

@@ -16,6 +16,10 @@ pub spec fn have_no_arrow(texts: [[u8]]) -> Bool {
   every text in texts { not text.contains("-->") }
 }
 
+// The words that no line may break before. They're numbered from 0, through all the texts that are
+// wrapped together, and each space starts another.
+pub type Ties = Set<Size>
+
 // A part of a text that no break may cut. It starts at a byte, and lies between two columns.
 type Piece { start: Size, left: Size, right: Size }
 
@@ -43,18 +47,21 @@ fn for_each_cluster(word: Str, visit: fn(Str, Int)) {
   for cluster in unicode.graphemes(word) { visit(cluster, unicode.display_width(cluster)) }
 }
 
-fn pieces_of(text: Str) -> List<Piece> {
+fn pieces_of(text: Str, is_tied: fn(Size) -> Bool) -> List<Piece> {
   claim result.size > 0
 
   var pieces: List<Piece> = [Piece { start: 0, left: 0, right: 0 }]
   var at: Size = 0, column: Size = 0, before = ' '
   pieces.reserve(text.size / 3)
-  for word in text.split(' ') {
+  for number, word in text.split(' ') {
     word_start = at
     for_each_cluster(word, (cluster, columns) => {
       first = cluster.chars.first() else return
       right = column + columns
-      if at > 0 and may_break(before, first, is_at_space: at == word_start) {
+      is_at_space = at == word_start
+      if at > 0
+          and may_break(before, first, is_at_space)
+          and not (is_at_space and is_tied(number)) {
         pieces.push(Piece { start: at, left: column, right })
       } else {
         pieces[pieces.size - 1].right = right
@@ -151,7 +158,7 @@ fn wrap(text: Str, pieces: [Piece], width: Int) -> List<Text> {
 }
 
 // It has only spaces, and characters such as a zero-width space, which a player may trim.
-fn is_blank(text: Str) -> Bool {
+pub fn is_blank(text: Str) -> Bool {
   claim if result { is_beyond_ascii(without_spaces(text)) }
   claim if text.is_empty() { result }
 
@@ -201,11 +208,11 @@ fn cut(text: Str, ends: [Size]) -> List<Text> {
 }
 
 // How many lines the text takes when it's wrapped, or none if part of it is too wide for any.
-pub fn lines_needed(text: Str, width: Width) -> Size? {
+pub fn lines_needed(text: Str, width: Width, ties: Ties = Set()) -> Size? {
   claim result != 0
 
   if unicode.display_width(text) <= width { return 1 }
-  pieces = pieces_of(text)
+  pieces = pieces_of(text, word => ties.has(word))
   if widest_piece(pieces) <= width { count_lines(pieces, width) } else { none }
 }
 
@@ -214,7 +221,7 @@ pub data Wrapped { lines: List<Text>, width: Int }
 
 // Wraps each text separately. If they don't fit in `max_lines` at this width, they're wrapped for
 // the least width at which they do.
-pub fn fit(texts: [Text], width: Width, max_lines: Int) -> Wrapped {
+pub fn fit(texts: [Text], width: Width, max_lines: Int, ties: Ties = Set()) -> Wrapped {
   proved require texts.size <= max_lines and are_lines(texts) and have_no_arrow(texts)
   claim texts.size <= result.lines.size <= max_lines
 
@@ -229,7 +236,12 @@ pub fn fit(texts: [Text], width: Width, max_lines: Int) -> Wrapped {
     return Wrapped { lines: copy texts, width }
   }
 
-  pieces = texts.map(text => pieces_of(text))
+  var pieces = List<List<Piece>>(), first_word: Size = 0
+  for text in texts {
+    pieces.push(pieces_of(text, word => ties.has(first_word + word)))
+    first_word += text.count(" ") + 1
+  }
+
   var low: Int = width, high: Int = width
   for at, ones in pieces {
     invariant every done in pieces[..at] { done.size > 0 and done[done.size - 1].right <= high }

@@ -30,6 +30,13 @@ test "some marks stay with what's before them, and some with what follows" {
   expect wrapped("駅。{gap}「駅", 4) == "駅。|「駅"
 }
 
+test "a tied word stays with the one before, but can still break between wide characters" {
+  expect fit(["a b", "c d e"], 3, 9, Set.of([4])).lines == ["a b", "c", "d e"]
+  expect fit(["a b", "c d e"], 3, 9, Set.of([3])).lines == ["a b", "c d", "e"]
+  expect fit(["- 駅前"], 4, 9, Set.of([1])).lines == ["- 駅", "前"]
+  expect lines_needed("- ab", 3) == 2 and lines_needed("- ab", 3, Set.of([1])) is none
+}
+
 test "texts that don't fit are wrapped for the least width at which they do" {
   expect fit(["abcdef g h", "i j k l"], 2, max_lines: 4)
     == Wrapped { lines: ["abcdef", "g h", "i j", "k l"], width: 6 }
