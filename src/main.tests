@@ -913,3 +913,41 @@ test "a dash and its word are one word for signs and warnings, but not in a sign
       + "00:00:00,000\t00:00:01,000\twhole\t4\tExit\n",
   )
 }
+
+test "copies of a Japanese line appear once, whatever their breaks" with scenarios {
+  expect_run(
+    "--dashes",
+    [
+      (1000, 3000, "Default", `今日は\Nいい天気ですね`),
+      (1000, 3000, "Default", "今日はいい天気ですね"),
+      (4000, 5000, "Sign", "本日休業"),
+      (4000, 5000, "Sign", `本日\N休業`),
+      (6000, 7000, "Sign", `立入\N禁止`),
+      (6000, 7000, "Default", "立入禁止"),
+      (8000, 9000, "Default", "아버지가 방에"),
+      (8000, 9000, "Default", "아버지 가방에"),
+    ],
+    [
+      (1000, 3000, "今日は\nいい天気ですね"),
+      (4000, 5000, "[本日休業]"),
+      (6000, 7000, "立入禁止"),
+      (8000, 9000, "-아버지가 방에\n-아버지 가방에"),
+    ],
+  )
+}
+
+test "so do its layers, even if one of them turns" with scenarios {
+  expect_run(
+    "--dashes",
+    [
+      (1000, 3000, "Default", `今日は\N{\alpha&HFF&}いい{\alpha&H00&}天気ですね`),
+      (
+        1000,
+        3000,
+        "Default",
+        `{\pos(1,2)\frz3\alpha&HFF&}今日は{\alpha&H00&}いい{\alpha&HFF&}天気ですね`,
+      ),
+    ],
+    [(1000, 3000, "今日は\nいい天気ですね")],
+  )
+}
