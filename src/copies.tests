@@ -1,0 +1,98 @@
+// Runs the whole command on scripts that differ only in the spaces and breaks between their wide
+// characters. The outputs may differ in those, and in nothing else.
+import server/scenarios { run_command }
+import ./main
+
+table Space | source: Str {
+  nothing   | ""
+  plain     | " "
+  wide      | "\u{3000}"
+  broken    | `\N`
+}
+
+type Spacing = [Space; 3]
+const unspaced: Spacing = [:nothing; 3]
+
+// The text has a bar wherever it may have a space.
+fn spaced(text: Str, spacing: Spacing) -> Text {
+  var source = ""
+  for at, part in text.split('|') {
+    if at > 0 { source.add(spacing[at - 1].source) }
+    source.add(part)
+  }
+
+  source
+}
+
+fn row(start: Int, end: Int, style: Str, text: Str) -> Text {
+  times = [start, end].map(tenths => "0:00:{(tenths / 10).zero_pad(2)}.{tenths % 10}")
+  "Dialogue: {times.join(",")},{style},{text}\n"
+}
+
+// The cues, with no spaces or breaks in them. No sign has to give way in so many lines.
+fn cues_for(rows: [Text]) -> List<Text> {
+  script = "[Events]\nFormat: Start, End, Style, Text\n" + rows.join("")
+  outcome = run_command("- --dashes --lines 999", input: script)
+  expect outcome.exit_code == 0 and outcome.stderr == ""
+  outcome.stdout.split_text("\n\n").map(cue => cue.replace(" ", "").replace("\n", ""))
+}
+
+table Line    | source: Str {
+  whole       | "今|日は|晴|れ"
+  front       | `今|日は|{\alpha&HFF&}晴|れ`
+  back        | `{\alpha&HFF&}今|日は|{\r}晴|れ`
+  moving_back | `{\move(1,2,3,4)\alpha&HFF&}今|日は|{\r}晴|れ`
+  marked      | "か\u{3099}|き、|👍🏽|Ａ"
+}
+
+// Times are in half seconds, so that no sign is a flash.
+type Time = Int where 0 <= it < 4
+data Event { is_sign: Bool, line: Line, spacing: Spacing, start: Time, length: Time }
+type Events = List<Event> where it.size <= 8
+
+fn Event.row(self, spacing: Spacing) -> Text {
+  style = if @is_sign { "Sign" } else { "Default" }
+  row(@start * 5, (@start + @length) * 5, style, spaced(@line.source, spacing))
+}
+
+test "spaces between wide characters don't change which events are copies or layers" (
+  events: Events,
+) with scenarios {
+  scenarios.run(main.main, autostart: false, () => {
+    expect cues_for(events.map(event => event.row(event.spacing)))
+      == cues_for(events.map(event => event.row(unspaced)))
+  })
+}
+
+table Step | source: Str {
+  first    | "残"
+  second   | "残|り"
+  typed    | "残|り|時|間"
+  one      | "残|り|時|間1"
+  twelve   | "残|り|時|間12"
+  hundreds | "残|り|時|間123"
+  nine     | "残|り|時|間9"
+}
+
+type Tenths = Int where 1 <= it <= 5
+data Frame { step: Step, length: Tenths, shadow: Spacing? }
+type Frames = List<Frame> where it.size <= 8
+
+// Each shadow is first in the script, so it's the copy that's shown.
+test "a copy with other spaces doesn't break up an animation" (frames: Frames, spacing: Spacing)
+    with scenarios {
+  var rows = List<Text>(), shadows = List<Text>(), start = 0
+  for frame in frames {
+    end = start + frame.length
+    rows.push(row(start, end, "Sign", spaced(frame.step.source, spacing)))
+    if frame.shadow is some(other) {
+      shadows.push(row(start, end, "Sign", spaced(frame.step.source, other)))
+    }
+
+    start = end
+  }
+
+  scenarios.run(main.main, autostart: false, () => {
+    expect cues_for(shadows + rows) == cues_for(rows)
+  })
+}
