@@ -2,6 +2,7 @@
 
 ## Open questions
 - **Is a dash that follows a soft hyphen or a Hangul filler kept with its word?** Those aren't invisible to wrapping, but `--dashes` takes the dash after them for the speaker's own. So it's kept, by rule 15.
+- **Do spaces between wide characters make a difference to whether one sign is a frame of another?** They do, since the owner only rules them out for copies and layers, and a frame is dropped with no row in the list. So a flash of `東京\N駅` isn't a frame of `東京駅前`. But they make none for a sign whose own copies differ in them, or the choice of a copy could break up an animation.
 
 ## Rules that must always hold
 1. Cues never overlap: each one ends before the next begins, or just as it does.
@@ -49,6 +50,8 @@ Layers of speech
 
 Copies and animation
 - Events with the same words that overlap or touch are copies, whatever their layers, styles and line breaks. So two people who say the same thing at once are shown once.
+- A break or a space between two wide characters, neither of them Hangul, makes no difference to whether events are copies or layers, or to whether dialogue has a sign's words. A character is wide just as it is for wrapping.
+- The copy that's shown keeps its own spaces and breaks.
 - Copies of a sign may also be up to 100 ms apart, and the gap is filled. If the gap holds a frame of the sign with other text, as when a counter goes 1, 2, 1, the three are frames in a row.
 - A sign that hides some letters is cut into stretches in which it shows the same ones. Stretches in a row that each last under half a second all show every letter that any of them, or the stretch on either side, shows. A gap of up to 100 ms is part of the stretch before it.
 - A sign of under half a second is a frame of the next if that one adds to its text, less a cursor, or changes only its numbers, and otherwise of the previous if it erases that one's end. So typed text is shown whole from its start, and a fast counter shows only its last value. Frames aren't listed.

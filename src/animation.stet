@@ -1,4 +1,5 @@
-// Collapses the frames of an animated sign into one caption that can be read.
+// Collapses the frames of an animated sign into one caption that can be read. The words that are
+// compared here are the signs' keys, so that it doesn't matter which copy of a frame is kept.
 part proofs/animation
 
 import ./caption {
@@ -22,6 +23,7 @@ type Animation {
   caption: Caption,
   is_settled: Bool,  // A frame has held its words long enough to be read, so none may replace them.
   is_erasure: Bool = false,  // It only looks like a step in a count, so it takes no part in one.
+  is_respaced: Bool = false,  // Its words have a copy with other spaces.
   has_counted: Bool = false,  // A number in it has changed, other than by being typed or erased.
   is_leftover: Bool = false,  // It's set between the two passes.
 }
@@ -65,14 +67,14 @@ spec fn is_step_toward(words: [u8], other: [u8]) -> Bool {
 spec fn is_part_of(part: Caption, whole: Caption, signs: [Caption]) -> Bool {
   whole.covers(part)
     or (whole.span.contains(part.span) and part.span.is_flash() and any other in signs {
-      whole.span.contains(other.span) and is_step_toward(part.words, other.words)
+      whole.span.contains(other.span) and is_step_toward(part.key, other.key)
     })
 }
 
 // The whole has the words of one of its parts, starts and ends with a part, and is never on screen
 // for more than 100 ms without one.
 spec fn is_made_of(whole: Caption, signs: [Caption]) -> Bool {
-  (any sign in signs { whole.covers(sign) })
+  (any sign in signs { whole.covers(sign) and sign.words == whole.words })
     and (any last in signs {
       is_part_of(last, whole, signs) and last.span.end == whole.span.end
     })
@@ -85,9 +87,9 @@ spec fn is_made_of(whole: Caption, signs: [Caption]) -> Bool {
     }
 }
 
-spec fn stays(captions: [Caption], words: Text, span: Span) -> Bool {
+spec fn stays(captions: [Caption], key: Text, span: Span) -> Bool {
   every time: Int {
-    if span.has(time) { shows(captions, words, time) }
+    if span.has(time) { shows(captions, key, time) }
   }
 }
 
@@ -95,13 +97,13 @@ pub fn collapse(signs: [Caption], handovers: Handovers = Map()) -> List<Caption>
   // A sign that lasts long enough to be read is never taken for a frame of another.
   claim every sign in signs {
     every time: Int {
-      if sign.span.has(time) and not sign.span.is_flash() { shows(result, sign.words, time) }
+      if sign.span.has(time) and not sign.span.is_flash() { shows(result, sign.key, time) }
     }
   }
 
   // Nor are words that stay that long, however many events they're cut into.
-  claim every words: Text, span: Span {
-    if not span.is_flash() and stays(signs, words, span) { stays(result, words, span) }
+  claim every key: Text, span: Span {
+    if not span.is_flash() and stays(signs, key, span) { stays(result, key, span) }
   }
 
   // No sign vanishes, except as a frame of another.
@@ -115,10 +117,12 @@ pub fn collapse(signs: [Caption], handovers: Handovers = Map()) -> List<Caption>
 
   frames = find_frames(signs, handovers)
   is_erasure = find_erasures(frames, signs)
+  is_respaced = find_respaced(frames, signs)
   singles = List.filled_by(frames.size, at => Animation {
     caption: frames[at],
     is_settled: not frames[at].span.is_flash(),
     is_erasure: is_erasure[at],
+    is_respaced: is_respaced[at],
   })
 
   followed = chain(singles, :forward, proof_only(signs))
@@ -133,10 +137,10 @@ pub fn collapse(signs: [Caption], handovers: Handovers = Map()) -> List<Caption>
   )
   prove every whole in wholes { is_made_of(whole, signs) }
 
-  prove every words: Text, span: Span {
-    if not span.is_flash() and stays(signs, words, span) { stays(wholes, words, span) }
+  prove every key: Text, span: Span {
+    if not span.is_flash() and stays(signs, key, span) { stays(wholes, key, span) }
   } by {
-    one_caption_stays(frames, words, span)
+    one_caption_stays(frames, key, span)
   }
 
   wholes
@@ -164,13 +168,28 @@ pub fn changes_in(gap: Span, words: Str, signs: [Caption]) -> Bool {
   from = signs.partition_point(sign => sign.span.start < gap.start)
   for sign in signs[from..] {
     if sign.span.start >= gap.end { break }
-    if sign.span.end <= gap.end
-        and (leads_to(words, sign.words) or is_start_of(sign.words, words)) {
+    if sign.span.end <= gap.end and (leads_to(words, sign.key) or is_start_of(sign.key, words)) {
       return true
     }
   }
 
   false
+}
+
+// For each frame, whether any of the signs that it's made of is written with other spaces.
+fn find_respaced(frames: [Caption], signs: [Caption]) -> List<Bool> {
+  var is_respaced = List.filled(frames.size, false)
+  if signs.all(sign => sign.words == sign.key) { return is_respaced }  // This is only for speed.
+
+  var by_key = List.filled_by(frames.size, at => at)
+  by_key.sort_by(at => (frames[at].key[..], frames[at].span.start))
+  for sign in signs {
+    place = (sign.key[..], sign.span.start)
+    own = by_key[by_key.partition_point(at => (frames[at].key[..], frames[at].span.end) <= place)]
+    if frames[own].words != sign.words { is_respaced[own] = true }
+  }
+
+  is_respaced
 }
 
 // For each frame, whether it's in a row of flashes that lose digits from the end, and go on to lose
@@ -184,7 +203,7 @@ fn find_erasures(frames: [Caption], signs: [Caption]) -> List<Bool> {
   var loses_text = List.filled(frames.size, false)
   for at, frame in reverse frames {
     index = shorter[at] else continue
-    (words, next) = (without_cursor(frame.words), frames[index])
+    (words, next) = (without_cursor(frame.key), frames[index])
     if not has_digit_at(words, words.size - 1) { continue }
     if erases_text(next, words) {
       loses_text[at] = true
@@ -196,7 +215,7 @@ fn find_erasures(frames: [Caption], signs: [Caption]) -> List<Bool> {
         followers(next, frames, frames_by_start).any(one => types_or_counts_on(next, frames[one]))
       loses_text[at] = not goes_on
         and followers(next, signs, signs_by_start)
-          .any(one => erases_text(signs[one], without_cursor(next.words)))
+          .any(one => erases_text(signs[one], without_cursor(next.key)))
     }
   }
 
@@ -214,11 +233,11 @@ fn find_erasures(frames: [Caption], signs: [Caption]) -> List<Bool> {
 // For a frame with a number, finds the nearest one after it that has only the start of its words.
 // Returns none if one that types or counts on is nearer.
 fn find_shorter(frame: Caption, frames: [Caption], by_start: [Int]) -> Int? {
-  if not frame.words.bytes.any(byte => byte.is_digit()) { return none }
-  words = without_cursor(frame.words)
+  if not frame.key.bytes.any(byte => byte.is_digit()) { return none }
+  words = without_cursor(frame.key)
   after = followers(frame, frames, by_start)
   found = try after
-    .filter(at => is_start_of(frames[at].words, words))
+    .filter(at => is_start_of(frames[at].key, words))
     .min_by(at => gap_between(frame.span, frames[at].span))
 
   gap = gap_between(frame.span, frames[found].span)
@@ -234,12 +253,12 @@ fn followers(frame: Caption, captions: [Caption], by_start: [Int]) -> List<Int> 
 }
 
 fn types_or_counts_on(frame: Caption, next: Caption) -> Bool {
-  leads_to(without_cursor(frame.words), without_cursor(next.words))
+  leads_to(without_cursor(frame.key), without_cursor(next.key))
 }
 
 // Whether the frame has the start of the words, and has lost more than digits of their last number.
 fn erases_text(frame: Caption, words: Str) -> Bool {
-  is_start_of(frame.words, words) and not differ_in_numbers(without_cursor(frame.words), words)
+  is_start_of(frame.key, words) and not differ_in_numbers(without_cursor(frame.key), words)
 }
 
 // A leftover only flashes the start of some text, just before or after a sign that has more of it.
@@ -254,11 +273,11 @@ fn mark_leftovers(take animations: List<Animation>, signs: [Caption]) -> List<An
   by_end = order_by(signs, span => span.end)
   for edit one in animations {
     if one.is_settled or one.has_counted { continue }
-    (words, span) = (one.caption.words[..], one.caption.span)
+    (words, span) = (one.caption.key[..], one.caption.span)
     goes_on = near(span.end, by_start, at => signs[at].span.start)
-      .any(at => follows(signs[at].span, span) and is_start_of(words, signs[at].words))
+      .any(at => follows(signs[at].span, span) and is_start_of(words, signs[at].key))
     erases = near(span.start, by_end, at => signs[at].span.end)
-      .any(at => follows(span, signs[at].span) and is_start_of(words, signs[at].words))
+      .any(at => follows(span, signs[at].span) and is_start_of(words, signs[at].key))
     one.is_leftover = goes_on or erases
   }
 
@@ -325,16 +344,20 @@ fn Animation.absorbs(self, other: Animation, pass: Pass) -> Bool {
   claim if result { may_absorb(self, other) }
 
   (kept, lost) = (@caption, other.caption)
-  not other.is_settled and match pass {
+  is_step = not other.is_settled and match pass {
     :forward => follows(kept.span, lost.span)
       and if @is_erasure or other.is_erasure {
-        is_start_of(lost.words, kept.words)
+        is_start_of(lost.key, kept.key)
       } else {
-        leads_to(lost.words, kept.words)
+        leads_to(lost.key, kept.key)
       }
     :leftovers =>
-      other.is_leftover and meet(kept.span, lost.span) and is_start_of(lost.words, kept.words)
+      other.is_leftover and meet(kept.span, lost.span) and is_start_of(lost.key, kept.key)
   }
+
+  // A frame is dropped with no row in the list, so its spaces have to fit too, unless they're only
+  // those of one copy among several.
+  is_step and (@is_respaced or other.is_respaced or leads_to(lost.words, kept.words))
 }
 
 fn gap_between(earlier: Span, later: Span) -> Int { (later.start - earlier.end).abs() }
@@ -361,11 +384,12 @@ fn Animation.absorb(self, other: Animation, signs: ProofOnly<[Caption]>) -> Anim
   }
 
   line_number = if lost.span.start < kept.span.start { lost.line_number } else { kept.line_number }
-  is_count = not is_start_of(lost.words, kept.words) and not is_start_of(kept.words, lost.words)
+  is_count = not is_start_of(lost.key, kept.key) and not is_start_of(kept.key, lost.key)
   Animation {
     caption: Caption(span, kept.lines, line_number),
     is_settled: @is_settled,
     is_erasure: @is_erasure,
+    is_respaced: @is_respaced,
     has_counted: @has_counted or other.has_counted or is_count,
     is_leftover: @is_leftover,
   }

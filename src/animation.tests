@@ -83,6 +83,12 @@ test "a flash isn't a frame just because a sign beside it starts with its words"
   expect collapsed([(0, 400, "Room 10"), (0, 400, "Room 1")]) == ["0-400 Room 10", "0-400 Room 1"]
 }
 
+test "a flash with other spaces is only a frame if a copy is spaced to fit" {
+  flash: Rows = [(0, 100, "東京|駅"), (100, 1000, "東京駅前")]
+  expect collapsed(flash) == ["0-100 東京|駅", "100-1000 東京駅前"]
+  expect collapsed(flash + [(100, 1000, "東京|駅前")]) == ["0-1000 東京駅前"]
+}
+
 test "unrelated flashes are separate signs" {
   expect collapsed(frames_of(["Left", "Right"])) == ["0-40 Left", "40-80 Right"]
 }

@@ -1,4 +1,5 @@
 // Plain text with a time on screen, and the merging of its copies.
+import ./spacing { key_of }
 import ./timing { Span }
 
 // Text that can stand as one line of a cue, or one cell of a table. A blank line would end the cue.
@@ -13,39 +14,47 @@ pub spec fn are_lines(texts: [Text]) -> Bool {
 pub type Caption {
   pub span: Span,
   pub readonly lines: List<Text>,
-  pub readonly words: Text,  // Captions with the same words are copies.
+  pub readonly words: Text,  // The lines, as they're written on one.
+  pub readonly key: Text,    // Captions with the same key are copies, and count as the same words.
   pub line_number: Int,      // Where it first appears in the script.
 } where lines.size > 0
   // So what's claimed of a caption's words is true of the lines that are printed for it.
   claim @words == @lines.join(" ")
   claim are_lines(@lines) and is_line(@words)
+  claim @key == key_of(@words)
 
 pub fn Caption.new(span: Span, take lines: List<Text>, line_number: Int) -> Caption {
   require lines.size > 0
   proved require are_lines(lines)
   claim result.span == span and result.lines == old lines and result.line_number == line_number
 
-  Caption { span, words: lines.join(" "), lines, line_number }
+  words = lines.join(" ")
+  Caption { span, key: key_of(words), words, lines, line_number }
 }
 
 pub spec fn Caption.covers(self, other: Caption) -> Bool {
-  @words == other.words and @span.contains(other.span)
+  @key == other.key and @span.contains(other.span)
 }
 
 // They have the same words, and are on screen together for some time.
 pub spec fn Caption.meets(self, other: Caption) -> Bool {
-  @words == other.words and not @span.is_apart_from(other.span)
+  @key == other.key and not @span.is_apart_from(other.span)
 }
 
-pub spec fn shows(captions: [Caption], words: Text, time: Int) -> Bool {
-  any caption in captions { caption.words == words and caption.span.has(time) }
+pub spec fn shows(captions: [Caption], key: Text, time: Int) -> Bool {
+  any caption in captions { caption.key == key and caption.span.has(time) }
+}
+
+// The caption is written just as one of these is, with the same spaces.
+pub spec fn is_spelled_in(captions: [Caption], caption: Caption) -> Bool {
+  any one in captions { one.words == caption.words }
 }
 
 // No words are on screen twice at once.
 pub spec fn has_no_copies(captions: [Caption]) -> Bool {
   every i in 0..captions.size {
     every j in 0..captions.size {
-      if i != j and captions[i].words == captions[j].words {
+      if i != j and captions[i].key == captions[j].key {
         captions[i].span.end < captions[j].span.start
           or captions[j].span.end < captions[i].span.start
       }
@@ -55,7 +64,8 @@ pub spec fn has_no_copies(captions: [Caption]) -> Bool {
 
 // All of the whole's time is that of its copies among the captions, or a gap between two of them.
 pub spec fn is_merged_from(whole: Caption, captions: [Caption], max_gap: Int) -> Bool {
-  (any last in captions { whole.covers(last) and last.span.end == whole.span.end })
+  (any first in captions { whole.covers(first) and first.words == whole.words })
+    and (any last in captions { whole.covers(last) and last.span.end == whole.span.end })
     and every time: Int {
       if whole.span.has(time) {
         any caption in captions {
@@ -72,7 +82,7 @@ pub fn merge_copies(captions: [Caption], max_gap: Size) -> List<Caption> {
   merge_copies_across(captions, max_gap, (_, _) => true)
 }
 
-// The same, but a gap is only filled if `may_fill` says so of the words and the gap.
+// The same, but a gap is only filled if `may_fill` says so of the key and the gap.
 pub fn merge_copies_across(
   captions: [Caption],
   max_gap: Size,
@@ -85,15 +95,15 @@ pub fn merge_copies_across(
 
   claim every whole in result { is_merged_from(whole, captions, max_gap) }
 
-  claim every words: Text, time: Int {
-    if shows(captions, words, time) { shows(result, words, time) }
+  claim every key: Text, time: Int {
+    if shows(captions, key, time) { shows(result, key, time) }
   }
 
-  claim every words: Text, time: Int {
-    if max_gap == 0 and shows(result, words, time) { shows(captions, words, time) }
+  claim every key: Text, time: Int {
+    if max_gap == 0 and shows(result, key, time) { shows(captions, key, time) }
   }
 
-  sorted = captions.sorted_by(caption => (caption.words[..], caption.span.start))
+  sorted = captions.sorted_by(caption => (caption.key[..], caption.span.start))
   var merged = List<Caption>()
   for at, caption in sorted {
     invariant every done in sorted[..at] {
@@ -103,23 +113,23 @@ pub fn merge_copies_across(
     invariant every whole in merged { is_merged_from(whole, captions, max_gap) }
     invariant every earlier in merged {
       every later in sorted[at..] {
-        earlier.words < later.words
-          or (earlier.words == later.words and earlier.span.start <= later.span.start)
+        earlier.key < later.key
+          or (earlier.key == later.key and earlier.span.start <= later.span.start)
       }
     }
 
     invariant every j in 0..merged.size {
       every i in 0..j {
-        merged[i].words < merged[j].words
-          or (merged[i].words == merged[j].words and merged[i].span.end < merged[j].span.start)
+        merged[i].key < merged[j].key
+          or (merged[i].key == merged[j].key and merged[i].span.end < merged[j].span.start)
       }
     }
 
     if merged.last() is some(last)
-        and last.words == caption.words
+        and last.key == caption.key
         and caption.span.start - last.span.end <= max_gap
         and (caption.span.start <= last.span.end
-          or may_fill(last.words, Span { start: last.span.end, end: caption.span.start })) {
+          or may_fill(last.key, Span { start: last.span.end, end: caption.span.start })) {
       span = Span { start: last.span.start, end: max(last.span.end, caption.span.end) }
       merged[merged.size - 1].span = span
     } else {
@@ -136,8 +146,7 @@ pub type Showings { pub readonly captions: List<Caption> }
   claim every j in 0..@captions.size {
     every i in 0..j {
       (earlier, later) = (@captions[i], @captions[j])
-      earlier.words < later.words
-        or (earlier.words == later.words and earlier.span.end < later.span.start)
+      earlier.key < later.key or (earlier.key == later.key and earlier.span.end < later.span.start)
     }
   }
 
@@ -147,7 +156,7 @@ pub fn Showings.new(captions: [Caption]) -> Showings {
   }
 
   var merged = merge_copies(captions, max_gap: 0)
-  merged.sort_by(caption => (caption.words[..], caption.span.start))
+  merged.sort_by(caption => (caption.key[..], caption.span.start))
   Showings { captions: merged }
 }
 
@@ -156,9 +165,9 @@ pub fn Showings.meet(self, caption: Caption) -> Bool {
   claim result == any one in @captions { one.meets(caption) }
 
   at = @captions.partition_point(one => {
-    one.words < caption.words or (one.words == caption.words and one.span.end <= caption.span.start)
+    one.key < caption.key or (one.key == caption.key and one.span.end <= caption.span.start)
   })
 
   next = @captions.get(at) else return false
-  next.words == caption.words and next.span.start < caption.span.end
+  next.key == caption.key and next.span.start < caption.span.end
 }

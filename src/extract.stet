@@ -4,6 +4,7 @@ import ./layers { Layer }
 import ./markup { PlainText }
 import ./roles { Overrides, Role }
 import ./script { Event, Script }
+import ./spacing { key_of }
 import ./timing { Span }
 
 pub data Captions {
@@ -26,7 +27,7 @@ spec fn speaks_with(event: Event, layer: Layer, source: Script, overrides: Overr
   text = markup.strip(event.text, source.keeps_soft_breaks)
   text.lines.size > 0
     and roles.role_of(event, text, overrides) is :dialogue
-    and text.whole_lines.join(" ") == layer.caption.words
+    and key_of(text.whole_lines.join(" ")) == layer.caption.key
     and max(event.start, layer.caption.span.start) < min(event.end, layer.caption.span.end)
     and not (text.hidden.is_empty() and layer.hidden.is_empty())
 }

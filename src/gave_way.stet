@@ -7,22 +7,23 @@ import ./timing { Span }
 // A stretch of a sign's time in which the cues don't show it.
 pub data Absence { sign: Caption, span: Span }
 
-spec fn is_visible(cues: [Cue], words: Text, time: Int) -> Bool {
-  shows_sign(cues, words, time) or shows_dialogue(cues, words, time)
+spec fn is_visible(cues: [Cue], key: Text, time: Int) -> Bool {
+  shows_sign(cues, key, time) or shows_dialogue(cues, key, time)
 }
 
-spec fn is_listed(absences: [Absence], words: Text, time: Int) -> Bool {
-  any absence in absences { absence.sign.words == words and absence.span.has(time) }
+spec fn is_listed(absences: [Absence], key: Text, time: Int) -> Bool {
+  any absence in absences { absence.sign.key == key and absence.span.has(time) }
 }
 
 pub fn find(signs: [Caption], cues: [Cue]) -> List<Absence> {
   proved require are_in_order(cues)
 
   // The list has a sign for exactly the times when it should be on screen and isn't.
-  claim every words: Text, time: Int {
-    is_listed(result, words, time)
-      == (shows(signs, words, time) and not is_visible(cues, words, time))
+  claim every key: Text, time: Int {
+    is_listed(result, key, time) == (shows(signs, key, time) and not is_visible(cues, key, time))
   }
+
+  claim every absence in result { signs.has(absence.sign) }
 
   var absences = List<Absence>()
   for sign in signs { absences.append(absences_of(sign, cues)) }
@@ -33,10 +34,12 @@ pub fn find(signs: [Caption], cues: [Cue]) -> List<Absence> {
 
 fn absences_of(sign: Caption, cues: [Cue]) -> List<Absence> {
   proved require are_in_order(cues)
-  claim every words: Text, time: Int {
-    is_listed(result, words, time)
-      == (words == sign.words and sign.span.has(time) and not is_visible(cues, words, time))
+  claim every key: Text, time: Int {
+    is_listed(result, key, time)
+      == (key == sign.key and sign.span.has(time) and not is_visible(cues, key, time))
   }
+
+  claim every absence in result { absence.sign == sign }
 
   from = cues.partition_point(cue => cue.span.end <= sign.span.start)
   to = cues.partition_point(cue => cue.span.start < sign.span.end)
@@ -51,12 +54,12 @@ fn absences_of(sign: Caption, cues: [Cue]) -> List<Absence> {
       cues[i].span.end <= checked_to or not cues[i].shows_words_of(sign)
     }
 
-    invariant every words: Text, time: Int {
-      is_listed(absences, words, time)
-        == (words == sign.words
+    invariant every key: Text, time: Int {
+      is_listed(absences, key, time)
+        == (key == sign.key
           and sign.span.has(time)
           and time < checked_to
-          and not is_visible(cues, words, time))
+          and not is_visible(cues, key, time))
     }
 
     cue = cues[at]

@@ -28,11 +28,11 @@ pub fn stack(take layers: List<Layer>) -> List<Caption> {
   claim every time: Int { is_shown(result, time) == is_on(old layers, time) }
 
   var (captions, lines) = group(layers)
-  for _words, line in lines {
+  for _key, line in lines {
     invariant every time: Int {
       is_on(old layers, time)
         == (is_shown(captions, time)
-          or any words, left in lines { _rest.has(words) and is_on(left, time) })
+          or any key, left in lines { _rest.has(key) and is_on(left, time) })
     }
 
     captions.append(stack_line(line))
@@ -54,13 +54,13 @@ pub fn group(take layers: List<Layer>) -> (List<Caption>, Map<Text, List<Layer>>
 
   var lines = Map<Text, List<Layer>>()
   for layer in layers {
-    if not layer.hidden.is_empty() { lines.put(layer.caption.words, []) }
+    if not layer.hidden.is_empty() { lines.put(layer.caption.key, []) }
   }
 
   var captions = List<Caption>()
   captions.reserve(layers.size)
   for layer in take layers {
-    if edit lines.get(layer.caption.words) is some(line) {
+    if edit lines.get(layer.caption.key) is some(line) {
       if layer.hidden.is_empty() { captions.push(layer.caption) }
       line.push(layer)
     } else {

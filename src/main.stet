@@ -169,15 +169,6 @@ fn convert(take captions: extract.Captions, player: Player) -> Outputs {
   signs = merge_copies(lookalikes.replace_all(collapsed), max_gap: 0)
   cues = timeline.flatten(dialogue, signs, player)
 
-  // The cues only have words that went into them, so they have no tags.
-  prove every cue in cues {
-    every caption in cue.dialogue { timeline.shows_dialogue(cues, caption.words, cue.span.start) }
-  }
-
-  prove every cue in cues {
-    every sign in cue.signs { timeline.shows_sign(cues, sign.words, cue.span.start) }
-  }
-
   prove every sign in signs { lookalikes.is_tag_free(sign.words) }
   absences = gave_way.find(signs, cues)
   Outputs { track: srt.format(dashes.mark_speakers(cues, player), player), absences }

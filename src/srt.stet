@@ -7,9 +7,10 @@ import ./lookalikes { are_tag_free, is_tag_free, joined_is_tag_free }
 import ./player {
   LineLimit, Player, bracket, in_brackets, shorten_arrows, tie_dashes, without_dashes,
 }
+import ./spacing { without_spaces }
 import ./timeline { Cue, signs_fit }
 import ./timing
-import ./wrapping { Ties, Wrapped, have_no_arrow, letters_of, without_spaces }
+import ./wrapping { Ties, Wrapped, have_no_arrow, letters_of }
 
 spec fn has_no_tags(cue: Cue) -> Bool {
   (every caption in cue.dialogue { is_tag_free(caption.words) })

@@ -3,7 +3,7 @@
 // Time is first cut into slices, wherever a caption starts or ends. Each caption is then added to
 // the slices that it covers: dialogue always, and signs where lines are left. Neighbors that show
 // the same thing are joined into one cue.
-import ./caption { Caption, merge_copies, shows }
+import ./caption { Caption, is_spelled_in, merge_copies, shows }
 import ./player { Player }
 import ./timing { Span }
 
@@ -17,7 +17,7 @@ pub data Cue {
 pub fn Cue.is_empty(self) -> Bool { @dialogue.is_empty() and @signs.is_empty() }
 
 pub fn Cue.shows_words_of(self, caption: Caption) -> Bool {
-  @dialogue.any(one => one.words == caption.words) or @signs.any(one => one.words == caption.words)
+  @dialogue.any(one => one.key == caption.key) or @signs.any(one => one.key == caption.key)
 }
 
 fn Cue.can_take(self, sign: Caption, height: Size) -> Bool {
@@ -30,16 +30,16 @@ pub spec fn are_in_order(cues: [Cue]) -> Bool {
   }
 }
 
-pub spec fn has_words(captions: [Caption], words: Text) -> Bool {
-  any caption in captions { caption.words == words }
+pub spec fn has_words(captions: [Caption], key: Text) -> Bool {
+  any caption in captions { caption.key == key }
 }
 
-pub spec fn shows_dialogue(cues: [Cue], words: Text, time: Int) -> Bool {
-  any cue in cues { cue.span.has(time) and has_words(cue.dialogue, words) }
+pub spec fn shows_dialogue(cues: [Cue], key: Text, time: Int) -> Bool {
+  any cue in cues { cue.span.has(time) and has_words(cue.dialogue, key) }
 }
 
-pub spec fn shows_sign(cues: [Cue], words: Text, time: Int) -> Bool {
-  any cue in cues { cue.span.has(time) and has_words(cue.signs, words) }
+pub spec fn shows_sign(cues: [Cue], key: Text, time: Int) -> Bool {
+  any cue in cues { cue.span.has(time) and has_words(cue.signs, key) }
 }
 
 // Signs only get lines that the dialogue, with all its breaks, has left over.
@@ -81,12 +81,12 @@ spec fn has_spare_lines(slice: Cue, player: Player) -> Bool {
 pub spec fn has_no_repeats(cue: Cue) -> Bool {
   all_differ(cue.dialogue)
     and all_differ(cue.signs)
-    and every sign in cue.signs { not has_words(cue.dialogue, sign.words) }
+    and every sign in cue.signs { not has_words(cue.dialogue, sign.key) }
 }
 
 spec fn all_differ(captions: [Caption]) -> Bool {
   every j in 0..captions.size {
-    every i in 0..j { captions[i].words != captions[j].words }
+    every i in 0..j { captions[i].key != captions[j].key }
   }
 }
 
@@ -96,8 +96,8 @@ pub fn flatten(dialogue: [Caption], signs: [Caption], player: Player) -> List<Cu
   claim every cue in result { not cue.is_empty() }
 
   // Dialogue is visible for exactly its original times.
-  claim every words: Text, time: Int {
-    shows_dialogue(result, words, time) == shows(dialogue, words, time)
+  claim every key: Text, time: Int {
+    shows_dialogue(result, key, time) == shows(dialogue, key, time)
   }
 
   // Layered copies appear once.
@@ -108,8 +108,14 @@ pub fn flatten(dialogue: [Caption], signs: [Caption], player: Player) -> List<Cu
     signs_fit(cue, player.lines) and wrapped_signs_fit(cue, player)
   }
 
-  claim every words: Text, time: Int {
-    if shows_sign(result, words, time) { shows(signs, words, time) }
+  claim every key: Text, time: Int {
+    if shows_sign(result, key, time) { shows(signs, key, time) }
+  }
+
+  // The copy that's shown keeps its own spaces.
+  claim every cue in result {
+    (every one in cue.dialogue { is_spelled_in(dialogue, one) })
+      and every sign in cue.signs { is_spelled_in(signs, sign) }
   }
 
   speech = merge_copies(dialogue, max_gap: 0)
@@ -162,8 +168,8 @@ spec fn showing_at(captions: [Caption], time: Int) -> [Caption] {
 proof fn slices_show_exactly(slices: [Cue], dialogue: [Caption]) {
   require every caption in dialogue { is_cut_for(slices, caption.span) }
   require every slice in slices { slice.dialogue == showing_at(dialogue, slice.span.start) }
-  claim every words: Text, time: Int {
-    shows_dialogue(slices, words, time) == shows(dialogue, words, time)
+  claim every key: Text, time: Int {
+    shows_dialogue(slices, key, time) == shows(dialogue, key, time)
   }
 }
 
@@ -296,9 +302,9 @@ fn is_worth_showing(sign: Caption, opening: Span) -> Bool {
 fn join(slices: [Cue]) -> List<Cue> {
   proved require are_in_order(slices)
   claim are_in_order(result)
-  claim every words: Text, time: Int {
-    shows_dialogue(result, words, time) == shows_dialogue(slices, words, time)
-      and shows_sign(result, words, time) == shows_sign(slices, words, time)
+  claim every key: Text, time: Int {
+    shows_dialogue(result, key, time) == shows_dialogue(slices, key, time)
+      and shows_sign(result, key, time) == shows_sign(slices, key, time)
   }
 
   claim every cue in result {

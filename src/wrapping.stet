@@ -4,10 +4,9 @@ part proofs/wrapping
 import unicode
 import ./caption { are_lines, is_line }
 import ./lookalikes { are_tag_free, is_tag_free }
+import ./spacing { needs_no_space, without_spaces }
 
 pub type Width = Int where it >= 1
-
-pub spec fn without_spaces(text: [u8]) -> [u8] { text.filter(byte => byte != ' ') }
 
 // All that the texts have, in order, apart from their spaces and breaks.
 pub spec fn letters_of(texts: [[u8]]) -> [u8] { texts.flat_map(text => without_spaces(text)) }
@@ -28,11 +27,6 @@ fn clings_to_previous(c: Char) -> Bool {
 }
 
 fn clings_to_next(c: Char) -> Bool { c is '«' | '「' | '『' | '（' }
-
-// Korean is wide too, but has spaces between its words.
-fn needs_no_space(c: Char) -> Bool {
-  unicode.char_width(c) == 2 and unicode.script(c) is not :hangul
-}
 
 fn may_break(before: Char, after: Char, is_at_space: Bool) -> Bool {
   (is_at_space or (needs_no_space(before) and needs_no_space(after)))

@@ -7,7 +7,7 @@ spec fn Animation.holds(self, part: Caption, signs: [Caption]) -> Bool {
 }
 
 spec fn Animation.is_made_of(self, signs: [Caption]) -> Bool {
-  (any sign in signs { @caption.covers(sign) })
+  (any sign in signs { @caption.covers(sign) and sign.words == @caption.words })
     and (any last in signs { @holds(last, signs) and last.span.end == @caption.span.end })
     and every time: Int {
       if @caption.span.has(time) {
@@ -25,25 +25,25 @@ spec fn Animation.includes(self, other: Animation, signs: [Caption]) -> Bool {
 }
 
 spec fn may_absorb(kept: Animation, lost: Animation) -> Bool {
-  (words, span) = (lost.caption.words, lost.caption.span)
+  (key, span) = (lost.caption.key, lost.caption.span)
   not lost.is_settled
-    and (words == kept.caption.words or is_step_toward(words, kept.caption.words))
+    and (key == kept.caption.key or is_step_toward(key, kept.caption.key))
     and span.start <= kept.caption.span.end + 100
     and kept.caption.span.start <= span.end + 100
 }
 
 // Where no two copies touch, words that stay for a span do so in a single caption.
-proof fn one_caption_stays(captions: [Caption], words: Text, span: Span) {
+proof fn one_caption_stays(captions: [Caption], key: Text, span: Span) {
   require has_no_copies(captions)
-  claim if stays(captions, words, span) {
-    any one in captions { one.words == words and one.span.contains(span) }
+  claim if stays(captions, key, span) {
+    any one in captions { one.key == key and one.span.contains(span) }
   }
 
-  if stays(captions, words, span) {
+  if stays(captions, key, span) {
     prove every one in captions {
-      if one.words == words and one.span.has(span.start) { span.end <= one.span.end }
+      if one.key == key and one.span.has(span.start) { span.end <= one.span.end }
     } by {
-      prove if one.span.end < span.end { shows(captions, words, one.span.end) }
+      prove if one.span.end < span.end { shows(captions, key, one.span.end) }
     }
   }
 }
