@@ -2,9 +2,8 @@
 import ./caption { Caption, Showings }
 import ./layers { Layer }
 import ./markup { PlainText }
-import ./roles { Overrides, Role }
+import ./roles { Overrides }
 import ./script { Event, Script }
-import ./spacing { key_of }
 import ./timing { Span }
 
 pub data Captions {
@@ -13,29 +12,29 @@ pub data Captions {
   backward_lines: List<Int> = [],  // The lines of events with words that end before they start.
 }
 
-// The layer has the event's whole text and hidden letters, and its times and place in the script.
-spec fn is_layer_of(layer: Layer, event: Event, text: PlainText) -> Bool {
+// The layer has the event's whole text, hidden letters and role, and its times and place in the
+// script.
+spec fn is_layer_of(layer: Layer, event: Event, text: PlainText, overrides: Overrides) -> Bool {
   layer.caption.span.start == event.start
     and layer.caption.span.end == event.end
     and layer.caption.line_number == event.line_number
     and layer.caption.lines == text.whole_lines
     and layer.hidden == text.hidden
+    and layer.own_role == roles.role_of(event, text, overrides)
 }
 
-// The event is dialogue by itself, and the layer is part of its line.
-spec fn speaks_with(event: Event, layer: Layer, source: Script, overrides: Overrides) -> Bool {
-  text = markup.strip(event.text, source.keeps_soft_breaks)
-  text.lines.size > 0
-    and roles.role_of(event, text, overrides) is :dialogue
-    and key_of(text.whole_lines.join(" ")) == layer.caption.key
-    and max(event.start, layer.caption.span.start) < min(event.end, layer.caption.span.end)
-    and not (text.hidden.is_empty() and layer.hidden.is_empty())
+// It's a sign only by its tags, it overlaps what's dialogue by itself and has the same text, and
+// one of the two hides some of that.
+spec fn is_layer_of_speech(layer: Layer, dialogue: [Layer]) -> Bool {
+  layer.own_role is :sign_by_tags and any speech in dialogue {
+    speech.own_role is :dialogue
+      and speech.caption.meets(layer.caption)
+      and not (speech.hidden.is_empty() and layer.hidden.is_empty())
+  }
 }
 
-spec fn is_spoken(layer: Layer, role: Role, source: Script, overrides: Overrides) -> Bool {
-  role is :dialogue
-    or (role is :sign_by_tags
-      and any event in source.events { speaks_with(event, layer, source, overrides) })
+spec fn is_spoken(layer: Layer, dialogue: [Layer]) -> Bool {
+  layer.own_role is :dialogue or is_layer_of_speech(layer, dialogue)
 }
 
 pub fn captions(source: Script, overrides: Overrides) -> Captions {
@@ -43,13 +42,8 @@ pub fn captions(source: Script, overrides: Overrides) -> Captions {
   claim every event in source.events {
     text = markup.strip(event.text, source.keeps_soft_breaks)
     if text.lines.size > 0 and event.start < event.end {
-      role = roles.role_of(event, text, overrides)
-      (any layer in result.dialogue {
-        is_layer_of(layer, event, text) and is_spoken(layer, role, source, overrides)
-      })
-        or any layer in result.signs {
-          is_layer_of(layer, event, text) and not is_spoken(layer, role, source, overrides)
-        }
+      (any layer in result.dialogue { is_layer_of(layer, event, text, overrides) })
+        or any layer in result.signs { is_layer_of(layer, event, text, overrides) }
     }
   }
 
@@ -57,20 +51,20 @@ pub fn captions(source: Script, overrides: Overrides) -> Captions {
   claim every layer in result.dialogue {
     any event in source.events {
       text = markup.strip(event.text, source.keeps_soft_breaks)
-      text.lines.size > 0
-        and is_layer_of(layer, event, text)
-        and is_spoken(layer, roles.role_of(event, text, overrides), source, overrides)
+      text.lines.size > 0 and is_layer_of(layer, event, text, overrides)
     }
   }
 
   claim every layer in result.signs {
     any event in source.events {
       text = markup.strip(event.text, source.keeps_soft_breaks)
-      text.lines.size > 0
-        and is_layer_of(layer, event, text)
-        and not is_spoken(layer, roles.role_of(event, text, overrides), source, overrides)
+      text.lines.size > 0 and is_layer_of(layer, event, text, overrides)
     }
   }
+
+  // No speech, and no layer of it, is left among the signs, and nothing else is dialogue.
+  claim every layer in result.signs { not is_spoken(layer, result.dialogue) }
+  claim every layer in result.dialogue { is_spoken(layer, result.dialogue) }
 
   // Words that are skipped for their times are reported.
   claim every event in source.events {
@@ -80,7 +74,7 @@ pub fn captions(source: Script, overrides: Overrides) -> Captions {
     }
   }
 
-  var found = Captions {}, unsure = List<Layer>()
+  var found = Captions {}
   for event in source.events {
     text = markup.strip(event.text, source.keeps_soft_breaks)
     if text.lines.is_empty() or event.start == event.end { continue }
@@ -91,51 +85,46 @@ pub fn captions(source: Script, overrides: Overrides) -> Captions {
 
     caption =
       Caption(Span { start: event.start, end: event.end }, text.whole_lines, event.line_number)
-    layer = Layer { caption, hidden: text.hidden }
-    match roles.role_of(event, text, overrides) {
-      :dialogue => found.dialogue.push(layer)
-      :sign => found.signs.push(layer)
-      :sign_by_tags => unsure.push(layer)
-    }
+    own_role = roles.role_of(event, text, overrides)
+    layer = Layer { caption, hidden: text.hidden, own_role }
+    if own_role is :dialogue { found.dialogue.push(layer) } else { found.signs.push(layer) }
   }
 
-  settle(edit found.dialogue, edit found.signs, unsure)
+  move_layers_of_speech(edit found.signs, edit found.dialogue)
   found
 }
 
-// It overlaps dialogue that has the same text, and one of the two hides some of that.
-spec fn is_layer_among(layer: Layer, dialogue: [Layer]) -> Bool {
-  any speech in dialogue {
-    speech.caption.meets(layer.caption)
-      and not (speech.hidden.is_empty() and layer.hidden.is_empty())
-  }
-}
+fn move_layers_of_speech(edit signs: List<Layer>, edit dialogue: List<Layer>) {
+  proved require every speech in dialogue { speech.own_role is :dialogue }
+  claim signs == (old signs).filter(layer => not is_layer_of_speech(layer, old dialogue))
+  claim is_permutation(
+    dialogue,
+    old dialogue + (old signs).filter(layer => is_layer_of_speech(layer, old dialogue)),
+  )
 
-// Adds each sign by its tags to the dialogue if it's a layer of that, and otherwise to the signs.
-fn settle(edit dialogue: List<Layer>, edit signs: List<Layer>, take unsure: List<Layer>) {
-  claim every layer: Layer {
-    dialogue.has(layer)
-      == ((old dialogue).has(layer)
-        or ((old unsure).has(layer) and is_layer_among(layer, old dialogue)))
-  }
+  if not signs.any(layer => layer.own_role is :sign_by_tags) { return }  // This is only for speed.
 
-  claim every layer: Layer {
-    signs.has(layer)
-      == ((old signs).has(layer)
-        or ((old unsure).has(layer) and not is_layer_among(layer, old dialogue)))
-  }
-
-  if unsure.is_empty() { return }
-
-  spoken = Showings(dialogue.map(speech => speech.caption))
-  partly_hidden =
-    Showings(dialogue.filter(speech => not speech.hidden.is_empty()).map(speech => speech.caption))
-  for layer in take unsure {
-    partners = if layer.hidden.is_empty() { partly_hidden } else { spoken }
-    if partners.meet(layer.caption) { dialogue.push(layer) } else { signs.push(layer) }
-  }
+  speech = Speech(dialogue)
+  dialogue.append(signs.filter(layer => speech.has_layer(layer)))
+  signs.retain(layer => not speech.has_layer(layer))
 
   // Of copies that start together, the first in the script is the one that's shown.
   dialogue.sort_by_int(layer => layer.caption.line_number)
-  signs.sort_by_int(layer => layer.caption.line_number)
+}
+
+// When each line of dialogue is on, and when some of it is hidden.
+type Speech { all: Showings, partly_hidden: Showings }
+
+fn Speech.new(dialogue: [Layer]) -> Speech {
+  Speech {
+    all: Showings(dialogue.map(layer => layer.caption)),
+    partly_hidden: Showings(
+      dialogue.filter(layer => not layer.hidden.is_empty()).map(layer => layer.caption)
+    ),
+  }
+}
+
+fn Speech.has_layer(self, layer: Layer) -> Bool {
+  partners = if layer.hidden.is_empty() { @partly_hidden } else { @all }
+  layer.own_role is :sign_by_tags and partners.meet(layer.caption)
 }

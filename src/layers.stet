@@ -4,10 +4,11 @@ part proofs/layers
 
 import ./caption { Caption }
 import ./markup
+import ./roles { Role }
 import ./timing { Millis, Span }
 
 // An event's whole text, and which of its letters are transparent. Some letter isn't.
-pub data Layer { caption: Caption, hidden: Set<Size> }
+pub data Layer { caption: Caption, hidden: Set<Size>, own_role: Role }
 
 spec fn is_on(layers: [Layer], time: Int) -> Bool {
   any layer in layers { layer.caption.span.has(time) }

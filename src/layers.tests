@@ -4,7 +4,11 @@ import ./helpers { describe }
 fn stacked(rows: List<(Millis, Millis, Str)>) -> List<Text> {
   layers = rows.map(((start, end, source)) => {
     text = markup.strip(source, keeps_soft_breaks: false)
-    Layer { caption: Caption(Span { start, end }, text.whole_lines, 1), hidden: text.hidden }
+    Layer {
+      caption: Caption(Span { start, end }, text.whole_lines, 1),
+      hidden: text.hidden,
+      own_role: :dialogue,
+    }
   })
 
   describe(merge_copies(stack(layers), max_gap: 0))

@@ -59,7 +59,8 @@ fn role_in_name(style: Str) -> Role? {
 fn join_compounds(take words: List<Text>) -> List<Text> {
   var joined = List<Text>()
   for word in take words {
-    if edit joined.last() is some(last) and compounds.has("{last}{word}") {
+    if edit joined.last() is some(last)
+        and compounds.any(whole => whole.strip_prefix(last) == word) {
       last.add(word)
     } else {
       joined.push(word)
