@@ -67,7 +67,7 @@ spec fn is_step_toward(words: [u8], other: [u8]) -> Bool {
 spec fn is_part_of(part: Caption, whole: Caption, signs: [Caption]) -> Bool {
   whole.covers(part)
     or (whole.span.contains(part.span) and part.span.is_flash() and any other in signs {
-      whole.span.contains(other.span) and is_step_toward(part.key, other.key)
+      whole.span.contains(other.span) and is_step_toward(part.key(), other.key())
     })
 }
 
@@ -97,7 +97,7 @@ pub fn collapse(signs: [Caption], handovers: Handovers = Map()) -> List<Caption>
   // A sign that lasts long enough to be read is never taken for a frame of another.
   claim every sign in signs {
     every time: Int {
-      if sign.span.has(time) and not sign.span.is_flash() { shows(result, sign.key, time) }
+      if sign.span.has(time) and not sign.span.is_flash() { shows(result, sign.key(), time) }
     }
   }
 
@@ -168,7 +168,8 @@ pub fn changes_in(gap: Span, words: Str, signs: [Caption]) -> Bool {
   from = signs.partition_point(sign => sign.span.start < gap.start)
   for sign in signs[from..] {
     if sign.span.start >= gap.end { break }
-    if sign.span.end <= gap.end and (leads_to(words, sign.key) or is_start_of(sign.key, words)) {
+    if sign.span.end <= gap.end
+        and (leads_to(words, sign.key()) or is_start_of(sign.key(), words)) {
       return true
     }
   }
@@ -179,13 +180,13 @@ pub fn changes_in(gap: Span, words: Str, signs: [Caption]) -> Bool {
 // For each frame, whether any of the signs that it's made of is written with other spaces.
 fn find_respaced(frames: [Caption], signs: [Caption]) -> List<Bool> {
   var is_respaced = List.filled(frames.size, false)
-  if signs.all(sign => sign.words == sign.key) { return is_respaced }  // This is only for speed.
+  if signs.all(sign => sign.words == sign.key()) { return is_respaced }  // This is only for speed.
 
   var by_key = List.filled_by(frames.size, at => at)
-  by_key.sort_by(at => (frames[at].key[..], frames[at].span.start))
+  by_key.sort_by(at => (frames[at].key(), frames[at].span.start))
   for sign in signs {
-    place = (sign.key[..], sign.span.start)
-    own = by_key[by_key.partition_point(at => (frames[at].key[..], frames[at].span.end) <= place)]
+    place = (sign.key(), sign.span.start)
+    own = by_key[by_key.partition_point(at => (frames[at].key(), frames[at].span.end) <= place)]
     if frames[own].words != sign.words { is_respaced[own] = true }
   }
 
@@ -203,7 +204,7 @@ fn find_erasures(frames: [Caption], signs: [Caption]) -> List<Bool> {
   var loses_text = List.filled(frames.size, false)
   for at, frame in reverse frames {
     index = shorter[at] else continue
-    (words, next) = (without_cursor(frame.key), frames[index])
+    (words, next) = (without_cursor(frame.key()), frames[index])
     if not has_digit_at(words, words.size - 1) { continue }
     if erases_text(next, words) {
       loses_text[at] = true
@@ -215,7 +216,7 @@ fn find_erasures(frames: [Caption], signs: [Caption]) -> List<Bool> {
         followers(next, frames, frames_by_start).any(one => types_or_counts_on(next, frames[one]))
       loses_text[at] = not goes_on
         and followers(next, signs, signs_by_start)
-          .any(one => erases_text(signs[one], without_cursor(next.key)))
+          .any(one => erases_text(signs[one], without_cursor(next.key())))
     }
   }
 
@@ -233,11 +234,11 @@ fn find_erasures(frames: [Caption], signs: [Caption]) -> List<Bool> {
 // For a frame with a number, finds the nearest one after it that has only the start of its words.
 // Returns none if one that types or counts on is nearer.
 fn find_shorter(frame: Caption, frames: [Caption], by_start: [Int]) -> Int? {
-  if not frame.key.bytes.any(byte => byte.is_digit()) { return none }
-  words = without_cursor(frame.key)
+  if not frame.key().bytes.any(byte => byte.is_digit()) { return none }
+  words = without_cursor(frame.key())
   after = followers(frame, frames, by_start)
   found = try after
-    .filter(at => is_start_of(frames[at].key, words))
+    .filter(at => is_start_of(frames[at].key(), words))
     .min_by(at => gap_between(frame.span, frames[at].span))
 
   gap = gap_between(frame.span, frames[found].span)
@@ -253,12 +254,12 @@ fn followers(frame: Caption, captions: [Caption], by_start: [Int]) -> List<Int> 
 }
 
 fn types_or_counts_on(frame: Caption, next: Caption) -> Bool {
-  leads_to(without_cursor(frame.key), without_cursor(next.key))
+  leads_to(without_cursor(frame.key()), without_cursor(next.key()))
 }
 
 // Whether the frame has the start of the words, and has lost more than digits of their last number.
 fn erases_text(frame: Caption, words: Str) -> Bool {
-  is_start_of(frame.key, words) and not differ_in_numbers(without_cursor(frame.key), words)
+  is_start_of(frame.key(), words) and not differ_in_numbers(without_cursor(frame.key()), words)
 }
 
 // A leftover only flashes the start of some text, just before or after a sign that has more of it.
@@ -273,11 +274,11 @@ fn mark_leftovers(take animations: List<Animation>, signs: [Caption]) -> List<An
   by_end = order_by(signs, span => span.end)
   for edit one in animations {
     if one.is_settled or one.has_counted { continue }
-    (words, span) = (one.caption.key[..], one.caption.span)
+    (words, span) = (one.caption.key(), one.caption.span)
     goes_on = near(span.end, by_start, at => signs[at].span.start)
-      .any(at => follows(signs[at].span, span) and is_start_of(words, signs[at].key))
+      .any(at => follows(signs[at].span, span) and is_start_of(words, signs[at].key()))
     erases = near(span.start, by_end, at => signs[at].span.end)
-      .any(at => follows(span, signs[at].span) and is_start_of(words, signs[at].key))
+      .any(at => follows(span, signs[at].span) and is_start_of(words, signs[at].key()))
     one.is_leftover = goes_on or erases
   }
 
@@ -347,12 +348,12 @@ fn Animation.absorbs(self, other: Animation, pass: Pass) -> Bool {
   is_step = not other.is_settled and match pass {
     :forward => follows(kept.span, lost.span)
       and if @is_erasure or other.is_erasure {
-        is_start_of(lost.key, kept.key)
+        is_start_of(lost.key(), kept.key())
       } else {
-        leads_to(lost.key, kept.key)
+        leads_to(lost.key(), kept.key())
       }
     :leftovers =>
-      other.is_leftover and meet(kept.span, lost.span) and is_start_of(lost.key, kept.key)
+      other.is_leftover and meet(kept.span, lost.span) and is_start_of(lost.key(), kept.key())
   }
 
   // A frame is dropped with no row in the list, so its spaces have to fit too, unless they're only
@@ -384,7 +385,7 @@ fn Animation.absorb(self, other: Animation, signs: ProofOnly<[Caption]>) -> Anim
   }
 
   line_number = if lost.span.start < kept.span.start { lost.line_number } else { kept.line_number }
-  is_count = not is_start_of(lost.key, kept.key) and not is_start_of(kept.key, lost.key)
+  is_count = not is_start_of(lost.key(), kept.key()) and not is_start_of(kept.key(), lost.key())
   Animation {
     caption: Caption(span, kept.lines, line_number),
     is_settled: @is_settled,

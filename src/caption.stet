@@ -14,14 +14,14 @@ pub spec fn are_lines(texts: [Text]) -> Bool {
 pub type Caption {
   pub span: Span,
   pub readonly lines: List<Text>,
-  pub readonly words: Text,  // The lines, as they're written on one.
-  pub readonly key: Text,    // Captions with the same key are copies, and count as the same words.
-  pub line_number: Int,      // Where it first appears in the script.
+  pub readonly words: Text,       // The lines, as they're written on one.
+  pub readonly short_key: Text?,  // The key, unless that's just the words, as it is for most.
+  pub line_number: Int,           // Where it first appears in the script.
 } where lines.size > 0
   // So what's claimed of a caption's words is true of the lines that are printed for it.
   claim @words == @lines.join(" ")
   claim are_lines(@lines) and is_line(@words)
-  claim @key == key_of(@words)
+  claim (@short_key else @words) == key_of(@words)
 
 pub fn Caption.new(span: Span, take lines: List<Text>, line_number: Int) -> Caption {
   require lines.size > 0
@@ -29,20 +29,24 @@ pub fn Caption.new(span: Span, take lines: List<Text>, line_number: Int) -> Capt
   claim result.span == span and result.lines == old lines and result.line_number == line_number
 
   words = lines.join(" ")
-  Caption { span, key: key_of(words), words, lines, line_number }
+  key = key_of(words)
+  Caption { span, short_key: if key == words { none } else { key }, words, lines, line_number }
 }
 
+// Captions with the same key are copies, and count as having the same words.
+pub fn Caption.key(self) -> Str { @short_key else @words }
+
 pub spec fn Caption.covers(self, other: Caption) -> Bool {
-  @key == other.key and @span.contains(other.span)
+  @key() == other.key() and @span.contains(other.span)
 }
 
 // They have the same words, and are on screen together for some time.
 pub spec fn Caption.meets(self, other: Caption) -> Bool {
-  @key == other.key and not @span.is_apart_from(other.span)
+  @key() == other.key() and not @span.is_apart_from(other.span)
 }
 
 pub spec fn shows(captions: [Caption], key: Text, time: Int) -> Bool {
-  any caption in captions { caption.key == key and caption.span.has(time) }
+  any caption in captions { caption.key() == key and caption.span.has(time) }
 }
 
 // The caption is written just as one of these is, with the same spaces.
@@ -54,7 +58,7 @@ pub spec fn is_spelled_in(captions: [Caption], caption: Caption) -> Bool {
 pub spec fn has_no_copies(captions: [Caption]) -> Bool {
   every i in 0..captions.size {
     every j in 0..captions.size {
-      if i != j and captions[i].key == captions[j].key {
+      if i != j and captions[i].key() == captions[j].key() {
         captions[i].span.end < captions[j].span.start
           or captions[j].span.end < captions[i].span.start
       }
@@ -103,7 +107,7 @@ pub fn merge_copies_across(
     if max_gap == 0 and shows(result, key, time) { shows(captions, key, time) }
   }
 
-  sorted = captions.sorted_by(caption => (caption.key[..], caption.span.start))
+  sorted = captions.sorted_by(caption => (caption.key(), caption.span.start))
   var merged = List<Caption>()
   for at, caption in sorted {
     invariant every done in sorted[..at] {
@@ -113,23 +117,23 @@ pub fn merge_copies_across(
     invariant every whole in merged { is_merged_from(whole, captions, max_gap) }
     invariant every earlier in merged {
       every later in sorted[at..] {
-        earlier.key < later.key
-          or (earlier.key == later.key and earlier.span.start <= later.span.start)
+        earlier.key() < later.key()
+          or (earlier.key() == later.key() and earlier.span.start <= later.span.start)
       }
     }
 
     invariant every j in 0..merged.size {
       every i in 0..j {
-        merged[i].key < merged[j].key
-          or (merged[i].key == merged[j].key and merged[i].span.end < merged[j].span.start)
+        merged[i].key() < merged[j].key()
+          or (merged[i].key() == merged[j].key() and merged[i].span.end < merged[j].span.start)
       }
     }
 
     if merged.last() is some(last)
-        and last.key == caption.key
+        and last.key() == caption.key()
         and caption.span.start - last.span.end <= max_gap
         and (caption.span.start <= last.span.end
-          or may_fill(last.key, Span { start: last.span.end, end: caption.span.start })) {
+          or may_fill(last.key(), Span { start: last.span.end, end: caption.span.start })) {
       span = Span { start: last.span.start, end: max(last.span.end, caption.span.end) }
       merged[merged.size - 1].span = span
     } else {
@@ -146,7 +150,8 @@ pub type Showings { pub readonly captions: List<Caption> }
   claim every j in 0..@captions.size {
     every i in 0..j {
       (earlier, later) = (@captions[i], @captions[j])
-      earlier.key < later.key or (earlier.key == later.key and earlier.span.end < later.span.start)
+      earlier.key() < later.key()
+        or (earlier.key() == later.key() and earlier.span.end < later.span.start)
     }
   }
 
@@ -156,7 +161,7 @@ pub fn Showings.new(captions: [Caption]) -> Showings {
   }
 
   var merged = merge_copies(captions, max_gap: 0)
-  merged.sort_by(caption => (caption.key[..], caption.span.start))
+  merged.sort_by(caption => (caption.key(), caption.span.start))
   Showings { captions: merged }
 }
 
@@ -165,9 +170,9 @@ pub fn Showings.meet(self, caption: Caption) -> Bool {
   claim result == any one in @captions { one.meets(caption) }
 
   at = @captions.partition_point(one => {
-    one.key < caption.key or (one.key == caption.key and one.span.end <= caption.span.start)
+    one.key() < caption.key() or (one.key() == caption.key() and one.span.end <= caption.span.start)
   })
 
   next = @captions.get(at) else return false
-  next.key == caption.key and next.span.start < caption.span.end
+  next.key() == caption.key() and next.span.start < caption.span.end
 }

@@ -12,7 +12,7 @@ spec fn is_visible(cues: [Cue], key: Text, time: Int) -> Bool {
 }
 
 spec fn is_listed(absences: [Absence], key: Text, time: Int) -> Bool {
-  any absence in absences { absence.sign.key == key and absence.span.has(time) }
+  any absence in absences { absence.sign.key() == key and absence.span.has(time) }
 }
 
 pub fn find(signs: [Caption], cues: [Cue]) -> List<Absence> {
@@ -36,7 +36,7 @@ fn absences_of(sign: Caption, cues: [Cue]) -> List<Absence> {
   proved require are_in_order(cues)
   claim every key: Text, time: Int {
     is_listed(result, key, time)
-      == (key == sign.key and sign.span.has(time) and not is_visible(cues, key, time))
+      == (key == sign.key() and sign.span.has(time) and not is_visible(cues, key, time))
   }
 
   claim every absence in result { absence.sign == sign }
@@ -56,7 +56,7 @@ fn absences_of(sign: Caption, cues: [Cue]) -> List<Absence> {
 
     invariant every key: Text, time: Int {
       is_listed(absences, key, time)
-        == (key == sign.key
+        == (key == sign.key()
           and sign.span.has(time)
           and time < checked_to
           and not is_visible(cues, key, time))

@@ -55,13 +55,13 @@ pub fn group(take layers: List<Layer>) -> (List<Caption>, Map<Text, List<Layer>>
 
   var lines = Map<Text, List<Layer>>()
   for layer in layers {
-    if not layer.hidden.is_empty() { lines.put(layer.caption.key, []) }
+    if not layer.hidden.is_empty() { lines.put(layer.caption.key(), []) }
   }
 
   var captions = List<Caption>()
   captions.reserve(layers.size)
   for layer in take layers {
-    if edit lines.get(layer.caption.key) is some(line) {
+    if edit lines.get(layer.caption.key()) is some(line) {
       if layer.hidden.is_empty() { captions.push(layer.caption) }
       line.push(layer)
     } else {

@@ -21,7 +21,7 @@ pub fn stack(take signs: List<Layer>) -> Signs {
     for at, piece in pieces {
       caption = piece.caption(line)
       if next_piece(pieces, at) is some(next) and next.hidden != piece.hidden {
-        handovers.get_or_insert(next.span.start, Set()).add(caption.key)
+        handovers.get_or_insert(next.span.start, Set()).add(caption.key())
         if piece.span.end < next.span.start {
           gap = Span { start: piece.span.end, end: next.span.start }
           gaps.push(Caption(gap, caption.lines, caption.line_number))
@@ -36,7 +36,7 @@ pub fn stack(take signs: List<Layer>) -> Signs {
   // does the same where the letters don't change.
   if not gaps.is_empty() {
     unbroken = merge_copies(captions, max_gap: 0)
-    captions.append(gaps.filter(gap => not changes_in(gap.span, gap.key, unbroken)))
+    captions.append(gaps.filter(gap => not changes_in(gap.span, gap.key(), unbroken)))
   }
 
   Signs { captions, handovers }

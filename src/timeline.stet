@@ -17,7 +17,7 @@ pub data Cue {
 pub fn Cue.is_empty(self) -> Bool { @dialogue.is_empty() and @signs.is_empty() }
 
 pub fn Cue.shows_words_of(self, caption: Caption) -> Bool {
-  @dialogue.any(one => one.key == caption.key) or @signs.any(one => one.key == caption.key)
+  @dialogue.any(one => one.key() == caption.key()) or @signs.any(one => one.key() == caption.key())
 }
 
 fn Cue.can_take(self, sign: Caption, height: Size) -> Bool {
@@ -31,7 +31,7 @@ pub spec fn are_in_order(cues: [Cue]) -> Bool {
 }
 
 pub spec fn has_words(captions: [Caption], key: Text) -> Bool {
-  any caption in captions { caption.key == key }
+  any caption in captions { caption.key() == key }
 }
 
 pub spec fn shows_dialogue(cues: [Cue], key: Text, time: Int) -> Bool {
@@ -81,12 +81,12 @@ spec fn has_spare_lines(slice: Cue, player: Player) -> Bool {
 pub spec fn has_no_repeats(cue: Cue) -> Bool {
   all_differ(cue.dialogue)
     and all_differ(cue.signs)
-    and every sign in cue.signs { not has_words(cue.dialogue, sign.key) }
+    and every sign in cue.signs { not has_words(cue.dialogue, sign.key()) }
 }
 
 spec fn all_differ(captions: [Caption]) -> Bool {
   every j in 0..captions.size {
-    every i in 0..j { captions[i].key != captions[j].key }
+    every i in 0..j { captions[i].key() != captions[j].key() }
   }
 }
 

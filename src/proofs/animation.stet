@@ -25,9 +25,9 @@ spec fn Animation.includes(self, other: Animation, signs: [Caption]) -> Bool {
 }
 
 spec fn may_absorb(kept: Animation, lost: Animation) -> Bool {
-  (key, span) = (lost.caption.key, lost.caption.span)
+  (key, span) = (lost.caption.key(), lost.caption.span)
   not lost.is_settled
-    and (key == kept.caption.key or is_step_toward(key, kept.caption.key))
+    and (key == kept.caption.key() or is_step_toward(key, kept.caption.key()))
     and span.start <= kept.caption.span.end + 100
     and kept.caption.span.start <= span.end + 100
 }
@@ -36,12 +36,12 @@ spec fn may_absorb(kept: Animation, lost: Animation) -> Bool {
 proof fn one_caption_stays(captions: [Caption], key: Text, span: Span) {
   require has_no_copies(captions)
   claim if stays(captions, key, span) {
-    any one in captions { one.key == key and one.span.contains(span) }
+    any one in captions { one.key() == key and one.span.contains(span) }
   }
 
   if stays(captions, key, span) {
     prove every one in captions {
-      if one.key == key and one.span.has(span.start) { span.end <= one.span.end }
+      if one.key() == key and one.span.has(span.start) { span.end <= one.span.end }
     } by {
       prove if one.span.end < span.end { shows(captions, key, one.span.end) }
     }
