@@ -21,7 +21,7 @@ pub type Caption {
   // So what's claimed of a caption's words is true of the lines that are printed for it.
   claim @words == @lines.join(" ")
   claim are_lines(@lines) and is_line(@words)
-  claim (@short_key else @words) == key_of(@words)
+  claim (@short_key else @words) == key_of(@words) and @short_key != @words
 
 pub fn Caption.new(span: Span, take lines: List<Text>, line_number: Int) -> Caption {
   require lines.size > 0
@@ -162,7 +162,24 @@ pub fn Showings.new(captions: [Caption]) -> Showings {
 
   var merged = merge_copies(captions, max_gap: 0)
   merged.sort_by(caption => (caption.key(), caption.span.start))
+  prove every other: Caption {
+    (any one in merged { one.meets(other) }) == any one in captions { one.meets(other) }
+  } by {
+    meets_at_some_time(merged, other)
+    meets_at_some_time(captions, other)
+  }
+
   Showings { captions: merged }
+}
+
+proof fn meets_at_some_time(captions: [Caption], other: Caption) {
+  claim (any one in captions { one.meets(other) })
+    == any time: Int { other.span.has(time) and shows(captions, other.key(), time) }
+
+  prove every one in captions {
+    time = max(one.span.start, other.span.start)
+    if one.meets(other) { other.span.has(time) and shows(captions, other.key(), time) }
+  }
 }
 
 // Whether the caption's words are on screen at some point in its time.

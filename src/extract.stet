@@ -23,6 +23,15 @@ spec fn is_layer_of(layer: Layer, event: Event, text: PlainText, overrides: Over
     and layer.own_role == roles.role_of(event, text, overrides)
 }
 
+spec fn are_from(layers: [Layer], source: Script, overrides: Overrides) -> Bool {
+  every layer in layers {
+    any event in source.events {
+      text = markup.strip(event.text, source.keeps_soft_breaks)
+      text.lines.size > 0 and is_layer_of(layer, event, text, overrides)
+    }
+  }
+}
+
 // It's a sign only by its tags, it overlaps what's dialogue by itself and has the same text, and
 // one of the two hides some of that.
 spec fn is_layer_of_speech(layer: Layer, dialogue: [Layer]) -> Bool {
@@ -48,19 +57,7 @@ pub fn captions(source: Script, overrides: Overrides) -> Captions {
   }
 
   // Nothing else does.
-  claim every layer in result.dialogue {
-    any event in source.events {
-      text = markup.strip(event.text, source.keeps_soft_breaks)
-      text.lines.size > 0 and is_layer_of(layer, event, text, overrides)
-    }
-  }
-
-  claim every layer in result.signs {
-    any event in source.events {
-      text = markup.strip(event.text, source.keeps_soft_breaks)
-      text.lines.size > 0 and is_layer_of(layer, event, text, overrides)
-    }
-  }
+  claim are_from(result.dialogue, source, overrides) and are_from(result.signs, source, overrides)
 
   // No speech, and no layer of it, is left among the signs, and nothing else is dialogue.
   claim every layer in result.signs { not is_spoken(layer, result.dialogue) }
@@ -76,6 +73,9 @@ pub fn captions(source: Script, overrides: Overrides) -> Captions {
 
   var found = Captions {}
   for event in source.events {
+    invariant are_from(found.dialogue, source, overrides)
+    invariant are_from(found.signs, source, overrides)
+
     text = markup.strip(event.text, source.keeps_soft_breaks)
     if text.lines.is_empty() or event.start == event.end { continue }
     if event.end < event.start {
@@ -94,13 +94,19 @@ pub fn captions(source: Script, overrides: Overrides) -> Captions {
   found
 }
 
+spec fn holds(layers: [Layer], layer: Layer) -> Bool {
+  any one in layers { identical(one, layer) }
+}
+
 fn move_layers_of_speech(edit signs: List<Layer>, edit dialogue: List<Layer>) {
   proved require every speech in dialogue { speech.own_role is :dialogue }
-  claim signs == (old signs).filter(layer => not is_layer_of_speech(layer, old dialogue))
-  claim is_permutation(
-    dialogue,
-    old dialogue + (old signs).filter(layer => is_layer_of_speech(layer, old dialogue)),
-  )
+  proved require every sign in signs { sign.own_role is not :dialogue }
+  claim every layer in old dialogue { holds(dialogue, layer) }
+  claim every layer in old signs { holds(dialogue, layer) or holds(signs, layer) }
+  claim every layer in signs { holds(old signs, layer) and not is_spoken(layer, dialogue) }
+  claim every layer in dialogue {
+    (holds(old dialogue, layer) or holds(old signs, layer)) and is_spoken(layer, dialogue)
+  }
 
   if not signs.any(layer => layer.own_role is :sign_by_tags) { return }  // This is only for speed.
 
@@ -116,12 +122,24 @@ fn move_layers_of_speech(edit signs: List<Layer>, edit dialogue: List<Layer>) {
 type Speech { all: Showings, partly_hidden: Showings }
 
 fn Speech.new(dialogue: [Layer]) -> Speech {
-  Speech {
-    all: Showings(dialogue.map(layer => layer.caption)),
-    partly_hidden: Showings(
-      dialogue.filter(layer => not layer.hidden.is_empty()).map(layer => layer.caption)
-    ),
+  proved require every speech in dialogue { speech.own_role is :dialogue }
+  claim every layer: Layer {
+    result.has_layer(layer) == is_layer_of_speech(layer, dialogue)
   }
+
+  all = dialogue.map(layer => layer.caption)
+  partly_hidden = dialogue.filter(layer => not layer.hidden.is_empty()).map(layer => layer.caption)
+  prove every caption in all {
+    any speech in dialogue { identical(speech.caption, caption) }
+  }
+
+  prove every caption in partly_hidden {
+    any speech in dialogue {
+      identical(speech.caption, caption) and not speech.hidden.is_empty()
+    }
+  }
+
+  Speech { all: Showings(all), partly_hidden: Showings(partly_hidden) }
 }
 
 fn Speech.has_layer(self, layer: Layer) -> Bool {

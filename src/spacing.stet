@@ -18,6 +18,8 @@ pub fn key_of(words: Str) -> Text {
 
   var key = "", start: Size = 0
   for at in 0..words.size {
+    invariant start <= at and without_spaces(key) == without_spaces(words[..start])
+
     if words[at] == ' ' and is_needless(words, at) {
       key.add(words[start..at])
       start = at + 1
