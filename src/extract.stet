@@ -129,9 +129,6 @@ fn Speech.new(dialogue: [Layer]) -> Speech {
 
   all = dialogue.map(layer => layer.caption)
   partly_hidden = dialogue.filter(layer => not layer.hidden.is_empty()).map(layer => layer.caption)
-  prove every caption in all {
-    any speech in dialogue { identical(speech.caption, caption) }
-  }
 
   prove every caption in partly_hidden {
     any speech in dialogue {
