@@ -22,12 +22,13 @@ check_dialogue() {
 
   run --lines 100000
   test ! -s warnings
-  test "$(grep -cx "$line" out.srt)" = "$line_count"
+  test "$(grep -cx -e "$line" out.srt)" = "$line_count"
 }
 
 check_dialogue 'word ' 249999 'word word word word word word word word' 12500
 check_dialogue 'word\\N' 249999 word 100000
 check_dialogue '東京駅前。' 500000 '東京駅前。東京駅前。東京駅前。東京駅前。' 25000
+check_dialogue '- word\\N' 349999 '- word' 100000
 
 write_script Sign 'word '
 run
