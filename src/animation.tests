@@ -1,7 +1,6 @@
-import ./helpers { captions_of, describe }
+import ./helpers/captions as helpers { captions_of, describe }
+import ./helpers/formats { Rows }
 import ./timing { Millis }
-
-type Rows = List<(Millis, Millis, Str)>
 
 fn collapsed(rows: Rows) -> List<Text> { describe(collapse(captions_of(rows))) }
 

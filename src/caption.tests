@@ -1,4 +1,4 @@
-import ./helpers { captions_of, describe }
+import ./helpers/captions as helpers { captions_of, describe }
 
 test "layers become one caption that covers them all" {
   layers = captions_of([(10, 50, "Hi"), (0, 40, "Hi"), (20, 30, "Hi")])

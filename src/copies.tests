@@ -1,7 +1,8 @@
 // Runs the whole command on scripts that differ only in the spaces and breaks between their wide
 // characters. The outputs may differ in those, and in nothing else.
 import server/scenarios { run_command }
-import ./main
+import ./helpers/command { with_command }
+import ./helpers/formats { Rows, StyledRows, in_style, script_of }
 
 table Space | source: Str {
   nothing   | ""
@@ -24,15 +25,9 @@ fn spaced(text: Str, spacing: Spacing) -> Text {
   source
 }
 
-fn row(start: Int, end: Int, style: Str, text: Str) -> Text {
-  times = [start, end].map(tenths => "0:00:{(tenths / 10).zero_pad(2)}.{tenths % 10}")
-  "Dialogue: {times.join(",")},{style},{text}\n"
-}
-
 // The cues, with no spaces or breaks in them. No sign has to give way in so many lines.
-fn cues_for(rows: [Text]) -> List<Text> {
-  script = "[Events]\nFormat: Start, End, Style, Text\n" + rows.join("")
-  outcome = run_command("- --dashes --lines 999", input: script)
+fn cues_for(events: StyledRows) -> List<Text> {
+  outcome = run_command("- --dashes --lines 999", input: script_of(events))
   expect outcome.exit_code == 0 and outcome.stderr == ""
   outcome.stdout.split_text("\n\n").map(cue => cue.replace(" ", "").replace("\n", ""))
 }
@@ -50,15 +45,15 @@ type Time = Int where 0 <= it < 4
 data Event { is_sign: Bool, line: Line, spacing: Spacing, start: Time, length: Time }
 type Events = List<Event> where it.size <= 8
 
-fn Event.row(self, spacing: Spacing) -> Text {
+fn Event.row(self, spacing: Spacing) -> (Size, Size, Text, Text) {
   style = if @is_sign { "Sign" } else { "Default" }
-  row(@start * 5, (@start + @length) * 5, style, spaced(@line.source, spacing))
+  (@start * 500, (@start + @length) * 500, style, spaced(@line.source, spacing))
 }
 
 test "spaces between wide characters don't change which events are copies or layers" (
   events: Events,
 ) with scenarios {
-  scenarios.run(main.main, autostart: false, () => {
+  with_command(() => {
     expect cues_for(events.map(event => event.row(event.spacing)))
       == cues_for(events.map(event => event.row(unspaced)))
   })
@@ -81,18 +76,16 @@ type Frames = List<Frame> where it.size <= 8
 // Each shadow is first in the script, so it's the copy that's shown.
 test "a copy with other spaces doesn't break up an animation" (frames: Frames, spacing: Spacing)
     with scenarios {
-  var rows = List<Text>(), shadows = List<Text>(), start = 0
+  var rows = Rows(), shadows = Rows(), start = 0
   for frame in frames {
-    end = start + frame.length
-    rows.push(row(start, end, "Sign", spaced(frame.step.source, spacing)))
-    if frame.shadow is some(other) {
-      shadows.push(row(start, end, "Sign", spaced(frame.step.source, other)))
-    }
+    end = start + frame.length * 100
+    rows.push((start, end, spaced(frame.step.source, spacing)))
+    if frame.shadow is some(other) { shadows.push((start, end, spaced(frame.step.source, other))) }
 
     start = end
   }
 
-  scenarios.run(main.main, autostart: false, () => {
-    expect cues_for(shadows + rows) == cues_for(rows)
+  with_command(() => {
+    expect cues_for(in_style("Sign", shadows + rows)) == cues_for(in_style("Sign", rows))
   })
 }

@@ -1,8 +1,6 @@
-import ./helpers { captions_of }
+import ./helpers/captions { captions_of }
 import ./player { Player }
-import ./timing { Millis }
-
-type Rows = List<(Millis, Millis, Str)>
+import ./helpers/formats { Rows }
 
 // The list's rows, for a player with one line.
 fn rows_for(dialogue: Rows, signs: Rows) -> List<Text> {

@@ -1,7 +1,8 @@
 import ./caption { merge_copies }
-import ./helpers { describe }
+import ./helpers/captions as helpers { describe }
+import ./helpers/formats { Rows }
 
-fn stacked(rows: List<(Millis, Millis, Str)>) -> List<Text> {
+fn stacked(rows: Rows) -> List<Text> {
   layers = rows.map(((start, end, source)) => {
     text = markup.strip(source, keeps_soft_breaks: false)
     Layer {

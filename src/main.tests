@@ -1,6 +1,7 @@
 // These tests run the real main on a simulated machine.
 import server/scenarios { CommandResult, check_all_or_nothing, read_file, run_command }
-import ./timing { Millis }
+import ./helpers/command { expect_result, expect_run, expect_track, gave_way_heading }
+import ./helpers/formats { Rows, list_header, track_of }
 
 const header = "[Events]\nFormat: Start, End, Style, Text\n"
 const greeting = header + `Dialogue: 0:00:01.00,0:00:02.00,Default,{\i1}Well, hello`
@@ -55,15 +56,14 @@ test "a sign that's revealed a letter at a time is shown whole, if that's quick"
 test "dialogue that has a word on a layer of its own is shown once, in order" with scenarios {
   base = each(`I never said so`, `I {\alpha&HFF&}never{\alpha&H00&} said so`)
   glow = `{\alpha&HFF&}I {\alpha&H00&\blur5}never{\alpha&HFF&} said so`
-  events = [base, glow].map(text => "Dialogue: 0:00:01.00,0:00:02.00,Default,{text}")
-  with_tool(() => {
-    expect run_command("-", input: header + events.join("\n"))
-      == CommandResult { stdout: greeting_srt.replace("Well, hello", "I never said so") }
-  })
+  expect_track(
+    "Default",
+    [(1000, 2000, base), (1000, 2000, glow)],
+    [(1000, 2000, "I never said so")],
+  )
 }
 
 const crowded = greeting + "\nDialogue: 0:00:01.00,0:00:02.00,Sign,Exit"
-const list_header = "from\tto\tlost\tline\ttext\n"
 const crowded_list = list_header + "00:00:01,000\t00:00:02,000\twhole\t4\tExit\n"
 
 test "signs that gave way are listed in a file, or else on standard error" with scenarios {
@@ -101,16 +101,16 @@ test "a run that's refused for two names of a new file leaves nothing" with scen
 }
 
 test "events that show nothing make no cues" with scenarios {
-  events = [
-    `Dialogue: 0:00:01.00,0:00:02.00,Default,{\p1}m 0 0 l 9 9`,
-    `Dialogue: 0:00:01.00,0:00:01.00,Default,No time`,
-    `Dialogue: 0:00:02.00,0:00:01.00,Default,Backward`,
-  ]
-
-  with_tool(() => {
-    expect run_command("-", input: header + events.join("\n"))
-      == CommandResult { stderr: "subflat: line 5: skipped an event that ends before it starts\n" }
-  })
+  expect_run(
+    "",
+    [
+      (1000, 2000, "Default", `{\p1}m 0 0 l 9 9`),
+      (1000, 1000, "Default", "No time"),
+      (2000, 1000, "Default", "Backward"),
+    ],
+    [],
+    stderr: "subflat: line 5: skipped an event that ends before it starts\n",
+  )
 }
 
 test "an invalid script leaves the output as it was" with scenarios {
@@ -191,36 +191,6 @@ test "damaged input is converted or refused, and never crashes" (
     scenarios.write_file("damaged.ass", input)
     outcome = run_command("damaged.ass")
     expect outcome.exit_code == 0 or (outcome.exit_code == 1 and outcome.stdout.is_empty())
-  })
-}
-
-// Each row has a start, an end and a text. The events are all in one style.
-type Rows = List<(Millis, Millis, Str)>
-
-fn expect_track(style: Str, events: Rows, cues: Rows) {
-  expect_run("", events.map(((start, end, text)) => (start, end, style, text)), cues)
-}
-
-fn track_of(cues: Rows) -> Text {
-  var track = ""
-  for index, (start, end, text) in cues {
-    track.add("{index + 1}\n{timing.format(start)} --> {timing.format(end)}\n{text}\n\n")
-  }
-
-  track
-}
-
-// Here each event has its own style, which comes before its text.
-fn expect_run(options: Str, events: [(Millis, Millis, Str, Str)], cues: Rows, stderr: Str = "") {
-  var script = copy header
-  for (start, end, style, text) in events {
-    times = [start, end].map(time => timing.format(time).replace(",", "."))
-    script.add("Dialogue: {times.join(",")},{style},{text}\n")
-  }
-
-  track = track_of(cues)
-  with_tool(() => {
-    expect run_command("- {options}", input: script) == CommandResult { stdout: track, stderr }
   })
 }
 
@@ -510,7 +480,7 @@ test "a wrapped sign is shown whole or not at all" with scenarios {
       (10000, 11000, "[Exit]"),
       (12000, 13000, "[Nineteen\ncharacters]"),
     ],
-    stderr: "subflat: these signs gave way:\n{list_header}"
+    stderr: gave_way_heading
       + "00:00:02,000\t00:00:03,000\tpart\t3\tThe pass is closed today\n"
       + "00:00:05,000\t00:00:06,000\tpart\t3\tThe pass is closed today\n"
       + "00:00:09,000\t00:00:10,000\tpart\t6\tExit\n",
@@ -531,7 +501,7 @@ test "a sign that can't fit by itself gives way" with scenarios {
       (2000, 3000, "[Border post]\nOh no."),
       (3000, 4000, "[Border\npost]"),
     ],
-    stderr: "subflat: these signs gave way:\n{list_header}"
+    stderr: gave_way_heading
       + "00:00:01,000\t00:00:03,000\twhole\t3\t"
       + "The northern pass is closed to all travellers until spring\n"
       + "00:00:05,000\t00:00:07,000\twhole\t6\tLlanfairpwllgwyngyll\n",
@@ -556,7 +526,7 @@ test "dialogue that's too wide keeps its words, has no sign, and gets a warning"
     stderr: "subflat: cue 1 is 28 columns wide (script lines: 3)\n"
       + "subflat: cue 2 is 21 columns wide (script lines: 4, 5)\n"
       + "subflat: cue 3 is 21 columns wide (script lines: 6)\n"
-      + "subflat: these signs gave way:\n{list_header}"
+      + gave_way_heading
       + "00:00:07,000\t00:00:09,000\twhole\t7\tWales\n",
   )
 }
@@ -680,8 +650,7 @@ test "a lone speaker under a sign gets no dash, and nor does the list" with scen
       (1000, 3000, "[Platform 9]\nIs this our train?"),
       (3000, 4000, "-Is this our train?\n-No, run!"),
     ],
-    stderr: "subflat: these signs gave way:\n{list_header}"
-      + "00:00:03,000\t00:00:04,000\tpart\t3\tPlatform 9\n",
+    stderr: gave_way_heading + "00:00:03,000\t00:00:04,000\tpart\t3\tPlatform 9\n",
   )
 }
 
@@ -750,7 +719,7 @@ test "a sign gives way to a dash, but only while the dash is there" with scenari
       (5000, 6000, "-Go\non in\n-No"),
       (6000, 7000, "[Exit]\n-No\n-Go back"),
     ],
-    stderr: "subflat: these signs gave way:\n{list_header}"
+    stderr: gave_way_heading
       + "00:00:01,000\t00:00:02,000\tpart\t3\tWay out\n"
       + "00:00:05,000\t00:00:06,000\tpart\t6\tExit\n",
   )
@@ -859,9 +828,7 @@ test "a speaker called T.S. keeps his lines" with scenarios {
     (9000, 10000, "[Platform]"),
   ])
 
-  with_tool(() => {
-    expect run_command("-", input: script) == CommandResult { stdout: track }
-  })
+  expect_result("", script, CommandResult { stdout: track })
 }
 
 test "a speaker's own dash stays with their first word" with scenarios {
@@ -909,7 +876,7 @@ test "a dash and its word are one word for signs and warnings, but not in a sign
     ],
     [(0, 1000, "- Hurry!"), (2000, 3000, "[Go\n-\nClosed]")],
     stderr: "subflat: cue 1 is 8 columns wide (script lines: 3)\n"
-      + "subflat: these signs gave way:\n{list_header}"
+      + gave_way_heading
       + "00:00:00,000\t00:00:01,000\twhole\t4\tExit\n",
   )
 }

@@ -1,10 +1,12 @@
 // Runs the whole command on generated scripts, and compares its two outputs with a slow model that
 // steps through time. The model calls none of the program's code.
 import server/scenarios { read_file, run_command }
-import ./main
+import ./helpers/command { expect_result, expect_run, expect_track, with_command }
+import ./helpers/formats { Rows, StyledRows, in_style, list_header, script_of, srt_time, track_of }
 import ./wrapping_model { widest, wrap_slowly }
 
-// Time moves in ticks of 50 ms.
+const tick_millis = 50
+const beat_millis = 200
 const readable_ticks = 10
 const max_gap_ticks = 2
 
@@ -75,19 +77,9 @@ data Screen { speech: List<Run> = [], signs: List<Run> = [] }
 // Enough ticks for the last screen to be empty.
 fn ticks_of(events: [Event]) -> Int { (events.map(event => event.end).max() else 0) + 1 }
 
-fn seconds_of(tick: Int, point: Str) -> Text {
-  "{(tick / 20).zero_pad(2)}{point}{(tick % 20 * 5).zero_pad(2)}"
-}
-
-fn script_of(events: [Event]) -> Text {
-  var script = "[Events]\nFormat: Layer, Start, End, Style, Text\n"
-  for layer, event in events {
-    times = [event.start, event.end].map(tick => "0:00:{seconds_of(tick, ".")}")
-    style = if event.is_sign { "Sign" } else { "Default" }
-    script.add("Dialogue: {layer},{times.join(",")},{style},{event.phrase.source}\n")
-  }
-
-  script
+fn Event.row(self) -> (Size, Size, Text, Text) {
+  style = if @is_sign { "Sign" } else { "Default" }
+  (@start * tick_millis, @end * tick_millis, style, @phrase.source)
 }
 
 fn runs_of(events: [Event], is_sign: Bool) -> List<Run> {
@@ -318,20 +310,19 @@ fn Screen.lines(self, room: Room) -> List<Text> {
     else @lines(Room { ..room, width: room.width + 1 })
 }
 
-fn time_of(tick: Int) -> Text { "00:00:{seconds_of(tick, ",")}0" }
+fn time_of(tick: Int) -> Text { srt_time(tick * tick_millis) }
 
 // The SRT and the warnings.
 fn outcome_of(screens: [Screen], room: Room) -> scenarios.CommandResult {
-  var srt = "", warnings = "", count = 0, start = 0
+  var cues = Rows(), warnings = "", start = 0
   for tick in 1..screens.size {
     if screens[tick] == screens[start] { continue }
     if screens[start] != Screen {} {
-      count += 1
       lines = screens[start].lines(room)
-      srt.add("{count}\n{time_of(start)} --> {time_of(tick)}\n{lines.join("\n")}\n\n")
+      cues.push((start * tick_millis, tick * tick_millis, lines.join("\n")))
       if widest(lines) > room.width {
         places = screens[start].speech.map(run => "{run.line}").join(", ")
-        warnings.add("subflat: cue {count} is {widest(lines)} columns wide ")
+        warnings.add("subflat: cue {cues.size} is {widest(lines)} columns wide ")
         warnings.add("(script lines: {places})\n")
       }
     }
@@ -339,11 +330,11 @@ fn outcome_of(screens: [Screen], room: Room) -> scenarios.CommandResult {
     start = tick
   }
 
-  scenarios.CommandResult { stdout: srt, stderr: warnings }
+  scenarios.CommandResult { stdout: track_of(cues), stderr: warnings }
 }
 
 fn list_of(events: [Event], screens: [Screen]) -> Text {
-  var list = "from\tto\tlost\tline\ttext\n"
+  var list = copy list_header
   signs = signs_of(events)
   for from in 0..screens.size {
     for sign in signs {
@@ -374,8 +365,9 @@ fn compare_with_model(
   }
 
   screens = screens_of(events, room)
-  scenarios.run(main.main, autostart: false, () => {
-    expect run_command("- {options}", input: script_of(events)) == outcome_of(screens, room)
+  script = script_of(events.map(event => event.row()), format: "Layer, Start, End, Style, Text")
+  with_command(() => {
+    expect run_command("- {options}", input: script) == outcome_of(screens, room)
     expect read_file("list") == list_of(events, screens)
   })
 }
@@ -480,14 +472,14 @@ test "no line ends with a speaker's dash" (
   width: Columns,
   dashes: Bool,
 ) with scenarios {
-  var script = "[Events]\nFormat: Start, End, Text\n"
-  for turn in turns {
+  events: StyledRows = turns.map(turn => {
     lines = turn.map(((opening, saying)) => "{opening.source}{saying.source}")
-    script.add("Dialogue: 0:00:00.00,0:00:01.00,{lines.join(`\N`)}\n")
-  }
+    (0, 1000, "", lines.join(`\N`))
+  })
 
+  script = script_of(events, format: "Start, End, Text")
   options = "--lines {max_lines} --width {width}{if dashes { " --dashes" } else { "" }}"
-  scenarios.run(main.main, autostart: false, () => {
+  with_command(() => {
     outcome = run_command("- {options}", input: script)
     expect outcome.exit_code == 0
     for line in outcome.stdout.lines() {
@@ -551,14 +543,13 @@ const pieces: List<Text> = ["I ", "né", "ver ", `\Nsaid `, "so"]
 
 data Layer { start: Beat, length: Beats, hides: [Bool; 5] }
 
-fn row_of(start: Int, end: Int, shows: [Bool]) -> Text {
-  times = [start, end].map(tick => "0:00:{seconds_of(tick, ".")}")
-  text = List.filled_by(5, i => "\{\\alpha&H{if shows[i] { "00" } else { "FF" }}&}{pieces[i]}")
-  "Dialogue: {times.join(",")},Default,{text.join("")}\n"
+fn source_of(shows: [Bool]) -> Text {
+  List.filled_by(5, i => "\{\\alpha&H{if shows[i] { "00" } else { "FF" }}&}{pieces[i]}").join("")
 }
 
-fn Layer.row(self) -> Text {
-  row_of(@start * 4, (@start + @length) * 4, @hides.map(is_hidden => not is_hidden))
+fn Layer.row(self) -> (Size, Size, Text) {
+  source = source_of(@hides.map(is_hidden => not is_hidden))
+  (@start * beat_millis, (@start + @length) * beat_millis, source)
 }
 
 // The lines that a viewer of the original reads on this beat.
@@ -584,22 +575,15 @@ fn tidied(text: Str) -> Text {
 
 test "the layers of a line read as one line, of all that any of them shows" (layers: List<Layer>)
     with scenarios {
-  var expected = "", count = 0, start = 0
+  var cues = Rows(), start = 0
   for beat in 1..=16 {
     seen = seen_through(layers, start)
     if seen_through(layers, beat) == seen { continue }
-    if seen != "" {
-      count += 1
-      expected.add("{count}\n{time_of(start * 4)} --> {time_of(beat * 4)}\n{seen}\n\n")
-    }
-
+    if seen != "" { cues.push((start * beat_millis, beat * beat_millis, seen)) }
     start = beat
   }
 
-  script = "[Events]\nFormat: Start, End, Style, Text\n" + layers.map(layer => layer.row()).join("")
-  scenarios.run(main.main, autostart: false, () => {
-    expect run_command("-", input: script) == scenarios.CommandResult { stdout: expected }
-  })
+  expect_track("Default", layers.map(layer => layer.row()), cues)
 }
 
 // What a layer has besides its hidden pieces. The style Shop is named by --sign-style.
@@ -620,8 +604,9 @@ fn Dressed.layer(self) -> Layer {
   Layer { start: @start, length: @length, hides: @hides else [false; 5] }
 }
 
-fn Dressed.row(self) -> Text {
-  @layer().row().replace("Default,", "{@look.style},{@look.lead_in}")
+fn Dressed.row(self) -> (Size, Size, Text, Text) {
+  (start, end, source) = @layer().row()
+  (start, end, @look.style, "{@look.lead_in}{source}")
 }
 
 fn Dressed.is_speech_by_itself(self) -> Bool {
@@ -655,8 +640,8 @@ test "whatever its layers' tags, a spoken line has just the letters that they sh
   events: List<Dressed>,
 ) with scenarios {
   speech = events.filter(event => event.is_speech(events)).map(event => event.layer())
-  script = "[Events]\nFormat: Start, End, Style, Text\n" + events.map(event => event.row()).join("")
-  scenarios.run(main.main, autostart: false, () => {
+  script = script_of(events.map(event => event.row()))
+  with_command(() => {
     srt = run_command("- --sign-style Shop", input: script).stdout
     for beat in 0..16 {
       expect speech_in(srt, beat * 4) == seen_through(speech, beat)
@@ -700,12 +685,9 @@ test "any text is written as it reads, and none of it as a tag" (scraps: List<Sc
 
   seen = tidied(text.map(c => "{c}").join(""))
   source = scraps.map(scrap => scrap.source).join("")
-  script = "[Events]\nFormat: Start, End, Text\nDialogue: 0:00:00.00,0:00:01.00,{source}"
-  scenarios.run(main.main, autostart: false, () => {
-    expect run_command("- --lines {scraps.size + 1}", input: script) == scenarios.CommandResult {
-      stdout: if seen == "" { "" } else { "1\n{time_of(0)} --> {time_of(20)}\n{seen}\n\n" },
-    }
-  })
+  script = script_of([(0, 1000, "", source)], format: "Start, End, Text")
+  track = if seen == "" { "" } else { track_of([(0, 1000, seen)]) }
+  expect_result("--lines {scraps.size + 1}", script, scenarios.CommandResult { stdout: track })
 }
 
 // A sign's frames follow one another, and each has one or two layers.
@@ -778,7 +760,7 @@ test "a sign shows what its layers do, and a flash of it what its neighbors do t
 ) with scenarios {
   layers = layers_of(reveals)
   stretches = stretches_of(layers)
-  var expected = "", count = 0, start: Int? = none
+  var cues = Rows(), start: Int? = none
   for at, stretch in stretches {
     from = start.take() else stretch.start
     shows = steadied(stretches, at)
@@ -787,14 +769,11 @@ test "a sign shows what its layers do, and a flash of it what its neighbors do t
       continue
     }
 
-    count += 1
-    expected.add("{count}\n{time_of(from)} --> {time_of(stretch.end)}\n[{text_of(shows)}]\n\n")
+    cues.push((from * tick_millis, stretch.end * tick_millis, "[{text_of(shows)}]"))
   }
 
-  rows = layers.map(layer => row_of(layer.start, layer.end, layer.shows))
-  script = "[Events]\nFormat: Start, End, Style, Text\n" + rows.reversed().join("")
-  scenarios.run(main.main, autostart: false, () => {
-    expect run_command("- --sign-style Default", input: script)
-      == scenarios.CommandResult { stdout: expected }
-  })
+  rows: Rows = layers.map(
+    layer => (layer.start * tick_millis, layer.end * tick_millis, source_of(layer.shows))
+  )
+  expect_run("--sign-style Default", in_style("Default", rows.reversed()), cues)
 }

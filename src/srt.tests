@@ -1,4 +1,4 @@
-import ./helpers { captions_of }
+import ./helpers/captions { captions_of }
 import ./timing { Span }
 
 fn cue_of(dialogue: [Str], signs: [Str] = []) -> Cue {

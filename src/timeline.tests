@@ -1,9 +1,7 @@
-import ./helpers { captions_of }
+import ./helpers/captions as helpers { captions_of }
 import ./player { LineLimit }
-import ./timing { Millis }
+import ./helpers/formats { Rows }
 import ./wrapping { Width }
-
-type Rows = List<(Millis, Millis, Str)>
 
 fn cues_for(
   dialogue: Rows,

@@ -1,9 +1,10 @@
 // Short ways to write captions in tests.
-import ./caption { Caption }
-import ./timing { Millis, Span }
+import ../caption { Caption }
+import ../timing { Span }
+import ./formats { Rows }
 
-// Each row is a start, an end and a text that has a bar between its lines.
-pub fn captions_of(rows: [(Millis, Millis, Str)]) -> List<Caption> {
+// Each row's text has a bar between its lines.
+pub fn captions_of(rows: Rows) -> List<Caption> {
   var captions = List<Caption>()
   for index, (start, end, text) in rows {
     captions.push(Caption(Span { start, end }, text.split('|').map(line => copy line), index + 1))
