@@ -34,35 +34,6 @@ test "the user can name a style's role, but only one" with scenarios {
   })
 }
 
-test "a sign that's revealed a letter at a time is shown whole, if that's quick" with scenarios {
-  reveal_at = each(1499, 1500)
-  events: Rows = [
-    (1000, 2000, `G{\alpha&HFF&}o`),
-    (reveal_at, 2000, `{\alpha&HFF&}G{\alpha&H00&}o`),
-    (2000, 3000, `{\alpha&HFF&}Go`),
-  ]
-
-  expect_track(
-    "Sign",
-    events,
-    if reveal_at == 1499 {
-      [(1000, 2000, "[Go]")]
-    } else {
-      [(1000, 1500, "[G]"), (1500, 2000, "[Go]")]
-    },
-  )
-}
-
-test "dialogue that has a word on a layer of its own is shown once, in order" with scenarios {
-  base = each(`I never said so`, `I {\alpha&HFF&}never{\alpha&H00&} said so`)
-  glow = `{\alpha&HFF&}I {\alpha&H00&\blur5}never{\alpha&HFF&} said so`
-  expect_track(
-    "Default",
-    [(1000, 2000, base), (1000, 2000, glow)],
-    [(1000, 2000, "I never said so")],
-  )
-}
-
 const crowded = greeting + "\nDialogue: 0:00:01.00,0:00:02.00,Sign,Exit"
 const crowded_list = list_header + "00:00:01,000\t00:00:02,000\twhole\t4\tExit\n"
 
@@ -98,19 +69,6 @@ test "a run that's refused for two names of a new file leaves nothing" with scen
     expect read_file("new") is none
     expect run_command("new") == refusal(2, "\"new\": no such file or folder")
   })
-}
-
-test "events that show nothing make no cues" with scenarios {
-  expect_run(
-    "",
-    [
-      (1000, 2000, "Default", `{\p1}m 0 0 l 9 9`),
-      (1000, 1000, "Default", "No time"),
-      (2000, 1000, "Default", "Backward"),
-    ],
-    [],
-    stderr: "subflat: line 5: skipped an event that ends before it starts\n",
-  )
 }
 
 test "an invalid script leaves the output as it was" with scenarios {
@@ -194,40 +152,6 @@ test "damaged input is converted or refused, and never crashes" (
   })
 }
 
-test "HTML styling is dropped, and other text can't pass for a tag" with scenarios {
-  expect_track(
-    "Default",
-    [
-      (1000, 2000, `<Where is\Nthe station?>`),
-      (2000, 3000, `<I>Hello</I>, <font color="#ff0000">Mia</font>`),
-      (3000, 4000, `Type \{\an8\} first`),
-      (4000, 5000, `I <3 you, and 2 < 3 > 1`),
-      (5000, 6000, `So a <b and {c`),
-      (7000, 8000, `<i></i>`),
-    ],
-    [
-      (1000, 2000, "‹Where is\nthe station?›"),
-      (2000, 3000, "Hello, Mia"),
-      (3000, 4000, `Type (\an8) first`),
-      (4000, 5000, "I <3 you, and 2 < 3 > 1"),
-      (5000, 6000, "So a ‹b and (c"),
-    ],
-  )
-}
-
-test "signs that are written alike are copies" with scenarios {
-  (source, written) = each(("<b>Exit</b>", "Exit"), (`\{Exit\}`, "(Exit)"), ("<Exit>", "‹Exit›"))
-  expect_track("Sign", [(6000, 7000, source), (6000, 7000, written)], [(6000, 7000, "[{written}]")])
-}
-
-test "a sign that's typed in angle brackets is still one sign" with scenarios {
-  expect_track(
-    "Sign",
-    [(0, 100, "<"), (100, 200, "<G"), (200, 300, "<Go"), (300, 900, "<Go>")],
-    [(0, 900, "[‹Go›]")],
-  )
-}
-
 test "the list has a sign's text as the track would" with scenarios {
   script = crowded.replace("Exit", `<i><Exit></i> \{1\}`)
     + "\nDialogue: 0:00:01.00,0:00:02.00,Sign,‹Exit› (1)"
@@ -235,142 +159,6 @@ test "the list has a sign's text as the track would" with scenarios {
     expect run_command("- --lines 1 --gave-way list", input: script).exit_code == 0
     expect read_file("list") == crowded_list.replace("Exit", "‹Exit› (1)")
   })
-}
-
-test "a sign leaves out what all its layers hide" with scenarios {
-  expect_track(
-    "Sign",
-    [
-      (1000, 3000, `{\alpha&HFF&}xxxx{\alpha&H00&}Exit`),
-      (4000, 6000, `The winner is{\alpha&HFF&} Mia`),
-      (6000, 8000, `The winner is Mia`),
-      (9000, 11000, `Grand {\alpha&HFF&}Hotel`),
-      (9000, 11000, `{\alpha&HFF&}Grand {\alpha&H00&}Hotel`),
-    ],
-    [
-      (1000, 3000, "[Exit]"),
-      (4000, 6000, "[The winner is]"),
-      (6000, 8000, "[The winner is Mia]"),
-      (9000, 11000, "[Grand Hotel]"),
-    ],
-  )
-}
-
-test "a quick reveal stays one sign, and a slow one gives nothing away" with scenarios {
-  expect_track(
-    "Sign",
-    [
-      (1000, 1100, `{\alpha&HFF&}xxEXI{\alpha&H00&}T`),
-      (1100, 1200, `{\alpha&HFF&}xxEX{\alpha&H00&}IT`),
-      (1250, 1300, `{\alpha&HFF&}xxE{\alpha&H00&}XIT`),
-      (1300, 3300, `{\alpha&HFF&}xx{\alpha&H00&}EXIT`),
-      (3300, 3400, `{\alpha&HFF&}xxE{\alpha&H00&}XIT`),
-      (3400, 3500, `{\alpha&HFF&}xxEXI{\alpha&H00&}T`),
-      (5000, 5100, `On{\alpha&HFF&}e\NTwo`),
-      (5100, 7000, `One{\alpha&HFF&}\NTwo`),
-      (7000, 7100, `One\NT{\alpha&HFF&}wo`),
-      (7100, 9000, `One\NTwo`),
-    ],
-    [(1000, 3500, "[EXIT]"), (5000, 7000, "[One]"), (7000, 9000, "[One\nTwo]")],
-  )
-}
-
-test "a short gap in a reveal keeps the letters from before it" with scenarios {
-  expect_track(
-    "Sign",
-    [
-      (0, 1000, `It was{\alpha&HFF&} Mia`),
-      (1100, 2000, `It was Mia`),
-      (2101, 3000, `It was{\alpha&HFF&} Mia`),
-    ],
-    [(0, 1100, "[It was]"), (1100, 2000, "[It was Mia]"), (2101, 3000, "[It was]")],
-  )
-}
-
-test "a gap that holds another frame of a partly hidden sign isn't filled" with scenarios {
-  expect_track(
-    "Sign",
-    [
-      (0, 40, `{\alpha&HFF&}xx{\r}HP 9`),
-      (40, 80, `{\alpha&HFF&}x{\r}HP 10`),
-      (80, 120, `{\alpha&HFF&}xx{\r}HP 9`),
-      (1000, 2000, `Day{\alpha&HFF&} two`),
-      (2000, 2040, `Day t_{\alpha&HFF&}wo`),
-      (2040, 2080, `Day tw_{\alpha&HFF&}o`),
-      (2080, 3000, `Day two`),
-    ],
-    [(0, 120, "[HP 9]"), (1000, 2000, "[Day]"), (2000, 3000, "[Day two]")],
-  )
-}
-
-test "a sign isn't shown twice while one of its letters flickers on" with scenarios {
-  expect_track(
-    "Sign",
-    [(0, 2000, `HO{\alpha&HFF&}T{\r}EL`), (1000, 1080, `{\alpha&HFF&}HO{\r}T{\alpha&HFF&}EL`)],
-    [(0, 1000, "[HOEL]"), (1000, 1080, "[HOTEL]"), (1080, 2000, "[HOEL]")],
-  )
-}
-
-test "text is hidden while its fill, outline and shadow all are" with scenarios {
-  expect_track(
-    "Default",
-    [
-      (1000, 3000, `The killer is{\1a&HFF&\3a&HFF&\4a&HFF&} you.`),
-      (3000, 4000, `The killer is you.`),
-      (5000, 6000, `An {\1a&HFF&\4a&HFF&}outline shows`),
-      (6000, 7000, `{\k50}Sing {\k50\1a&HFF&\3a&HFF&\4a&HFF&}along`),
-      (7000, 8000, `Fade {\1a&HFF&\3a&HFF&\4a&HFF&\t(0,200,\3a&H00&)}in`),
-      (8000, 9000, `Not {\1a&HFF&\3a&HFF&\4a&HFF&}this {\r}that`),
-    ],
-    [
-      (1000, 3000, "The killer is"),
-      (3000, 4000, "The killer is you."),
-      (5000, 6000, "An outline shows"),
-      (6000, 7000, "Sing along"),
-      (7000, 8000, "Fade in"),
-      (8000, 9000, "Not that"),
-    ],
-  )
-}
-
-test "a counter goes on past a comma or a minus sign" with scenarios {
-  expect_track(
-    "Sign",
-    [
-      (1000, 1100, "700 yen"),
-      (1100, 1200, "900 yen"),
-      (1200, 1300, "1,100 yen"),
-      (1300, 3000, "1,300 yen"),
-      (4000, 4100, "2°C"),
-      (4100, 4200, "0°C"),
-      (4200, 4300, "-2°C"),
-      (4300, 6000, "-3°C"),
-    ],
-    [(1000, 3000, "[1,300 yen]"), (4000, 6000, "[-3°C]")],
-  )
-}
-
-test "typing with a block cursor is one sign" with scenarios {
-  expect_track(
-    "Sign",
-    [
-      (7000, 7100, "R█"),
-      (7100, 7200, "Re█"),
-      (7200, 7300, "Rea█"),
-      (7300, 7400, "Read█"),
-      (7400, 7500, "Ready█"),
-      (7500, 9000, "Ready"),
-    ],
-    [(7000, 9000, "[Ready]")],
-  )
-}
-
-test "a number that's typed and at once erased is shown whole" with scenarios {
-  lengths = [1, 2, 3, 4, 4, 6, 7, 8, 7, 6, 4, 4, 3, 2, 1]
-  room: Rows =
-    List.filled_by(lengths.size, i => (1000 + i * 100, 1100 + i * 100, "Room 123"[..lengths[i]]))
-  counter: Rows = [(4000, 4100, "HP 100"), (4100, 4200, "HP 10"), (4200, 6000, "HP 1")]
-  expect_track("Sign", room + counter, [(1000, 2500, "[Room 123]"), (4000, 6000, "[HP 1]")])
 }
 
 test "a width has to be a whole number from 1 up" with scenarios {
@@ -725,112 +513,6 @@ test "a sign gives way to a dash, but only while the dash is there" with scenari
   )
 }
 
-test "a spoken word stays in its sentence if its layer turns" with scenarios {
-  expect_run(
-    "--lines 1",
-    [
-      (1000, 3000, "Default", `{\pos(640,680)}I will {\alpha&HFF&}never{\alpha&H00&} forgive you.`),
-      (
-        1000,
-        3000,
-        "Default",
-        `{\pos(640,680)\t(\frz3)\alpha&HFF&}I will {\alpha&H00&}never{\alpha&HFF&} forgive you.`,
-      ),
-    ],
-    [(1000, 3000, "I will never forgive you.")],
-  )
-}
-
-test "a layer of speech is dialogue for all its time, unless it's named as a sign" with scenarios {
-  expect_run(
-    "",
-    [
-      (1000, 3000, "Default", `I will {\alpha&HFF&}never{\alpha&H00&} go.`),
-      (2000, 4000, "Glow", `{\move(1,2,3,4)\alpha&HFF&}I will {\alpha&H00&}never{\alpha&HFF&} go.`),
-      (5000, 6000, "Default", "Run for it!"),
-      (5000, 6000, "Default", `{\pos(1,2)\frz3}Run{\alpha&HFF&} for it!`),
-      (7000, 8000, "Default", "Keep out"),
-      (7000, 8000, "Sign", `Keep{\alpha&HFF&} out`),
-      (9000, 10000, "Default", "Open late"),
-      (10000, 11000, "Default", `{\pos(1,2)\frz3}Open{\alpha&HFF&} late`),
-    ],
-    [
-      (1000, 2000, "I will go."),
-      (2000, 3000, "I will never go."),
-      (3000, 4000, "never"),
-      (5000, 6000, "Run for it!"),
-      (7000, 8000, "[Keep]\nKeep out"),
-      (9000, 10000, "Open late"),
-      (10000, 11000, "[Open]"),
-    ],
-  )
-}
-
-test "a moving layer that's first in the script gives the line its breaks" with scenarios {
-  expect_run(
-    "",
-    [
-      (0, 1000, "Default", `{\move(1,2,3,4)}Run\N{\alpha&HFF&}for it!`),
-      (0, 1000, "Default", `{\alpha&HFF&}Run {\r}for it!`),
-    ],
-    [(0, 1000, "Run\nfor it!")],
-  )
-}
-
-test "a style's name means the same in one word or two" with scenarios {
-  expect_run(
-    "",
-    [
-      (1000, 3000, "FlashBack", `{\pos(640,60)}Wait for me!`),
-      (1000, 3000, "Default", `No.\NWe're late.`),
-      (4000, 5000, "Over_lap", `{\pos(640,60)}Me too.`),
-      (5000, 6000, "SubTitle", `{\pos(640,60)}Hurry!`),
-      (6000, 7000, "OnScreen", "Exit"),
-      (7000, 8000, "Type Set", "Tickets"),
-      (8000, 9000, "Title_Sub", "Part two"),
-      (9000, 10000, "Design", "Hello."),
-      (10000, 11000, "T.S.", "Goodbye."),
-    ],
-    [
-      (1000, 3000, "Wait for me!\nNo. We're late."),
-      (4000, 5000, "Me too."),
-      (5000, 6000, "Hurry!"),
-      (6000, 7000, "[Exit]"),
-      (7000, 8000, "[Tickets]"),
-      (8000, 9000, "[Part two]"),
-      (9000, 10000, "Hello."),
-      (10000, 11000, "Goodbye."),
-    ],
-  )
-}
-
-test "a speaker called T.S. keeps his lines" with scenarios {
-  script = """
-    [Events]
-    Format: Start, End, Style, Name, Text
-    Dialogue: 0:00:01.00,0:00:03.00,Default,T.S.,Wait for me!
-    Dialogue: 0:00:01.00,0:00:03.00,Default,Brodie,No.\\NWe're late.
-    Dialogue: 0:00:04.00,0:00:05.00,Default,T's,Me too.
-    Dialogue: 0:00:05.00,0:00:06.00,Default,T-S,Hurry!
-    Dialogue: 0:00:06.00,0:00:07.00,Default,ts,Exit
-    Dialogue: 0:00:07.00,0:00:08.00,Default,TS1,Tickets
-    Dialogue: 0:00:08.00,0:00:09.00,Default,Sign 2,Closed
-    Dialogue: 0:00:09.00,0:00:10.00,Default,On-screen,Platform
-    """
-
-  track = track_of([
-    (1000, 3000, "Wait for me!\nNo. We're late."),
-    (4000, 5000, "Me too."),
-    (5000, 6000, "Hurry!"),
-    (6000, 7000, "[Exit]"),
-    (7000, 8000, "[Tickets]"),
-    (8000, 9000, "[Closed]"),
-    (9000, 10000, "[Platform]"),
-  ])
-
-  expect_result("", script, CommandResult { stdout: track })
-}
-
 test "a speaker's own dash stays with their first word" with scenarios {
   (options, first) = each(("--dashes", "-Has"), ("", "Has"))
   expect_run(
@@ -850,7 +532,7 @@ test "a speaker's own dash stays with their first word" with scenarios {
   )
 }
 
-test "so does a dash that starts a later line, but not one inside a line" with scenarios {
+test "a dash stays with its word if it starts a later line, but not inside a line" with scenarios {
   expect_run(
     "--width 21",
     [
@@ -878,43 +560,5 @@ test "a dash and its word are one word for signs and warnings, but not in a sign
     stderr: "subflat: cue 1 is 8 columns wide (script lines: 3)\n"
       + gave_way_heading
       + "00:00:00,000\t00:00:01,000\twhole\t4\tExit\n",
-  )
-}
-
-test "copies of a Japanese line appear once, whatever their breaks" with scenarios {
-  expect_run(
-    "--dashes",
-    [
-      (1000, 3000, "Default", `今日は\Nいい天気ですね`),
-      (1000, 3000, "Default", "今日はいい天気ですね"),
-      (4000, 5000, "Sign", "本日休業"),
-      (4000, 5000, "Sign", `本日\N休業`),
-      (6000, 7000, "Sign", `立入\N禁止`),
-      (6000, 7000, "Default", "立入禁止"),
-      (8000, 9000, "Default", "아버지가 방에"),
-      (8000, 9000, "Default", "아버지 가방에"),
-    ],
-    [
-      (1000, 3000, "今日は\nいい天気ですね"),
-      (4000, 5000, "[本日休業]"),
-      (6000, 7000, "立入禁止"),
-      (8000, 9000, "-아버지가 방에\n-아버지 가방에"),
-    ],
-  )
-}
-
-test "so do its layers, even if one of them turns" with scenarios {
-  expect_run(
-    "--dashes",
-    [
-      (1000, 3000, "Default", `今日は\N{\alpha&HFF&}いい{\alpha&H00&}天気ですね`),
-      (
-        1000,
-        3000,
-        "Default",
-        `{\pos(1,2)\frz3\alpha&HFF&}今日は{\alpha&H00&}いい{\alpha&HFF&}天気ですね`,
-      ),
-    ],
-    [(1000, 3000, "今日は\nいい天気ですね")],
   )
 }

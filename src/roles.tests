@@ -14,7 +14,7 @@ test "a style's name can mark a sign" {
   expect role(each("Default", "Design", "Signal", "SubTitle", "Thoughts", "OP", "")) == :dialogue
 }
 
-test "so can the actor or the effect" {
+test "an actor or an effect can mark a sign" {
   expect role("Default", actor: each("SIGN", "On-screen", "Sign 2")) == :sign
   expect role("Default", effect: each("sign", "Banner;10", "Scroll up;0;99;5")) == :sign
   expect role("Default", actor: "Sign Painter", effect: "Karaoke") == :dialogue

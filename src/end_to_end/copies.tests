@@ -1,9 +1,53 @@
-// Runs the whole command on scripts that differ only in the spaces and breaks between their wide
-// characters. The outputs may differ in those, and in nothing else.
+// Copies of a line or a sign, which appear once.
 import server/scenarios { run_command }
-import ./helpers/command { with_command }
-import ./helpers/formats { Rows, StyledRows, in_style, script_of }
+import ../helpers/command { expect_run, expect_track, with_command }
+import ../helpers/formats { Rows, StyledRows, in_style, script_of }
 
+test "signs that are written alike are copies" with scenarios {
+  (source, written) = each(("<b>Exit</b>", "Exit"), (`\{Exit\}`, "(Exit)"), ("<Exit>", "‹Exit›"))
+  expect_track("Sign", [(6000, 7000, source), (6000, 7000, written)], [(6000, 7000, "[{written}]")])
+}
+
+test "copies of a Japanese line appear once, whatever their breaks" with scenarios {
+  expect_run(
+    "--dashes",
+    [
+      (1000, 3000, "Default", `今日は\Nいい天気ですね`),
+      (1000, 3000, "Default", "今日はいい天気ですね"),
+      (4000, 5000, "Sign", "本日休業"),
+      (4000, 5000, "Sign", `本日\N休業`),
+      (6000, 7000, "Sign", `立入\N禁止`),
+      (6000, 7000, "Default", "立入禁止"),
+      (8000, 9000, "Default", "아버지가 방에"),
+      (8000, 9000, "Default", "아버지 가방에"),
+    ],
+    [
+      (1000, 3000, "今日は\nいい天気ですね"),
+      (4000, 5000, "[本日休業]"),
+      (6000, 7000, "立入禁止"),
+      (8000, 9000, "-아버지가 방에\n-아버지 가방에"),
+    ],
+  )
+}
+
+test "the layers of a Japanese line appear once, even if one of them turns" with scenarios {
+  expect_run(
+    "--dashes",
+    [
+      (1000, 3000, "Default", `今日は\N{\alpha&HFF&}いい{\alpha&H00&}天気ですね`),
+      (
+        1000,
+        3000,
+        "Default",
+        `{\pos(1,2)\frz3\alpha&HFF&}今日は{\alpha&H00&}いい{\alpha&HFF&}天気ですね`,
+      ),
+    ],
+    [(1000, 3000, "今日は\nいい天気ですね")],
+  )
+}
+
+// The tests below run scripts that differ only in the spaces and breaks between their wide
+// characters. The outputs may differ in those, and in nothing else.
 table Space | source: Str {
   nothing   | ""
   plain     | " "
