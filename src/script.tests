@@ -52,7 +52,7 @@ test "UTF-16 is read in either byte order" {
   expect parse(big) == parse(full_script)
 }
 
-test "other encodings are refused" {
+test "a file that is neither UTF-8 nor UTF-16 is refused" {
   latin_1: List<u8> = [0xE9]
   half_a_unit: List<u8> = [0xFF, 0xFE, 0x5B]
   lone_surrogate: List<u8> = [0xFF, 0xFE, 0x00, 0xD8]

@@ -5,7 +5,7 @@ test "a fraction is read as a decimal" {
   expect parse("0:00:00.005") == 5
 }
 
-test "anything else isn't a time" {
+test "text that lacks a part of a time, or has one too many, isn't a time" {
   expect parse(each("", "1:02:03", "02:03.45", "0:1:02:03.45", "0:00:00.", "0:00:00.1234")) is none
 }
 
