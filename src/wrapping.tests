@@ -1,4 +1,4 @@
-import ./wrapping_model { widest, wrap_slowly }
+import ./models/wrapping { widest, wrap_slowly }
 
 // The text's lines with bars between them, when there are lines to spare.
 fn wrapped(text: Str, width: Width) -> Text { fit([text], width, max_lines: 99).lines.join("|") }

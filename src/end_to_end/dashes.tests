@@ -1,6 +1,8 @@
 // Speakers' dashes, both their own and those from --dashes.
-import server/scenarios
-import ../helpers/command { expect_run, gave_way_heading }
+import server/scenarios { run_command }
+import ../helpers/command { expect_run, gave_way_heading, with_command }
+import ../helpers/formats { StyledRows, script_of }
+import ../helpers/ranges { Columns, Lines }
 
 test "speakers get dashes only if they're asked for, and only while they overlap" with scenarios {
   (options, both) =
@@ -226,4 +228,51 @@ test "a dash and its word are one word for signs and warnings, but not in a sign
       + gave_way_heading
       + "00:00:00,000\t00:00:01,000\twhole\t4\tExit\n",
   )
+}
+
+// How a line of speech starts. Every dash here is a speaker's, and has a word after it.
+table Opening   | source: Str {
+  bare          | ""
+  hyphen        | "- "
+  en_dash       | `{\i1}–\h`
+  em_dash       | "— "
+  after_hidden  | `{\alpha&HFF&}So {\r}- `
+  before_hidden | `-{\alpha&HFF&}so{\r} `
+  mark          | "\u{200F} "
+  after_mark    | "\u{202B} - "
+  before_mark   | "-\u{200F} "
+  before_marks  | "- \u{200F} \u{200B} "
+  after_soft    | "\u{AD}- "
+}
+
+table Saying | source: Str {
+  short      | "No."
+  long       | "Unbelievable, is it"
+  japanese   | "東京駅前"
+}
+
+type Turn = List<(Opening, Saying)> where 1 <= it.size <= 3
+type Turns = List<Turn> where it.size <= 3
+
+test "no line ends with a speaker's dash" (
+  turns: Turns,
+  max_lines: Lines,
+  width: Columns,
+  dashes: Bool,
+) with scenarios {
+  events: StyledRows = turns.map(turn => {
+    lines = turn.map(((opening, saying)) => "{opening.source}{saying.source}")
+    (0, 1000, "", lines.join(`\N`))
+  })
+
+  script = script_of(events, format: "Start, End, Text")
+  options = "--lines {max_lines} --width {width}{if dashes { " --dashes" } else { "" }}"
+  with_command(() => {
+    outcome = run_command("- {options}", input: script)
+    expect outcome.exit_code == 0
+    for line in outcome.stdout.lines() {
+      last_seen = line.char_list().last_where(c => c is not ' ' | '\u{200B}' | '\u{200F}')
+      expect last_seen is not some('-' | '–' | '—')
+    }
+  })
 }

@@ -1,6 +1,7 @@
 // What is read from a script, and how it is spelled in the track.
-import server/scenarios
-import ../helpers/command { expect_run, expect_track }
+import server/scenarios { CommandResult }
+import ../helpers/command { expect_result, expect_run, expect_track }
+import ../helpers/formats { script_of, tidied, track_of }
 
 test "events that show nothing make no cues" with scenarios {
   expect_run(
@@ -34,4 +35,45 @@ test "HTML styling is dropped, and other text can't pass for a tag" with scenari
       (5000, 6000, "So a ‹b and (c"),
     ],
   )
+}
+
+// No mix of these scraps spells an HTML styling tag, apart from those that are one.
+table Scrap    | source: Str                | shown: Str {
+  less         | `<`                        | "<"
+  greater      | `>`                        | ">"
+  slash        | `/`                        | "/"
+  capital      | `W`                        | "W"
+  small        | `z`                        | "z"
+  accented     | `é`                        | "é"
+  digit        | `3`                        | "3"
+  space        | ` `                        | " "
+  line_break   | `\N`                       | "\n"
+  open_brace   | `\{`                       | "("
+  close_brace  | `\}`                       | ")"
+  stray_brace  | `}`                        | ")"
+  block        | `{\i1}`                    | ""
+  hidden_digit | `{\alpha&HFF&}1{\r}`       | ""
+  hidden_word  | `{\alpha&HFF&}<u>no{\r}`   | ""
+  italic       | `<i>`                      | ""
+  end_bold     | `</B>`                     | ""
+  strike       | `<{\b1}S>`                 | ""
+  font         | `<Font face="A" size="9">` | ""
+  end_font     | `</font>`                  | ""
+}
+
+test "any text is written as it reads, and none of it as a tag" (scraps: List<Scrap>)
+    with scenarios {
+  var text = scraps.map(scrap => scrap.shown).join("").char_list()
+  for at in 1..text.size {
+    if text[at - 1] == '<' and text[at] is '/' | 'W' | 'z' {
+      text[at - 1] = '‹'
+      if text[at..].find_where(c => c is '>' | '›') is some(next) { text[at + next] = '›' }
+    }
+  }
+
+  seen = tidied(text.map(c => "{c}").join(""))
+  source = scraps.map(scrap => scrap.source).join("")
+  script = script_of([(0, 1000, "", source)], format: "Start, End, Text")
+  track = if seen == "" { "" } else { track_of([(0, 1000, seen)]) }
+  expect_result("--lines {scraps.size + 1}", script, CommandResult { stdout: track })
 }

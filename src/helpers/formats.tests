@@ -41,6 +41,11 @@ pub fn track_of(cues: Rows) -> Text {
   track
 }
 
+// Leaves one space between words, and no blank line.
+pub fn tidied(text: Str) -> Text {
+  text.split('\n').map(line => line.words().list().join(" ")).filter(line => line != "").join("\n")
+}
+
 pub fn srt_time(millis: Size) -> Text {
   "00:{minutes_and_seconds(millis)},{(millis % 1000).zero_pad(3)}"
 }

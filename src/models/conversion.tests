@@ -1,17 +1,12 @@
 // Runs the whole command on generated scripts, and compares its two outputs with a slow model that
 // steps through time. The model calls none of the program's code.
 import server/scenarios { read_file, run_command }
-import ./helpers/command { expect_result, expect_run, expect_track, with_command }
-import ./helpers/formats { Rows, StyledRows, in_style, list_header, script_of, srt_time, track_of }
-import ./wrapping_model { widest, wrap_slowly }
-
-const tick_millis = 50
-const beat_millis = 200
-const readable_ticks = 10
-const max_gap_ticks = 2
-
-type Lines = Int where 1 <= it <= 4
-type Columns = Int where 1 <= it <= 24
+import ../helpers/command { with_command }
+import ../helpers/formats { Rows, list_header, script_of, srt_time, track_of }
+import ../helpers/ranges {
+  Beat, Beats, Columns, Gap, Hold, Lines, max_gap_ticks, readable_ticks, tick_millis,
+}
+import ./wrapping { widest, wrap_slowly }
 
 // No cue in these tests is as wide as the default.
 data Room { lines: Int, width: Int = 1000, dashes: Bool = false }
@@ -372,9 +367,6 @@ fn compare_with_model(
   })
 }
 
-// These events start and end on beats of 200 ms, and have few phrases, so that they often meet.
-type Beat = Int where 0 <= it < 10
-type Beats = Int where 0 <= it <= 6
 type StillPhrase = Phrase where it is :stop | :commas | :two_lines | :with_shape | :drawing
 data Still { is_sign: Bool, phrase: StillPhrase, start: Beat, length: Beats }
 
@@ -442,53 +434,6 @@ test "a sign has just the room beside dashes that the model gives it" with scena
   compare_with_model(events, each(3, 4), width: each(5..=20), dashes: true)
 }
 
-// How a line of speech starts. Every dash here is a speaker's, and has a word after it.
-table Opening   | source: Str {
-  bare          | ""
-  hyphen        | "- "
-  en_dash       | `{\i1}–\h`
-  em_dash       | "— "
-  after_hidden  | `{\alpha&HFF&}So {\r}- `
-  before_hidden | `-{\alpha&HFF&}so{\r} `
-  mark          | "\u{200F} "
-  after_mark    | "\u{202B} - "
-  before_mark   | "-\u{200F} "
-  before_marks  | "- \u{200F} \u{200B} "
-  after_soft    | "\u{AD}- "
-}
-
-table Saying | source: Str {
-  short      | "No."
-  long       | "Unbelievable, is it"
-  japanese   | "東京駅前"
-}
-
-type Turn = List<(Opening, Saying)> where 1 <= it.size <= 3
-type Turns = List<Turn> where it.size <= 3
-
-test "no line ends with a speaker's dash" (
-  turns: Turns,
-  max_lines: Lines,
-  width: Columns,
-  dashes: Bool,
-) with scenarios {
-  events: StyledRows = turns.map(turn => {
-    lines = turn.map(((opening, saying)) => "{opening.source}{saying.source}")
-    (0, 1000, "", lines.join(`\N`))
-  })
-
-  script = script_of(events, format: "Start, End, Text")
-  options = "--lines {max_lines} --width {width}{if dashes { " --dashes" } else { "" }}"
-  with_command(() => {
-    outcome = run_command("- {options}", input: script)
-    expect outcome.exit_code == 0
-    for line in outcome.stdout.lines() {
-      last_seen = line.char_list().last_where(c => c is not ' ' | '\u{200B}' | '\u{200F}')
-      expect last_seen is not some('-' | '–' | '—')
-    }
-  })
-}
-
 // A frame's phrase comes from its reel's theme, so that most frames have to do with the one before.
 table Theme | phrases: [Phrase; 4] {
   typing    | [:ke, :ke_cursor, :keep, :two_lines]
@@ -497,21 +442,6 @@ table Theme | phrases: [Phrase; 4] {
   marked    | [:hp_1, :hp_9, :hp_minus, :hp_grouped]
   erasing   | [:hp_100, :hp_10, :hp_1, :hp]
   mixed     | [:ke, :keep, :hp_9, :stop]
-}
-
-table Hold        | ticks: Int {
-  one             | 1
-  two             | 2
-  nearly_readable | 9
-  readable        | 10
-}
-
-table Gap     | ticks: Int {
-  touching    | 0
-  short       | 1
-  longest     | 2
-  too_long    | 3
-  overlapping | -1
 }
 
 type Choice = Int where 0 <= it < 4
@@ -536,244 +466,4 @@ test "typed, erased, counting and flickering frames match the model" (
   max_lines: Lines,
 ) with scenarios {
   compare_with_model(reels.flat_map(reel => reel.events()), max_lines)
-}
-
-// Each layer holds all of a line of dialogue, and hides some of its pieces.
-const pieces: List<Text> = ["I ", "né", "ver ", `\Nsaid `, "so"]
-
-data Layer { start: Beat, length: Beats, hides: [Bool; 5] }
-
-fn source_of(shows: [Bool]) -> Text {
-  List.filled_by(5, i => "\{\\alpha&H{if shows[i] { "00" } else { "FF" }}&}{pieces[i]}").join("")
-}
-
-fn Layer.row(self) -> (Size, Size, Text) {
-  source = source_of(@hides.map(is_hidden => not is_hidden))
-  (@start * beat_millis, (@start + @length) * beat_millis, source)
-}
-
-// The lines that a viewer of the original reads on this beat.
-fn seen_through(layers: [Layer], beat: Int) -> Text {
-  on = layers.filter(layer => layer.start <= beat < layer.start + layer.length)
-  text_of(List.filled_by(pieces.size, i => on.any(layer => not layer.hides[i])))
-}
-
-fn text_of(shows: [Bool]) -> Text {
-  var seen = ""
-  for i, piece in pieces {
-    for c in piece.replace(`\N`, "\n").chars {
-      if shows[i] or c.is_space() { seen.push_char(c) }
-    }
-  }
-
-  tidied(seen)
-}
-
-fn tidied(text: Str) -> Text {
-  text.split('\n').map(line => line.words().list().join(" ")).filter(line => line != "").join("\n")
-}
-
-test "the layers of a line read as one line, of all that any of them shows" (layers: List<Layer>)
-    with scenarios {
-  var cues = Rows(), start = 0
-  for beat in 1..=16 {
-    seen = seen_through(layers, start)
-    if seen_through(layers, beat) == seen { continue }
-    if seen != "" { cues.push((start * beat_millis, beat * beat_millis, seen)) }
-    start = beat
-  }
-
-  expect_track("Default", layers.map(layer => layer.row()), cues)
-}
-
-// What a layer has besides its hidden pieces. The style Shop is named by --sign-style.
-table Look   | style: Str | lead_in: Str {
-  plain      | "Default"  | ""
-  placed     | "Default"  | `{\pos(1,2)}`
-  turning    | "Default"  | `{\pos(1,2)\t(\frz3)}`
-  moving     | "Main"     | `{\move(1,2,3,4)}`
-  glowing    | "Glow"     | `{\pos(1,2)}`
-  sign_style | "Sign"     | `{\pos(1,2)}`
-  chosen     | "Shop"     | `{\pos(1,2)}`
-  other_text | "Default"  | `{\move(1,2,3,4)}Oh `
-}
-
-data Dressed { look: Look, start: Beat, length: Beats, hides: Hides? }
-
-fn Dressed.layer(self) -> Layer {
-  Layer { start: @start, length: @length, hides: @hides else [false; 5] }
-}
-
-fn Dressed.row(self) -> (Size, Size, Text, Text) {
-  (start, end, source) = @layer().row()
-  (start, end, @look.style, "{@look.lead_in}{source}")
-}
-
-fn Dressed.is_speech_by_itself(self) -> Bool {
-  @look is :plain | :placed and @layer().hides.has(false)
-}
-
-fn Dressed.is_speech(self, others: [Dressed]) -> Bool {
-  if @look is not :turning | :moving | :glowing { return @is_speech_by_itself() }
-  others.any(other => {
-    other.is_speech_by_itself()
-      and max(@start, other.start) < min(@start + @length, other.start + other.length)
-      and (@layer().hides.has(true) or other.layer().hides.has(true))
-  })
-}
-
-// What an SRT shows at this tick, below any signs.
-fn speech_in(srt: Str, tick: Int) -> Text {
-  for cue in srt.split_text("\n\n") {
-    rows = cue.lines()
-    (start, some(end)) = (rows.get(1) else continue).cut_text(" --> ") else continue
-    if start <= time_of(tick) < end {
-      last_sign = rows.find_last_where(row => row.ends_with("]")) else 1
-      return rows[last_sign + 1..].join("\n")
-    }
-  }
-
-  ""
-}
-
-test "whatever its layers' tags, a spoken line has just the letters that they show" (
-  events: List<Dressed>,
-) with scenarios {
-  speech = events.filter(event => event.is_speech(events)).map(event => event.layer())
-  script = script_of(events.map(event => event.row()))
-  with_command(() => {
-    srt = run_command("- --sign-style Shop", input: script).stdout
-    for beat in 0..16 {
-      expect speech_in(srt, beat * 4) == seen_through(speech, beat)
-    }
-  })
-}
-
-// No mix of these scraps spells an HTML styling tag, apart from those that are one.
-table Scrap    | source: Str                | shown: Str {
-  less         | `<`                        | "<"
-  greater      | `>`                        | ">"
-  slash        | `/`                        | "/"
-  capital      | `W`                        | "W"
-  small        | `z`                        | "z"
-  accented     | `é`                        | "é"
-  digit        | `3`                        | "3"
-  space        | ` `                        | " "
-  line_break   | `\N`                       | "\n"
-  open_brace   | `\{`                       | "("
-  close_brace  | `\}`                       | ")"
-  stray_brace  | `}`                        | ")"
-  block        | `{\i1}`                    | ""
-  hidden_digit | `{\alpha&HFF&}1{\r}`       | ""
-  hidden_word  | `{\alpha&HFF&}<u>no{\r}`   | ""
-  italic       | `<i>`                      | ""
-  end_bold     | `</B>`                     | ""
-  strike       | `<{\b1}S>`                 | ""
-  font         | `<Font face="A" size="9">` | ""
-  end_font     | `</font>`                  | ""
-}
-
-test "any text is written as it reads, and none of it as a tag" (scraps: List<Scrap>)
-    with scenarios {
-  var text = scraps.map(scrap => scrap.shown).join("").char_list()
-  for at in 1..text.size {
-    if text[at - 1] == '<' and text[at] is '/' | 'W' | 'z' {
-      text[at - 1] = '‹'
-      if text[at..].find_where(c => c is '>' | '›') is some(next) { text[at + next] = '›' }
-    }
-  }
-
-  seen = tidied(text.map(c => "{c}").join(""))
-  source = scraps.map(scrap => scrap.source).join("")
-  script = script_of([(0, 1000, "", source)], format: "Start, End, Text")
-  track = if seen == "" { "" } else { track_of([(0, 1000, seen)]) }
-  expect_result("--lines {scraps.size + 1}", script, scenarios.CommandResult { stdout: track })
-}
-
-// A sign's frames follow one another, and each has one or two layers.
-type Hides = [Bool; 5]
-type Veils = List<Hides> where 1 <= it.size <= 2
-data Reveal { veils: Veils, hold: Hold, gap_after: Gap }
-type Reveals = List<Reveal> where it.size <= 12
-
-// Which pieces are shown from one tick to another.
-data Stretch { shows: List<Bool>, start: Int, end: Int }
-
-fn Stretch.is_flash(self) -> Bool { @end - @start < readable_ticks }
-
-// Each layer, as the pieces that it shows.
-fn layers_of(reveals: [Reveal]) -> List<Stretch> {
-  var layers = List<Stretch>(), start = 0
-  for frame in reveals {
-    end = start + frame.hold.ticks
-    for hides in frame.veils {
-      layers.push(Stretch { shows: hides.map(is_hidden => not is_hidden), start, end })
-    }
-
-    start = end + frame.gap_after.ticks
-  }
-
-  layers
-}
-
-fn shown_by_any(stretches: [Stretch]) -> List<Bool> {
-  List.filled_by(pieces.size, i => stretches.any(one => one.shows[i]))
-}
-
-// A short gap counts as part of the stretch before it.
-fn stretches_of(layers: [Stretch]) -> List<Stretch> {
-  var stretches = List<Stretch>()
-  for tick in 0..(layers.map(layer => layer.end).max() else 0) {
-    shows = shown_by_any(layers.filter(layer => layer.start <= tick < layer.end))
-    if not shows.has(true) { continue }
-    if edit stretches.last() is some(last) and tick - last.end <= max_gap_ticks {
-      last.end = if last.shows == shows { tick + 1 } else { tick }
-      if last.shows == shows { continue }
-    }
-
-    stretches.push(Stretch { shows, start: tick, end: tick + 1 })
-  }
-
-  stretches
-}
-
-// A flash shows all that's shown in its row of flashes, or on either side of that.
-fn steadied(stretches: [Stretch], at: Int) -> List<Bool> {
-  var first = at, last = at
-  while first > 0
-      and stretches[first].is_flash()
-      and stretches[first - 1].end == stretches[first].start {
-    first -= 1
-  }
-
-  while last + 1 < stretches.size
-      and stretches[last].is_flash()
-      and stretches[last].end == stretches[last + 1].start {
-    last += 1
-  }
-
-  shown_by_any(stretches[first..last + 1])
-}
-
-test "a sign shows what its layers do, and a flash of it what its neighbors do too" (
-  reveals: Reveals,
-) with scenarios {
-  layers = layers_of(reveals)
-  stretches = stretches_of(layers)
-  var cues = Rows(), start: Int? = none
-  for at, stretch in stretches {
-    from = start.take() else stretch.start
-    shows = steadied(stretches, at)
-    if stretches.get(at + 1)?.start == stretch.end and steadied(stretches, at + 1) == shows {
-      start = from
-      continue
-    }
-
-    cues.push((from * tick_millis, stretch.end * tick_millis, "[{text_of(shows)}]"))
-  }
-
-  rows: Rows = layers.map(
-    layer => (layer.start * tick_millis, layer.end * tick_millis, source_of(layer.shows))
-  )
-  expect_run("--sign-style Default", in_style("Default", rows.reversed()), cues)
 }
