@@ -4,7 +4,7 @@ import server/scenarios { read_file, run_command }
 import ../helpers/command { with_command }
 import ../helpers/formats { Rows, list_header, script_of, srt_time, track_of }
 import ../helpers/ranges {
-  Beat, Beats, Columns, Gap, Hold, Lines, max_gap_ticks, readable_ticks, tick_millis,
+  Beat, Beats, Columns, Gap, Hold, Lines, beat_ticks, max_gap_ticks, readable_ticks, tick_millis,
 }
 import ./wrapping { widest, wrap_slowly }
 
@@ -367,35 +367,33 @@ fn compare_with_model(
   })
 }
 
-type StillPhrase = Phrase where it is :stop | :commas | :two_lines | :with_shape | :drawing
-data Still { is_sign: Bool, phrase: StillPhrase, start: Beat, length: Beats }
-
-fn Still.event(self) -> Event {
-  Event { is_sign: @is_sign, phrase: @phrase, start: @start * 4, end: (@start + @length) * 4 }
+// A generated event: whether it's a sign, its phrase, and its start and length in beats. Each test
+// chooses the phrases and the starts that it may have.
+fn event_of(drawn: (Bool, Phrase, Beat, Beats)) -> Event {
+  (is_sign, phrase, start, length) = drawn
+  Event { is_sign, phrase, start: start * beat_ticks, end: (start + length) * beat_ticks }
 }
 
-test "the track and the list match the model" (stills: List<Still>, max_lines: Lines)
-    with scenarios {
-  compare_with_model(stills.map(still => still.event()), max_lines)
+// There are few of these, so that copies often meet.
+type StillPhrase = Phrase where it is :stop | :commas | :two_lines | :with_shape | :drawing
+type Stills = List<(Bool, StillPhrase, Beat, Beats)>
+
+test "the track and the list match the model" (stills: Stills, max_lines: Lines) with scenarios {
+  compare_with_model(stills.map(one => event_of(one)), max_lines)
 }
 
 type WordyPhrase = Phrase
   where it is :stop | :two_lines | :long | :uneven | :question | :japanese | :arrow | :bracketed
     or it is :exchange | :lone_dash
 
-data Wordy { is_sign: Bool, phrase: WordyPhrase, start: Beat, length: Beats }
-type Wordies = List<Wordy> where it.size <= 8
-
-fn Wordy.event(self) -> Event {
-  Event { is_sign: @is_sign, phrase: @phrase, start: @start * 4, end: (@start + @length) * 4 }
-}
+type Wordies = List<(Bool, WordyPhrase, Beat, Beats)> where it.size <= 8
 
 test "at any width, the track, the warnings and the list match the model" (
   wordies: Wordies,
   max_lines: Lines,
   width: Columns,
 ) with scenarios {
-  compare_with_model(wordies.map(wordy => wordy.event()), max_lines, width)
+  compare_with_model(wordies.map(one => event_of(one)), max_lines, width)
 }
 
 // These all start within a few beats, so that most cues have several speakers.
@@ -403,19 +401,14 @@ type ChatPhrase = Phrase
   where it is :hyphened | :en_dashed | :em_dashed or WordyPhrase.of(it) is not none
 
 type EarlyBeat = Int where 0 <= it < 4
-data Chat { is_sign: Bool, phrase: ChatPhrase, start: EarlyBeat, length: Beats }
-type Chats = List<Chat> where it.size <= 6
-
-fn Chat.event(self) -> Event {
-  Event { is_sign: @is_sign, phrase: @phrase, start: @start * 4, end: (@start + @length) * 4 }
-}
+type Chats = List<(Bool, ChatPhrase, EarlyBeat, Beats)> where it.size <= 6
 
 test "with dashes, the track, the warnings and the list match the model" (
   chats: Chats,
   max_lines: Lines,
   width: Columns?,
 ) with scenarios {
-  compare_with_model(chats.map(chat => chat.event()), max_lines, width, dashes: true)
+  compare_with_model(chats.map(one => event_of(one)), max_lines, width, dashes: true)
 }
 
 // A dash seldom decides whether a sign has room, so this tries every width.
