@@ -31,6 +31,8 @@ test "the user can name a style's role, but only one" with scenarios {
       == greeting_srt
     expect run_command("in.ass --sign-style a --dialogue-style A")
       == refusal(2, "the style a can't be both signs and dialogue")
+    expect run_command("- --sign-style Shop --dialogue-style shop", input: greeting)
+      == refusal(2, "the style Shop can't be both signs and dialogue")
   })
 }
 

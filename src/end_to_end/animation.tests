@@ -50,3 +50,44 @@ test "a number that's typed and at once erased is shown whole" with scenarios {
   counter: Rows = [(4000, 4100, "HP 100"), (4100, 4200, "HP 10"), (4200, 6000, "HP 1")]
   expect_track("Sign", room + counter, [(1000, 2500, "[Room 123]"), (4000, 6000, "[HP 1]")])
 }
+
+test "a sign that flickers, counts back, or is erased for the next is shown steadily"
+    with scenarios {
+  expect_track(
+    "Sign",
+    [
+      (1000, 1040, "Bus"),
+      (1140, 2000, "Bus"),
+      (2110, 3000, "Bus"),
+      (4000, 4040, "HP 1"),
+      (4040, 4080, "HP 2"),
+      (4080, 5000, "HP 1"),
+      (6000, 7000, "Hey!"),
+      (7000, 7040, "He"),
+      (7040, 7080, "H"),
+      (7080, 7120, "Ho"),
+      (7120, 8000, "Hop"),
+    ],
+    [
+      (1000, 2000, "[Bus]"),
+      (2110, 3000, "[Bus]"),
+      (4000, 5000, "[HP 1]"),
+      (6000, 7040, "[Hey!]"),
+      (7040, 8000, "[Hop]"),
+    ],
+  )
+}
+
+test "a break between wide characters keeps frames apart, unless a copy has it too" with scenarios {
+  expect_track(
+    "Sign",
+    [
+      (1000, 1100, `東京\N駅`),
+      (1100, 2000, "東京駅前"),
+      (3000, 3100, `東京\N駅`),
+      (3100, 4000, "東京駅前"),
+      (3100, 4000, `東京\N駅前`),
+    ],
+    [(1000, 1100, "[東京\n駅]"), (1100, 2000, "[東京駅前]"), (3000, 4000, "[東京駅前]")],
+  )
+}

@@ -230,6 +230,41 @@ test "a dash and its word are one word for signs and warnings, but not in a sign
   )
 }
 
+test "a dash stays with its word from a line of its own, or after a soft hyphen" with scenarios {
+  expect_run(
+    "--width 14",
+    [
+      (1000, 2000, "Default", `Is it?\N-\NUnbelievable`),
+      (3000, 4000, "Default", "Is it?\\N\u{AD}- Unbelievable"),
+    ],
+    [(1000, 2000, "Is it?\n- Unbelievable"), (3000, 4000, "Is it?\n\u{AD}- Unbelievable")],
+    stderr: "subflat: cue 2 is 15 columns wide (script lines: 4)\n",
+  )
+}
+
+test "a dash on a line of its own also ties the invisible start of the next line" with scenarios {
+  expect_run(
+    "--width 5 --lines 4",
+    [(0, 1000, "Default", "-\\N\u{200B} Hurry")],
+    [(0, 1000, "-\n\u{200B} Hurry")],
+    stderr: "subflat: cue 1 is 6 columns wide (script lines: 3)\n",
+  )
+}
+
+test "a dash stays with its word below a sign, and after an arrow is shortened" with scenarios {
+  expect_run(
+    "--width 9 --lines 6",
+    [(0, 1000, "Sign", `Way\Nout`), (0, 1000, "Default", `Go ----> on\N- Quickly now`)],
+    [(0, 1000, "[Way\nout]\nGo -> on\n- Quickly\nnow")],
+  )
+
+  expect_run(
+    "--width 11",
+    [(0, 1000, "Default", `Go ----> on\N- Run\Nnow`)],
+    [(0, 1000, "Go -> on\n- Run now")],
+  )
+}
+
 // How a line of speech starts. Every dash here is a speaker's, and has a word after it.
 table Opening   | source: Str {
   bare          | ""

@@ -3,6 +3,34 @@ import server/scenarios { CommandResult }
 import ../helpers/command { expect_result, expect_run, expect_track }
 import ../helpers/formats { script_of, tidied, track_of }
 
+test "a script is read by its Format line and its wrap style" with scenarios {
+  lines = [
+    "[Script Info]",
+    "WrapStyle: 2",
+    "[Events]",
+    "Format: End, Text, Style, Start",
+    "Comment: 0:00:02.00,Not shown,Default,0:00:01.00",
+    `Dialogue: 0:00:02.00,Well, no,\nnot 1,000.,Default,0:00:01.00`,
+    `Dialogue: 0:00:04.00,{\p1}m 0 0 l 9 9{\p0}Exit,Sign,0:00:03.00`,
+    `Dialogue: 0:00:04.50,{\p1}m 0 0 l 9 9,Sign,0:00:03.00`,
+    "Dialogue: 0:00:05.00,Backward,Default,0:00:06.00",
+  ]
+
+  expect_result("", lines.join("\n"), CommandResult {
+    stdout: track_of([(1000, 2000, "Well, no,\nnot 1,000."), (3000, 4000, "[Exit]")]),
+    stderr: "subflat: line 9: skipped an event that ends before it starts\n",
+  })
+}
+
+test "a damaged event makes the script invalid, and no cue is printed" with scenarios {
+  script =
+    script_of([(1000, 2000, "Default", "Hello.")]) + "Dialogue: 0:00:03.00,soon,Default,Goodbye.\n"
+  expect_result("", script, CommandResult {
+    exit_code: 1,
+    stderr: "subflat: line 4: expected a time such as 0:01:02.50\n",
+  })
+}
+
 test "events that show nothing make no cues" with scenarios {
   expect_run(
     "",

@@ -3,6 +3,26 @@ import server/scenarios { CommandResult }
 import ../helpers/command { expect_result, expect_run }
 import ../helpers/formats { track_of }
 
+test "an option gives a role to the style with just that name, in any case" with scenarios {
+  expect_run(
+    "--sign-style shop --dialogue-style 'SIGN LANGUAGE' --dialogue-style Mia",
+    [
+      (1000, 2000, "Shop", "Open"),
+      (1000, 2000, "Sign Language", "Thank you."),
+      (3000, 4000, "Mia", `{\pos(640,60)}Up here!`),
+      (3000, 4000, "Ren", `{\pos(640,680)}Where?`),
+      (5000, 6000, "Shop front", "Come in."),
+      (7000, 8000, "On2Screen", "Hello."),
+    ],
+    [
+      (1000, 2000, "[Open]\nThank you."),
+      (3000, 4000, "[Where?]\nUp here!"),
+      (5000, 6000, "Come in."),
+      (7000, 8000, "Hello."),
+    ],
+  )
+}
+
 test "a style's name means the same in one word or two" with scenarios {
   expect_run(
     "",
