@@ -1,5 +1,6 @@
-// Collapses the frames of an animated sign into one caption that can be read. The words that are
-// compared here are the signs' keys, so that it doesn't matter which copy of a frame is kept.
+// Collapses the frames of an animated sign into one caption that can be read. Signs are compared by
+// their keys, so that it doesn't matter which copy of a frame is kept. Only `absorbs` also looks at
+// their words.
 part proofs/animation
 
 import ./caption {
@@ -10,18 +11,18 @@ import ./timing { Millis, Span }
 // Frame times are rounded, and a flickering sign skips a frame or two, so frames needn't touch.
 pub const max_frame_gap = 100
 
-// By time, the words whose sign then goes on with other letters shown. If those words soon come
+// By time, the keys of the signs that then go on with other letters shown. If such a key soon comes
 // back, that's no gap to fill, or the sign would be on screen twice.
 pub type Handovers = Map<Millis, Set<Text>>
 
-fn is_handed_over(words: Str, gap: Span, handovers: Handovers) -> Bool {
-  handovers.get(gap.start) is some(ended) and ended.has(words)
+fn is_handed_over(key: Str, gap: Span, handovers: Handovers) -> Bool {
+  handovers.get(gap.start) is some(ended) and ended.has(key)
 }
 
 // The frames so far, as one caption.
 type Animation {
   caption: Caption,
-  is_settled: Bool,  // A frame has held its words long enough to be read, so none may replace them.
+  is_settled: Bool,  // A frame has held its text long enough to be read, so none may replace it.
   is_erasure: Bool = false,  // It only looks like a step in a count, so it takes no part in one.
   is_respaced: Bool = false,  // Its words have a copy with other spaces.
   has_counted: Bool = false,  // A number in it has changed, other than by being typed or erased.
@@ -33,34 +34,34 @@ type Animation {
 // next frame was taken for a copy of another sign's.
 type Pass = forward | leftovers
 
-spec fn is_digit_at(words: [u8], at: Int) -> Bool { words.get(at) is some('0'..='9') }
+spec fn is_digit_at(text: [u8], at: Int) -> Bool { text.get(at) is some('0'..='9') }
 
-// The words, with 0 in place of each number.
-spec fn zeroed(words: [u8]) -> [u8] {
-  decreases words.size
+// The text, with 0 in place of each number.
+spec fn zeroed(text: [u8]) -> [u8] {
+  decreases text.size
 
-  first = words.first() else return []
-  if (first is '-' | '0'..='9') and is_digit_at(words, 1) { return zeroed(words[1..]) }
-  if words.starts_with("−") and is_digit_at(words, 3) { return zeroed(words[3..]) }
-  if first is not '0'..='9' { return [first] + zeroed(words[1..]) }
-  if is_digit_at(words, 2) and words[1] is ',' | '.' { return zeroed(words[2..]) }
-  "0" + zeroed(words[1..])
+  first = text.first() else return []
+  if (first is '-' | '0'..='9') and is_digit_at(text, 1) { return zeroed(text[1..]) }
+  if text.starts_with("−") and is_digit_at(text, 3) { return zeroed(text[3..]) }
+  if first is not '0'..='9' { return [first] + zeroed(text[1..]) }
+  if is_digit_at(text, 2) and text[1] is ',' | '.' { return zeroed(text[2..]) }
+  "0" + zeroed(text[1..])
 }
 
-spec fn typed_part(words: [u8]) -> [u8] {
-  decreases words.size
+spec fn typed_part(text: [u8]) -> [u8] {
+  decreases text.size
 
-  if words.last() is some('_' | '|' | ' ') { return typed_part(words[..words.size - 1]) }
-  if words.ends_with("█") or words.ends_with("▌") or words.ends_with("■") {
-    return typed_part(words[..words.size - 3])
+  if text.last() is some('_' | '|' | ' ') { return typed_part(text[..text.size - 1]) }
+  if text.ends_with("█") or text.ends_with("▌") or text.ends_with("■") {
+    return typed_part(text[..text.size - 3])
   }
 
-  words
+  text
 }
 
-// The words could be seen while the other words are typed, erased or counted to.
-spec fn is_step_toward(words: [u8], other: [u8]) -> Bool {
-  words != other and (other.starts_with(typed_part(words)) or zeroed(words) == zeroed(other))
+// The text could be seen while the other is typed, erased or counted to.
+spec fn is_step_toward(text: [u8], other: [u8]) -> Bool {
+  text != other and (other.starts_with(typed_part(text)) or zeroed(text) == zeroed(other))
 }
 
 // The part is a copy of the whole, or else a flash that's a step toward another sign in its time.
@@ -101,7 +102,7 @@ pub fn collapse(signs: [Caption], handovers: Handovers = Map()) -> List<Caption>
     }
   }
 
-  // Nor are words that stay that long, however many events they're cut into.
+  // Nor is a key that stays that long, however many events it's cut into.
   claim every key: Text, span: Span {
     if not span.is_flash() and stays(signs, key, span) { stays(result, key, span) }
   }
@@ -130,11 +131,8 @@ pub fn collapse(signs: [Caption], handovers: Handovers = Map()) -> List<Caption>
 
   // A caption that has grown may now meet a copy of itself.
   grown = animations.map(animation => animation.caption)
-  wholes = merge_copies_across(
-    grown,
-    max_frame_gap,
-    (words, gap) => not is_handed_over(words, gap, handovers),
-  )
+  wholes =
+    merge_copies_across(grown, max_frame_gap, (key, gap) => not is_handed_over(key, gap, handovers))
   prove every whole in wholes { is_made_of(whole, signs) }
 
   prove every key: Text, span: Span {
@@ -157,19 +155,18 @@ fn find_frames(signs: [Caption], handovers: Handovers) -> List<Caption> {
   claim every frame in result { is_made_of(frame, signs) }
 
   unbroken = merge_copies(signs, max_gap: 0)
-  merge_copies_across(unbroken, max_frame_gap, (words, gap) => {
-    not is_handed_over(words, gap, handovers) and not changes_in(gap, words, unbroken)
+  merge_copies_across(unbroken, max_frame_gap, (key, gap) => {
+    not is_handed_over(key, gap, handovers) and not changes_in(gap, key, unbroken)
   })
 }
 
-// Whether the gap holds other text that the words could have turned into. The signs are in order of
+// Whether the gap holds other text that the key could have turned into. The signs are in order of
 // appearance.
-pub fn changes_in(gap: Span, words: Str, signs: [Caption]) -> Bool {
+pub fn changes_in(gap: Span, key: Str, signs: [Caption]) -> Bool {
   from = signs.partition_point(sign => sign.span.start < gap.start)
   for sign in signs[from..] {
     if sign.span.start >= gap.end { break }
-    if sign.span.end <= gap.end
-        and (leads_to(words, sign.key()) or is_start_of(sign.key(), words)) {
+    if sign.span.end <= gap.end and (leads_to(key, sign.key()) or is_start_of(sign.key(), key)) {
       return true
     }
   }
@@ -204,9 +201,9 @@ fn find_erasures(frames: [Caption], signs: [Caption]) -> List<Bool> {
   var loses_text = List.filled(frames.size, false)
   for at, frame in reverse frames {
     index = shorter[at] else continue
-    (words, next) = (without_cursor(frame.key()), frames[index])
-    if not has_digit_at(words, words.size - 1) { continue }
-    if erases_text(next, words) {
+    (typed, next) = (without_cursor(frame.key()), frames[index])
+    if not has_digit_at(typed, typed.size - 1) { continue }
+    if erases_text(next, typed) {
       loses_text[at] = true
     } else if next.span.is_flash() and shorter[index] is not none {
       loses_text[at] = loses_text[index]
@@ -231,14 +228,14 @@ fn find_erasures(frames: [Caption], signs: [Caption]) -> List<Bool> {
   is_erasure
 }
 
-// For a frame with a number, finds the nearest one after it that has only the start of its words.
+// For a frame with a number, finds the nearest one after it that has only the start of its key.
 // Returns none if one that types or counts on is nearer.
 fn find_shorter(frame: Caption, frames: [Caption], by_start: [Int]) -> Int? {
   if not frame.key().bytes.any(byte => byte.is_digit()) { return none }
-  words = without_cursor(frame.key())
+  typed = without_cursor(frame.key())
   after = followers(frame, frames, by_start)
   found = try after
-    .filter(at => is_start_of(frames[at].key(), words))
+    .filter(at => is_start_of(frames[at].key(), typed))
     .min_by(at => gap_between(frame.span, frames[at].span))
 
   gap = gap_between(frame.span, frames[found].span)
@@ -257,9 +254,9 @@ fn types_or_counts_on(frame: Caption, next: Caption) -> Bool {
   leads_to(without_cursor(frame.key()), without_cursor(next.key()))
 }
 
-// Whether the frame has the start of the words, and has lost more than digits of their last number.
-fn erases_text(frame: Caption, words: Str) -> Bool {
-  is_start_of(frame.key(), words) and not differ_in_numbers(without_cursor(frame.key()), words)
+// Whether the frame has the start of what was typed, and has lost more than digits of its number.
+fn erases_text(frame: Caption, typed: Str) -> Bool {
+  is_start_of(frame.key(), typed) and not differ_in_numbers(without_cursor(frame.key()), typed)
 }
 
 // A leftover only flashes the start of some text, just before or after a sign that has more of it.
@@ -274,11 +271,11 @@ fn mark_leftovers(take animations: List<Animation>, signs: [Caption]) -> List<An
   by_end = order_by(signs, span => span.end)
   for edit one in animations {
     if one.is_settled or one.has_counted { continue }
-    (words, span) = (one.caption.key(), one.caption.span)
+    (key, span) = (one.caption.key(), one.caption.span)
     goes_on = near(span.end, by_start, at => signs[at].span.start)
-      .any(at => follows(signs[at].span, span) and is_start_of(words, signs[at].key()))
+      .any(at => follows(signs[at].span, span) and is_start_of(key, signs[at].key()))
     erases = near(span.start, by_end, at => signs[at].span.end)
-      .any(at => follows(span, signs[at].span) and is_start_of(words, signs[at].key()))
+      .any(at => follows(span, signs[at].span) and is_start_of(key, signs[at].key()))
     one.is_leftover = goes_on or erases
   }
 
@@ -397,20 +394,20 @@ fn Animation.absorb(self, other: Animation, signs: ProofOnly<[Caption]>) -> Anim
 }
 
 // The text is being typed out, or a number in it is counting.
-fn leads_to(words: Str, next: Str) -> Bool {
-  is_start_of(words, next) or differ_in_numbers(words, next)
+fn leads_to(text: Str, next: Str) -> Bool {
+  is_start_of(text, next) or differ_in_numbers(text, next)
 }
 
 fn is_start_of(part: Str, whole: Str) -> Bool { whole.starts_with(without_cursor(part)) }
 
 const ascii_cursors = ascii_set("_| ")
 
-fn without_cursor(words: Str) -> Str {
-  claim result == typed_part(words)
+fn without_cursor(text: Str) -> Str {
+  claim result == typed_part(text)
 
-  var rest = words
+  var rest = text
   loop {
-    invariant typed_part(rest) == typed_part(words)
+    invariant typed_part(rest) == typed_part(text)
 
     rest = rest.trim_end_chars(ascii_cursors)
     if rest.bytes.last() is none | some(0..=0x7F) { return rest }  // This is only for speed.
@@ -449,23 +446,23 @@ fn differ_in_numbers(first: Str, second: Str) -> Bool {
 
 // Where the number that starts here ends. It takes in a minus sign just before its digits, and a
 // comma or a point between them.
-fn number_end(words: [u8], start: Size) -> Size? {
-  require start < words.size
-  claim zeroed(words[start..]) == match result {
-    some(end) => "0" + zeroed(words[end..])
-    none => [words[start]] + zeroed(words[start + 1..])
+fn number_end(text: [u8], start: Size) -> Size? {
+  require start < text.size
+  claim zeroed(text[start..]) == match result {
+    some(end) => "0" + zeroed(text[end..])
+    none => [text[start]] + zeroed(text[start + 1..])
   }
 
   var at = start
-  if words[at] == '-' { at += 1 } else if words[at..].starts_with("−") { at += "−".size }
-  if not has_digit_at(words, at) { return none }
+  if text[at] == '-' { at += 1 } else if text[at..].starts_with("−") { at += "−".size }
+  if not has_digit_at(text, at) { return none }
 
   loop {
-    invariant is_digit_at(words, at) and zeroed(words[start..]) == zeroed(words[at..])
+    invariant is_digit_at(text, at) and zeroed(text[start..]) == zeroed(text[at..])
 
-    if has_digit_at(words, at + 1) {
+    if has_digit_at(text, at + 1) {
       at += 1
-    } else if has_digit_at(words, at + 2) and words[at + 1] is ',' | '.' {
+    } else if has_digit_at(text, at + 2) and text[at + 1] is ',' | '.' {
       at += 2
     } else {
       return at + 1
@@ -473,4 +470,4 @@ fn number_end(words: [u8], start: Size) -> Size? {
   }
 }
 
-fn has_digit_at(words: [u8], at: Int) -> Bool { words.get(at) is some(byte) and byte.is_digit() }
+fn has_digit_at(text: [u8], at: Int) -> Bool { text.get(at) is some(byte) and byte.is_digit() }

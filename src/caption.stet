@@ -1,4 +1,8 @@
 // Plain text with a time on screen, and the merging of its copies.
+//
+// A caption's `lines` are its text with its own breaks, and its `words` are the same on one line.
+// Those two are what's written. Its `key` is only for comparing it with others, and leaves out the
+// spaces that make no difference.
 import ./spacing { key_of }
 import ./timing { Span }
 
@@ -33,14 +37,14 @@ pub fn Caption.new(span: Span, take lines: List<Text>, line_number: Int) -> Capt
   Caption { span, short_key: if key == words { none } else { key }, words, lines, line_number }
 }
 
-// Captions with the same key are copies, and count as having the same words.
+// Captions with the same key are copies.
 pub fn Caption.key(self) -> Str { @short_key else @words }
 
 pub spec fn Caption.covers(self, other: Caption) -> Bool {
   @key() == other.key() and @span.contains(other.span)
 }
 
-// They have the same words, and are on screen together for some time.
+// They have the same key, and are on screen together for some time.
 pub spec fn Caption.meets(self, other: Caption) -> Bool {
   @key() == other.key() and not @span.is_apart_from(other.span)
 }
@@ -54,7 +58,7 @@ pub spec fn is_spelled_in(captions: [Caption], caption: Caption) -> Bool {
   any one in captions { one.words == caption.words }
 }
 
-// No words are on screen twice at once.
+// No key is on screen twice at once.
 pub spec fn has_no_copies(captions: [Caption]) -> Bool {
   every i in 0..captions.size {
     every j in 0..captions.size {
@@ -79,7 +83,7 @@ pub spec fn is_merged_from(whole: Caption, captions: [Caption], max_gap: Int) ->
     }
 }
 
-// Makes one caption of those that have the same words and overlap, or are at most `max_gap`
+// Makes one caption of those that have the same key and overlap, or are at most `max_gap`
 // milliseconds apart. That covers layers, shadows and the frames of a moving sign. The result is in
 // order of appearance.
 pub fn merge_copies(captions: [Caption], max_gap: Size) -> List<Caption> {
@@ -145,7 +149,7 @@ pub fn merge_copies_across(
   merged
 }
 
-// When each text is on screen, arranged for quick searches.
+// When each key is on screen, arranged for quick searches.
 pub type Showings { pub readonly captions: List<Caption> }
   claim every j in 0..@captions.size {
     every i in 0..j {
@@ -182,7 +186,7 @@ proof fn meets_at_some_time(captions: [Caption], other: Caption) {
   }
 }
 
-// Whether the caption's words are on screen at some point in its time.
+// Whether the caption's key is on screen at some point in its time.
 pub fn Showings.meet(self, caption: Caption) -> Bool {
   claim result == any one in @captions { one.meets(caption) }
 

@@ -11,7 +11,7 @@ spec fn is_marked(written: Cue, cue: Cue, player: Player) -> Bool {
     and every i in 0..cue.dialogue.size { is_dashed(written.dialogue[i], cue.dialogue[i]) }
 }
 
-// Copies, and signs that repeat the dialogue, are found by their words, so this comes after that.
+// Copies, and signs that repeat the dialogue, are found by their keys, so this comes after that.
 pub fn mark_speakers(take cues: List<Cue>, player: Player) -> List<Cue> {
   claim result.size == (old cues).size
   claim every i in 0..result.size { is_marked(result[i], (old cues)[i], player) }

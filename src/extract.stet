@@ -32,8 +32,8 @@ spec fn are_from(layers: [Layer], source: Script, overrides: Overrides) -> Bool 
   }
 }
 
-// It's a sign only by its tags, it overlaps what's dialogue by itself and has the same text, and
-// one of the two hides some of that.
+// It's a sign only by its tags, it overlaps what's dialogue by itself and has the same key, and
+// one of the two hides some letters.
 spec fn is_layer_of_speech(layer: Layer, dialogue: [Layer]) -> Bool {
   layer.own_role is :sign_by_tags and any speech in dialogue {
     speech.own_role is :dialogue

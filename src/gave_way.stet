@@ -51,7 +51,7 @@ fn absences_of(sign: Caption, cues: [Cue]) -> List<Absence> {
     }
 
     invariant every i in 0..at {
-      cues[i].span.end <= checked_to or not cues[i].shows_words_of(sign)
+      cues[i].span.end <= checked_to or not cues[i].shows_copy_of(sign)
     }
 
     invariant every key: Text, time: Int {
@@ -63,7 +63,7 @@ fn absences_of(sign: Caption, cues: [Cue]) -> List<Absence> {
     }
 
     cue = cues[at]
-    if not cue.shows_words_of(sign) { continue }
+    if not cue.shows_copy_of(sign) { continue }
     if checked_to < cue.span.start {
       absences.push(Absence { sign, span: Span { start: checked_to, end: cue.span.start } })
     }

@@ -16,12 +16,12 @@ pub data Cue {
 
 pub fn Cue.is_empty(self) -> Bool { @dialogue.is_empty() and @signs.is_empty() }
 
-pub fn Cue.shows_words_of(self, caption: Caption) -> Bool {
+pub fn Cue.shows_copy_of(self, caption: Caption) -> Bool {
   @dialogue.any(one => one.key() == caption.key()) or @signs.any(one => one.key() == caption.key())
 }
 
 fn Cue.can_take(self, sign: Caption, height: Size) -> Bool {
-  height <= @spare_lines and not @shows_words_of(sign)
+  height <= @spare_lines and not @shows_copy_of(sign)
 }
 
 pub spec fn are_in_order(cues: [Cue]) -> Bool {
@@ -30,16 +30,16 @@ pub spec fn are_in_order(cues: [Cue]) -> Bool {
   }
 }
 
-pub spec fn has_words(captions: [Caption], key: Text) -> Bool {
+pub spec fn has_key(captions: [Caption], key: Text) -> Bool {
   any caption in captions { caption.key() == key }
 }
 
 pub spec fn shows_dialogue(cues: [Cue], key: Text, time: Int) -> Bool {
-  any cue in cues { cue.span.has(time) and has_words(cue.dialogue, key) }
+  any cue in cues { cue.span.has(time) and has_key(cue.dialogue, key) }
 }
 
 pub spec fn shows_sign(cues: [Cue], key: Text, time: Int) -> Bool {
-  any cue in cues { cue.span.has(time) and has_words(cue.signs, key) }
+  any cue in cues { cue.span.has(time) and has_key(cue.signs, key) }
 }
 
 // Signs only get lines that the dialogue, with all its breaks, has left over.
@@ -81,7 +81,7 @@ spec fn has_spare_lines(slice: Cue, player: Player) -> Bool {
 pub spec fn has_no_repeats(cue: Cue) -> Bool {
   all_differ(cue.dialogue)
     and all_differ(cue.signs)
-    and every sign in cue.signs { not has_words(cue.dialogue, sign.key()) }
+    and every sign in cue.signs { not has_key(cue.dialogue, sign.key()) }
 }
 
 spec fn all_differ(captions: [Caption]) -> Bool {
@@ -118,15 +118,15 @@ pub fn flatten(dialogue: [Caption], signs: [Caption], player: Player) -> List<Cu
       and every sign in cue.signs { is_spelled_in(signs, sign) }
   }
 
-  speech = merge_copies(dialogue, max_gap: 0)
-  notices = merge_copies(signs, max_gap: 0)
-  var slices = cut(speech + notices, player)
-  add_dialogue(edit slices, speech)
-  reserve_lines(edit slices, speech, player)
-  add_signs(edit slices, notices, player)
+  merged_dialogue = merge_copies(dialogue, max_gap: 0)
+  merged_signs = merge_copies(signs, max_gap: 0)
+  var slices = cut(merged_dialogue + merged_signs, player)
+  add_dialogue(edit slices, merged_dialogue)
+  reserve_lines(edit slices, merged_dialogue, player)
+  add_signs(edit slices, merged_signs, player)
 
   // The claim on dialogue proves without this step, but only after a long search.
-  proof slices_show_exactly(slices, speech)
+  proof slices_show_exactly(slices, merged_dialogue)
   join(slices)
 }
 

@@ -1,7 +1,7 @@
 // The lemmas behind animation's claims.
 part of animation
 
-// Until an animation is settled its words may be replaced, so only flashes may rely on it.
+// Until an animation is settled its text may be replaced, so only flashes may rely on it.
 spec fn Animation.holds(self, part: Caption, signs: [Caption]) -> Bool {
   is_part_of(part, @caption, signs) and (@is_settled or part.span.is_flash())
 }
@@ -16,7 +16,7 @@ spec fn Animation.is_made_of(self, signs: [Caption]) -> Bool {
     }
 }
 
-// It holds every sign that the other does, and keeps the other's words if those were settled.
+// It holds every sign that the other does, and keeps the other's key if that was settled.
 spec fn Animation.includes(self, other: Animation, signs: [Caption]) -> Bool {
   (not other.is_settled or (@is_settled and @caption.covers(other.caption)))
     and every part: Caption {
@@ -32,7 +32,7 @@ spec fn may_absorb(kept: Animation, lost: Animation) -> Bool {
     and kept.caption.span.start <= span.end + 100
 }
 
-// Where no two copies touch, words that stay for a span do so in a single caption.
+// Where no two copies touch, a key that stays for a span does so in a single caption.
 proof fn one_caption_stays(captions: [Caption], key: Text, span: Span) {
   require has_no_copies(captions)
   claim if stays(captions, key, span) {
