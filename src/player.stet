@@ -40,7 +40,8 @@ pub fn Player.sign_height(self, sign: Caption) -> Size? {
   lines_needed(shorten_arrows(bracket([sign.words])[0]), width)
 }
 
-pub spec fn without_dashes(text: [u8]) -> [u8] { text.filter(byte => byte != '-') }
+// What's left to compare once a text's arrows may have been shortened.
+pub spec fn without_hyphens(text: [u8]) -> [u8] { text.filter(byte => byte != '-') }
 
 pub spec fn in_brackets(words: [u8]) -> [u8] {
   if words.starts_with("[") and words.ends_with("]") { words } else { "[" + words + "]" }
@@ -129,7 +130,7 @@ pub fn with_dash(speech: Caption) -> Caption {
 pub fn shorten_arrows(line: Str) -> Text {
   claim not result.contains("-->")
   claim if not line.contains("-->") { result == line }
-  claim without_dashes(result) == without_dashes(line)
+  claim without_hyphens(result) == without_hyphens(line)
   claim if is_line(line) { is_line(result) }
   claim if is_tag_free(line) { is_tag_free(result) }
 
@@ -139,7 +140,7 @@ pub fn shorten_arrows(line: Str) -> Text {
   for c in line.chars {
     invariant _rest.size <= line.size and _rest == line[line.size - _rest.size..]
     invariant not shortened.contains("-->")
-    invariant without_dashes(shortened) == without_dashes(line[..line.size - _rest.size])
+    invariant without_hyphens(shortened) == without_hyphens(line[..line.size - _rest.size])
     invariant if is_line(line) and _rest.size < line.size { is_line(shortened) }
     invariant shortened.last() == line.bytes[..line.size - _rest.size].last()
 
@@ -151,7 +152,7 @@ pub fn shorten_arrows(line: Str) -> Text {
         invariant not shortened.contains("-->")
         invariant if not before.ends_with("--") { shortened == before }
         invariant if before.size > 0 { shortened.size > 0 }
-        invariant without_dashes(shortened) == without_dashes(before)
+        invariant without_hyphens(shortened) == without_hyphens(before)
 
         shortened.truncate(shortened.size - 1)
       }

@@ -72,34 +72,34 @@ fn Reader.add_line(edit self, line: Str, line_number: Int) {
     return
   }
 
-  (label, rest) = line.cut(':')
-  key = label.trim().lower_ascii()
+  (start, rest) = line.cut(':')
+  label = start.trim().lower_ascii()
   value = rest else ""
-  if key == "dialogue" {
+  if label == "dialogue" {
     if @section != "[events]" { fail Problem.misplaced_event }
-    layout = @columns else fail Problem.misplaced_event
-    @script.events.push(parse_event(layout, value, line_number))
+    columns = @columns else fail Problem.misplaced_event
+    @script.events.push(parse_event(columns, value, line_number))
   } else if @section == "[script info]" {
-    if key == "wrapstyle" { @script.keeps_soft_breaks = value.trim() == "2" }
+    if label == "wrapstyle" { @script.keeps_soft_breaks = value.trim() == "2" }
   } else if @section == "[events]" {
-    if key == "format" {
+    if label == "format" {
       @columns = columns.parse(value) else fail Problem.bad_format
-    } else if not unshown_events.has(key) {
+    } else if not unshown_events.has(label) {
       fail Problem.unknown_line
     }
   }
 }
 
-fn parse_event(layout: Columns, line: Str, line_number: Int) -> Event {
-  fields = layout.split(line) else fail Problem.too_few_fields
+fn parse_event(columns: Columns, line: Str, line_number: Int) -> Event {
+  fields = columns.split(line) else fail Problem.too_few_fields
   Event {
     line_number,
-    start: timing.parse(fields[layout.start].trim()) else fail Problem.bad_time,
-    end: timing.parse(fields[layout.end].trim()) else fail Problem.bad_time,
-    style: optional_field(fields, layout.style),
-    actor: optional_field(fields, layout.actor),
-    effect: optional_field(fields, layout.effect),
-    text: fields[layout.text],
+    start: timing.parse(fields[columns.start].trim()) else fail Problem.bad_time,
+    end: timing.parse(fields[columns.end].trim()) else fail Problem.bad_time,
+    style: optional_field(fields, columns.style),
+    actor: optional_field(fields, columns.actor),
+    effect: optional_field(fields, columns.effect),
+    text: fields[columns.text],
   }
 }
 

@@ -5,7 +5,7 @@ import unicode
 import ./caption { Caption, are_lines, is_line }
 import ./lookalikes { are_tag_free, is_tag_free, joined_is_tag_free }
 import ./player {
-  LineLimit, Player, bracket, in_brackets, shorten_arrows, tie_dashes, without_dashes,
+  LineLimit, Player, bracket, in_brackets, shorten_arrows, tie_dashes, without_hyphens,
 }
 import ./spacing { without_spaces }
 import ./timeline { Cue, signs_fit }
@@ -117,7 +117,7 @@ fn rows_of(number: Int, cue: Cue, player: Player) -> List<Text> {
 // What a viewer reads, wherever the lines break. Each text is followed by a space.
 spec fn read_out(texts: [[u8]]) -> [u8] { texts.flat_map(text => text + " ") }
 
-// The lines read as the wording, apart from the dashes of an arrow, and from spaces if there's a
+// The lines read as the wording, apart from the hyphens of an arrow, and from spaces if there's a
 // width to wrap them for.
 spec fn says(lines: [[u8]], wording: [u8], player: Player) -> Bool {
   (written, meant) = if player.width is none {
@@ -126,7 +126,8 @@ spec fn says(lines: [[u8]], wording: [u8], player: Player) -> Bool {
     (without_spaces(read_out(lines)), without_spaces(wording))
   }
 
-  without_dashes(written) == without_dashes(meant) and (wording.contains("-->") or written == meant)
+  without_hyphens(written) == without_hyphens(meant)
+    and (wording.contains("-->") or written == meant)
 }
 
 // Each speaker's words, once and in order, with a slash between those that have to share a line.
@@ -176,7 +177,7 @@ fn lay_out(cue: Cue, player: Player) -> List<Text> {
     if texts.size > player.lines or texts == tried { continue }
 
     written = texts.map(text => shorten_arrows(text))
-    proof same_without_dashes(written, texts)
+    proof same_without_hyphens(written, texts)
     proof read_out_contains(texts, "-->")
     prove if not read_out(texts).contains("-->") { written == texts }
     width = player.width else return written
@@ -212,36 +213,36 @@ fn arrange(cue: Cue, layout: Layout, max_lines: LineLimit) -> List<Text> {
     return squeeze(cue.dialogue, layout.max_speakers(max_lines))
   }
 
-  var speech = List<Text>()
+  var speech_lines = List<Text>()
   for at, caption in cue.dialogue {
-    invariant speech.size == cue.dialogue[..at].sum(one => one.lines.size)
-    invariant are_lines(speech)
-    invariant if has_no_tags(cue) { are_tag_free(speech) }
-    invariant read_out(speech) == read_out(cue.dialogue[..at].map(one => one.words))
+    invariant speech_lines.size == cue.dialogue[..at].sum(one => one.lines.size)
+    invariant are_lines(speech_lines)
+    invariant if has_no_tags(cue) { are_tag_free(speech_lines) }
+    invariant read_out(speech_lines) == read_out(cue.dialogue[..at].map(one => one.words))
 
-    proof read_out_join(speech, caption.lines)
+    proof read_out_join(speech_lines, caption.lines)
     proof read_out_is_joined(caption.lines)
     proof joined_is_tag_free(caption.lines, " ")
-    speech.extend(caption.lines)
+    speech_lines.extend(caption.lines)
   }
 
   signs = in_order(cue.signs)
-  var notices = List<Text>()
+  var sign_lines = List<Text>()
   for at, sign in signs {
-    invariant notices.size >= at and are_lines(notices)
-    invariant if layout is not :own_breaks { notices.size == at }
-    invariant if has_no_tags(cue) { are_tag_free(notices) }
-    invariant read_out(notices) == read_out(signs[..at].map(one => in_brackets(one.words)))
+    invariant sign_lines.size >= at and are_lines(sign_lines)
+    invariant if layout is not :own_breaks { sign_lines.size == at }
+    invariant if has_no_tags(cue) { are_tag_free(sign_lines) }
+    invariant read_out(sign_lines) == read_out(signs[..at].map(one => in_brackets(one.words)))
 
     lines = bracket(if layout is :own_breaks { sign.lines } else { [sign.words] })
-    proof read_out_join(notices, lines)
+    proof read_out_join(sign_lines, lines)
     proof read_out_is_joined(lines)
     proof joined_is_tag_free(sign.lines, " ")
-    notices.append(lines)
+    sign_lines.append(lines)
   }
 
-  proof read_out_join(notices, speech)
-  notices + speech
+  proof read_out_join(sign_lines, speech_lines)
+  sign_lines + speech_lines
 }
 
 // The words that stay with a speaker's dash, among those that `arrange` gives. Only the speakers'

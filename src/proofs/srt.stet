@@ -15,11 +15,11 @@ proof fn one_more_row(text: [u8], row: [u8]) {
   if text.size > 0 { parts_join(text[..text.size - 1], '\n', "") }
 }
 
-proof fn same_without_dashes(a: [[u8]], b: [[u8]]) {
-  require a.size == b.size, every i in 0..a.size { without_dashes(a[i]) == without_dashes(b[i]) }
-  claim without_dashes(read_out(a)) == without_dashes(read_out(b))
+proof fn same_without_hyphens(a: [[u8]], b: [[u8]]) {
+  require a.size == b.size, every i in 0..a.size { without_hyphens(a[i]) == without_hyphens(b[i]) }
+  claim without_hyphens(read_out(a)) == without_hyphens(read_out(b))
 
-  if a.size > 0 { same_without_dashes(a[..a.size - 1], b[..b.size - 1]) }
+  if a.size > 0 { same_without_hyphens(a[..a.size - 1], b[..b.size - 1]) }
 }
 
 proof fn read_out_contains(texts: [[u8]], part: [u8]) {
@@ -35,7 +35,7 @@ proof fn read_out_letters(texts: [[u8]]) {
 }
 
 proof fn filters_commute(text: [u8]) {
-  claim without_dashes(without_spaces(text)) == without_spaces(without_dashes(text))
+  claim without_hyphens(without_spaces(text)) == without_spaces(without_hyphens(text))
 }
 
 proof fn still_says(lines: [[u8]], unwrapped: [[u8]], wording: [u8], player: Player) {
@@ -43,7 +43,7 @@ proof fn still_says(lines: [[u8]], unwrapped: [[u8]], wording: [u8], player: Pla
   require says(unwrapped, wording, Player { lines: player.lines })
   claim says(lines, wording, player)
 
-  // Neither side's spaces matter, whether they go before or after its dashes.
+  // Neither side's spaces matter, whether they go before or after its hyphens.
   read_out_letters(lines)
   read_out_letters(unwrapped)
   filters_commute(read_out(unwrapped))
