@@ -3,6 +3,8 @@
 // their words.
 part proofs/animation
 
+import ./animation/numbers { differ_in_numbers, ends_with_digit, has_digit }
+import ./animation/steps { is_start_of, is_step_toward, leads_to, without_cursor }
 import ./caption {
   Caption, has_no_copies, is_merged_from, merge_copies, merge_copies_across, shows,
 }
@@ -33,36 +35,6 @@ type Animation {
 // frames are first followed forward. What leads nowhere is a leftover: an erasure, or typing whose
 // next frame was taken for a copy of another sign's.
 type Pass = forward | leftovers
-
-spec fn is_digit_at(text: [u8], at: Int) -> Bool { text.get(at) is some('0'..='9') }
-
-// The text, with 0 in place of each number.
-spec fn zeroed(text: [u8]) -> [u8] {
-  decreases text.size
-
-  first = text.first() else return []
-  if (first is '-' | '0'..='9') and is_digit_at(text, 1) { return zeroed(text[1..]) }
-  if text.starts_with("−") and is_digit_at(text, 3) { return zeroed(text[3..]) }
-  if first is not '0'..='9' { return [first] + zeroed(text[1..]) }
-  if is_digit_at(text, 2) and text[1] is ',' | '.' { return zeroed(text[2..]) }
-  "0" + zeroed(text[1..])
-}
-
-spec fn typed_part(text: [u8]) -> [u8] {
-  decreases text.size
-
-  if text.last() is some('_' | '|' | ' ') { return typed_part(text[..text.size - 1]) }
-  if text.ends_with("█") or text.ends_with("▌") or text.ends_with("■") {
-    return typed_part(text[..text.size - 3])
-  }
-
-  text
-}
-
-// The text could be seen while the other is typed, erased or counted to.
-spec fn is_step_toward(text: [u8], other: [u8]) -> Bool {
-  text != other and (other.starts_with(typed_part(text)) or zeroed(text) == zeroed(other))
-}
 
 // The part is a copy of the whole, or else a flash that's a step toward another sign in its time.
 spec fn is_part_of(part: Caption, whole: Caption, signs: [Caption]) -> Bool {
@@ -202,7 +174,7 @@ fn find_erasures(frames: [Caption], signs: [Caption]) -> List<Bool> {
   for at, frame in reverse frames {
     index = shorter[at] else continue
     (typed, next) = (without_cursor(frame.key()), frames[index])
-    if not has_digit_at(typed, typed.size - 1) { continue }
+    if not ends_with_digit(typed) { continue }
     if erases_text(next, typed) {
       loses_text[at] = true
     } else if next.span.is_flash() and shorter[index] is not none {
@@ -231,7 +203,7 @@ fn find_erasures(frames: [Caption], signs: [Caption]) -> List<Bool> {
 // For a frame with a number, finds the nearest one after it that has only the start of its key.
 // Returns none if one that types or counts on is nearer.
 fn find_shorter(frame: Caption, frames: [Caption], by_start: [Int]) -> Int? {
-  if not frame.key().bytes.any(byte => byte.is_digit()) { return none }
+  if not has_digit(frame.key()) { return none }
   typed = without_cursor(frame.key())
   after = followers(frame, frames, by_start)
   found = try after
@@ -392,82 +364,3 @@ fn Animation.absorb(self, other: Animation, signs: ProofOnly<[Caption]>) -> Anim
     is_leftover: @is_leftover,
   }
 }
-
-// The text is being typed out, or a number in it is counting.
-fn leads_to(text: Str, next: Str) -> Bool {
-  is_start_of(text, next) or differ_in_numbers(text, next)
-}
-
-fn is_start_of(part: Str, whole: Str) -> Bool { whole.starts_with(without_cursor(part)) }
-
-const ascii_cursors = ascii_set("_| ")
-
-fn without_cursor(text: Str) -> Str {
-  claim result == typed_part(text)
-
-  var rest = text
-  loop {
-    invariant typed_part(rest) == typed_part(text)
-
-    rest = rest.trim_end_chars(ascii_cursors)
-    if rest.bytes.last() is none | some(0..=0x7F) { return rest }  // This is only for speed.
-    rest = rest.strip_suffix("█")
-      else rest.strip_suffix("▌")
-      else rest.strip_suffix("■")
-      else return rest
-  }
-}
-
-// Whether they're the same, apart from which number stands in each place.
-fn differ_in_numbers(first: Str, second: Str) -> Bool {
-  claim if result { zeroed(first) == zeroed(second) }
-
-  var i: Size = 0, j: Size = 0
-  while i < first.size and j < second.size {
-    invariant if zeroed(first.bytes[i..]) == zeroed(second.bytes[j..]) {
-      zeroed(first) == zeroed(second)
-    }
-
-    match (number_end(first, i), number_end(second, j)) {
-      (some(first_end), some(second_end)) => {
-        i = first_end
-        j = second_end
-      }
-      (none, none) if first[i] == second[j] => {
-        i += 1
-        j += 1
-      }
-      else => return false
-    }
-  }
-
-  i == first.size and j == second.size
-}
-
-// Where the number that starts here ends. It takes in a minus sign just before its digits, and a
-// comma or a point between them.
-fn number_end(text: [u8], start: Size) -> Size? {
-  require start < text.size
-  claim zeroed(text[start..]) == match result {
-    some(end) => "0" + zeroed(text[end..])
-    none => [text[start]] + zeroed(text[start + 1..])
-  }
-
-  var at = start
-  if text[at] == '-' { at += 1 } else if text[at..].starts_with("−") { at += "−".size }
-  if not has_digit_at(text, at) { return none }
-
-  loop {
-    invariant is_digit_at(text, at) and zeroed(text[start..]) == zeroed(text[at..])
-
-    if has_digit_at(text, at + 1) {
-      at += 1
-    } else if has_digit_at(text, at + 2) and text[at + 1] is ',' | '.' {
-      at += 2
-    } else {
-      return at + 1
-    }
-  }
-}
-
-fn has_digit_at(text: [u8], at: Int) -> Bool { text.get(at) is some(byte) and byte.is_digit() }
