@@ -3,15 +3,15 @@
 // their words.
 part proofs/animation
 
+import ./animation/neighbors {
+  Followers, Forerunners, are_close, follows, gap_between, max_frame_gap,
+}
 import ./animation/numbers { differ_in_numbers, ends_with_digit, has_digit }
 import ./animation/steps { is_start_of, is_step_toward, leads_to, without_cursor }
 import ./caption {
   Caption, has_no_copies, is_merged_from, merge_copies, merge_copies_across, shows,
 }
 import ./timing { Millis, Span }
-
-// Frame times are rounded, and a flickering sign skips a frame or two, so frames needn't touch.
-pub const max_frame_gap = 100
 
 // By time, the keys of the signs that then go on with other letters shown. If such a key soon comes
 // back, that's no gap to fill, or the sign would be on screen twice.
@@ -165,9 +165,9 @@ fn find_respaced(frames: [Caption], signs: [Caption]) -> List<Bool> {
 // For each frame, whether it's in a row of flashes that lose digits from the end, and go on to lose
 // the text before those. The frames are in order of appearance.
 fn find_erasures(frames: [Caption], signs: [Caption]) -> List<Bool> {
-  frames_by_start = order_by(frames, span => span.start)
-  signs_by_start = order_by(signs, span => span.start)
-  shorter = frames.map(frame => find_shorter(frame, frames, frames_by_start))
+  next_frames = Followers(frames)
+  next_signs = Followers(signs)
+  shorter = frames.map(frame => find_shorter(frame, frames, next_frames))
 
   // The frames that end with a digit, and from which on more than digits are lost.
   var loses_text = List.filled(frames.size, false)
@@ -181,11 +181,9 @@ fn find_erasures(frames: [Caption], signs: [Caption]) -> List<Bool> {
       loses_text[at] = loses_text[index]
     } else if next.span.is_flash() {
       // The frame after the next may have been taken for a copy of another sign.
-      goes_on =
-        followers(next, frames, frames_by_start).any(one => types_or_counts_on(next, frames[one]))
+      goes_on = next_frames.any_of(next.span, one => types_or_counts_on(next, one))
       loses_text[at] = not goes_on
-        and followers(next, signs, signs_by_start)
-          .any(one => erases_text(signs[one], without_cursor(next.key())))
+        and next_signs.any_of(next.span, one => erases_text(one, without_cursor(next.key())))
     }
   }
 
@@ -202,10 +200,10 @@ fn find_erasures(frames: [Caption], signs: [Caption]) -> List<Bool> {
 
 // For a frame with a number, finds the nearest one after it that has only the start of its key.
 // Returns none if one that types or counts on is nearer.
-fn find_shorter(frame: Caption, frames: [Caption], by_start: [Int]) -> Int? {
+fn find_shorter(frame: Caption, frames: [Caption], next_frames: Followers) -> Int? {
   if not has_digit(frame.key()) { return none }
   typed = without_cursor(frame.key())
-  after = followers(frame, frames, by_start)
+  after = next_frames.of(frame.span)
   found = try after
     .filter(at => is_start_of(frames[at].key(), typed))
     .min_by(at => gap_between(frame.span, frames[at].span))
@@ -215,11 +213,6 @@ fn find_shorter(frame: Caption, frames: [Caption], by_start: [Int]) -> Int? {
     at => gap_between(frame.span, frames[at].span) < gap and types_or_counts_on(frame, frames[at])
   )
   if has_rival { none } else { found }
-}
-
-fn followers(frame: Caption, captions: [Caption], by_start: [Int]) -> List<Int> {
-  near(frame.span.end, by_start, at => captions[at].span.start)
-    .filter(at => follows(captions[at].span, frame.span))
 }
 
 fn types_or_counts_on(frame: Caption, next: Caption) -> Bool {
@@ -239,32 +232,16 @@ fn mark_leftovers(take animations: List<Animation>, signs: [Caption]) -> List<An
       and result[i].is_settled == (old animations)[i].is_settled
   }
 
-  by_start = order_by(signs, span => span.start)
-  by_end = order_by(signs, span => span.end)
+  (followers, forerunners) = (Followers(signs), Forerunners(signs))
   for edit one in animations {
     if one.is_settled or one.has_counted { continue }
     (key, span) = (one.caption.key(), one.caption.span)
-    goes_on = near(span.end, by_start, at => signs[at].span.start)
-      .any(at => follows(signs[at].span, span) and is_start_of(key, signs[at].key()))
-    erases = near(span.start, by_end, at => signs[at].span.end)
-      .any(at => follows(span, signs[at].span) and is_start_of(key, signs[at].key()))
+    goes_on = followers.any_of(span, sign => is_start_of(key, sign.key()))
+    erases = forerunners.any_of(span, sign => is_start_of(key, sign.key()))
     one.is_leftover = goes_on or erases
   }
 
   animations
-}
-
-// The captions' indexes, in order of this time.
-fn order_by(captions: [Caption], time_of: fn(Span) -> Int) -> List<Int> {
-  var indexes = List.filled_by(captions.size, at => at)
-  indexes.sort_by_int(at => time_of(captions[at].span))
-  indexes
-}
-
-// Of indexes that are in order of their times, returns those within a frame's gap of this time.
-fn near(time: Int, indexes: [Int], time_of: fn(Int) -> Int) -> [Int] {
-  from = indexes.partition_point(at => time_of(at) < time - max_frame_gap)
-  indexes[from..indexes.partition_point(at => time_of(at) <= time + max_frame_gap)]
 }
 
 // Joins each of the parts, which are in order of appearance, to any earlier one that it continues.
@@ -280,7 +257,7 @@ fn chain(parts: [Animation], pass: Pass, signs: ProofOnly<[Caption]>) -> List<An
   for part in parts {
     invariant every one in animations { one.is_made_of(signs) }
 
-    recent.retain(index => meet(animations[index].caption.span, part.caption.span))
+    recent.retain(index => are_close(animations[index].caption.span, part.caption.span))
     if find_continued(animations, recent, part, pass) is some(found) {
       earlier = animations[found]
       animations[found] = if part.absorbs(earlier, pass) {
@@ -322,24 +299,13 @@ fn Animation.absorbs(self, other: Animation, pass: Pass) -> Bool {
         leads_to(lost.key(), kept.key())
       }
     :leftovers =>
-      other.is_leftover and meet(kept.span, lost.span) and is_start_of(lost.key(), kept.key())
+      other.is_leftover and are_close(kept.span, lost.span) and is_start_of(lost.key(), kept.key())
   }
 
   // A frame is dropped with no row in the list, so its spaces have to fit too, unless they're only
   // those of one copy among several.
   is_step and (@is_respaced or other.is_respaced or leads_to(lost.words, kept.words))
 }
-
-fn gap_between(earlier: Span, later: Span) -> Int { (later.start - earlier.end).abs() }
-
-fn follows(later: Span, earlier: Span) -> Bool {
-  earlier.start < later.start
-    and earlier.end < later.end
-    and gap_between(earlier, later) <= max_frame_gap
-}
-
-// Whether they overlap, or are at most a frame's gap apart.
-fn meet(a: Span, b: Span) -> Bool { max(a.start, b.start) - min(a.end, b.end) <= max_frame_gap }
 
 // Returns this animation with the other's time added to its own.
 fn Animation.absorb(self, other: Animation, signs: ProofOnly<[Caption]>) -> Animation {
