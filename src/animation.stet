@@ -3,11 +3,11 @@
 // their words.
 part proofs/animation
 
+import ./animation/erasures
 import ./animation/neighbors {
   Followers, Forerunners, are_close, follows, gap_between, max_frame_gap,
 }
-import ./animation/numbers { differ_in_numbers, ends_with_digit, has_digit }
-import ./animation/steps { is_start_of, is_step_toward, leads_to, without_cursor }
+import ./animation/steps { is_start_of, is_step_toward, leads_to }
 import ./caption {
   Caption, has_no_copies, is_merged_from, merge_copies, merge_copies_across, shows,
 }
@@ -89,7 +89,7 @@ pub fn collapse(signs: [Caption], handovers: Handovers = Map()) -> List<Caption>
   claim has_no_copies(result)
 
   frames = find_frames(signs, handovers)
-  is_erasure = find_erasures(frames, signs)
+  is_erasure = erasures.find(frames, signs)
   is_respaced = find_respaced(frames, signs)
   singles = List.filled_by(frames.size, at => Animation {
     caption: frames[at],
@@ -160,68 +160,6 @@ fn find_respaced(frames: [Caption], signs: [Caption]) -> List<Bool> {
   }
 
   is_respaced
-}
-
-// For each frame, whether it's in a row of flashes that lose digits from the end, and go on to lose
-// the text before those. The frames are in order of appearance.
-fn find_erasures(frames: [Caption], signs: [Caption]) -> List<Bool> {
-  next_frames = Followers(frames)
-  next_signs = Followers(signs)
-  shorter = frames.map(frame => find_shorter(frame, frames, next_frames))
-
-  // The frames that end with a digit, and from which on more than digits are lost.
-  var loses_text = List.filled(frames.size, false)
-  for at, frame in reverse frames {
-    index = shorter[at] else continue
-    (typed, next) = (without_cursor(frame.key()), frames[index])
-    if not ends_with_digit(typed) { continue }
-    if erases_text(next, typed) {
-      loses_text[at] = true
-    } else if next.span.is_flash() and shorter[index] is not none {
-      loses_text[at] = loses_text[index]
-    } else if next.span.is_flash() {
-      // The frame after the next may have been taken for a copy of another sign.
-      goes_on = next_frames.any_of(next.span, one => types_or_counts_on(next, one))
-      loses_text[at] = not goes_on
-        and next_signs.any_of(next.span, one => erases_text(one, without_cursor(next.key())))
-    }
-  }
-
-  // All the flashes that such a frame is shortened to are part of its erasure.
-  var is_erasure = List.filled(frames.size, false)
-  for at in 0..frames.size {
-    if (loses_text[at] or is_erasure[at]) and shorter[at] is some(index) {
-      is_erasure[index] = frames[index].span.is_flash()
-    }
-  }
-
-  is_erasure
-}
-
-// For a frame with a number, finds the nearest one after it that has only the start of its key.
-// Returns none if one that types or counts on is nearer.
-fn find_shorter(frame: Caption, frames: [Caption], next_frames: Followers) -> Int? {
-  if not has_digit(frame.key()) { return none }
-  typed = without_cursor(frame.key())
-  after = next_frames.of(frame.span)
-  found = try after
-    .filter(at => is_start_of(frames[at].key(), typed))
-    .min_by(at => gap_between(frame.span, frames[at].span))
-
-  gap = gap_between(frame.span, frames[found].span)
-  has_rival = after.any(
-    at => gap_between(frame.span, frames[at].span) < gap and types_or_counts_on(frame, frames[at])
-  )
-  if has_rival { none } else { found }
-}
-
-fn types_or_counts_on(frame: Caption, next: Caption) -> Bool {
-  leads_to(without_cursor(frame.key()), without_cursor(next.key()))
-}
-
-// Whether the frame has the start of what was typed, and has lost more than digits of its number.
-fn erases_text(frame: Caption, typed: Str) -> Bool {
-  is_start_of(frame.key(), typed) and not differ_in_numbers(without_cursor(frame.key()), typed)
 }
 
 // A leftover only flashes the start of some text, just before or after a sign that has more of it.
