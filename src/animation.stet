@@ -4,29 +4,21 @@
 part proofs/animation
 
 import ./animation/erasures
+import ./animation/frames { Handovers, find_frames, find_mixed_spacing, is_handed_over }
 import ./animation/neighbors {
   Followers, Forerunners, are_close, follows, gap_between, max_frame_gap,
 }
 import ./animation/steps { is_start_of, is_step_toward, leads_to }
-import ./caption {
-  Caption, has_no_copies, is_merged_from, merge_copies, merge_copies_across, shows,
-}
-import ./timing { Millis, Span }
-
-// By time, the keys of the signs that then go on with other letters shown. If such a key soon comes
-// back, that's no gap to fill, or the sign would be on screen twice.
-pub type Handovers = Map<Millis, Set<Text>>
-
-fn is_handed_over(key: Str, gap: Span, handovers: Handovers) -> Bool {
-  handovers.get(gap.start) is some(ended) and ended.has(key)
-}
+import ./animation/terms { is_made_of, is_part_of, stays }
+import ./caption { Caption, has_no_copies, merge_copies_across, shows }
+import ./timing { Span }
 
 // The frames so far, as one caption.
 type Animation {
   caption: Caption,
   is_settled: Bool,  // A frame has held its text long enough to be read, so none may replace it.
   is_erasure: Bool = false,  // It only looks like a step in a count, so it takes no part in one.
-  is_respaced: Bool = false,  // Its words have a copy with other spaces.
+  has_mixed_spacing: Bool = false,  // Its copies differ in their spaces.
   has_counted: Bool = false,  // A number in it has changed, other than by being typed or erased.
   is_leftover: Bool = false,  // It's set between the two passes.
 }
@@ -35,36 +27,6 @@ type Animation {
 // frames are first followed forward. What leads nowhere is a leftover: an erasure, or typing whose
 // next frame was taken for a copy of another sign's.
 type Pass = forward | leftovers
-
-// The part is a copy of the whole, or else a flash that's a step toward another sign in its time.
-spec fn is_part_of(part: Caption, whole: Caption, signs: [Caption]) -> Bool {
-  whole.covers(part)
-    or (whole.span.contains(part.span) and part.span.is_flash() and any other in signs {
-      whole.span.contains(other.span) and is_step_toward(part.key(), other.key())
-    })
-}
-
-// The whole has the words of one of its parts, starts and ends with a part, and is never on screen
-// for more than 100 ms without one.
-spec fn is_made_of(whole: Caption, signs: [Caption]) -> Bool {
-  (any sign in signs { whole.covers(sign) and sign.words == whole.words })
-    and (any last in signs {
-      is_part_of(last, whole, signs) and last.span.end == whole.span.end
-    })
-    and every time: Int {
-      if whole.span.has(time) {
-        any sign in signs {
-          is_part_of(sign, whole, signs) and sign.span.reaches(time, 100)
-        }
-      }
-    }
-}
-
-spec fn stays(captions: [Caption], key: Text, span: Span) -> Bool {
-  every time: Int {
-    if span.has(time) { shows(captions, key, time) }
-  }
-}
 
 pub fn collapse(signs: [Caption], handovers: Handovers = Map()) -> List<Caption> {
   // A sign that lasts long enough to be read is never taken for a frame of another.
@@ -90,12 +52,12 @@ pub fn collapse(signs: [Caption], handovers: Handovers = Map()) -> List<Caption>
 
   frames = find_frames(signs, handovers)
   is_erasure = erasures.find(frames, signs)
-  is_respaced = find_respaced(frames, signs)
+  has_mixed_spacing = find_mixed_spacing(frames, signs)
   singles = List.filled_by(frames.size, at => Animation {
     caption: frames[at],
     is_settled: not frames[at].span.is_flash(),
     is_erasure: is_erasure[at],
-    is_respaced: is_respaced[at],
+    has_mixed_spacing: has_mixed_spacing[at],
   })
 
   followed = chain(singles, :forward, proof_only(signs))
@@ -114,52 +76,6 @@ pub fn collapse(signs: [Caption], handovers: Handovers = Map()) -> List<Caption>
   }
 
   wholes
-}
-
-// Makes one frame of each stretch in which a sign's text stays the same. Text that changes and soon
-// comes back, as in 1, 2, 1, is three frames, and not a flickering 1 beside a 2.
-fn find_frames(signs: [Caption], handovers: Handovers) -> List<Caption> {
-  claim has_no_copies(result)
-  claim every sign in signs {
-    any frame in result { frame.covers(sign) }
-  }
-
-  claim every frame in result { is_made_of(frame, signs) }
-
-  unbroken = merge_copies(signs, max_gap: 0)
-  merge_copies_across(unbroken, max_frame_gap, (key, gap) => {
-    not is_handed_over(key, gap, handovers) and not changes_in(gap, key, unbroken)
-  })
-}
-
-// Whether the gap holds other text that the key could have turned into. The signs are in order of
-// appearance.
-pub fn changes_in(gap: Span, key: Str, signs: [Caption]) -> Bool {
-  from = signs.partition_point(sign => sign.span.start < gap.start)
-  for sign in signs[from..] {
-    if sign.span.start >= gap.end { break }
-    if sign.span.end <= gap.end and (leads_to(key, sign.key()) or is_start_of(sign.key(), key)) {
-      return true
-    }
-  }
-
-  false
-}
-
-// For each frame, whether any of the signs that it's made of is written with other spaces.
-fn find_respaced(frames: [Caption], signs: [Caption]) -> List<Bool> {
-  var is_respaced = List.filled(frames.size, false)
-  if signs.all(sign => sign.words == sign.key()) { return is_respaced }  // This is only for speed.
-
-  var by_key = List.filled_by(frames.size, at => at)
-  by_key.sort_by(at => (frames[at].key(), frames[at].span.start))
-  for sign in signs {
-    place = (sign.key(), sign.span.start)
-    own = by_key[by_key.partition_point(at => (frames[at].key(), frames[at].span.end) <= place)]
-    if frames[own].words != sign.words { is_respaced[own] = true }
-  }
-
-  is_respaced
 }
 
 // A leftover only flashes the start of some text, just before or after a sign that has more of it.
@@ -242,7 +158,7 @@ fn Animation.absorbs(self, other: Animation, pass: Pass) -> Bool {
 
   // A frame is dropped with no row in the list, so its spaces have to fit too, unless they're only
   // those of one copy among several.
-  is_step and (@is_respaced or other.is_respaced or leads_to(lost.words, kept.words))
+  is_step and (@has_mixed_spacing or other.has_mixed_spacing or leads_to(lost.words, kept.words))
 }
 
 // Returns this animation with the other's time added to its own.
@@ -263,7 +179,7 @@ fn Animation.absorb(self, other: Animation, signs: ProofOnly<[Caption]>) -> Anim
     caption: Caption(span, kept.lines, line_number),
     is_settled: @is_settled,
     is_erasure: @is_erasure,
-    is_respaced: @is_respaced,
+    has_mixed_spacing: @has_mixed_spacing,
     has_counted: @has_counted or other.has_counted or is_count,
     is_leftover: @is_leftover,
   }

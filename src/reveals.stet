@@ -1,5 +1,5 @@
 // Leaves out the letters that a sign hides, without making a sign of each step of a quick reveal.
-import ./animation { Handovers, changes_in }
+import ./animation/frames { Handovers, changes_in }
 import ./animation/neighbors { max_frame_gap }
 import ./caption { Caption, merge_copies }
 import ./layers { Layer, Piece }
