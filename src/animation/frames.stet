@@ -9,7 +9,7 @@ import ./terms { is_made_of }
 // back, that's no gap to fill, or the sign would be on screen twice.
 pub type Handovers = Map<Millis, Set<Text>>
 
-pub fn is_handed_over(key: Str, gap: Span, handovers: Handovers) -> Bool {
+fn is_handed_over(key: Str, gap: Span, handovers: Handovers) -> Bool {
   handovers.get(gap.start) is some(ended) and ended.has(key)
 }
 
@@ -27,6 +27,11 @@ pub fn find_frames(signs: [Caption], handovers: Handovers) -> List<Caption> {
   merge_copies_across(unbroken, max_frame_gap, (key, gap) => {
     not is_handed_over(key, gap, handovers) and not changes_in(gap, key, unbroken)
   })
+}
+
+// Merges the copies among collapsed signs, which no longer have frames between them.
+pub fn rejoin(signs: [Caption], handovers: Handovers) -> List<Caption> {
+  merge_copies_across(signs, max_frame_gap, (key, gap) => not is_handed_over(key, gap, handovers))
 }
 
 // Whether the gap holds other text that the key could have turned into. The signs are in order of
