@@ -1,6 +1,6 @@
 // Gives each speaker a dash, in the cues that have several.
+import ./cue { Cue }
 import ./player { Player, is_dashed, starts_with_dash, with_dash }
-import ./timeline { Cue }
 
 // Speakers gain a dash just where there are two or more, and nothing else changes.
 spec fn is_marked(written: Cue, cue: Cue, player: Player) -> Bool {

@@ -1,7 +1,7 @@
 // The list of signs that had to give way. It's worked out from the finished cues, so it doesn't
 // depend on how they were chosen.
 import ./caption { Caption, shows }
-import ./timeline { Cue, are_in_order, shows_dialogue, shows_sign }
+import ./cue { Cue, are_in_order, shows_dialogue, shows_sign }
 import ./timing { Span }
 
 // A stretch of a sign's time in which the cues don't show it.

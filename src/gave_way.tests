@@ -1,5 +1,6 @@
 import ./helpers/captions { captions_of }
 import ./player { Player }
+import ./timeline
 import ./helpers/formats { Rows }
 
 // The list's rows, for a player with one line.

@@ -3,18 +3,23 @@ part proofs/srt
 
 import unicode
 import ./caption { Caption, are_lines, is_line }
+import ./cue { Cue }
 import ./lookalikes { are_tag_free, is_tag_free, joined_is_tag_free }
 import ./player {
   LineLimit, Player, bracket, in_brackets, shorten_arrows, tie_dashes, without_hyphens,
 }
 import ./spacing { without_spaces }
-import ./timeline { Cue, signs_fit }
 import ./timing
 import ./wrapping { Ties, Wrapped, have_no_arrow, letters_of }
 
 spec fn has_no_tags(cue: Cue) -> Bool {
   (every caption in cue.dialogue { is_tag_free(caption.words) })
     and every sign in cue.signs { is_tag_free(sign.words) }
+}
+
+// This is all that a layout needs of the timeline's promise, `signs_fit`.
+spec fn has_line_per_sign(cue: Cue, max_lines: Int) -> Bool {
+  cue.signs.is_empty() or cue.dialogue.sum(one => one.lines.size) + cue.signs.size <= max_lines
 }
 
 // A cue that's wider than the player, and where its speakers are in the script.
@@ -29,7 +34,7 @@ spec fn is_too_wide(rows: [Text], player: Player) -> Bool {
 }
 
 pub fn format(cues: [Cue], player: Player) -> Track {
-  proved require every cue in cues { not cue.is_empty() and signs_fit(cue, player.lines) }
+  proved require every cue in cues { not cue.is_empty() and has_line_per_sign(cue, player.lines) }
   proved require every cue in cues { has_no_tags(cue) }
 
   // Split at its line feeds, the file is each cue's rows and nothing else.
@@ -94,7 +99,7 @@ spec fn ended_rows(text: [u8]) -> [[u8]] { text.parts('\n')[..text.parts('\n').s
 
 // A cue's number, its times, its text and the blank row that ends it.
 fn rows_of(number: Int, cue: Cue, player: Player) -> List<Text> {
-  proved require not cue.is_empty() and signs_fit(cue, player.lines)
+  proved require not cue.is_empty() and has_line_per_sign(cue, player.lines)
   claim 1 <= result.size - 3 <= player.lines
   claim result[0] == "{number}"
   claim result[1] == "{timing.format(cue.span.start)} --> {timing.format(cue.span.end)}"
@@ -168,7 +173,7 @@ fn Layout.max_speakers(self, max_lines: LineLimit) -> LineLimit {
 // Uses the first layout that fits the player. If none does, it's the first of those that would fit
 // the narrowest player that has as many lines.
 fn lay_out(cue: Cue, player: Player) -> List<Text> {
-  proved require not cue.is_empty() and signs_fit(cue, player.lines)
+  proved require not cue.is_empty() and has_line_per_sign(cue, player.lines)
   claim is_laid_out(result, cue, player)
 
   var narrowest: Wrapped? = none, tried = List<Text>()
@@ -198,7 +203,7 @@ fn lay_out(cue: Cue, player: Player) -> List<Text> {
 // The lines before they're wrapped. Signs go above the dialogue, and are the first to give up their
 // breaks.
 fn arrange(cue: Cue, layout: Layout, max_lines: LineLimit) -> List<Text> {
-  proved require signs_fit(cue, max_lines)
+  proved require has_line_per_sign(cue, max_lines)
   claim if layout is not :own_breaks { result.size <= max_lines }
   claim result.is_empty() == cue.is_empty()
   claim are_lines(result)

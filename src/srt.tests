@@ -1,4 +1,5 @@
 import ./helpers/captions { captions_of }
+import ./timeline
 import ./timing { Span }
 
 fn cue_of(dialogue: [Str], signs: [Str] = []) -> Cue {

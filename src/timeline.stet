@@ -3,91 +3,43 @@
 // Time is first cut into slices, wherever a caption starts or ends. Each caption is then added to
 // the slices that it covers: dialogue always, and signs where lines are left. Neighbors that show
 // the same thing are joined into one cue.
-import ./caption { Caption, is_spelled_in, merge_copies, shows }
+part proofs/timeline
+
+import ./caption { Caption, has_no_copies, is_spelled_in, merge_copies, shows }
+import ./cue { Cue, all_differ, are_in_order, has_key, has_no_repeats, shows_dialogue, shows_sign }
 import ./player { Player }
 import ./timing { Span }
 
-pub data Cue {
-  span: Span,
-  dialogue: List<Caption> = [],
-  signs: List<Caption> = [],
-  spare_lines: Int = 0,  // What those leave over for another sign.
+// A cue in the making, which may still be empty, and the lines that it has left for another sign.
+type Slice { cue: Cue, spare_lines: Int }
+
+fn Slice.can_take(self, sign: Caption, height: Size) -> Bool {
+  height <= @spare_lines and not @cue.shows_copy_of(sign)
 }
 
-pub fn Cue.is_empty(self) -> Bool { @dialogue.is_empty() and @signs.is_empty() }
-
-pub fn Cue.shows_copy_of(self, caption: Caption) -> Bool {
-  @dialogue.any(one => one.key() == caption.key()) or @signs.any(one => one.key() == caption.key())
+// The promise about room: signs only get lines that the dialogue has left over.
+spec fn signs_fit(cue: Cue, player: Player) -> Bool {
+  has_dashes = player.marks(cue.dialogue.size)
+  cue.signs.is_empty() or fit_in(player.lines, cue.dialogue, cue.signs, has_dashes, player)
 }
 
-fn Cue.can_take(self, sign: Caption, height: Size) -> Bool {
-  height <= @spare_lines and not @shows_copy_of(sign)
+// The dialogue with all its breaks, and the signs without theirs, take at most this many lines,
+// both before and after they're wrapped. What's too wide takes more lines than the player has.
+spec fn fit_in(
+  lines: Int,
+  dialogue: [Caption],
+  signs: [Caption],
+  has_dashes: Bool,
+  player: Player,
+) -> Bool {
+  dialogue.sum(one => one.lines.size) + signs.size <= lines
+    and dialogue.sum(one => or_too_many(player.speech_height(one, has_dashes), player))
+        + signs.sum(one => or_too_many(player.sign_height(one), player))
+      <= lines
 }
 
-pub spec fn are_in_order(cues: [Cue]) -> Bool {
-  every j in 0..cues.size {
-    every i in 0..j { cues[i].span.end <= cues[j].span.start }
-  }
-}
-
-pub spec fn has_key(captions: [Caption], key: Text) -> Bool {
-  any caption in captions { caption.key() == key }
-}
-
-pub spec fn shows_dialogue(cues: [Cue], key: Text, time: Int) -> Bool {
-  any cue in cues { cue.span.has(time) and has_key(cue.dialogue, key) }
-}
-
-pub spec fn shows_sign(cues: [Cue], key: Text, time: Int) -> Bool {
-  any cue in cues { cue.span.has(time) and has_key(cue.signs, key) }
-}
-
-// Signs only get lines that the dialogue, with all its breaks, has left over.
-pub spec fn signs_fit(cue: Cue, max_lines: Int) -> Bool {
-  cue.signs.is_empty() or cue.dialogue.sum(one => one.lines.size) + cue.signs.size <= max_lines
-}
-
-// The lines that these take once they're wrapped. What's too wide takes more than there are.
-spec fn speech_height(dialogue: [Caption], has_dashes: Bool, player: Player) -> Int {
-  dialogue.sum(one => if player.speech_height(one, has_dashes) is some(height) {
-    height
-  } else {
-    player.lines + 1
-  })
-}
-
-spec fn signs_height(signs: [Caption], player: Player) -> Int {
-  signs.sum(one => if player.sign_height(one) is some(height) { height } else { player.lines + 1 })
-}
-
-spec fn wrapped_height(cue: Cue, player: Player) -> Int {
-  speech_height(cue.dialogue, player.marks(cue.dialogue.size), player)
-    + signs_height(cue.signs, player)
-}
-
-// The same holds once the speakers have any dashes, and everything is wrapped.
-spec fn wrapped_signs_fit(cue: Cue, player: Player) -> Bool {
-  cue.signs.is_empty() or wrapped_height(cue, player) <= player.lines
-}
-
-// If the slice has lines to spare, they're really there, whether or not its text is wrapped.
-spec fn has_spare_lines(slice: Cue, player: Player) -> Bool {
-  room = player.lines - slice.spare_lines
-  slice.spare_lines <= 0
-    or (slice.dialogue.sum(one => one.lines.size) + slice.signs.size <= room
-      and wrapped_height(slice, player) <= room)
-}
-
-pub spec fn has_no_repeats(cue: Cue) -> Bool {
-  all_differ(cue.dialogue)
-    and all_differ(cue.signs)
-    and every sign in cue.signs { not has_key(cue.dialogue, sign.key()) }
-}
-
-spec fn all_differ(captions: [Caption]) -> Bool {
-  every j in 0..captions.size {
-    every i in 0..j { captions[i].key() != captions[j].key() }
-  }
+spec fn or_too_many(height: Size?, player: Player) -> Int {
+  if height is some(lines) { lines } else { player.lines + 1 }
 }
 
 pub fn flatten(dialogue: [Caption], signs: [Caption], player: Player) -> List<Cue> {
@@ -104,10 +56,7 @@ pub fn flatten(dialogue: [Caption], signs: [Caption], player: Player) -> List<Cu
   claim every cue in result { has_no_repeats(cue) }
 
   // Signs give way before dialogue, and are never shown outside their own times.
-  claim every cue in result {
-    signs_fit(cue, player.lines) and wrapped_signs_fit(cue, player)
-  }
-
+  claim every cue in result { signs_fit(cue, player) }
   claim every key: Text, time: Int {
     if shows_sign(result, key, time) { shows(signs, key, time) }
   }
@@ -123,6 +72,10 @@ pub fn flatten(dialogue: [Caption], signs: [Caption], player: Player) -> List<Cu
   var slices = cut(merged_dialogue + merged_signs, player)
   add_dialogue(edit slices, merged_dialogue)
   reserve_lines(edit slices, merged_dialogue, player)
+  prove every slice in slices { all_differ(slice.cue.dialogue) } by {
+    showing_differ(merged_dialogue, slice.cue.span.start)
+  }
+
   add_signs(edit slices, merged_signs, player)
 
   // The claim on dialogue proves without this step, but only after a long search.
@@ -130,103 +83,75 @@ pub fn flatten(dialogue: [Caption], signs: [Caption], player: Player) -> List<Cu
   join(slices)
 }
 
-// The slices cover the span, and none is partly inside it.
-spec fn is_cut_for(slices: [Cue], span: Span) -> Bool {
-  (every slice in slices { span.contains(slice.span) or span.is_apart_from(slice.span) })
-    and every time: Int {
-      if span.has(time) {
-        any slice in slices { slice.span.has(time) }
-      }
-    }
-}
-
 // Returns an empty slice from each start or end of a caption to the next.
-fn cut(captions: [Caption], player: Player) -> List<Cue> {
-  claim are_in_order(result)
+fn cut(captions: [Caption], player: Player) -> List<Slice> {
+  claim are_consecutive(result)
   claim every caption in captions { is_cut_for(result, caption.span) }
-  claim every slice in result { slice.is_empty() and slice.spare_lines == player.lines }
+  claim every slice in result { slice.cue.is_empty() and slice.spare_lines == player.lines }
 
   timing.cut(captions.map(caption => caption.span))
-    .map(span => Cue { span, spare_lines: player.lines })
+    .map(span => Slice { cue: Cue { span }, spare_lines: player.lines })
 }
 
 // Returns the range of the slices that start inside the span.
-fn find_slices(slices: [Cue], span: Span) -> (Size, Size) {
-  proved require are_in_order(slices)
+fn find_slices(slices: [Slice], span: Span) -> (Size, Size) {
+  proved require are_consecutive(slices)
   claim result.0 <= result.1 <= slices.size
-  claim every i in 0..slices.size { (result.0 <= i < result.1) == span.has(slices[i].span.start) }
+  claim every i in 0..slices.size {
+    (result.0 <= i < result.1) == span.has(slices[i].cue.span.start)
+  }
 
-  from = slices.partition_point(slice => slice.span.start < span.start)
-  to = slices.partition_point(slice => slice.span.start < span.end)
+  from = slices.partition_point(slice => slice.cue.span.start < span.start)
+  to = slices.partition_point(slice => slice.cue.span.start < span.end)
   (from, to)
 }
 
-spec fn showing_at(captions: [Caption], time: Int) -> [Caption] {
-  captions.filter(caption => caption.span.has(time))
-}
-
-proof fn slices_show_exactly(slices: [Cue], dialogue: [Caption]) {
-  require every caption in dialogue { is_cut_for(slices, caption.span) }
-  require every slice in slices { slice.dialogue == showing_at(dialogue, slice.span.start) }
-  claim every key: Text, time: Int {
-    shows_dialogue(slices, key, time) == shows(dialogue, key, time)
-  }
-}
-
-fn add_dialogue(edit slices: [Cue], dialogue: [Caption]) {
-  proved require are_in_order(slices)
-  proved require every slice in slices { slice.is_empty() }
+fn add_dialogue(edit slices: [Slice], dialogue: [Caption]) {
+  proved require are_consecutive(slices)
+  proved require every slice in slices { slice.cue.is_empty() }
   claim every i in 0..slices.size {
-    slices[i].span == (old slices)[i].span
-      and slices[i].signs.is_empty()
+    slices[i].cue.span == (old slices)[i].cue.span
+      and slices[i].cue.signs.is_empty()
       and slices[i].spare_lines == (old slices)[i].spare_lines
-      and slices[i].dialogue == showing_at(dialogue, slices[i].span.start)
+      and slices[i].cue.dialogue == showing_at(dialogue, slices[i].cue.span.start)
   }
 
   for at, caption in dialogue {
     invariant every i in 0..slices.size {
-      slices[i].span == (old slices)[i].span
-        and slices[i].signs.is_empty()
+      slices[i].cue.span == (old slices)[i].cue.span
+        and slices[i].cue.signs.is_empty()
         and slices[i].spare_lines == (old slices)[i].spare_lines
-        and slices[i].dialogue == showing_at(dialogue[..at], slices[i].span.start)
+        and slices[i].cue.dialogue == showing_at(dialogue[..at], slices[i].cue.span.start)
     }
 
     (from, to) = find_slices(slices, caption.span)
-    for index in from..to { slices[index].dialogue.push(caption) }
+    for index in from..to { slices[index].cue.dialogue.push(caption) }
   }
-}
-
-// Any lines that the slice has to spare are left over by these of its speakers.
-spec fn has_reserved(slice: Cue, speakers: [Caption], player: Player) -> Bool {
-  room = player.lines - slice.spare_lines
-  slice.spare_lines <= 0
-    or (speakers.sum(one => one.lines.size) <= room
-      and speech_height(speakers, player.marks(slice.dialogue.size), player) <= room)
 }
 
 // Takes the dialogue's lines from those that are spare. A dash can cost a speaker another line, so
 // each slice has to have all its speakers first.
-fn reserve_lines(edit slices: [Cue], dialogue: [Caption], player: Player) {
-  proved require are_in_order(slices)
+fn reserve_lines(edit slices: [Slice], dialogue: [Caption], player: Player) {
+  proved require are_consecutive(slices)
   proved require every slice in slices {
-    slice.signs.is_empty()
+    slice.cue.signs.is_empty()
       and slice.spare_lines == player.lines
-      and slice.dialogue == showing_at(dialogue, slice.span.start)
+      and slice.cue.dialogue == showing_at(dialogue, slice.cue.span.start)
   }
 
   claim every i in 0..slices.size {
-    slices[i].span == (old slices)[i].span
-      and slices[i].signs.is_empty()
-      and slices[i].dialogue == (old slices)[i].dialogue
-      and has_spare_lines(slices[i], player)
+    slices[i].cue.span == (old slices)[i].cue.span
+      and slices[i].cue.signs.is_empty()
+      and slices[i].cue.dialogue == (old slices)[i].cue.dialogue
+      and slices[i].has_counted(slices[i].cue.dialogue, player)
   }
 
   for at, caption in dialogue {
     invariant every i in 0..slices.size {
-      slices[i].span == (old slices)[i].span
-        and slices[i].signs.is_empty()
-        and slices[i].dialogue == (old slices)[i].dialogue
-        and has_reserved(slices[i], showing_at(dialogue[..at], slices[i].span.start), player)
+      slices[i].cue.span == (old slices)[i].cue.span
+        and slices[i].cue.signs.is_empty()
+        and slices[i].cue.dialogue == (old slices)[i].cue.dialogue
+        and slices[i].has_counted(showing_at(dialogue[..at], slices[i].cue.span.start), player)
     }
 
     // Dialogue that's too wide leaves no line over.
@@ -239,29 +164,19 @@ fn reserve_lines(edit slices: [Cue], dialogue: [Caption], player: Player) {
 
     (from, to) = find_slices(slices, caption.span)
     for index in from..to {
-      height = if player.marks(slices[index].dialogue.size) { dashed } else { plain }
+      height = if player.marks(slices[index].cue.dialogue.size) { dashed } else { plain }
       slices[index].spare_lines = max(slices[index].spare_lines - height, 0)
     }
   }
 }
 
-// Each slice is as it was, except that it may have gained some of these signs, within the rules.
-spec fn only_gained(slices: [Cue], before: [Cue], signs: [Caption], player: Player) -> Bool {
-  slices.size == before.size and every i in 0..slices.size {
-    slices[i].span == before[i].span
-      and slices[i].dialogue == before[i].dialogue
-      and signs_fit(slices[i], player.lines)
-      and wrapped_signs_fit(slices[i], player)
-      and has_spare_lines(slices[i], player)
-      and has_no_repeats(slices[i])
-      and every sign in slices[i].signs { signs.has(sign) and sign.span.has(slices[i].span.start) }
+fn add_signs(edit slices: [Slice], signs: [Caption], player: Player) {
+  proved require are_consecutive(slices)
+  proved require every slice in slices {
+    slice.cue.signs.is_empty() and all_differ(slice.cue.dialogue)
   }
-}
 
-fn add_signs(edit slices: [Cue], signs: [Caption], player: Player) {
-  proved require are_in_order(slices)
-  proved require every slice in slices { slice.signs.is_empty() and all_differ(slice.dialogue) }
-  proved require every slice in slices { has_spare_lines(slice, player) }
+  proved require every slice in slices { slice.has_counted(slice.cue.dialogue, player) }
   claim only_gained(slices, old slices, signs, player)
 
   // A short sign has no other chance to be read, so it chooses first, unless it's only a flash.
@@ -276,14 +191,14 @@ fn add_signs(edit slices: [Cue], signs: [Caption], player: Player) {
 
       end = at + (slices[at..to].find_where(slice => not slice.can_take(sign, height)) else to - at)
       if end > at and is_worth_showing(sign, Span {
-        start: slices[at].span.start,
-        end: slices[end - 1].span.end,
+        start: slices[at].cue.span.start,
+        end: slices[end - 1].cue.span.end,
       }) {
         for index in at..end {
           invariant only_gained(slices, old slices, signs, player)
           invariant every i in index..end { slices[i].can_take(sign, height) }
 
-          slices[index].signs.push(sign)
+          slices[index].cue.signs.push(sign)
           slices[index].spare_lines -= height
         }
       }
@@ -299,29 +214,31 @@ fn is_worth_showing(sign: Caption, opening: Span) -> Bool {
 }
 
 // Drops the empty slices, and joins neighbors that show the same thing.
-fn join(slices: [Cue]) -> List<Cue> {
-  proved require are_in_order(slices)
+fn join(slices: [Slice]) -> List<Cue> {
+  proved require are_consecutive(slices)
   claim are_in_order(result)
   claim every key: Text, time: Int {
-    shows_dialogue(result, key, time) == shows_dialogue(slices, key, time)
-      and shows_sign(result, key, time) == shows_sign(slices, key, time)
+    shows_dialogue(result, key, time) == have_dialogue(slices, key, time)
+      and shows_sign(result, key, time) == have_sign(slices, key, time)
   }
 
   claim every cue in result {
-    not cue.is_empty()
-      and any slice in slices { cue.dialogue == slice.dialogue and cue.signs == slice.signs }
+    not cue.is_empty() and any slice in slices {
+      cue.dialogue == slice.cue.dialogue and cue.signs == slice.cue.signs
+    }
   }
 
   var cues = List<Cue>()
   for slice in slices {
-    if slice.is_empty() { continue }
+    cue = slice.cue
+    if cue.is_empty() { continue }
     if cues.last() is some(last)
-        and last.span.end == slice.span.start
-        and last.dialogue == slice.dialogue
-        and last.signs == slice.signs {
-      cues[cues.size - 1].span = Span { start: last.span.start, end: slice.span.end }
+        and last.span.end == cue.span.start
+        and last.dialogue == cue.dialogue
+        and last.signs == cue.signs {
+      cues[cues.size - 1].span = Span { start: last.span.start, end: cue.span.end }
     } else {
-      cues.push(slice)
+      cues.push(cue)
     }
   }
 
