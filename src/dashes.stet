@@ -1,6 +1,55 @@
-// Gives each speaker a dash, in the cues that have several.
+// A speaker's dash: what counts as one, who's given one, and which word it stays with.
+import unicode
+import ./caption { Caption }
 import ./cue { Cue }
-import ./player { Player, is_dashed, starts_with_dash, with_dash }
+import ./invisible { is_blank, is_seen }
+import ./lookalikes { is_tag_free }
+import ./player { Player, join_with_prefix }
+import ./wrapping { Ties }
+
+// The first thing that a viewer sees of the text is a dash.
+pub fn starts_with_dash(text: Str) -> Bool {
+  claim if text.starts_with("-") or text.starts_with("–") or text.starts_with("—") { result }
+  claim if text.size > 0 and text[0] is '!'..='~' { result == (text[0] == '-') }
+
+  after_dash(text) is not none
+}
+
+// Returns the rest of a text that starts with a dash.
+fn after_dash(text: Str) -> Str? {
+  var (_, rest) = unicode.split_prefix_where(text, c => not is_seen(c))
+  if rest.next_char() is some('-' | '–' | '—') { rest } else { none }
+}
+
+// Whether a cue with this many speakers gives each of them a dash.
+pub fn are_given(speaker_count: Size, player: Player) -> Bool {
+  player.dashes and speaker_count >= 2
+}
+
+// It's the same speech, with a hyphen before its first line unless that has a dash already.
+spec fn is_dashed(written: Caption, speech: Caption) -> Bool {
+  dash = if starts_with_dash(speech.words) { "" } else { "-" }
+  written.span == speech.span
+    and written.line_number == speech.line_number
+    and written.words == dash + speech.words
+    and written.lines.size == speech.lines.size
+    and written.lines[0] == dash + speech.lines[0]
+    and written.lines[1..] == speech.lines[1..]
+}
+
+// A dash tells one speaker from the next. Speech that comes with a dash doesn't get a second.
+pub fn with_dash(speech: Caption) -> Caption {
+  claim is_dashed(result, speech)
+  claim starts_with_dash(result.words)
+  claim if is_tag_free(speech.words) { is_tag_free(result.words) }
+
+  if starts_with_dash(speech.words) { return speech }
+
+  var lines = copy speech.lines
+  proof join_with_prefix(lines, "-")
+  lines[0].insert(0, "-")
+  Caption(speech.span, lines, speech.line_number)
+}
 
 // Speakers gain a dash just where there are two or more, and nothing else changes.
 spec fn is_marked(written: Cue, cue: Cue, player: Player) -> Bool {
@@ -24,10 +73,32 @@ pub fn mark_speakers(take cues: List<Cue>, player: Player) -> List<Cue> {
   }
 
   for edit cue in cues {
-    if player.marks(cue.dialogue.size) {
+    if are_given(cue.dialogue.size, player) {
       cue.dialogue = cue.dialogue.map(speech => with_dash(speech))
     }
   }
 
   cues
+}
+
+// Ties each dash that starts one of the lines to the next word that can be seen, even if that's on
+// a later line.
+pub fn tie_dashes(lines: [Str]) -> Ties {
+  var ties = Ties(), number: Size = 0, is_after_dash = false
+  for line in lines {
+    var is_before_dash = starts_with_dash(line)
+    for word in line.split(' ') {
+      if is_after_dash { ties.add(number) }
+      if is_before_dash and after_dash(word) is some(rest) {
+        is_before_dash = false
+        is_after_dash = is_blank(rest)
+      } else {
+        is_after_dash = is_after_dash and is_blank(word)
+      }
+
+      number += 1
+    }
+  }
+
+  ties
 }

@@ -3,6 +3,7 @@ part proofs/markup
 
 import unicode
 import ./caption { are_lines, is_line }
+import ./invisible { is_seen }
 
 pub data PlainText {
   lines: List<Text>,  // No line is blank, so an event that shows no words has no lines.
@@ -96,7 +97,7 @@ pub fn strip(text: Str, keeps_soft_breaks: Bool) -> PlainText {
 
 // Anything that can be seen counts as a letter, so copies number theirs alike whatever their
 // breaks.
-fn is_letter(c: Char) -> Bool { c != ' ' and not unicode.is_default_ignorable(c) }
+fn is_letter(c: Char) -> Bool { is_seen(c) }
 
 // Leaves out these letters, each with any invisible marks that follow it.
 pub fn without_hidden(lines: [Text], hidden: Set<Size>) -> List<Text> {
@@ -131,7 +132,7 @@ fn tidy(line: Str) -> Text? {
   claim if result is some(tidied) { is_line(tidied) and comes_from(tidied, line) }
 
   words = line.words().list()  // The pen has made every kind of space a plain one.
-  if words.all(word => word.chars.all(c => unicode.is_default_ignorable(c))) { return none }
+  if words.all(word => word.chars.all(c => not is_seen(c))) { return none }
   words.join(" ")
 }
 

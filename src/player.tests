@@ -1,9 +1,3 @@
 test "text can't pass for a line of times" {
   expect shorten_arrows("Exit --> a ----> b -> c -- d") == "Exit -> a -> b -> c -- d"
 }
-
-test "only the dash that starts a line is tied, and only to the next word that can be seen" {
-  expect tie_dashes(["- a - b", "-c d", "-- e", "—", "f g"]).keys() == [1, 9]
-  expect tie_dashes(["\u{200F} –\u{200F} \u{200B} a b"]).keys() == [2, 3]
-  expect tie_dashes(["- \u{AD} a", "-\u{3164} b"]).keys() == [1]
-}

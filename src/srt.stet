@@ -4,10 +4,9 @@ part proofs/srt
 import unicode
 import ./caption { Caption, are_lines, is_line }
 import ./cue { Cue }
+import ./dashes { tie_dashes }
 import ./lookalikes { are_tag_free, is_tag_free, joined_is_tag_free }
-import ./player {
-  LineLimit, Player, bracket, in_brackets, shorten_arrows, tie_dashes, without_hyphens,
-}
+import ./player { LineLimit, Player, bracket, in_brackets, shorten_arrows, without_hyphens }
 import ./spacing { without_spaces }
 import ./timing
 import ./wrapping { Ties, Wrapped, have_no_arrow, letters_of }

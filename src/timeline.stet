@@ -7,6 +7,8 @@ part proofs/timeline
 
 import ./caption { Caption, has_no_copies, is_spelled_in, merge_copies, shows }
 import ./cue { Cue, all_differ, are_in_order, has_key, has_no_repeats, shows_dialogue, shows_sign }
+import ./dashes
+import ./heights
 import ./player { Player }
 import ./timing { Span }
 
@@ -19,7 +21,7 @@ fn Slice.can_take(self, sign: Caption, height: Size) -> Bool {
 
 // The promise about room: signs only get lines that the dialogue has left over.
 spec fn signs_fit(cue: Cue, player: Player) -> Bool {
-  has_dashes = player.marks(cue.dialogue.size)
+  has_dashes = dashes.are_given(cue.dialogue.size, player)
   cue.signs.is_empty() or fit_in(player.lines, cue.dialogue, cue.signs, has_dashes, player)
 }
 
@@ -33,8 +35,8 @@ spec fn fit_in(
   player: Player,
 ) -> Bool {
   dialogue.sum(one => one.lines.size) + signs.size <= lines
-    and dialogue.sum(one => or_too_many(player.speech_height(one, has_dashes), player))
-        + signs.sum(one => or_too_many(player.sign_height(one), player))
+    and dialogue.sum(one => or_too_many(heights.of_speech(one, player, has_dashes), player))
+        + signs.sum(one => or_too_many(heights.of_sign(one, player), player))
       <= lines
 }
 
@@ -155,16 +157,21 @@ fn reserve_lines(edit slices: [Slice], dialogue: [Caption], player: Player) {
     }
 
     // Dialogue that's too wide leaves no line over.
-    plain = player.speech_height(caption, has_dash: false) else player.lines
+    plain = heights.of_speech(caption, player, has_dash: false) else player.lines
     dashed = if player.dashes {
-      player.speech_height(caption, has_dash: true) else player.lines
+      heights.of_speech(caption, player, has_dash: true) else player.lines
     } else {
       plain
     }
 
     (from, to) = find_slices(slices, caption.span)
     for index in from..to {
-      height = if player.marks(slices[index].cue.dialogue.size) { dashed } else { plain }
+      height = if dashes.are_given(slices[index].cue.dialogue.size, player) {
+        dashed
+      } else {
+        plain
+      }
+
       slices[index].spare_lines = max(slices[index].spare_lines - height, 0)
     }
   }
@@ -183,7 +190,7 @@ fn add_signs(edit slices: [Slice], signs: [Caption], player: Player) {
   for sign in signs.sorted_by(one => (one.span.is_flash(), one.span.length())) {
     invariant only_gained(slices, old slices, signs, player)
 
-    height = player.sign_height(sign) else continue
+    height = heights.of_sign(sign, player) else continue
     (from, to) = find_slices(slices, sign.span)
     var at = from
     while at < to {

@@ -3,6 +3,7 @@ part proofs/wrapping
 
 import unicode
 import ./caption { are_lines, is_line }
+import ./invisible { is_beyond_ascii, is_blank }
 import ./lookalikes { are_tag_free, is_tag_free }
 import ./spacing { needs_no_space, without_spaces }
 
@@ -149,17 +150,6 @@ fn wrap(text: Str, pieces: [Piece], width: Int) -> List<Text> {
 
   ends.reverse()
   cut(text, ends)
-}
-
-// It has only spaces, and characters such as a zero-width space, which a player may trim.
-pub fn is_blank(text: Str) -> Bool {
-  claim if result { is_beyond_ascii(without_spaces(text)) }
-  claim if text.is_empty() { result }
-
-  text.bytes.all(byte => byte == ' ' or byte > 127) and text.chars.all(c => {
-    is_invisible = unicode.category(c) is :format or unicode.is_default_ignorable(c)
-    c == ' ' or (is_invisible and unicode.char_width(c) == 0)
-  })
 }
 
 // Makes a line of each part, without the space at its end. A line with nothing to see could end the

@@ -20,7 +20,7 @@ spec fn have_sign(slices: [Slice], key: Text, time: Int) -> Bool {
 // Any lines that the slice has to spare are really left over, by its signs and these of its
 // speakers. Once that's so of all its speakers, a sign that takes spare lines keeps `signs_fit`.
 spec fn Slice.has_counted(self, speakers: [Caption], player: Player) -> Bool {
-  has_dashes = player.marks(@cue.dialogue.size)
+  has_dashes = dashes.are_given(@cue.dialogue.size, player)
   @spare_lines <= 0 or fit_in(player.lines - @spare_lines, speakers, @cue.signs, has_dashes, player)
 }
 

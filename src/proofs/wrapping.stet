@@ -1,10 +1,6 @@
 // The lemmas behind wrapping's claims.
 part of wrapping
 
-spec fn is_beyond_ascii(text: [u8]) -> Bool {
-  every byte in text { byte > 127 }
-}
-
 proof fn spaces_replaced(text: [u8]) { claim text.replace(" ", "") == without_spaces(text) }
 
 proof fn trimmed_part(text: [u8], start: Int, end: Int) {
