@@ -11,7 +11,7 @@ pub spec fn is_line(text: [u8]) -> Bool {
   text.size > 0 and text[0] != ' ' and every byte in text { byte is not '\n' | '\r' | '\t' }
 }
 
-pub spec fn are_lines(texts: [Text]) -> Bool {
+pub spec fn are_lines(texts: [[u8]]) -> Bool {
   every text in texts { is_line(text) }
 }
 

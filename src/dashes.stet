@@ -5,7 +5,7 @@ import ./cue { Cue }
 import ./invisible { is_blank, is_seen }
 import ./lookalikes { is_tag_free }
 import ./player { Player, join_with_prefix }
-import ./wrapping { Ties }
+import ./wrapping { Passage, Ties }
 
 // The first thing that a viewer sees of the text is a dash.
 pub fn starts_with_dash(text: Str) -> Bool {
@@ -81,24 +81,51 @@ pub fn mark_speakers(take cues: List<Cue>, player: Player) -> List<Cue> {
   cues
 }
 
-// Ties each dash that starts one of the lines to the next word that can be seen, even if that's on
-// a later line.
-pub fn tie_dashes(lines: [Str]) -> Ties {
-  var ties = Ties(), number: Size = 0, is_after_dash = false
-  for line in lines {
-    var is_before_dash = starts_with_dash(line)
-    for word in line.split(' ') {
-      if is_after_dash { ties.add(number) }
-      if is_before_dash and after_dash(word) is some(rest) {
-        is_before_dash = false
-        is_after_dash = is_blank(rest)
-      } else {
-        is_after_dash = is_after_dash and is_blank(word)
-      }
+// Joins each run of the speakers' lines into a passage, in which each dash that starts one of those
+// lines is tied to the next word that can be seen. The text and its ties are made together, so they
+// can't disagree.
+pub fn join_and_tie(runs: [List<Text>]) -> List<Passage> {
+  claim result.size == runs.size
+  claim every i in 0..runs.size { result[i].text == runs[i].join(" ") }
 
-      number += 1
+  var passages = List<Passage>(), is_after_dash = false
+  for lines in runs {
+    var text = "", ties = Ties()
+    for at, line in lines {
+      invariant text == lines[..at].join(" ")
+
+      if at > 0 { text.push(' ') }
+      add_ties(edit ties, line, text.size, edit is_after_dash)
+      text.add(line)
     }
+
+    passages.push(Passage { text, ties })
   }
 
+  passages
+}
+
+// The ties of a speaker's line that's taken by itself.
+pub fn ties_in(line: Str) -> Ties {
+  var ties = Ties(), is_after_dash = false
+  add_ties(edit ties, line, 0, edit is_after_dash)
   ties
+}
+
+// The line starts at this byte of its passage. `is_after_dash` is whether a dash is still waiting
+// for its word, which may be on a later line.
+fn add_ties(edit ties: Ties, line: Str, start: Size, edit is_after_dash: Bool) {
+  var at = start, is_before_dash = starts_with_dash(line)
+  for word in line.split(' ') {
+    if not is_before_dash and not is_after_dash { return }
+    if is_after_dash { ties.add(at) }
+    if is_before_dash and after_dash(word) is some(rest) {
+      is_before_dash = false
+      is_after_dash = is_blank(rest)
+    } else {
+      is_after_dash = is_after_dash and is_blank(word)
+    }
+
+    at += word.size + 1
+  }
 }

@@ -1,6 +1,6 @@
 // How many lines a text takes on the player, as it will be written.
 import ./caption { Caption }
-import ./dashes { tie_dashes, with_dash }
+import ./dashes { ties_in, with_dash }
 import ./player { Player, bracket, shorten_arrows }
 import ./wrapping { Width, lines_needed }
 
@@ -17,7 +17,8 @@ fn of_lines(lines: [Text], width: Width) -> Size? {
 
   var height: Size = 0
   for line in lines {
-    height += try lines_needed(shorten_arrows(line), width, tie_dashes([line]))
+    written = shorten_arrows(line)
+    height += try lines_needed(written, width, ties_in(written))
   }
 
   height

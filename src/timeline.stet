@@ -221,23 +221,23 @@ fn is_worth_showing(sign: Caption, opening: Span) -> Bool {
 }
 
 // Drops the empty slices, and joins neighbors that show the same thing.
-fn join(slices: [Slice]) -> List<Cue> {
+fn join(take slices: List<Slice>) -> List<Cue> {
   proved require are_consecutive(slices)
   claim are_in_order(result)
   claim every key: Text, time: Int {
-    shows_dialogue(result, key, time) == have_dialogue(slices, key, time)
-      and shows_sign(result, key, time) == have_sign(slices, key, time)
+    shows_dialogue(result, key, time) == have_dialogue(old slices, key, time)
+      and shows_sign(result, key, time) == have_sign(old slices, key, time)
   }
 
   claim every cue in result {
-    not cue.is_empty() and any slice in slices {
+    not cue.is_empty() and any slice in old slices {
       cue.dialogue == slice.cue.dialogue and cue.signs == slice.cue.signs
     }
   }
 
   var cues = List<Cue>()
-  for slice in slices {
-    cue = slice.cue
+  for slice in take slices {
+    cue = take slice.cue
     if cue.is_empty() { continue }
     if cues.last() is some(last)
         and last.span.end == cue.span.start

@@ -16,9 +16,13 @@ pub spec fn have_no_arrow(texts: [[u8]]) -> Bool {
   every text in texts { not text.contains("-->") }
 }
 
-// The words that no line may break before. They're numbered from 0, through all the texts that are
-// wrapped together, and each space starts another.
+// The bytes of a text at which no line may start.
 pub type Ties = Set<Size>
+
+// A text that's wrapped by itself.
+pub data Passage { text: Text, ties: Ties = Set() }
+
+pub spec fn texts_of(passages: [Passage]) -> [[u8]] { passages.map(passage => passage.text) }
 
 // A part of a text that no break may cut. It starts at a byte, and lies between two columns.
 type Piece { start: Size, left: Size, right: Size }
@@ -42,21 +46,18 @@ fn for_each_cluster(word: Str, visit: fn(Str, Int)) {
   for cluster in unicode.graphemes(word) { visit(cluster, unicode.display_width(cluster)) }
 }
 
-fn pieces_of(text: Str, is_tied: fn(Size) -> Bool) -> List<Piece> {
+fn pieces_of(text: Str, ties: Ties) -> List<Piece> {
   claim result.size > 0
 
   var pieces: List<Piece> = [Piece { start: 0, left: 0, right: 0 }]
   var at: Size = 0, column: Size = 0, before = ' '
   pieces.reserve(text.size / 3)
-  for number, word in text.split(' ') {
+  for word in text.split(' ') {
     word_start = at
     for_each_cluster(word, (cluster, columns) => {
       first = cluster.chars.first() else return
       right = column + columns
-      is_at_space = at == word_start
-      if at > 0
-          and may_break(before, first, is_at_space)
-          and not (is_at_space and is_tied(number)) {
+      if at > 0 and may_break(before, first, is_at_space: at == word_start) and not ties.has(at) {
         pieces.push(Piece { start: at, left: column, right })
       } else {
         pieces[pieces.size - 1].right = right
@@ -196,16 +197,17 @@ pub fn lines_needed(text: Str, width: Width, ties: Ties = Set()) -> Size? {
   claim result != 0
 
   if unicode.display_width(text) <= width { return 1 }
-  pieces = pieces_of(text, word => ties.has(word))
+  pieces = pieces_of(text, ties)
   if widest_piece(pieces) <= width { count_lines(pieces, width) } else { none }
 }
 
 // Lines, and the width that they were wrapped for.
 pub data Wrapped { lines: List<Text>, width: Int }
 
-// Wraps each text separately. If they don't fit in `max_lines` at this width, they're wrapped for
-// the least width at which they do.
-pub fn fit(texts: [Text], width: Width, max_lines: Int, ties: Ties = Set()) -> Wrapped {
+// Wraps each passage separately. If they don't fit in `max_lines` at this width, they're wrapped
+// for the least width at which they do.
+pub fn fit(passages: [Passage], width: Width, max_lines: Int) -> Wrapped {
+  spec texts = texts_of(passages)
   proved require texts.size <= max_lines and are_lines(texts) and have_no_arrow(texts)
   claim texts.size <= result.lines.size <= max_lines
 
@@ -216,21 +218,16 @@ pub fn fit(texts: [Text], width: Width, max_lines: Int, ties: Ties = Set()) -> W
   claim are_lines(result.lines) and have_no_arrow(result.lines)
   claim if are_tag_free(texts) { are_tag_free(result.lines) }
 
-  if texts.all(text => unicode.display_width(text) <= width) {
-    return Wrapped { lines: copy texts, width }
+  if passages.all(passage => unicode.display_width(passage.text) <= width) {
+    return Wrapped { lines: passages.map(passage => passage.text), width }
   }
 
-  var pieces = List<List<Piece>>(), first_word: Size = 0
-  for text in texts {
-    pieces.push(pieces_of(text, word => ties.has(first_word + word)))
-    first_word += text.count(" ") + 1
-  }
-
+  pieces = passages.map(passage => pieces_of(passage.text, passage.ties))
   var low: Int = width, high: Int = width
   for at, ones in pieces {
     invariant every done in pieces[..at] { done.size > 0 and done[done.size - 1].right <= high }
 
-    low = max(low, width_floor(ones, max_lines - (texts.size - 1)))
+    low = max(low, width_floor(ones, max_lines - (passages.size - 1)))
     high = max(high, ones[ones.size - 1].right)
   }
 
@@ -242,10 +239,10 @@ pub fn fit(texts: [Text], width: Width, max_lines: Int, ties: Ties = Set()) -> W
   prove pieces.sum(ones => count_lines(ones, least)) <= max_lines
 
   var lines = List<Text>()
-  for at, text in texts {
+  for at, passage in passages {
     invariant at <= lines.size <= pieces[..at].sum(ones => count_lines(ones, least))
 
-    lines.append(wrap(text, pieces[at], least))
+    lines.append(wrap(passage.text, pieces[at], least))
   }
 
   Wrapped { lines, width: least }

@@ -1,7 +1,11 @@
 import ./models/wrapping { widest, wrap_slowly }
 
+fn untied(texts: [Text]) -> List<Passage> { texts.map(text => Passage { text }) }
+
 // The text's lines with bars between them, when there are lines to spare.
-fn wrapped(text: Str, width: Width) -> Text { fit([text], width, max_lines: 99).lines.join("|") }
+fn wrapped(text: Str, width: Width) -> Text {
+  fit(untied([text]), width, max_lines: 99).lines.join("|")
+}
 
 test "a text takes the fewest lines, as even as they can be, and breaks early on a tie" {
   expect wrapped("one two three", 13) == "one two three"
@@ -31,16 +35,19 @@ test "some marks stay with what's before them, and some with what follows" {
 }
 
 test "a tied word stays with the one before, but can still break between wide characters" {
-  expect fit(["a b", "c d e"], 3, 9, Set.of([4])).lines == ["a b", "c", "d e"]
-  expect fit(["a b", "c d e"], 3, 9, Set.of([3])).lines == ["a b", "c d", "e"]
-  expect fit(["- 駅前"], 4, 9, Set.of([1])).lines == ["- 駅", "前"]
-  expect lines_needed("- ab", 3) == 2 and lines_needed("- ab", 3, Set.of([1])) is none
+  first = Passage { text: "a b" }
+  expect fit([first, Passage { text: "c d e", ties: Set.of([4]) }], 3, 9).lines
+    == ["a b", "c", "d e"]
+  expect fit([first, Passage { text: "c d e", ties: Set.of([2]) }], 3, 9).lines
+    == ["a b", "c d", "e"]
+  expect fit([Passage { text: "- 駅前", ties: Set.of([2]) }], 4, 9).lines == ["- 駅", "前"]
+  expect lines_needed("- ab", 3) == 2 and lines_needed("- ab", 3, Set.of([2])) is none
 }
 
 test "texts that don't fit are wrapped for the least width at which they do" {
-  expect fit(["abcdef g h", "i j k l"], 2, max_lines: 4)
+  expect fit(untied(["abcdef g h", "i j k l"]), 2, max_lines: 4)
     == Wrapped { lines: ["abcdef", "g h", "i j", "k l"], width: 6 }
-  expect fit(["abcdef g h", "i j k l"], 2, max_lines: 3)
+  expect fit(untied(["abcdef g h", "i j k l"]), 2, max_lines: 3)
     == Wrapped { lines: ["abcdef", "g h", "i j k l"], width: 7 }
 }
 
@@ -53,8 +60,8 @@ test "no line has only invisible characters" {
 }
 
 test "the width and the number of lines may be as large as any number" {
-  expect fit(["a b"], Int.max_value(), 1).lines == ["a b"]
-  expect fit(["a b"], 1, Int.max_value()).lines == ["a", "b"]
+  expect fit(untied(["a b"]), Int.max_value(), 1).lines == ["a b"]
+  expect fit(untied(["a b"]), 1, Int.max_value()).lines == ["a", "b"]
 }
 
 table Scrap | text: Str {
@@ -90,7 +97,7 @@ test "wrapping matches a model that tries every way" (sample: Sample, width: Nar
   max_lines = texts.size + spare
   var least: Int = width
   while wrap_slowly(texts, least, max_lines) is none { least += 1 }
-  result = fit(texts, width, max_lines)
+  result = fit(untied(texts), width, max_lines)
   expect result.lines == wrap_slowly(texts, least, max_lines)
   expect result.width == least == max(width, widest(result.lines))
 }
