@@ -1,4 +1,7 @@
-// The command line, the files and the exit codes. No other module reaches the outside world.
+// The command: it reads a script, converts it and writes the outputs. No other module reaches the
+// outside world.
+part clashes
+
 import cli
 import file_details
 import io
@@ -41,110 +44,33 @@ Options is cli.Cli {
   dialogue_style as "--dialogue-style NAME"
 }
 
-table Trouble    | exit_code: u8 {
+// Why a run stops before it has written anything.
+table Cause      | exit_code: u8 {
   invalid_script | 1
   cannot_start   | 2
-  write_failed   | 3
 }
 
-type Failure { trouble: Trouble, message: Text }
+type Refusal { cause: Cause, message: Text }
 
-fn read_script(input: cli.FileOrDash) -> script.Script {
-  bytes = io.reader_or_stdin(input.path()).read_all() catch e {
-    fail Failure { trouble: :cannot_start, message: "{e}" }
-  }
-
-  script.parse(bytes) catch e {
-    place = if e.line_number is some(number) { "line {number}: " } else { "" }
-    fail Failure { trouble: :invalid_script, message: "{place}{e.problem.message}" }
-  }
-}
-
-// Fails if saving to `output` would replace `other`. Devices and pipes may be shared.
-fn check_apart(output: Path?, other: Path?, message: Str) {
-  (some(first), some(second)) = (output, other) else return
-  is_clash = (io.is_same_file(first, second) and io.stat(first)?.kind == :file) catch e {
-    fail Failure { trouble: :cannot_start, message: "{e}" }
-  }
-
-  if is_clash { fail Failure { trouble: :cannot_start, message } }
-}
-
-// The same, for the file that an output stream is redirected to. A link to that file, such as
-// /dev/stderr, is written through the stream, and replaces nothing.
-fn check_apart_from_stream(output: Path?, stream: Path, message: Str) {
-  path = output else return
-  is_link = (io.stat_no_follow(path)?.kind == :link) catch e {
-    fail Failure { trouble: :cannot_start, message: "{e}" }
-  }
-
-  if not is_link { check_apart(path, stream, message) }
-}
-
-// A save follows a link that leads to nothing yet.
-fn is_same_new_file(first: Path, second: Path) -> Bool {
-  if io.stat(first) is not none or io.stat(second) is not none { return false }
-  (one, other) = (file_details.resolve_link(first), file_details.resolve_link(second))
-  io.is_within(one, other) and io.is_within(other, one)
-}
-
-// Fails if saving to both would create one file.
-fn check_new_apart(output: Path?, other: Path?, message: Str) {
-  (some(first), some(second)) = (output, other) else return
-
-  // A path that can't be followed can't be saved to either, and the save reports that.
-  is_clash = is_same_new_file(first, second) catch _ { false }
-  if is_clash { fail Failure { trouble: :cannot_start, message } }
-}
-
-fn write(path: Path?, text: Str) {
-  io.save_or_print(path, add => add(text)) catch e {
-    fail Failure { trouble: :write_failed, message: "{e}" }
-  }
-}
-
-fn write_stderr(text: Str) {
-  if Stderr.write(text) is :failed(reason) {
-    fail Failure { trouble: :write_failed, message: "standard error: {reason}" }
-  }
-}
-
-fn read_overrides(options: Options) -> roles.Overrides {
-  overrides = roles.Overrides {
-    sign_styles: options.sign_style,
-    dialogue_styles: options.dialogue_style,
-  }
-
-  if overrides.conflict() is some(style) {
-    fail Failure {
-      trouble: :cannot_start,
-      message: "the style {style} can't be both signs and dialogue",
-    }
-  }
-
-  overrides
-}
-
-const same_outputs = "--out and --gave-way are the same file"
-
-fn check_paths(options: Options) {
-  out = options.out?.path()
-  list = options.gave_way?.path()
-  input = options.input.path() else "/dev/stdin"
-  check_apart(out, input, "--out is the input")
-  check_apart(list, input, "--gave-way is the input")
-  check_apart(out, list, same_outputs)
-  check_new_apart(out, list, same_outputs)
-  if out is none {
-    check_apart_from_stream(list, "/dev/stdout", "--gave-way is standard output")
-  }
-
-  if list is none {
-    check_apart_from_stream(out, "/dev/stderr", "--out is standard error")
-  }
-}
+// By then a file may have changed, so this has an exit code of its own, whatever went wrong.
+type WriteFailure { message: Text }
+const write_failure_code: u8 = 3
 
 type Outputs { track: srt.Track, absences: List<gave_way.Absence> }
+
+fn main() -> u8 {
+  // A run that's refused creates and changes no file.
+  claim if result is 1 | 2 { io.save_or_print never called }
+  claim never uses files except [files.read, io.save_or_print]
+
+  options = cli.read<Options>("subflat") catch e { return cli.report(e) }
+  outputs = prepare(options) catch e { return report(e.cause.exit_code, e.message) }
+  deliver(outputs, options.out?.path(), options.gave_way?.path()) catch e {
+    return report(write_failure_code, e.message)
+  }
+
+  0
+}
 
 // Everything that can refuse a run happens here, before anything is written.
 fn prepare(options: Options) -> Outputs {
@@ -182,8 +108,10 @@ fn deliver(outputs: Outputs, out: Path?, list: Path?) {
   if list is not none {
     write(list, gave_way.format(outputs.absences))
 
-    // On a disk that ignores case, two names for a new file may only show now.
-    check_apart(out, list, same_outputs)
+    // On a disk that ignores case, two names for a new file may only show now. It's too late to
+    // refuse the run, since the list has been saved.
+    is_clash = would_replace(out, list) catch e { fail WriteFailure { message: "{e}" } }
+    if is_clash { fail WriteFailure { message: same_outputs } }
   } else if not outputs.absences.is_empty() {
     write_stderr("subflat: these signs gave way:\n{gave_way.format(outputs.absences)}")
   }
@@ -191,20 +119,48 @@ fn deliver(outputs: Outputs, out: Path?, list: Path?) {
   write(out, outputs.track.text)
 }
 
-fn report(trouble: Trouble, message: Str) -> u8 {
-  io.report(trouble.exit_code, "subflat: {system.unquoted_line(message)}")
-}
-
-fn main() -> u8 {
-  // A run that's refused creates and changes no file.
-  claim if result is 1 | 2 { io.save_or_print never called }
-  claim never uses files except [files.read, io.save_or_print]
-
-  options = cli.read<Options>("subflat") catch e { return cli.report(e) }
-  outputs = prepare(options) catch e { return report(e.trouble, e.message) }
-  deliver(outputs, options.out?.path(), options.gave_way?.path()) catch e {
-    return report(:write_failed, e.message)
+fn read_overrides(options: Options) -> roles.Overrides {
+  overrides = roles.Overrides {
+    sign_styles: options.sign_style,
+    dialogue_styles: options.dialogue_style,
   }
 
-  0
+  if overrides.conflict() is some(style) {
+    fail cannot_start("the style {style} can't be both signs and dialogue")
+  }
+
+  overrides
+}
+
+fn check_paths(options: Options) {
+  input = options.input.path() else "/dev/stdin"
+  clash = find_clash(input, options.out?.path(), options.gave_way?.path()) catch e {
+    fail cannot_start("{e}")
+  }
+
+  if clash is some(message) { fail cannot_start(message) }
+}
+
+fn read_script(input: cli.FileOrDash) -> script.Script {
+  bytes = io.reader_or_stdin(input.path()).read_all() catch e { fail cannot_start("{e}") }
+  script.parse(bytes) catch e {
+    place = if e.line_number is some(number) { "line {number}: " } else { "" }
+    fail Refusal { cause: :invalid_script, message: "{place}{e.problem.message}" }
+  }
+}
+
+fn cannot_start(message: Str) -> Refusal { Refusal { cause: :cannot_start, message } }
+
+fn write(path: Path?, text: Str) {
+  io.save_or_print(path, add => add(text)) catch e { fail WriteFailure { message: "{e}" } }
+}
+
+fn write_stderr(text: Str) {
+  if Stderr.write(text) is :failed(reason) {
+    fail WriteFailure { message: "standard error: {reason}" }
+  }
+}
+
+fn report(exit_code: u8, message: Str) -> u8 {
+  io.report(exit_code, "subflat: {system.unquoted_line(message)}")
 }
