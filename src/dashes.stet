@@ -118,7 +118,7 @@ fn add_ties(edit ties: Ties, line: Str, start: Size, edit is_after_dash: Bool) {
   var at = start, is_before_dash = starts_with_dash(line)
   for word in line.split(' ') {
     if not is_before_dash and not is_after_dash { return }
-    if is_after_dash { ties.add(at) }
+    if is_after_dash { ties.push(at) }
     if is_before_dash and after_dash(word) is some(rest) {
       is_before_dash = false
       is_after_dash = is_blank(rest)

@@ -16,11 +16,11 @@ pub spec fn have_no_arrow(texts: [[u8]]) -> Bool {
   every text in texts { not text.contains("-->") }
 }
 
-// The bytes of a text at which no line may start.
-pub type Ties = Set<Size>
+// The bytes of a text at which no line may start, in order.
+pub type Ties = List<Size>
 
 // A text that's wrapped by itself.
-pub data Passage { text: Text, ties: Ties = Set() }
+pub data Passage { text: Text, ties: Ties = [] }
 
 pub spec fn texts_of(passages: [Passage]) -> [[u8]] { passages.map(passage => passage.text) }
 
@@ -50,14 +50,16 @@ fn pieces_of(text: Str, ties: Ties) -> List<Piece> {
   claim result.size > 0
 
   var pieces: List<Piece> = [Piece { start: 0, left: 0, right: 0 }]
-  var at: Size = 0, column: Size = 0, before = ' '
+  var at: Size = 0, column: Size = 0, before = ' ', next_tie: Size = 0
   pieces.reserve(text.size / 3)
   for word in text.split(' ') {
     word_start = at
     for_each_cluster(word, (cluster, columns) => {
       first = cluster.chars.first() else return
       right = column + columns
-      if at > 0 and may_break(before, first, is_at_space: at == word_start) and not ties.has(at) {
+      while ties.get(next_tie) is some(tie) and tie < at { next_tie += 1 }
+      is_tied = ties.get(next_tie) == at
+      if at > 0 and not is_tied and may_break(before, first, is_at_space: at == word_start) {
         pieces.push(Piece { start: at, left: column, right })
       } else {
         pieces[pieces.size - 1].right = right
@@ -193,7 +195,7 @@ fn cut(text: Str, ends: [Size]) -> List<Text> {
 }
 
 // How many lines the text takes when it's wrapped, or none if part of it is too wide for any.
-pub fn lines_needed(text: Str, width: Width, ties: Ties = Set()) -> Size? {
+pub fn lines_needed(text: Str, width: Width, ties: Ties = []) -> Size? {
   claim result != 0
 
   if unicode.display_width(text) <= width { return 1 }

@@ -36,12 +36,10 @@ test "some marks stay with what's before them, and some with what follows" {
 
 test "a tied word stays with the one before, but can still break between wide characters" {
   first = Passage { text: "a b" }
-  expect fit([first, Passage { text: "c d e", ties: Set.of([4]) }], 3, 9).lines
-    == ["a b", "c", "d e"]
-  expect fit([first, Passage { text: "c d e", ties: Set.of([2]) }], 3, 9).lines
-    == ["a b", "c d", "e"]
-  expect fit([Passage { text: "- 駅前", ties: Set.of([2]) }], 4, 9).lines == ["- 駅", "前"]
-  expect lines_needed("- ab", 3) == 2 and lines_needed("- ab", 3, Set.of([2])) is none
+  expect fit([first, Passage { text: "c d e", ties: [4] }], 3, 9).lines == ["a b", "c", "d e"]
+  expect fit([first, Passage { text: "c d e", ties: [2] }], 3, 9).lines == ["a b", "c d", "e"]
+  expect fit([Passage { text: "- 駅前", ties: [2] }], 4, 9).lines == ["- 駅", "前"]
+  expect lines_needed("- ab", 3) == 2 and lines_needed("- ab", 3, [2]) is none
 }
 
 test "texts that don't fit are wrapped for the least width at which they do" {
