@@ -74,17 +74,8 @@ fn shorten_all(lines: [Text]) -> List<Text> {
   claim before.contains("-->") or after == before
 
   shortened = lines.map(line => shorten_arrows(line))
-  proof same_without_hyphens(shortened, lines)
-  proof read_out_is_joined(lines)
-  proof read_out_is_joined(shortened)
   proof joined_is_tag_free(lines, " ")
-  proof joined_is_tag_free(shortened, " ")
   shortened
-}
-
-pub proof fn read_out_is_joined(texts: [[u8]]) {
-  require texts.size > 0
-  claim read_out(texts) == texts.join(" ") + " "
 }
 
 proof fn same_without_hyphens(a: [[u8]], b: [[u8]]) {

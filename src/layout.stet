@@ -3,7 +3,7 @@ part proofs/layout
 
 import ./caption { Caption, are_lines }
 import ./cue { Cue }
-import ./draft { Draft, are_runs, joined, read_out, read_out_is_joined }
+import ./draft { Draft, are_runs, joined, read_out }
 import ./lookalikes { are_tag_free, is_tag_free, joined_is_tag_free }
 import ./player { LineLimit, Player, bracket, in_brackets, without_hyphens }
 import ./spacing { without_spaces }

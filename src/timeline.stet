@@ -72,6 +72,8 @@ pub fn flatten(dialogue: [Caption], signs: [Caption], player: Player) -> List<Cu
   merged_dialogue = merge_copies(dialogue, max_gap: 0)
   merged_signs = merge_copies(signs, max_gap: 0)
   var slices = cut(merged_dialogue + merged_signs, player)
+  prove every caption in merged_dialogue { is_cut_for(slices, caption.span) }
+
   add_dialogue(edit slices, merged_dialogue)
   reserve_lines(edit slices, merged_dialogue, player)
   prove every slice in slices { all_differ(slice.cue.dialogue) } by {

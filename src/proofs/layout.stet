@@ -3,6 +3,11 @@ part of layout
 
 proof fn read_out_join(a: [[u8]], b: [[u8]]) { claim read_out(a + b) == read_out(a) + read_out(b) }
 
+proof fn read_out_is_joined(texts: [[u8]]) {
+  require texts.size > 0
+  claim read_out(texts) == texts.join(" ") + " "
+}
+
 proof fn read_out_letters(texts: [[u8]]) {
   claim without_spaces(read_out(texts)) == letters_of(texts)
 }

@@ -4,6 +4,4 @@ part of srt
 proof fn one_more_row(text: [u8], row: [u8]) {
   require text.is_empty() or text.ends_with("\n"), not row.has('\n')
   claim (text + row + "\n").parts('\n') == ended_rows(text) + [row, ""]
-
-  if text.size > 0 { parts_join(text[..text.size - 1], '\n', "") }
 }
